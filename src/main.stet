@@ -1,0 +1,38 @@
+// A switchboard for text calls. README.md describes its options and its protocol.
+import cli
+import net
+import system
+import tasks
+import server/config
+import server/listener
+import ./board { Board, Switchboard }
+import ./name { Name }
+import ./talk
+
+data Options is cli.Cli {
+  listen: net.Address,  // where extensions connect
+}
+
+// The exit code is 2 for a bad setting, and 1 for any other failure.
+fn main() {
+  system.private_file_modes()  // so that this machine's other users can't read what it saves
+  options = cli.read<Options>("switchboard")
+  tokens = config.tokens_from_env("TOKENS")
+  if tokens.names().any(name => Name.of(name) is none) {
+    fail config.exit_error(2, "a name in TOKENS has to be 1 to 32 of a-z, 0-9, - and _")
+  }
+
+  with Switchboard = Board().share() { listen(options.listen, tokens) }
+}
+
+fn listen(address: net.Address, tokens: config.Tokens) {
+  has_listened = listener.serve(
+    address.host,
+    address.port,
+    talk.options,
+    port => Console.line("listening on {address.line_with_port(port)}"),
+    connection => talk.handle_connection(edit connection, tokens),
+    talk.send_goodbye,
+  )
+  if not has_listened { tasks.quit(1) }
+}
