@@ -4,3 +4,6 @@ pub type Refusal =
   | bad_arguments
   | too_long    // The line is over the size limit.
   | signed_out  // Another connection has signed in as this extension.
+  | no_call     // There's no such call, or you have no part in it.
+  | not_now     // The call isn't at a stage where you can do that.
+  | same_call   // That person is you, or is already in this call.
