@@ -1,47 +1,188 @@
-// The switchboard's live state. A change runs on a draft, so a command that's refused, or that
-// panics, leaves the board as it was.
-import shared_state { SharedState, Table, Visitor }
+// The switchboard's live state: who is signed in, the calls in progress, and the lines waiting to
+// go out. It applies the rules in stage.stet to each call, and has the rules that span calls.
+import shared_state { Table, Visitor }
 import ./name { Name }
+import ./notice
+import ./outbox { Outboxes, Output }
 import ./refusal { Refusal }
-
-pub shared port Switchboard = SharedState<Board>
+import ./stage { Action, Cause, Event, Stage }
 
 // One sign-in of an extension. The id tells it from a later sign-in that replaces it.
 pub data Session { name: Name, id: Int }
 
-data Extension { session_id: Int }
+data Extension {
+  session_id: Int,
+  call_ids: List<Int> = [],  // the calls that it has a part in, in the order that it joined them
+  latest_id: Int? = none,    // the last call to take up its line, which may since have ended
+}
 
 pub type Board {
   extensions: Table<Name, Extension> = Table(),  // only those that are signed in
+  calls: Table<Int, Stage> = Table(),            // only those that haven't ended
+  outboxes: Outboxes = Outboxes(),
   session_count: Int = 0,
+  last_call_id: Int = 0,
 }
 
-fn Board.visit_tables(edit self, edit visitor: Visitor) { @extensions.visit(edit visitor) }
-
-pub fn Board.share(take self) -> SharedState<Board> { shared_state.new(self, Board.visit_tables) }
-
 pub fn Board.new() -> Board { Board {} }
+
+pub fn Board.visit_tables(edit self, edit visitor: Visitor) {
+  @extensions.visit(edit visitor)
+  @calls.visit(edit visitor)
+  @outboxes.visit(edit visitor)
+}
 
 // ## Sessions
 
 // This replaces any earlier session, so that a dead connection can't lock its owner out.
 pub fn Board.sign_in(edit self, name: Name) -> Session {
+  if @extensions.has(name) { @dismiss(name, "replaced") }
   @session_count += 1
   @extensions.put(name, Extension { session_id: @session_count })
+  @outboxes.open(@session_count)
   Session { name, id: @session_count }
 }
 
-// It's safe to repeat this, and it does nothing to a later session of the same extension.
-pub fn Board.sign_out(edit self, session: Session) {
-  if @is_live(session) { @extensions.remove(session.name) }
+// Returns the lines that the session hadn't been sent yet. It's safe to repeat this, and it does
+// nothing to a later session of the same extension.
+pub fn Board.sign_out(edit self, session: Session) -> Text {
+  if @is_live(session) { @leave(session.name) }
+  @outboxes.remove(session.id)
+}
+
+pub fn Board.quit(edit self, session: Session) {
+  _ = @extension_of(session)
+  @dismiss(session.name, "quit")
+}
+
+// Signs an extension out, and has its connection end once the lines that are waiting have gone.
+fn Board.dismiss(edit self, name: Name, reason: Str) {
+  @outboxes.close(@extensions.at(name).session_id, reason)
+  @leave(name)
+}
+
+fn Board.leave(edit self, name: Name) {
+  for call_id in copy @extensions.at(name).call_ids {
+    @apply(call_id, :sign_out(name)) catch _ { panic("a call can't refuse a sign-out") }
+  }
+
+  @extensions.remove(name)
 }
 
 fn Board.is_live(self, session: Session) -> Bool {
   @extensions.get(session.name)?.session_id == session.id
 }
 
-pub fn Board.check_live(self, session: Session) {
+// Every command starts here, since a connection can outlast its session.
+fn Board.extension_of(self, session: Session) -> read Extension fails Refusal {
   if not @is_live(session) { fail Refusal.signed_out }
+  @extensions.at(session.name)
 }
 
-pub fn Board.signed_in(self) -> List<Name> { @extensions.keys().sorted() }
+// ## Commands
+
+pub fn Board.signed_in(self, session: Session) -> List<Name> {
+  _ = @extension_of(session)
+  @extensions.keys().sorted()
+}
+
+// Repeats the latest notice about each of the session's calls.
+pub fn Board.status(self, session: Session) -> List<Text> {
+  @extension_of(session).call_ids.map(call_id => {
+    view = notice.view(@calls.at(call_id), session.name) else panic("they have a part in it")
+    view.line(call_id)
+  })
+}
+
+pub fn Board.dial(edit self, session: Session, callee: Name) {
+  if @call_on_line(session) is not none { fail Refusal.line_in_use }
+  if not @extensions.has(callee) { fail Refusal.away }
+  ringing = stage.dial(session.name, callee)
+  @last_call_id += 1
+  @move_call(@last_call_id, :ended, ringing, :dialed)
+}
+
+pub fn Board.act(edit self, session: Session, action: Action, chosen_id: Int?) {
+  on_line = @call_on_line(session)
+  call_id = chosen_id else @default_call(session, action) else fail Refusal.no_call
+  before = @calls.get(call_id) else fail Refusal.no_call
+  event = Event.command(session.name, action)
+  after = before.after(event)
+  if after.occupies(session.name) and on_line is some(id) and id != call_id {
+    fail Refusal.line_in_use
+  }
+
+  @move_call(call_id, before, after, event.cause())
+}
+
+// A line goes to all of its listeners or to none of them.
+pub fn Board.say(edit self, session: Session, text: Str) {
+  call_id = @call_on_line(session) else fail Refusal.not_connected
+  listeners = @calls.at(call_id).listeners(session.name)
+  if listeners.is_empty() { fail Refusal.not_connected }
+  if not listeners.all(name => @outboxes.has_room(@extensions.at(name).session_id)) {
+    fail Refusal.backlog
+  }
+
+  for name in listeners { @tell(name, "SAID {call_id} {session.name} {text}") }
+}
+
+// The call that takes up the session's line, if there is one.
+fn Board.call_on_line(self, session: Session) -> Int? {
+  call_id = try @extension_of(session).latest_id
+  if (try @calls.get(call_id)).occupies(session.name) { call_id } else { none }
+}
+
+// The call that a command is about, if it doesn't give a number.
+fn Board.default_call(self, session: Session, action: Action) -> Int? {
+  extension = @extension_of(session)
+  match action {
+    :answer | :reject => extension.call_ids.first_where(id => @calls.at(id).rung() == session.name)
+    :hang_up => extension.latest_id
+  }
+}
+
+// ## Changing a call
+
+fn Board.apply(edit self, call_id: Int, event: Event) {
+  before = @calls.at(call_id)
+  @move_call(call_id, before, before.after(event), event.cause())
+}
+
+// Every change to a call goes through here. A new call comes from `:ended`, which has nobody in it.
+fn Board.move_call(edit self, call_id: Int, before: Stage, after: Stage, cause: Cause) {
+  if after is :ended { @calls.remove(call_id) } else { @calls.put(call_id, after) }
+
+  var people = before.people()
+  for person in after.people() { people.push_unique(person) }
+  for person in people {
+    @extensions.at_to_edit(person).track(call_id, after, person)
+    for news in notice.for_change(before, after, cause, person) {
+      @tell(person, news.line(call_id))
+    }
+  }
+}
+
+fn Extension.track(edit self, call_id: Int, now: Stage, name: Name) {
+  if now.people().has(name) {
+    @call_ids.push_unique(call_id)
+  } else {
+    @call_ids.retain(id => id != call_id)
+  }
+
+  if now.occupies(name) { @latest_id = call_id }
+}
+
+// ## Output
+
+fn Board.tell(edit self, name: Name, line: Str) {
+  @outboxes.add(@extensions.at(name).session_id, line)
+}
+
+pub fn Board.has_output(self, session: Session) -> Bool { @outboxes.has_output(session.id) }
+
+pub fn Board.take_output(edit self, session: Session) -> Output {
+  @outboxes.take_output(session.id)
+}
+
+pub fn Board.take_sessions_to_wake(edit self) -> List<Int> { @outboxes.take_sessions_to_wake() }

@@ -5,7 +5,8 @@ import system
 import tasks
 import server/config
 import server/listener
-import ./board { Board, Switchboard }
+import ./board { Board }
+import ./live
 import ./name { Name }
 import ./talk
 
@@ -22,7 +23,7 @@ fn main() {
     fail config.exit_error(2, "a name in TOKENS has to be 1 to 32 of a-z, 0-9, - and _")
   }
 
-  with Switchboard = Board().share() { listen(options.listen, tokens) }
+  with live.Switchboard = live.share(Board()) { listen(options.listen, tokens) }
 }
 
 fn listen(address: net.Address, tokens: config.Tokens) {

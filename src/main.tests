@@ -1,5 +1,6 @@
 // These tests run the real main on a simulated network and clock. Each connection has the name of
 // its extension.
+import tasks
 import server/scenarios { checkpoint, close, send_sigterm, wait, write_bytes }
 
 with scenarios
@@ -61,8 +62,8 @@ test "a bad line is refused, and the session goes on" {
 test "a second sign-in replaces the first" {
   with_office(["ann"], () => {
     expect send("laptop", "HELLO {token("ann")}") == ["OK ann"]
-    expect send("ann", "WHO") == ["ERR signed_out"]
-    close("ann")
+    reply = write_bytes("ann", "", 1s)
+    expect reply.bytes() == "BYE replaced\n" and reply.is_closed()
     expect send("laptop", "WHO") == ["HERE ann", "OK"]
   })
 }
@@ -74,5 +75,67 @@ test "a shutdown doesn't wait for an idle extension" {
     expect since.exit_codes() == [0]
     expect checkpoint().at - since.at < 1000
     expect receive("ann") == ["BYE shutdown"]
+  })
+}
+
+// ## Direct calls
+
+// Connects two extensions, and reads their notices.
+fn connect(caller: Str, callee: Str) {
+  expect send(caller, "DIAL {callee}").last() == "OK"
+  expect send(callee, "ANSWER").last() == "OK"
+  _ = receive(caller)
+}
+
+test "two extensions talk, and nobody else hears" {
+  with_office(["ann", "bob", "cy"], () => {
+    expect send("ann", "DIAL bob") == ["CALLING 1 bob", "OK"]
+    expect send("ann", "SAY too soon") == ["ERR not_connected"]
+    expect send("bob", "ANSWER") == ["RING 1 ann", "CONNECTED 1 ann", "OK"]
+    expect send("ann", "SAY hello") == ["CONNECTED 1 bob", "OK"]
+    expect send("bob", "STATUS") == ["SAID 1 ann hello", "CONNECTED 1 ann", "OK"]
+    expect send("cy", "HANGUP 1") == ["ERR no_call"]
+    expect send("bob", "HANGUP") == ["ENDED 1 hung_up", "OK"]
+    expect send("ann", "SAY too late") == ["ENDED 1 hung_up", "ERR not_connected"]
+  })
+}
+
+test "a second call waits until the line is free" {
+  with_office(["ann", "bob", "cy"], () => {
+    connect("ann", "bob")
+    expect send("cy", "DIAL dee") == ["ERR away"]
+    expect send("cy", "DIAL bob") == ["CALLING 2 bob", "OK"]
+    expect send("bob", "ANSWER") == ["RING 2 cy", "ERR line_in_use"]
+    expect send("bob", "DIAL cy") == ["ERR line_in_use"]
+    close("ann")
+    expect send("bob", "ANSWER") == ["ENDED 1 gone", "CONNECTED 2 cy", "OK"]
+  })
+}
+
+test "lines that cross a hang-up are either accepted and delivered, or refused" {
+  with_office(["ann", "bob"], () => {
+    connect("ann", "bob")
+    goodbye = each("HANGUP", "QUIT")
+    (at_ann, at_bob) = simulate(
+      only: [],
+      () => tasks.all(() => send("ann", "SAY 0\nSAY 1\nSAY 2"), () => send("bob", goodbye)),
+    )
+    accepted = at_ann.count(line => line == "OK")
+    expect at_ann.count(line => line == "ERR not_connected") == 3 - accepted
+    expect at_bob.filter(line => line.starts_with("SAID"))
+      == List.filled_by(accepted, i => "SAID 1 ann {i}")
+  })
+}
+
+test "a reader who falls behind loses nothing, since further lines are refused" {
+  with_office(["ann", "bob"], () => {
+    connect("ann", "bob")
+    padding = "x".repeat(4_000)
+    var accepted = 0
+    while send("ann", "SAY {accepted} {padding}") == ["OK"] { accepted += 1 }
+
+    expect send("ann", "SAY more") == ["ERR backlog"]
+    expect receive("bob") == List.filled_by(accepted, i => "SAID 1 ann {i} {padding}")
+    expect send("ann", "SAY more") == ["OK"]
   })
 }

@@ -1,7 +1,15 @@
 // Parses the lines that clients send. README.md describes the protocol.
+import ./name { Name }
 import ./refusal { Refusal }
+import ./stage { Action }
 
-pub type Command = who | quit
+pub type Command =
+  | dial(callee: Name)
+  | act(action: Action, call_id: Int?)
+  | say(text: Text)
+  | status
+  | who
+  | quit
 
 // Returns the token in a connection's first line.
 pub fn parse_hello(line: [u8]) -> Text? {
@@ -10,17 +18,39 @@ pub fn parse_hello(line: [u8]) -> Text? {
 }
 
 pub fn parse(line: [u8]) -> Command {
-  text = line.utf8() else fail Refusal.bad_arguments
-  (verb, rest) = text.cut(' ')
-  words = (rest else "").words().list()
+  (verb, after_verb) = (line.utf8() else fail Refusal.bad_arguments).cut(' ')
+  rest = after_verb else ""
   match verb.upper_ascii() {
-    "WHO" => bare(:who, words)
-    "QUIT" => bare(:quit, words)
+    "DIAL" => :dial(name_in(rest))
+    "ANSWER" => :act(:answer, optional_call_id(rest))
+    "REJECT" => :act(:reject, optional_call_id(rest))
+    "HANGUP" => :act(:hang_up, optional_call_id(rest))
+    "SAY" => :say(speech(rest))
+    "STATUS" => bare(:status, rest)
+    "WHO" => bare(:who, rest)
+    "QUIT" => bare(:quit, rest)
     else => fail Refusal.unknown_command
   }
 }
 
-fn bare(command: Command, words: [Str]) -> Command {
-  if not words.is_empty() { fail Refusal.bad_arguments }
+fn bare(command: Command, rest: Str) -> Command {
+  if not rest.is_blank() { fail Refusal.bad_arguments }
   command
+}
+
+fn name_in(text: Str) -> Name { Name.of(text.trim()) else fail Refusal.bad_arguments }
+
+fn optional_call_id(text: Str) -> Int? {
+  if text.is_blank() { return none }
+  text.trim().parse_digits(10) else fail Refusal.bad_arguments
+}
+
+// With a control character, such as CR, part of a line could pass for a notice from the server.
+fn speech(text: Str) -> Text {
+  if text.is_empty() { fail Refusal.bad_arguments }
+  for char in text.chars {
+    if char.is_unsafe_to_print() { fail Refusal.bad_arguments }
+  }
+
+  text
 }

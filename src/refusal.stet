@@ -2,8 +2,12 @@
 pub type Refusal =
   | unknown_command
   | bad_arguments
-  | too_long    // The line is over the size limit.
-  | signed_out  // Another connection has signed in as this extension.
-  | no_call     // There's no such call, or you have no part in it.
-  | not_now     // The call isn't at a stage where you can do that.
-  | same_call   // That person is you, or is already in this call.
+  | too_long       // The line is over the size limit.
+  | signed_out     // Another connection has signed in as this extension.
+  | no_call        // There's no such call, or you have no part in it.
+  | not_now        // The call isn't at a stage where you can do that.
+  | same_call      // That person is you, or is already in this call.
+  | away           // That extension isn't signed in.
+  | line_in_use    // You're on another call.
+  | not_connected  // Nobody would receive the line.
+  | backlog        // Someone who would receive the line is too far behind with their reading.

@@ -9,8 +9,8 @@ pub type Action = answer | reject | hang_up
 
 pub type Event = command(actor: Name, action: Action) | sign_out(name: Name)
 
-// Why a ring or someone's part in a call ended.
-pub type Cause = answered | rejected | hung_up | gone
+// Why a call changed.
+pub type Cause = dialed | answered | rejected | hung_up | gone
 
 pub fn Event.cause(self) -> Cause {
   match self {

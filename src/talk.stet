@@ -1,11 +1,10 @@
 // Handles one connection: it signs the client in, and then runs its commands.
 import net
-import shared_state
-import tasks
 import server/auth_throttle
 import server/config
 import server/listener
-import ./board { Session, Switchboard }
+import ./board { Session }
+import ./live
 import ./name { Name }
 import ./protocol { Command }
 import ./refusal { Refusal }
@@ -20,19 +19,25 @@ pub const options: listener.Options = listener.Options {
 // However the connection ends, even in a panic, dropping this signs its session out.
 unique type SignedIn { session: Session } cleanup sign_out(session)
 
-fn sign_out(session: Session) {
-  shared_state.change(Switchboard, (board, _) => board.sign_out(session))
-}
+fn sign_out(session: Session) -> Text { live.change(board => board.sign_out(session)) }
 
 pub fn handle_connection(edit connection: listener.Connection, tokens: config.Tokens) {
   name = authenticate(edit connection, tokens) else return
-  session = shared_state.change(Switchboard, (board, _) => board.sign_in(name))
-  signed_in = SignedIn { session }
+  signed_in = SignedIn { session: live.change(board => board.sign_in(name)) }
   connection.send("OK {name}\n")
 
   // A phone may be silent all day. TCP keepalive drops a dead one.
   connection.idle_timeout = forever
-  serve(edit connection, signed_in.session)
+  serve(edit connection, signed_in.session) catch reason {
+    // The client may still be reading, and is owed the lines that were accepted for it.
+    if reason is :closed | :draining {
+      connection.send(sign_out(signed_in.session))
+      connection.flush()
+      connection.mark_idle()
+    }
+
+    fail reason
+  }
 }
 
 // A client gets one try, since it may be guessing, or speaking some other protocol.
@@ -53,22 +58,31 @@ fn authenticate(edit connection: listener.Connection, tokens: config.Tokens) -> 
 }
 
 fn serve(edit connection: listener.Connection, session: Session) {
+  var reply = ""
   loop {
+    // A command's notices go out before its reply.
+    output = live.change(board => board.take_output(session))
+    connection.send(output.text)
+    if output.is_last { return }
+    connection.send(reply)
+
     connection.mark_idle()
     reply = {
-      command = protocol.parse(next_line(edit connection))
-      if command is :quit { return connection.send("BYE quit\n") }
-      run(session, command)
+      line = next_line(edit connection, session)
+      if line is some(bytes) { run(session, protocol.parse(bytes)) } else { "" }
     } catch Refusal(refusal) {
       "ERR {refusal.name}\n"
     }
-
-    connection.send(reply)
   }
 }
 
-fn next_line(edit connection: listener.Connection) -> List<u8> {
-  connection.read_line(max_line_size) catch :too_long {
+// Returns none if there's output to send first.
+fn next_line(edit connection: listener.Connection, session: Session) -> List<u8>? {
+  connection.read_line_or(
+    max_line_size,
+    live.output_signal(session),
+    () => live.read(board => board.has_output(session)),
+  ) catch :too_long {
     connection.skip_line()
     fail Refusal.too_long
   }
@@ -76,12 +90,16 @@ fn next_line(edit connection: listener.Connection) -> List<u8> {
 
 // Returns the reply.
 fn run(session: Session, command: Command) -> Text {
-  shared_state.read(Switchboard, board => board.check_live(session))
   match command {
-    :who =>
-      listing(shared_state.read(Switchboard, board => board.signed_in()).map(name => "HERE {name}"))
-    :quit => ""
+    :dial(callee) => live.change(board => board.dial(session, callee))
+    :act(action, call_id) => live.change(board => board.act(session, action, call_id))
+    :say(text) => live.change(board => board.say(session, text))
+    :quit => live.change(board => board.quit(session))
+    :status => return listing(live.read(board => board.status(session)))
+    :who => return listing(live.read(board => board.signed_in(session)).map(name => "HERE {name}"))
   }
+
+  "OK\n"
 }
 
 fn listing(lines: [Text]) -> Text { lines.map(line => "{line}\n").join("") + "OK\n" }
