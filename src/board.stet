@@ -1,11 +1,11 @@
 // The switchboard's live state: who is signed in, the calls in progress, and the lines waiting to
 // go out. It applies the rules in stage.stet to each call, and has the rules that span calls.
-import shared_state { Table, Visitor }
+import shared_state { PriorityQueue, Table, Visitor }
 import ./name { Name }
 import ./notice
 import ./outbox { Outboxes, Output }
 import ./refusal { Refusal }
-import ./stage { Action, Cause, Event, Stage }
+import ./stage { Action, Cause, Event, Stage, Timer }
 
 // One sign-in of an extension. The id tells it from a later sign-in that replaces it.
 pub data Session { name: Name, id: Int }
@@ -16,19 +16,34 @@ data Extension {
   latest_id: Int? = none,    // the last call to take up its line, which may since have ended
 }
 
+data Call { stage: Stage, deadline: MonotonicTime? }
+
+pub data Policy { ring_time: Duration }
+
+fn Policy.time_for(self, timer: Timer) -> Duration {
+  match timer {
+    :ring(_) => @ring_time
+  }
+}
+
 pub type Board {
-  extensions: Table<Name, Extension> = Table(),  // only those that are signed in
-  calls: Table<Int, Stage> = Table(),            // only those that haven't ended
+  policy: Policy,
+  pub now: MonotonicTime = MonotonicTime.distant_past(),  // Set this before each change.
+  extensions: Table<Name, Extension> = Table(),           // only those that are signed in
+  calls: Table<Int, Call> = Table(),                      // only those that haven't ended
+  // Each deadline and its call. An entry stays until it's due, even if the call has moved on.
+  alarms: PriorityQueue<(MonotonicTime, Int)> = PriorityQueue(),
   outboxes: Outboxes = Outboxes(),
   session_count: Int = 0,
   last_call_id: Int = 0,
 }
 
-pub fn Board.new() -> Board { Board {} }
+pub fn Board.new(policy: Policy) -> Board { Board { policy } }
 
 pub fn Board.visit_tables(edit self, edit visitor: Visitor) {
   @extensions.visit(edit visitor)
   @calls.visit(edit visitor)
+  @alarms.visit(edit visitor)
   @outboxes.visit(edit visitor)
 }
 
@@ -62,9 +77,7 @@ fn Board.dismiss(edit self, name: Name, reason: Str) {
 }
 
 fn Board.leave(edit self, name: Name) {
-  for call_id in copy @extensions.at(name).call_ids {
-    @apply(call_id, :sign_out(name)) catch _ { panic("a call can't refuse a sign-out") }
-  }
+  for call_id in copy @extensions.at(name).call_ids { @impose(call_id, :sign_out(name)) }
 
   @extensions.remove(name)
 }
@@ -89,7 +102,7 @@ pub fn Board.signed_in(self, session: Session) -> List<Name> {
 // Repeats the latest notice about each of the session's calls.
 pub fn Board.status(self, session: Session) -> List<Text> {
   @extension_of(session).call_ids.map(call_id => {
-    view = notice.view(@calls.at(call_id), session.name) else panic("they have a part in it")
+    view = notice.view(@calls.at(call_id).stage, session.name) else panic("they have a part in it")
     view.line(call_id)
   })
 }
@@ -99,26 +112,26 @@ pub fn Board.dial(edit self, session: Session, callee: Name) {
   if not @extensions.has(callee) { fail Refusal.away }
   ringing = stage.dial(session.name, callee)
   @last_call_id += 1
-  @move_call(@last_call_id, :ended, ringing, :dialed)
+  @move_call(@last_call_id, ringing, :dialed)
 }
 
 pub fn Board.act(edit self, session: Session, action: Action, chosen_id: Int?) {
   on_line = @call_on_line(session)
   call_id = chosen_id else @default_call(session, action) else fail Refusal.no_call
-  before = @calls.get(call_id) else fail Refusal.no_call
+  call = @calls.get(call_id) else fail Refusal.no_call
   event = Event.command(session.name, action)
-  after = before.after(event)
+  after = call.stage.after(event)
   if after.occupies(session.name) and on_line is some(id) and id != call_id {
     fail Refusal.line_in_use
   }
 
-  @move_call(call_id, before, after, event.cause())
+  @move_call(call_id, after, event.cause())
 }
 
 // A line goes to all of its listeners or to none of them.
 pub fn Board.say(edit self, session: Session, text: Str) {
   call_id = @call_on_line(session) else fail Refusal.not_connected
-  listeners = @calls.at(call_id).listeners(session.name)
+  listeners = @calls.at(call_id).stage.listeners(session.name)
   if listeners.is_empty() { fail Refusal.not_connected }
   if not listeners.all(name => @outboxes.has_room(@extensions.at(name).session_id)) {
     fail Refusal.backlog
@@ -130,28 +143,57 @@ pub fn Board.say(edit self, session: Session, text: Str) {
 // The call that takes up the session's line, if there is one.
 fn Board.call_on_line(self, session: Session) -> Int? {
   call_id = try @extension_of(session).latest_id
-  if (try @calls.get(call_id)).occupies(session.name) { call_id } else { none }
+  if (try @calls.get(call_id)).stage.occupies(session.name) { call_id } else { none }
 }
 
 // The call that a command is about, if it doesn't give a number.
 fn Board.default_call(self, session: Session, action: Action) -> Int? {
   extension = @extension_of(session)
   match action {
-    :answer | :reject => extension.call_ids.first_where(id => @calls.at(id).rung() == session.name)
+    :answer | :reject =>
+      extension.call_ids.first_where(id => @calls.at(id).stage.rung() == session.name)
     :hang_up => extension.latest_id
   }
 }
 
+// ## Deadlines
+
+pub fn Board.next_alarm(self) -> MonotonicTime? { @alarms.first()?.0 }
+
+pub fn Board.sound_due_alarms(edit self) {
+  while @alarms.first() is some((deadline, call_id)) and deadline <= @now {
+    _ = @alarms.pop()
+    if @calls.get(call_id)?.deadline == deadline { @impose(call_id, :timeout) }
+  }
+}
+
+// Returns the deadline of a call that's moving to a new stage.
+fn Board.arm_timer(edit self, call_id: Int, before: Call, after: Stage) -> MonotonicTime? {
+  timer = try after.timer()
+  if timer == before.stage.timer() { return before.deadline }
+  deadline = @now + @policy.time_for(timer)
+  @alarms.push((deadline, call_id))
+  deadline
+}
+
 // ## Changing a call
 
-fn Board.apply(edit self, call_id: Int, event: Event) {
-  before = @calls.at(call_id)
-  @move_call(call_id, before, before.after(event), event.cause())
+// Applies an event that isn't a command.
+fn Board.impose(edit self, call_id: Int, event: Event) {
+  after = @calls.at(call_id).stage.after(event) catch _ { panic("only a command can be refused") }
+  @move_call(call_id, after, event.cause())
 }
 
 // Every change to a call goes through here. A new call comes from `:ended`, which has nobody in it.
-fn Board.move_call(edit self, call_id: Int, before: Stage, after: Stage, cause: Cause) {
-  if after is :ended { @calls.remove(call_id) } else { @calls.put(call_id, after) }
+fn Board.move_call(edit self, call_id: Int, after: Stage, cause: Cause) {
+  call = @calls.get(call_id) else Call { stage: :ended, deadline: none }
+  before = call.stage
+  deadline = @arm_timer(call_id, call, after)
+  if after is :ended {
+    @calls.remove(call_id)
+  } else {
+    @calls.put(call_id, Call { stage: after, deadline })
+  }
 
   var people = before.people()
   for person in after.people() { people.push_unique(person) }

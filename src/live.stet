@@ -7,6 +7,7 @@ import ./board { Board, Session }
 pub shared port Switchboard = SharedState<Board>
 
 const output_added = tasks.Notify.new()
+const alarm_changed = tasks.Notify.new()
 
 pub fn share(take board: Board) -> SharedState<Board> {
   shared_state.new(board, Board.visit_tables)
@@ -21,9 +22,23 @@ pub fn read<R: Owned, E>(look: pure fn(Board) -> R fails E uses nothing) -> R fa
 
 pub fn change<R: Owned, E>(apply: pure fn(edit Board) -> R fails E uses nothing) -> R fails E {
   shared_state.change(Switchboard, (board, tx) => {
+    alarm = board.next_alarm()
+    board.now = Clock.monotonic()
     result = apply(edit board)
+    if board.next_alarm() != alarm { tx.wake_all(alarm_changed) }
     for session_id in board.take_sessions_to_wake() { tx.wake_all(output_added.derive(session_id)) }
 
     result
   })
+}
+
+// Moves calls on as their time runs out, until it's canceled. A panic here ends the server, since
+// callers would otherwise wait forever.
+pub fn run_alarms() {
+  while not tasks.is_canceled() {
+    change(board => board.sound_due_alarms())
+    alarm = read(board => board.next_alarm())
+    delay = if alarm is some(time) { time - Clock.monotonic() } else { forever }
+    _ = alarm_changed.wait_until(delay, () => read(board => board.next_alarm()) != alarm)
+  }
 }

@@ -5,14 +5,17 @@ import system
 import tasks
 import server/config
 import server/listener
-import ./board { Board }
+import ./board { Board, Policy }
 import ./live
 import ./name { Name }
 import ./talk
 
 data Options is cli.Cli {
-  listen: net.Address,  // where extensions connect
+  listen: net.Address,    // where extensions connect
+  ring_time: Wait = 30s,  // how long a phone rings
 }
+
+type Wait = Duration where 1s <= it <= 24h
 
 // The exit code is 2 for a bad setting, and 1 for any other failure.
 fn main() {
@@ -23,7 +26,8 @@ fn main() {
     fail config.exit_error(2, "a name in TOKENS has to be 1 to 32 of a-z, 0-9, - and _")
   }
 
-  with live.Switchboard = live.share(Board()) { listen(options.listen, tokens) }
+  policy = Policy { ring_time: options.ring_time }
+  with live.Switchboard = live.share(Board(policy)) { listen(options.listen, tokens) }
 }
 
 fn listen(address: net.Address, tokens: config.Tokens) {
@@ -34,6 +38,7 @@ fn listen(address: net.Address, tokens: config.Tokens) {
     port => Console.line("listening on {address.line_with_port(port)}"),
     connection => talk.handle_connection(edit connection, tokens),
     talk.send_goodbye,
+    background: live.run_alarms,
   )
   if not has_listened { tasks.quit(1) }
 }

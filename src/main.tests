@@ -112,6 +112,19 @@ test "a second call waits until the line is free" {
   })
 }
 
+test "a phone rings for 30 seconds, and an answered call has no time limit" {
+  with_office(["ann", "bob", "cy", "dee"], () => {
+    connect("cy", "dee")
+    expect send("ann", "DIAL bob") == ["CALLING 2 bob", "OK"]
+    wait(29s)
+    expect receive("ann") == []
+    wait(1s)
+    expect receive("ann") == ["ENDED 2 no_answer"]
+    expect send("bob", "ANSWER") == ["RING 2 ann", "ENDED 2 no_answer", "ERR no_call"]
+    expect send("cy", "STATUS") == ["CONNECTED 1 dee", "OK"]
+  })
+}
+
 test "lines that cross a hang-up are either accepted and delivered, or refused" {
   with_office(["ann", "bob"], () => {
     connect("ann", "bob")

@@ -7,10 +7,10 @@ pub type Stage = dialing(caller: Name, callee: Name) | talking(first: Name, seco
 
 pub type Action = answer | reject | hang_up
 
-pub type Event = command(actor: Name, action: Action) | sign_out(name: Name)
+pub type Event = command(actor: Name, action: Action) | sign_out(name: Name) | timeout
 
 // Why a call changed.
-pub type Cause = dialed | answered | rejected | hung_up | gone
+pub type Cause = dialed | answered | rejected | hung_up | gone | no_answer
 
 pub fn Event.cause(self) -> Cause {
   match self {
@@ -18,6 +18,7 @@ pub fn Event.cause(self) -> Cause {
     :command(_, :reject) => :rejected
     :command(_, :hang_up) => :hung_up
     :sign_out(_) => :gone
+    :timeout => :no_answer
   }
 }
 
@@ -62,6 +63,11 @@ pub fn Stage.occupies(self, person: Name) -> Bool {
   }
 }
 
+// A wait that has a time limit. Its clock keeps running as long as the call has the same Timer.
+pub type Timer = ring(Name)
+
+pub fn Stage.timer(self) -> Timer? { :ring(try @rung()) }
+
 // ## Moving on
 
 pub fn dial(caller: Name, callee: Name) -> Stage {
@@ -73,6 +79,15 @@ pub fn Stage.after(self, event: Event) -> Stage {
   match event {
     :command(actor, action) => @after_command(actor, action)
     :sign_out(name) => if @people().has(name) { :ended } else { self }
+    :timeout => @unanswered()
+  }
+}
+
+// Where the call goes when nobody takes it.
+fn Stage.unanswered(self) -> Stage {
+  match self {
+    :dialing(_, _) => :ended
+    :talking(_, _) | :ended => self
   }
 }
 
@@ -80,7 +95,7 @@ fn Stage.after_command(self, actor: Name, action: Action) -> Stage {
   if not @people().has(actor) { fail Refusal.no_call }
   match (action, self) {
     (:answer, :dialing(caller, callee)) if actor == callee => :talking(caller, callee)
-    (:reject, _) if @rung() == actor => :ended
+    (:reject, _) if @rung() == actor => @unanswered()
     (:hang_up, _) if @occupies(actor) => :ended
     else => fail Refusal.not_now
   }
