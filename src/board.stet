@@ -18,11 +18,11 @@ data Extension {
 
 data Call { stage: Stage, deadline: MonotonicTime? }
 
-pub data Policy { ring_time: Duration }
+pub data Policy { fallback: Name, ring_time: Duration }
 
 fn Policy.time_for(self, timer: Timer) -> Duration {
   match timer {
-    :ring(_) => @ring_time
+    :ring(_) | :ring_back(_) => @ring_time
   }
 }
 
@@ -112,7 +112,7 @@ pub fn Board.dial(edit self, session: Session, callee: Name) {
   if not @extensions.has(callee) { fail Refusal.away }
   ringing = stage.dial(session.name, callee)
   @last_call_id += 1
-  @move_call(@last_call_id, ringing, :dialed)
+  @move_call(@last_call_id, ringing, :moved)
 }
 
 pub fn Board.act(edit self, session: Session, action: Action, chosen_id: Int?) {
@@ -120,7 +120,7 @@ pub fn Board.act(edit self, session: Session, action: Action, chosen_id: Int?) {
   call_id = chosen_id else @default_call(session, action) else fail Refusal.no_call
   call = @calls.get(call_id) else fail Refusal.no_call
   event = Event.command(session.name, action)
-  after = call.stage.after(event)
+  after = call.stage.after(event, @fallback())
   if after.occupies(session.name) and on_line is some(id) and id != call_id {
     fail Refusal.line_in_use
   }
@@ -152,7 +152,13 @@ fn Board.default_call(self, session: Session, action: Action) -> Int? {
   match action {
     :answer | :reject =>
       extension.call_ids.first_where(id => @calls.at(id).stage.rung() == session.name)
-    :hang_up => extension.latest_id
+    :resume => {
+      held_ids = extension.call_ids.filter(id => @calls.at(id).stage.is_held_by(session.name))
+      held_ids.first_where(id => extension.latest_id == id) else held_ids.first()
+    }
+
+    // If that call has just ended, these mustn't fall on some other caller who's on hold.
+    :hang_up | :hold => extension.latest_id
   }
 }
 
@@ -178,9 +184,16 @@ fn Board.arm_timer(edit self, call_id: Int, before: Call, after: Stage) -> Monot
 
 // ## Changing a call
 
+fn Board.fallback(self) -> Name? {
+  if @extensions.has(@policy.fallback) { @policy.fallback } else { none }
+}
+
 // Applies an event that isn't a command.
 fn Board.impose(edit self, call_id: Int, event: Event) {
-  after = @calls.at(call_id).stage.after(event) catch _ { panic("only a command can be refused") }
+  after = @calls.at(call_id).stage.after(event, @fallback()) catch _ {
+    panic("only a command can be refused")
+  }
+
   @move_call(call_id, after, event.cause())
 }
 

@@ -12,6 +12,7 @@ import ./talk
 
 data Options is cli.Cli {
   listen: net.Address,    // where extensions connect
+  fallback: Name,         // who gets a returning call if its sender has gone or doesn't answer
   ring_time: Wait = 30s,  // how long a phone rings
 }
 
@@ -26,7 +27,9 @@ fn main() {
     fail config.exit_error(2, "a name in TOKENS has to be 1 to 32 of a-z, 0-9, - and _")
   }
 
-  policy = Policy { ring_time: options.ring_time }
+  if not tokens.has(options.fallback) { fail config.exit_error(2, "--fallback isn't in TOKENS") }
+
+  policy = Policy { fallback: options.fallback, ring_time: options.ring_time }
   with live.Switchboard = live.share(Board(policy)) { listen(options.listen, tokens) }
 }
 

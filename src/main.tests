@@ -12,7 +12,8 @@ fn token(name: Str) -> Text { "the-secret-token-of-{name}" }
 // Starts the server, signs these extensions in, and runs `scenario`.
 fn with_office(names: [Str], scenario: fn()) {
   tokens = staff.map(name => "{name}:{token(name)}").join(",")
-  scenarios.run(main, settings: ["--listen", "127.0.0.1:8090", "TOKENS={tokens}"], () => {
+  settings: List<Text> = ["--listen", "127.0.0.1:8090", "--fallback", "desk", "TOKENS={tokens}"]
+  scenarios.run(main, settings: settings.map(word => word[..]), () => {
     for name in names { sign_in(name) }
     scenario()
   })
@@ -150,5 +151,40 @@ test "a reader who falls behind loses nothing, since further lines are refused" 
     expect send("ann", "SAY more") == ["ERR backlog"]
     expect receive("bob") == List.filled_by(accepted, i => "SAID 1 ann {i} {padding}")
     expect send("ann", "SAY more") == ["OK"]
+  })
+}
+
+// ## Hold
+
+test "a holder can take another call, which the held caller doesn't hear" {
+  with_office(["ann", "bob", "cy"], () => {
+    connect("ann", "bob")
+    expect send("bob", "HOLD") == ["HOLDING 1 ann", "OK"]
+    expect send("ann", "SAY hello?") == ["HELD 1 bob", "ERR not_connected"]
+    connect("cy", "bob")
+    expect send("bob", "SAY just for cy") == ["OK"]
+    expect send("bob", "RESUME") == ["ERR line_in_use"]
+    expect send("bob", "STATUS") == ["HOLDING 1 ann", "CONNECTED 2 cy", "OK"]
+
+    // Bob's hang-up crosses Cy's, and mustn't fall on Ann.
+    expect send("cy", "HANGUP") == ["SAID 2 bob just for cy", "ENDED 2 hung_up", "OK"]
+    expect send("bob", "HANGUP") == ["ENDED 2 hung_up", "ERR no_call"]
+    expect send("bob", "RESUME") == ["CONNECTED 1 ann", "OK"]
+    expect receive("ann") == ["CONNECTED 1 bob"]
+  })
+}
+
+test "when a holder disconnects, each of their held callers rings the fallback" {
+  with_office(["ann", "bob", "cy", "desk"], () => {
+    for caller in ["ann", "cy"] {
+      connect(caller, "bob")
+      _ = send("bob", "HOLD")
+    }
+
+    close("bob")
+    expect receive("desk") == ["RING 1 ann returned=hold", "RING 2 cy returned=hold"]
+    expect send("desk", "ANSWER 2") == ["CONNECTED 2 cy", "OK"]
+    wait(30s)
+    expect receive("ann") == ["HELD 1 bob", "WAITING 1 desk", "ENDED 1 no_answer"]
   })
 }

@@ -25,6 +25,8 @@ pub fn parse(line: [u8]) -> Command {
     "ANSWER" => :act(:answer, optional_call_id(rest))
     "REJECT" => :act(:reject, optional_call_id(rest))
     "HANGUP" => :act(:hang_up, optional_call_id(rest))
+    "HOLD" => :act(:hold, optional_call_id(rest))
+    "RESUME" => :act(:resume, optional_call_id(rest))
     "SAY" => :say(speech(rest))
     "STATUS" => bare(:status, rest)
     "WHO" => bare(:who, rest)

@@ -1,9 +1,11 @@
+fn Stage.then(self, event: Event) -> Stage { @after(event, "desk") }
+
 test "only the person who is rung can answer or reject" {
   ringing = dial("ann", "bob")
-  expect ringing.after(:command("bob", :answer)) == :talking("ann", "bob")
-  expect ringing.after(:command("bob", :reject)) == :ended
-  expect ringing.after(:command("ann", each(:answer, :reject))) fails :not_now
-  expect ringing.after(:command("cy", :answer)) fails :no_call
+  expect ringing.then(:command("bob", :answer)) == :talking("ann", "bob")
+  expect ringing.then(:command("bob", :reject)) == :ended
+  expect ringing.then(:command("ann", each(:answer, :reject))) fails :not_now
+  expect ringing.then(:command("cy", :answer)) fails :no_call
 }
 
 test "nobody can call themselves" { expect dial("ann", "ann") fails :same_call }
@@ -11,13 +13,34 @@ test "nobody can call themselves" { expect dial("ann", "ann") fails :same_call }
 test "a call ends when either person hangs up or signs out" {
   talking = Stage.talking("ann", "bob")
   name: Name = each("ann", "bob")
-  expect talking.after(:command(name, :hang_up)) == :ended
-  expect talking.after(:sign_out(name)) == :ended
-  expect talking.after(:sign_out("cy")) == talking
+  expect talking.then(:command(name, :hang_up)) == :ended
+  expect talking.then(:sign_out(name)) == :ended
+  expect talking.then(:sign_out("cy")) == talking
 }
 
 test "nobody listens until the call is answered" {
   expect dial("ann", "bob").listeners("ann") == []
   expect Stage.talking("ann", "bob").listeners("ann") == ["bob"]
   expect Stage.talking("ann", "bob").listeners("cy") == []
+}
+
+test "only the holder can take a caller off hold" {
+  held = Stage.talking("ann", "bob").then(:command("bob", :hold))
+  expect held == :held("ann", "bob")
+  expect held.then(:command("ann", each(:resume, :hold, :answer))) fails :not_now
+  expect held.then(:command("bob", :resume)) == :talking("ann", "bob")
+}
+
+test "a held caller rings the holder who hangs up, and then the fallback" {
+  back = Stage.held("ann", "bob").then(:command("bob", :hang_up))
+  expect back == :returning("ann", "bob", :hold)
+  at_desk = back.then(each(:timeout, :sign_out("bob"), :command("bob", :reject)))
+  expect at_desk == :returning("ann", "desk", :hold)
+  expect at_desk.then(each(:timeout, :sign_out("desk"), :command("desk", :reject))) == :ended
+}
+
+test "a held call ends if its holder goes and nobody can stand in" {
+  expect Stage.held("ann", "bob").after(:sign_out("bob"), none) == :ended
+  expect Stage.held("desk", "bob").then(:sign_out("bob")) == :ended
+  expect Stage.held("ann", "desk").then(:sign_out("desk")) == :ended
 }
