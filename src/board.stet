@@ -121,6 +121,7 @@ pub fn Board.act(edit self, session: Session, action: Action, chosen_id: Int?) {
   call = @calls.get(call_id) else fail Refusal.no_call
   event = Event.command(session.name, action)
   after = call.stage.after(event, @fallback())
+  if action.invitee() is some(name) and not @extensions.has(name) { fail Refusal.away }
   if after.occupies(session.name) and on_line is some(id) and id != call_id {
     fail Refusal.line_in_use
   }
@@ -128,11 +129,13 @@ pub fn Board.act(edit self, session: Session, action: Action, chosen_id: Int?) {
   @move_call(call_id, after, event.cause())
 }
 
-// A line goes to all of its listeners or to none of them.
-pub fn Board.say(edit self, session: Session, text: Str) {
+// A line goes to all of its listeners or to none of them. With `only_to`, it's refused unless that
+// person is the only listener, which protects a line that crosses a swap or a transfer.
+pub fn Board.say(edit self, session: Session, text: Str, only_to: Name?) {
   call_id = @call_on_line(session) else fail Refusal.not_connected
   listeners = @calls.at(call_id).stage.listeners(session.name)
   if listeners.is_empty() { fail Refusal.not_connected }
+  if only_to is some(name) and listeners != [name] { fail Refusal.not_private }
   if not listeners.all(name => @outboxes.has_room(@extensions.at(name).session_id)) {
     fail Refusal.backlog
   }
@@ -153,12 +156,12 @@ fn Board.default_call(self, session: Session, action: Action) -> Int? {
     :answer | :reject =>
       extension.call_ids.first_where(id => @calls.at(id).stage.rung() == session.name)
     :resume => {
-      held_ids = extension.call_ids.filter(id => @calls.at(id).stage.is_held_by(session.name))
+      held_ids = extension.call_ids.filter(id => @calls.at(id).stage.holder() == session.name)
       held_ids.first_where(id => extension.latest_id == id) else held_ids.first()
     }
 
     // If that call has just ended, these mustn't fall on some other caller who's on hold.
-    :hang_up | :hold => extension.latest_id
+    :hang_up | :hold | :consult(_) | :swap | :cancel => extension.latest_id
   }
 }
 

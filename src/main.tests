@@ -188,3 +188,57 @@ test "when a holder disconnects, each of their held callers rings the fallback" 
     expect receive("ann") == ["HELD 1 bob", "WAITING 1 desk", "ENDED 1 no_answer"]
   })
 }
+
+// ## Consulting
+
+// Ann calls Bob, who puts her on hold and gets Cy on the line.
+fn start_consultation() {
+  connect("ann", "bob")
+  expect send("bob", "CONSULT cy") == ["CALLING 1 cy holding=ann", "OK"]
+  expect send("cy", "ANSWER") == ["RING 1 bob for=consultation", "CONNECTED 1 bob", "OK"]
+  expect receive("bob") == ["CONNECTED 1 cy holding=ann"]
+  expect receive("ann") == ["HELD 1 bob"]
+}
+
+test "whoever is on hold hears nothing, on either side of a swap" {
+  with_office(["ann", "bob", "cy"], () => {
+    start_consultation()
+    expect send("bob", "SAY it's Ann again") == ["OK"]
+    expect send("cy", "SAY oh no") == ["SAID 1 bob it's Ann again", "OK"]
+    expect send("bob", "SWAP") == ["SAID 1 cy oh no", "CONNECTED 1 ann holding=cy", "OK"]
+    expect send("cy", "SAY say I'm out") == ["HELD 1 bob", "ERR not_connected"]
+    expect send("bob", "SAY Cy is out") == ["OK"]
+    expect send("bob", "CANCEL") == ["CONNECTED 1 ann", "OK"]
+    expect receive("ann") == ["CONNECTED 1 bob", "SAID 1 bob Cy is out"]
+    expect receive("cy") == ["ENDED 1 hung_up"]
+  })
+}
+
+test "a colleague who can't be reached leaves the caller on hold, and none the wiser" {
+  with_office(["ann", "bob", "cy"], () => {
+    connect("ann", "bob")
+    expect send("bob", "CONSULT dee") == ["ERR away"]
+    _ = send("bob", "CONSULT cy")
+    cause = each("rejected", "no_answer", "gone")
+    match cause {
+      "rejected" => _ = send("cy", "REJECT")
+      "gone" => close("cy")
+      else => wait(30s)
+    }
+
+    expect receive("bob") == ["UNANSWERED 1 cy {cause}", "HOLDING 1 ann"]
+    expect receive("ann") == ["HELD 1 bob"]
+  })
+}
+
+test "a private line that crosses the colleague's hang-up never reaches the caller" {
+  with_office(["ann", "bob", "cy"], () => {
+    start_consultation()
+    _ = send("bob", "SWAP")
+    _ = simulate(
+      only: [],
+      () => tasks.all(() => send("bob", "SWAP\nPRIVATE cy secret"), () => send("cy", "HANGUP")),
+    )
+    expect not receive("ann").any(line => line.contains("secret"))
+  })
+}

@@ -4,24 +4,31 @@ import ./name { Name }
 import ./stage { Cause, Origin, Stage }
 
 pub type Notice =
-  | calling(callee: Name)
+  | calling(callee: Name, holding: Name?)
   | ring(from: Name, purpose: Purpose)
-  | connected(others: List<Name>)
+  | connected(others: List<Name>, holding: Name?)
   | holding(caller: Name)
   | held(holder: Name)
   | waiting(for_whom: Name)
+  | unanswered(name: Name, cause: Cause)
   | ended(cause: Cause)
 
-pub type Purpose = direct | returned(Origin)
+pub type Purpose = direct | consultation | returned(Origin)
 
 // How the call looks to one person, or none if they have no part in it.
 pub fn view(stage: Stage, person: Name) -> Notice? {
   if not stage.people().has(person) { return none }
   match stage {
-    :dialing(caller, callee) if person == caller => :calling(callee)
+    :dialing(caller, callee) if person == caller => :calling(callee, none)
     :dialing(caller, _) => :ring(caller, :direct)
-    :talking(_, _) => :connected(stage.listeners(person))
+    :talking(_, _) => :connected(stage.listeners(person), none)
     :held(caller, holder) => if person == caller { :held(holder) } else { :holding(caller) }
+    :asking(caller, holder, _) | :consulting(caller, holder, _) if person == caller => :held(holder)
+    :asking(caller, holder, colleague) if person == holder => :calling(colleague, caller)
+    :asking(_, holder, _) => :ring(holder, :consultation)
+    :swapped(_, holder, colleague) if person == colleague => :held(holder)
+    :consulting(on_hold, holder, _) | :swapped(_, holder, on_hold) =>
+      :connected(stage.listeners(person), if person == holder { on_hold } else { none })
     :returning(caller, to, _) if person == caller => :waiting(to)
     :returning(caller, _, origin) => :ring(caller, :returned(origin))
     :ended => none
@@ -31,18 +38,37 @@ pub fn view(stage: Stage, person: Name) -> Notice? {
 pub fn for_change(before: Stage, after: Stage, cause: Cause, person: Name) -> List<Notice> {
   now = view(after, person)
   if now == view(before, person) { return [] }
-  [now else :ended(cause)]
+  update = now else return [:ended(cause)]
+  if failed_invitee(before, after, cause, person) is some(name) {
+    return [:unanswered(name, cause), update]
+  }
+
+  [update]
+}
+
+// Returns whom this person was trying to bring into the call, if they haven't come.
+fn failed_invitee(before: Stage, after: Stage, cause: Cause, person: Name) -> Name? {
+  :asking(_, inviter, invitee) = before else return none
+  has_failed = cause is :rejected | :no_answer | :gone and not after.people().has(invitee)
+  if has_failed and person == inviter { invitee } else { none }
 }
 
 pub fn Notice.line(self, call_id: Int) -> Text {
   match self {
-    :calling(callee) => "CALLING {call_id} {callee}"
+    :calling(callee, holding) => "CALLING {call_id} {callee}{option("holding", holding)}"
     :ring(from, :direct) => "RING {call_id} {from}"
+    :ring(from, :consultation) => "RING {call_id} {from} for=consultation"
     :ring(from, :returned(origin)) => "RING {call_id} {from} returned={origin.name}"
-    :connected(others) => "CONNECTED {call_id} {others.join(" ")}"
+    :connected(others, holding) =>
+      "CONNECTED {call_id} {others.join(" ")}{option("holding", holding)}"
     :holding(caller) => "HOLDING {call_id} {caller}"
     :held(holder) => "HELD {call_id} {holder}"
     :waiting(name) => "WAITING {call_id} {name}"
+    :unanswered(name, cause) => "UNANSWERED {call_id} {name} {cause.name}"
     :ended(cause) => "ENDED {call_id} {cause.name}"
   }
+}
+
+fn option(key: Str, value: Name?) -> Text {
+  if value is some(name) { " {key}={name}" } else { "" }
 }

@@ -6,7 +6,7 @@ import ./stage { Action }
 pub type Command =
   | dial(callee: Name)
   | act(action: Action, call_id: Int?)
-  | say(text: Text)
+  | say(text: Text, only_to: Name?)
   | status
   | who
   | quit
@@ -18,8 +18,7 @@ pub fn parse_hello(line: [u8]) -> Text? {
 }
 
 pub fn parse(line: [u8]) -> Command {
-  (verb, after_verb) = (line.utf8() else fail Refusal.bad_arguments).cut(' ')
-  rest = after_verb else ""
+  (verb, rest) = first_word(line.utf8() else fail Refusal.bad_arguments)
   match verb.upper_ascii() {
     "DIAL" => :dial(name_in(rest))
     "ANSWER" => :act(:answer, optional_call_id(rest))
@@ -27,12 +26,28 @@ pub fn parse(line: [u8]) -> Command {
     "HANGUP" => :act(:hang_up, optional_call_id(rest))
     "HOLD" => :act(:hold, optional_call_id(rest))
     "RESUME" => :act(:resume, optional_call_id(rest))
-    "SAY" => :say(speech(rest))
+    "CONSULT" => {
+      (name, call_id) = first_word(rest)
+      :act(:consult(name_in(name)), optional_call_id(call_id))
+    }
+    "SWAP" => :act(:swap, optional_call_id(rest))
+    "CANCEL" => :act(:cancel, optional_call_id(rest))
+    "SAY" => :say(speech(rest), none)
+    "PRIVATE" => {
+      (name, text) = first_word(rest)
+      :say(speech(text), name_in(name))
+    }
     "STATUS" => bare(:status, rest)
     "WHO" => bare(:who, rest)
     "QUIT" => bare(:quit, rest)
     else => fail Refusal.unknown_command
   }
+}
+
+// Returns the first word, and everything after the one space that follows it.
+fn first_word(text: Str) -> (Str, Str) {
+  (word, rest) = text.trim_start().cut(' ')
+  (word, rest else "")
 }
 
 fn bare(command: Command, rest: Str) -> Command {

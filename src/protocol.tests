@@ -5,7 +5,8 @@ test "a verb can be in any case, and a call's number is optional" {
 }
 
 test "what's said is kept exactly" {
-  expect parse("SAY  two  spaces, café ") == :say(" two  spaces, café ")
+  expect parse("SAY  two  spaces, café ") == :say(" two  spaces, café ", none)
+  expect parse("PRIVATE cy  so ") == :say(" so ", "cy")
 }
 
 test "bad arguments are refused" {

@@ -10,4 +10,5 @@ pub type Refusal =
   | away           // That extension isn't signed in.
   | line_in_use    // You're on another call.
   | not_connected  // Nobody would receive the line.
+  | not_private    // Someone other than the person you named would receive the line.
   | backlog        // Someone who would receive the line is too far behind with their reading.

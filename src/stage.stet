@@ -9,13 +9,21 @@ pub type Stage =
   | dialing(caller: Name, callee: Name)
   | talking(first: Name, second: Name)
   | held(caller: Name, holder: Name)
-  | returning(caller: Name, to: Name, origin: Origin)  // ringing its sender, or the fallback
+  | asking(caller: Name, holder: Name, colleague: Name)      // held, while the colleague is rung
+  | consulting(caller: Name, holder: Name, colleague: Name)  // held, while the others talk
+  | swapped(caller: Name, holder: Name, colleague: Name)     // consulting, with the colleague held
+  | returning(caller: Name, to: Name, origin: Origin)        // ringing its sender, or the fallback
   | ended
 
 // Where a returning call has come back from.
 pub type Origin = hold
 
-pub type Action = answer | reject | hang_up | hold | resume
+pub type Action = answer | reject | hang_up | hold | resume | consult(Name) | swap | cancel
+
+// The person whom an action brings into the call.
+pub fn Action.invitee(self) -> Name? {
+  if self is :consult(name) { name } else { none }
+}
 
 pub type Event = command(actor: Name, action: Action) | sign_out(name: Name) | timeout
 
@@ -26,8 +34,8 @@ pub fn Event.cause(self) -> Cause {
   match self {
     :command(_, :answer) => :answered
     :command(_, :reject) => :rejected
-    :command(_, :hang_up) => :hung_up
-    :command(_, :hold | :resume) => :moved
+    :command(_, :hang_up | :cancel) => :hung_up
+    :command(_, :hold | :resume | :consult(_) | :swap) => :moved
     :sign_out(_) => :gone
     :timeout => :no_answer
   }
@@ -39,6 +47,7 @@ pub fn Event.cause(self) -> Cause {
 pub fn Stage.people(self) -> List<Name> {
   match self {
     :dialing(a, b) | :talking(a, b) | :held(a, b) | :returning(a, b, _) => [a, b]
+    :asking(a, b, c) | :consulting(a, b, c) | :swapped(a, b, c) => [a, b, c]
     :ended => []
   }
 }
@@ -46,8 +55,8 @@ pub fn Stage.people(self) -> List<Name> {
 // The people who are connected to each other.
 fn Stage.speakers(self) -> List<Name> {
   match self {
-    :talking(a, b) => [a, b]
-    :dialing(_, _) | :held(_, _) | :returning(_, _, _) | :ended => []
+    :talking(a, b) | :consulting(_, a, b) | :swapped(a, b, _) => [a, b]
+    :dialing(_, _) | :held(_, _) | :asking(_, _, _) | :returning(_, _, _) | :ended => []
   }
 }
 
@@ -60,13 +69,17 @@ pub fn Stage.listeners(self, speaker: Name) -> List<Name> {
 // Whose phone is ringing.
 pub fn Stage.rung(self) -> Name? {
   match self {
-    :dialing(_, name) | :returning(_, name, _) => name
-    :talking(_, _) | :held(_, _) | :ended => none
+    :dialing(_, name) | :asking(_, _, name) | :returning(_, name, _) => name
+    :talking(_, _) | :held(_, _) | :consulting(_, _, _) | :swapped(_, _, _) | :ended => none
   }
 }
 
-pub fn Stage.is_held_by(self, person: Name) -> Bool {
-  self is :held(_, holder) and holder == person
+// Who has put someone on hold.
+pub fn Stage.holder(self) -> Name? {
+  match self {
+    :held(_, name) | :asking(_, name, _) | :consulting(_, name, _) | :swapped(_, name, _) => name
+    :dialing(_, _) | :talking(_, _) | :returning(_, _, _) | :ended => none
+  }
 }
 
 // Whether this call takes up the person's line, so that they can't be on another. Holding a call
@@ -74,7 +87,8 @@ pub fn Stage.is_held_by(self, person: Name) -> Bool {
 pub fn Stage.occupies(self, person: Name) -> Bool {
   match self {
     :dialing(caller, _) | :held(caller, _) | :returning(caller, _, _) => person == caller
-    :talking(_, _) => @people().has(person)
+    :asking(caller, holder, _) => person == caller or person == holder
+    :talking(_, _) | :consulting(_, _, _) | :swapped(_, _, _) => @people().has(person)
     :ended => false
   }
 }
@@ -84,9 +98,9 @@ pub type Timer = ring(Name) | ring_back(Name)
 
 pub fn Stage.timer(self) -> Timer? {
   match self {
-    :dialing(_, name) => :ring(name)
+    :dialing(_, name) | :asking(_, _, name) => :ring(name)
     :returning(_, name, _) => :ring_back(name)
-    :talking(_, _) | :held(_, _) | :ended => none
+    :talking(_, _) | :held(_, _) | :consulting(_, _, _) | :swapped(_, _, _) | :ended => none
   }
 }
 
@@ -108,28 +122,86 @@ pub fn Stage.after(self, event: Event, fallback: Name?) -> Stage {
 
 fn Stage.after_command(self, actor: Name, action: Action, fallback: Name?) -> Stage {
   if not @people().has(actor) { fail Refusal.no_call }
+  if action.invitee() is some(name) and @people().has(name) { fail Refusal.same_call }
+  next = if @rung() == actor {
+    @after_rung_person(action, fallback)
+  } else if @holder() == actor {
+    @after_holder(action)
+  } else if action is :hang_up and @occupies(actor) {
+    @without(actor, fallback)
+  } else if self is :talking(a, b) {
+    after_talker(actor, if actor == a { b } else { a }, action)
+  } else {
+    none
+  }
+
+  next else fail Refusal.not_now
+}
+
+// Each of the next three says what one role may do, and returns none for anything else.
+
+fn Stage.after_rung_person(self, action: Action, fallback: Name?) -> Stage? {
   match (action, self) {
-    (:answer, :dialing(caller, rung) | :returning(caller, rung, _)) if actor == rung =>
-      :talking(caller, actor)
-    (:reject, _) if @rung() == actor => @unanswered(fallback)
-
-    // Hanging up never cuts off someone who's on hold. They ring back.
-    (:hang_up, :held(caller, holder)) if actor == holder => :returning(caller, actor, :hold)
-    (:hang_up, _) if @occupies(actor) => @without(actor, fallback)
-
-    (:hold, :talking(a, b)) => :held(other_of(a, b, actor), actor)
-    (:resume, :held(caller, holder)) if actor == holder => :talking(caller, actor)
-    else => fail Refusal.not_now
+    (:answer, :dialing(caller, rung) | :returning(caller, rung, _)) => :talking(caller, rung)
+    (:answer, :asking(caller, holder, colleague)) => :consulting(caller, holder, colleague)
+    (:reject, _) => @unanswered(fallback)
+    else => none
   }
 }
 
-// Where the call goes when one of its people has left it.
+fn after_talker(actor: Name, other: Name, action: Action) -> Stage? {
+  match action {
+    :hold => :held(other, actor)
+    :consult(colleague) => :asking(other, actor, colleague)
+    else => none
+  }
+}
+
+fn Stage.after_holder(self, action: Action) -> Stage? {
+  match self {
+    :held(caller, holder) => match action {
+      :resume => :talking(caller, holder)
+      :consult(colleague) => :asking(caller, holder, colleague)
+      :hang_up => :returning(caller, holder, :hold)
+      else => none
+    }
+    :asking(caller, holder, _) => match action {
+      :cancel => :talking(caller, holder)
+      :hang_up => :returning(caller, holder, :hold)
+      else => none
+    }
+    :consulting(caller, holder, colleague) => match action {
+      :swap => :swapped(caller, holder, colleague)
+      :cancel => :talking(caller, holder)
+      :hang_up => :returning(caller, holder, :hold)
+      else => none
+    }
+    :swapped(caller, holder, colleague) => match action {
+      :swap => :consulting(caller, holder, colleague)
+      :cancel => :talking(caller, holder)
+      :hang_up => :returning(colleague, holder, :hold)
+      else => none
+    }
+    else => none
+  }
+}
+
+// Where the call goes when one of its people has left it. This never connects anyone: a holder may
+// be halfway through a private line when their colleague leaves.
 fn Stage.without(self, leaver: Name, fallback: Name?) -> Stage {
   match self {
     :dialing(_, _) | :talking(_, _) | :ended => :ended
     :held(caller, _) | :returning(caller, _, _) if leaver == caller => :ended
     :held(caller, _) => to_fallback(caller, leaver, :hold, fallback)
     :returning(_, _, _) => @unanswered(fallback)
+
+    :asking(caller, holder, _) | :consulting(caller, holder, _) | :swapped(caller, holder, _)
+      if leaver == holder => to_fallback(caller, leaver, :hold, fallback)
+    :asking(caller, holder, colleague) if leaver == caller => :dialing(holder, colleague)
+    :consulting(caller, holder, colleague) if leaver == caller => :talking(holder, colleague)
+    :swapped(caller, holder, colleague) if leaver == caller => :held(colleague, holder)
+    :asking(caller, holder, _) | :consulting(caller, holder, _) => :held(caller, holder)
+    :swapped(caller, holder, _) => :talking(caller, holder)
   }
 }
 
@@ -137,8 +209,9 @@ fn Stage.without(self, leaver: Name, fallback: Name?) -> Stage {
 fn Stage.unanswered(self, fallback: Name?) -> Stage {
   match self {
     :dialing(_, _) => :ended
+    :asking(caller, holder, _) => :held(caller, holder)
     :returning(caller, to, origin) => to_fallback(caller, to, origin, fallback)
-    :talking(_, _) | :held(_, _) | :ended => self
+    :talking(_, _) | :held(_, _) | :consulting(_, _, _) | :swapped(_, _, _) | :ended => self
   }
 }
 
@@ -149,8 +222,4 @@ fn to_fallback(caller: Name, in_place_of: Name, origin: Origin, fallback: Name?)
 // The fallback can't stand in for itself, or look after its own call.
 fn stand_in(caller: Name, in_place_of: Name, fallback: Name?) -> Name? {
   if fallback == caller or fallback == in_place_of { none } else { fallback }
-}
-
-fn other_of(a: Name, b: Name, person: Name) -> Name {
-  if person == a { b } else { a }
 }

@@ -44,3 +44,32 @@ test "a held call ends if its holder goes and nobody can stand in" {
   expect Stage.held("desk", "bob").then(:sign_out("bob")) == :ended
   expect Stage.held("ann", "desk").then(:sign_out("desk")) == :ended
 }
+
+test "only the holder directs a consultation" {
+  consultation: Stage = each(:consulting("ann", "bob", "cy"), :swapped("ann", "bob", "cy"))
+  action: Action = each(:swap, :cancel, :hold, :resume, :consult("dee"))
+  expect consultation.then(:command(each("ann", "cy"), action)) fails :not_now
+}
+
+test "nobody in a call can be consulted about it" {
+  expect Stage.talking("ann", "bob")
+    .then(:command("bob", :consult(each("ann", "bob")))) fails :same_call
+}
+
+test "a caller stays on hold when the colleague leaves" {
+  consultation: Stage = each(:asking("ann", "bob", "cy"), :consulting("ann", "bob", "cy"))
+  expect consultation.then(:sign_out("cy")) == :held("ann", "bob")
+}
+
+test "the others carry on when the caller hangs up" {
+  hang_up = Event.command("ann", :hang_up)
+  expect Stage.asking("ann", "bob", "cy").then(hang_up) == :dialing("bob", "cy")
+  expect Stage.consulting("ann", "bob", "cy").then(hang_up) == :talking("bob", "cy")
+  expect Stage.swapped("ann", "bob", "cy").then(hang_up) == :held("cy", "bob")
+}
+
+test "after a swap, it's the colleague who rings back, but the caller who goes to the fallback" {
+  swapped = Stage.swapped("ann", "bob", "cy")
+  expect swapped.then(:command("bob", :hang_up)) == :returning("cy", "bob", :hold)
+  expect swapped.then(:sign_out("bob")) == :returning("ann", "desk", :hold)
+}

@@ -93,7 +93,7 @@ fn run(session: Session, command: Command) -> Text {
   match command {
     :dial(callee) => live.change(board => board.dial(session, callee))
     :act(action, call_id) => live.change(board => board.act(session, action, call_id))
-    :say(text) => live.change(board => board.say(session, text))
+    :say(text, only_to) => live.change(board => board.say(session, text, only_to))
     :quit => live.change(board => board.quit(session))
     :status => return listing(live.read(board => board.status(session)))
     :who => return listing(live.read(board => board.signed_in(session)).map(name => "HERE {name}"))
