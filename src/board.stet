@@ -161,7 +161,7 @@ fn Board.default_call(self, session: Session, action: Action) -> Int? {
     }
 
     // If that call has just ended, these mustn't fall on some other caller who's on hold.
-    :hang_up | :hold | :consult(_) | :swap | :cancel => extension.latest_id
+    :hang_up | :hold | :consult(_) | :swap | :cancel | :merge => extension.latest_id
   }
 }
 

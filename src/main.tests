@@ -242,3 +242,33 @@ test "a private line that crosses the colleague's hang-up never reaches the call
     expect not receive("ann").any(line => line.contains("secret"))
   })
 }
+
+test "a merge joins all three, from that line on" {
+  with_office(["ann", "bob", "cy"], () => {
+    start_consultation()
+    expect send("bob", "SAY before\nMERGE\nSAY after") == ["OK", "CONNECTED 1 ann cy", "OK", "OK"]
+    expect receive("ann") == ["CONNECTED 1 bob cy", "SAID 1 bob after"]
+    expect send("cy", "PRIVATE bob psst")
+      == ["SAID 1 bob before", "CONNECTED 1 ann bob", "SAID 1 bob after", "ERR not_private"]
+  })
+}
+
+test "when three talk at once, each hears the other two once and in order" {
+  with_office(["ann", "bob", "cy"], () => {
+    start_consultation()
+    _ = send("bob", "MERGE")
+    names = ["ann", "bob", "cy"]
+    heard = simulate(only: [], () => tasks.map(names, name => send(name, "SAY 1\nSAY 2")))
+    for at, name in names {
+      for speaker in names {
+        expected: List<Text> = if speaker == name {
+          []
+        } else {
+          ["SAID 1 {speaker} 1", "SAID 1 {speaker} 2"]
+        }
+
+        expect heard[at].filter(line => line.starts_with("SAID 1 {speaker}")) == expected
+      }
+    }
+  })
+}

@@ -21,7 +21,7 @@ pub fn view(stage: Stage, person: Name) -> Notice? {
   match stage {
     :dialing(caller, callee) if person == caller => :calling(callee, none)
     :dialing(caller, _) => :ring(caller, :direct)
-    :talking(_, _) => :connected(stage.listeners(person), none)
+    :talking(_, _) | :conference(_, _, _) => :connected(stage.listeners(person), none)
     :held(caller, holder) => if person == caller { :held(holder) } else { :holding(caller) }
     :asking(caller, holder, _) | :consulting(caller, holder, _) if person == caller => :held(holder)
     :asking(caller, holder, colleague) if person == holder => :calling(colleague, caller)

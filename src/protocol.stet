@@ -32,6 +32,7 @@ pub fn parse(line: [u8]) -> Command {
     }
     "SWAP" => :act(:swap, optional_call_id(rest))
     "CANCEL" => :act(:cancel, optional_call_id(rest))
+    "MERGE" => :act(:merge, optional_call_id(rest))
     "SAY" => :say(speech(rest), none)
     "PRIVATE" => {
       (name, text) = first_word(rest)

@@ -12,13 +12,14 @@ pub type Stage =
   | asking(caller: Name, holder: Name, colleague: Name)      // held, while the colleague is rung
   | consulting(caller: Name, holder: Name, colleague: Name)  // held, while the others talk
   | swapped(caller: Name, holder: Name, colleague: Name)     // consulting, with the colleague held
-  | returning(caller: Name, to: Name, origin: Origin)        // ringing its sender, or the fallback
+  | conference(first: Name, second: Name, third: Name)
+  | returning(caller: Name, to: Name, origin: Origin)  // ringing its sender, or the fallback
   | ended
 
 // Where a returning call has come back from.
 pub type Origin = hold
 
-pub type Action = answer | reject | hang_up | hold | resume | consult(Name) | swap | cancel
+pub type Action = answer | reject | hang_up | hold | resume | consult(Name) | swap | cancel | merge
 
 // The person whom an action brings into the call.
 pub fn Action.invitee(self) -> Name? {
@@ -35,7 +36,7 @@ pub fn Event.cause(self) -> Cause {
     :command(_, :answer) => :answered
     :command(_, :reject) => :rejected
     :command(_, :hang_up | :cancel) => :hung_up
-    :command(_, :hold | :resume | :consult(_) | :swap) => :moved
+    :command(_, :hold | :resume | :consult(_) | :swap | :merge) => :moved
     :sign_out(_) => :gone
     :timeout => :no_answer
   }
@@ -47,7 +48,7 @@ pub fn Event.cause(self) -> Cause {
 pub fn Stage.people(self) -> List<Name> {
   match self {
     :dialing(a, b) | :talking(a, b) | :held(a, b) | :returning(a, b, _) => [a, b]
-    :asking(a, b, c) | :consulting(a, b, c) | :swapped(a, b, c) => [a, b, c]
+    :asking(a, b, c) | :consulting(a, b, c) | :swapped(a, b, c) | :conference(a, b, c) => [a, b, c]
     :ended => []
   }
 }
@@ -56,6 +57,7 @@ pub fn Stage.people(self) -> List<Name> {
 fn Stage.speakers(self) -> List<Name> {
   match self {
     :talking(a, b) | :consulting(_, a, b) | :swapped(a, b, _) => [a, b]
+    :conference(a, b, c) => [a, b, c]
     :dialing(_, _) | :held(_, _) | :asking(_, _, _) | :returning(_, _, _) | :ended => []
   }
 }
@@ -70,7 +72,7 @@ pub fn Stage.listeners(self, speaker: Name) -> List<Name> {
 pub fn Stage.rung(self) -> Name? {
   match self {
     :dialing(_, name) | :asking(_, _, name) | :returning(_, name, _) => name
-    :talking(_, _) | :held(_, _) | :consulting(_, _, _) | :swapped(_, _, _) | :ended => none
+    else => none
   }
 }
 
@@ -78,7 +80,7 @@ pub fn Stage.rung(self) -> Name? {
 pub fn Stage.holder(self) -> Name? {
   match self {
     :held(_, name) | :asking(_, name, _) | :consulting(_, name, _) | :swapped(_, name, _) => name
-    :dialing(_, _) | :talking(_, _) | :returning(_, _, _) | :ended => none
+    else => none
   }
 }
 
@@ -88,7 +90,8 @@ pub fn Stage.occupies(self, person: Name) -> Bool {
   match self {
     :dialing(caller, _) | :held(caller, _) | :returning(caller, _, _) => person == caller
     :asking(caller, holder, _) => person == caller or person == holder
-    :talking(_, _) | :consulting(_, _, _) | :swapped(_, _, _) => @people().has(person)
+    :talking(_, _) | :consulting(_, _, _) | :swapped(_, _, _) | :conference(_, _, _) =>
+      @people().has(person)
     :ended => false
   }
 }
@@ -100,7 +103,12 @@ pub fn Stage.timer(self) -> Timer? {
   match self {
     :dialing(_, name) | :asking(_, _, name) => :ring(name)
     :returning(_, name, _) => :ring_back(name)
-    :talking(_, _) | :held(_, _) | :consulting(_, _, _) | :swapped(_, _, _) | :ended => none
+    :talking(_, _)
+      | :held(_, _)
+      | :consulting(_, _, _)
+      | :swapped(_, _, _)
+      | :conference(_, _, _)
+      | :ended => none
   }
 }
 
@@ -172,12 +180,14 @@ fn Stage.after_holder(self, action: Action) -> Stage? {
     }
     :consulting(caller, holder, colleague) => match action {
       :swap => :swapped(caller, holder, colleague)
+      :merge => :conference(caller, holder, colleague)
       :cancel => :talking(caller, holder)
       :hang_up => :returning(caller, holder, :hold)
       else => none
     }
     :swapped(caller, holder, colleague) => match action {
       :swap => :consulting(caller, holder, colleague)
+      :merge => :conference(caller, holder, colleague)
       :cancel => :talking(caller, holder)
       :hang_up => :returning(colleague, holder, :hold)
       else => none
@@ -194,6 +204,8 @@ fn Stage.without(self, leaver: Name, fallback: Name?) -> Stage {
     :held(caller, _) | :returning(caller, _, _) if leaver == caller => :ended
     :held(caller, _) => to_fallback(caller, leaver, :hold, fallback)
     :returning(_, _, _) => @unanswered(fallback)
+    :conference(a, b, c) if leaver == a => :talking(b, c)
+    :conference(a, b, c) => :talking(a, if leaver == b { c } else { b })
 
     :asking(caller, holder, _) | :consulting(caller, holder, _) | :swapped(caller, holder, _)
       if leaver == holder => to_fallback(caller, leaver, :hold, fallback)
@@ -211,7 +223,7 @@ fn Stage.unanswered(self, fallback: Name?) -> Stage {
     :dialing(_, _) => :ended
     :asking(caller, holder, _) => :held(caller, holder)
     :returning(caller, to, origin) => to_fallback(caller, to, origin, fallback)
-    :talking(_, _) | :held(_, _) | :consulting(_, _, _) | :swapped(_, _, _) | :ended => self
+    else => self
   }
 }
 

@@ -47,7 +47,7 @@ test "a held call ends if its holder goes and nobody can stand in" {
 
 test "only the holder directs a consultation" {
   consultation: Stage = each(:consulting("ann", "bob", "cy"), :swapped("ann", "bob", "cy"))
-  action: Action = each(:swap, :cancel, :hold, :resume, :consult("dee"))
+  action: Action = each(:swap, :cancel, :merge, :hold, :resume, :consult("dee"))
   expect consultation.then(:command(each("ann", "cy"), action)) fails :not_now
 }
 
@@ -72,4 +72,11 @@ test "after a swap, it's the colleague who rings back, but the caller who goes t
   swapped = Stage.swapped("ann", "bob", "cy")
   expect swapped.then(:command("bob", :hang_up)) == :returning("cy", "bob", :hold)
   expect swapped.then(:sign_out("bob")) == :returning("ann", "desk", :hold)
+}
+
+test "when one of three leaves, the other two stay connected" {
+  conference = Stage.conference("ann", "bob", "cy")
+  expect conference.then(:command("ann", :hang_up)) == :talking("bob", "cy")
+  expect conference.then(:command("bob", :hang_up)) == :talking("ann", "cy")
+  expect conference.then(:sign_out("cy")) == :talking("ann", "bob")
 }
