@@ -161,7 +161,8 @@ fn Board.default_call(self, session: Session, action: Action) -> Int? {
     }
 
     // If that call has just ended, these mustn't fall on some other caller who's on hold.
-    :hang_up | :hold | :consult(_) | :swap | :cancel | :merge => extension.latest_id
+    :hang_up | :hold | :consult(_) | :swap | :cancel | :merge | :hand_over | :transfer(_) =>
+      extension.latest_id
   }
 }
 

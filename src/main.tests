@@ -272,3 +272,52 @@ test "when three talk at once, each hears the other two once and in order" {
     }
   })
 }
+
+// ## Transfers
+
+test "a caller is handed over after a consultation" {
+  with_office(["ann", "bob", "cy"], () => {
+    start_consultation()
+    expect send("bob", "HANDOVER") == ["ENDED 1 transferred", "OK"]
+    expect send("ann", "SAY hello") == ["CONNECTED 1 cy", "OK"]
+    expect receive("cy") == ["CONNECTED 1 ann", "SAID 1 ann hello"]
+    expect send("bob", "SAY me too") == ["ERR not_connected"]
+  })
+}
+
+test "an unanswered transfer rings its sender, and then the fallback" {
+  with_office(["ann", "bob", "cy", "desk"], () => {
+    connect("ann", "bob")
+    expect send("bob", "TRANSFER cy") == ["TRANSFERRING 1 ann to=cy", "OK"]
+    wait(30s)
+    expect receive("cy") == ["RING 1 ann for=transfer by=bob", "ENDED 1 no_answer"]
+    expect receive("bob") == ["UNANSWERED 1 cy no_answer", "RING 1 ann returned=transfer"]
+    wait(30s)
+    expect send("desk", "ANSWER") == ["RING 1 ann returned=transfer", "CONNECTED 1 ann", "OK"]
+    expect receive("ann") == ["WAITING 1 cy", "WAITING 1 bob", "WAITING 1 desk", "CONNECTED 1 desk"]
+  })
+}
+
+test "when a holder and a colleague both leave at once, the caller rings the fallback" {
+  with_office(["ann", "bob", "cy", "desk"], () => {
+    start_consultation()
+    (at_bob, at_cy) = (each("QUIT", "HANGUP\nQUIT"), each("HANGUP", "QUIT"))
+    _ = simulate(only: [], () => tasks.all(() => send("bob", at_bob), () => send("cy", at_cy)))
+    expect receive("ann").last() == "WAITING 1 desk"
+    expect receive("desk") == ["RING 1 ann returned=hold"]
+  })
+}
+
+test "a handover that crosses the colleague's hang-up never strands the caller" {
+  with_office(["ann", "bob", "cy"], () => {
+    start_consultation()
+    (at_bob, _) =
+      simulate(only: [], () => tasks.all(() => send("bob", "HANDOVER"), () => send("cy", "HANGUP")))
+    if at_bob.last() == "OK" {
+      expect receive("ann") == ["CONNECTED 1 cy", "ENDED 1 hung_up"]
+    } else {
+      expect at_bob == ["HOLDING 1 ann", "ERR not_now"]
+      expect send("ann", "STATUS") == ["HELD 1 bob", "OK"]
+    }
+  })
+}

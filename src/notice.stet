@@ -10,10 +10,11 @@ pub type Notice =
   | holding(caller: Name)
   | held(holder: Name)
   | waiting(for_whom: Name)
+  | transferring(caller: Name, target: Name)
   | unanswered(name: Name, cause: Cause)
   | ended(cause: Cause)
 
-pub type Purpose = direct | consultation | returned(Origin)
+pub type Purpose = direct | consultation | transfer(sender: Name?) | returned(Origin)
 
 // How the call looks to one person, or none if they have no part in it.
 pub fn view(stage: Stage, person: Name) -> Notice? {
@@ -29,7 +30,9 @@ pub fn view(stage: Stage, person: Name) -> Notice? {
     :swapped(_, holder, colleague) if person == colleague => :held(holder)
     :consulting(on_hold, holder, _) | :swapped(_, holder, on_hold) =>
       :connected(stage.listeners(person), if person == holder { on_hold } else { none })
-    :returning(caller, to, _) if person == caller => :waiting(to)
+    :transferring(caller, to, _) | :returning(caller, to, _) if person == caller => :waiting(to)
+    :transferring(caller, target, sender) if person == target => :ring(caller, :transfer(sender))
+    :transferring(caller, target, _) => :transferring(caller, target)
     :returning(caller, _, origin) => :ring(caller, :returned(origin))
     :ended => none
   }
@@ -48,7 +51,12 @@ pub fn for_change(before: Stage, after: Stage, cause: Cause, person: Name) -> Li
 
 // Returns whom this person was trying to bring into the call, if they haven't come.
 fn failed_invitee(before: Stage, after: Stage, cause: Cause, person: Name) -> Name? {
-  :asking(_, inviter, invitee) = before else return none
+  (inviter, invitee) = match before {
+    :asking(_, holder, colleague) => (holder, colleague)
+    :transferring(_, target, some(sender)) => (sender, target)
+    else => return none
+  }
+
   has_failed = cause is :rejected | :no_answer | :gone and not after.people().has(invitee)
   if has_failed and person == inviter { invitee } else { none }
 }
@@ -58,12 +66,14 @@ pub fn Notice.line(self, call_id: Int) -> Text {
     :calling(callee, holding) => "CALLING {call_id} {callee}{option("holding", holding)}"
     :ring(from, :direct) => "RING {call_id} {from}"
     :ring(from, :consultation) => "RING {call_id} {from} for=consultation"
+    :ring(from, :transfer(sender)) => "RING {call_id} {from} for=transfer{option("by", sender)}"
     :ring(from, :returned(origin)) => "RING {call_id} {from} returned={origin.name}"
     :connected(others, holding) =>
       "CONNECTED {call_id} {others.join(" ")}{option("holding", holding)}"
     :holding(caller) => "HOLDING {call_id} {caller}"
     :held(holder) => "HELD {call_id} {holder}"
     :waiting(name) => "WAITING {call_id} {name}"
+    :transferring(caller, target) => "TRANSFERRING {call_id} {caller} to={target}"
     :unanswered(name, cause) => "UNANSWERED {call_id} {name} {cause.name}"
     :ended(cause) => "ENDED {call_id} {cause.name}"
   }

@@ -33,6 +33,11 @@ pub fn parse(line: [u8]) -> Command {
     "SWAP" => :act(:swap, optional_call_id(rest))
     "CANCEL" => :act(:cancel, optional_call_id(rest))
     "MERGE" => :act(:merge, optional_call_id(rest))
+    "HANDOVER" => :act(:hand_over, optional_call_id(rest))
+    "TRANSFER" => {
+      (name, call_id) = first_word(rest)
+      :act(:transfer(name_in(name)), optional_call_id(call_id))
+    }
     "SAY" => :say(speech(rest), none)
     "PRIVATE" => {
       (name, text) = first_word(rest)

@@ -13,23 +13,35 @@ pub type Stage =
   | consulting(caller: Name, holder: Name, colleague: Name)  // held, while the others talk
   | swapped(caller: Name, holder: Name, colleague: Name)     // consulting, with the colleague held
   | conference(first: Name, second: Name, third: Name)
-  | returning(caller: Name, to: Name, origin: Origin)  // ringing its sender, or the fallback
+  | transferring(caller: Name, target: Name, sender: Name?)  // The sender may have gone.
+  | returning(caller: Name, to: Name, origin: Origin)        // ringing its sender, or the fallback
   | ended
 
 // Where a returning call has come back from.
-pub type Origin = hold
+pub type Origin = hold | transfer
 
-pub type Action = answer | reject | hang_up | hold | resume | consult(Name) | swap | cancel | merge
+pub type Action =
+  | answer
+  | reject
+  | hang_up
+  | hold
+  | resume
+  | consult(Name)
+  | swap
+  | cancel
+  | merge
+  | hand_over
+  | transfer(Name)
 
 // The person whom an action brings into the call.
 pub fn Action.invitee(self) -> Name? {
-  if self is :consult(name) { name } else { none }
+  if self is :consult(name) | :transfer(name) { name } else { none }
 }
 
 pub type Event = command(actor: Name, action: Action) | sign_out(name: Name) | timeout
 
 // Why a call changed. It's `moved` for a command that just does what it says.
-pub type Cause = moved | answered | rejected | hung_up | gone | no_answer
+pub type Cause = moved | answered | transferred | rejected | hung_up | gone | no_answer
 
 pub fn Event.cause(self) -> Cause {
   match self {
@@ -37,6 +49,7 @@ pub fn Event.cause(self) -> Cause {
     :command(_, :reject) => :rejected
     :command(_, :hang_up | :cancel) => :hung_up
     :command(_, :hold | :resume | :consult(_) | :swap | :merge) => :moved
+    :command(_, :hand_over | :transfer(_)) => :transferred
     :sign_out(_) => :gone
     :timeout => :no_answer
   }
@@ -49,6 +62,8 @@ pub fn Stage.people(self) -> List<Name> {
   match self {
     :dialing(a, b) | :talking(a, b) | :held(a, b) | :returning(a, b, _) => [a, b]
     :asking(a, b, c) | :consulting(a, b, c) | :swapped(a, b, c) | :conference(a, b, c) => [a, b, c]
+    :transferring(a, b, some(c)) => [a, b, c]
+    :transferring(a, b, none) => [a, b]
     :ended => []
   }
 }
@@ -58,7 +73,7 @@ fn Stage.speakers(self) -> List<Name> {
   match self {
     :talking(a, b) | :consulting(_, a, b) | :swapped(a, b, _) => [a, b]
     :conference(a, b, c) => [a, b, c]
-    :dialing(_, _) | :held(_, _) | :asking(_, _, _) | :returning(_, _, _) | :ended => []
+    else => []
   }
 }
 
@@ -71,7 +86,8 @@ pub fn Stage.listeners(self, speaker: Name) -> List<Name> {
 // Whose phone is ringing.
 pub fn Stage.rung(self) -> Name? {
   match self {
-    :dialing(_, name) | :asking(_, _, name) | :returning(_, name, _) => name
+    :dialing(_, name) | :asking(_, _, name) | :transferring(_, name, _) | :returning(_, name, _) =>
+      name
     else => none
   }
 }
@@ -88,7 +104,10 @@ pub fn Stage.holder(self) -> Name? {
 // doesn't, and nor does being rung.
 pub fn Stage.occupies(self, person: Name) -> Bool {
   match self {
-    :dialing(caller, _) | :held(caller, _) | :returning(caller, _, _) => person == caller
+    :dialing(caller, _)
+      | :held(caller, _)
+      | :transferring(caller, _, _)
+      | :returning(caller, _, _) => person == caller
     :asking(caller, holder, _) => person == caller or person == holder
     :talking(_, _) | :consulting(_, _, _) | :swapped(_, _, _) | :conference(_, _, _) =>
       @people().has(person)
@@ -101,7 +120,7 @@ pub type Timer = ring(Name) | ring_back(Name)
 
 pub fn Stage.timer(self) -> Timer? {
   match self {
-    :dialing(_, name) | :asking(_, _, name) => :ring(name)
+    :dialing(_, name) | :asking(_, _, name) | :transferring(_, name, _) => :ring(name)
     :returning(_, name, _) => :ring_back(name)
     :talking(_, _)
       | :held(_, _)
@@ -152,6 +171,7 @@ fn Stage.after_rung_person(self, action: Action, fallback: Name?) -> Stage? {
   match (action, self) {
     (:answer, :dialing(caller, rung) | :returning(caller, rung, _)) => :talking(caller, rung)
     (:answer, :asking(caller, holder, colleague)) => :consulting(caller, holder, colleague)
+    (:answer, :transferring(caller, target, _)) => :talking(caller, target)
     (:reject, _) => @unanswered(fallback)
     else => none
   }
@@ -161,6 +181,7 @@ fn after_talker(actor: Name, other: Name, action: Action) -> Stage? {
   match action {
     :hold => :held(other, actor)
     :consult(colleague) => :asking(other, actor, colleague)
+    :transfer(target) => :transferring(other, target, actor)
     else => none
   }
 }
@@ -170,10 +191,12 @@ fn Stage.after_holder(self, action: Action) -> Stage? {
     :held(caller, holder) => match action {
       :resume => :talking(caller, holder)
       :consult(colleague) => :asking(caller, holder, colleague)
+      :transfer(target) => :transferring(caller, target, holder)
       :hang_up => :returning(caller, holder, :hold)
       else => none
     }
-    :asking(caller, holder, _) => match action {
+    :asking(caller, holder, colleague) => match action {
+      :hand_over => :transferring(caller, colleague, holder)
       :cancel => :talking(caller, holder)
       :hang_up => :returning(caller, holder, :hold)
       else => none
@@ -181,6 +204,7 @@ fn Stage.after_holder(self, action: Action) -> Stage? {
     :consulting(caller, holder, colleague) => match action {
       :swap => :swapped(caller, holder, colleague)
       :merge => :conference(caller, holder, colleague)
+      :hand_over => :talking(caller, colleague)
       :cancel => :talking(caller, holder)
       :hang_up => :returning(caller, holder, :hold)
       else => none
@@ -188,6 +212,7 @@ fn Stage.after_holder(self, action: Action) -> Stage? {
     :swapped(caller, holder, colleague) => match action {
       :swap => :consulting(caller, holder, colleague)
       :merge => :conference(caller, holder, colleague)
+      :hand_over => :talking(caller, colleague)
       :cancel => :talking(caller, holder)
       :hang_up => :returning(colleague, holder, :hold)
       else => none
@@ -201,9 +226,11 @@ fn Stage.after_holder(self, action: Action) -> Stage? {
 fn Stage.without(self, leaver: Name, fallback: Name?) -> Stage {
   match self {
     :dialing(_, _) | :talking(_, _) | :ended => :ended
-    :held(caller, _) | :returning(caller, _, _) if leaver == caller => :ended
+    :held(caller, _) | :transferring(caller, _, _) | :returning(caller, _, _) if leaver == caller =>
+      :ended
     :held(caller, _) => to_fallback(caller, leaver, :hold, fallback)
-    :returning(_, _, _) => @unanswered(fallback)
+    :transferring(caller, target, _) if leaver != target => :transferring(caller, target, none)
+    :transferring(_, _, _) | :returning(_, _, _) => @unanswered(fallback)
     :conference(a, b, c) if leaver == a => :talking(b, c)
     :conference(a, b, c) => :talking(a, if leaver == b { c } else { b })
 
@@ -222,6 +249,8 @@ fn Stage.unanswered(self, fallback: Name?) -> Stage {
   match self {
     :dialing(_, _) => :ended
     :asking(caller, holder, _) => :held(caller, holder)
+    :transferring(caller, _, some(sender)) => :returning(caller, sender, :transfer)
+    :transferring(caller, target, none) => to_fallback(caller, target, :transfer, fallback)
     :returning(caller, to, origin) => to_fallback(caller, to, origin, fallback)
     else => self
   }

@@ -47,7 +47,8 @@ test "a held call ends if its holder goes and nobody can stand in" {
 
 test "only the holder directs a consultation" {
   consultation: Stage = each(:consulting("ann", "bob", "cy"), :swapped("ann", "bob", "cy"))
-  action: Action = each(:swap, :cancel, :merge, :hold, :resume, :consult("dee"))
+  action: Action =
+    each(:swap, :cancel, :merge, :hand_over, :transfer("dee"), :hold, :resume, :consult("dee"))
   expect consultation.then(:command(each("ann", "cy"), action)) fails :not_now
 }
 
@@ -79,4 +80,19 @@ test "when one of three leaves, the other two stay connected" {
   expect conference.then(:command("ann", :hang_up)) == :talking("bob", "cy")
   expect conference.then(:command("bob", :hang_up)) == :talking("ann", "cy")
   expect conference.then(:sign_out("cy")) == :talking("ann", "bob")
+}
+
+test "a transfer that fails returns to its sender, or to the fallback if they've gone" {
+  sent = Stage.talking("ann", "bob").then(:command("bob", :transfer("cy")))
+  failure: Event = each(:timeout, :command("cy", :reject), :sign_out("cy"))
+  expect sent.then(failure) == :returning("ann", "bob", :transfer)
+  expect sent.then(:sign_out("bob")).then(failure) == :returning("ann", "desk", :transfer)
+  expect sent.then(:sign_out("bob")).after(failure, none) == :ended
+}
+
+test "handing over before the colleague answers is a transfer, and their ring goes on" {
+  asking = Stage.asking("ann", "bob", "cy")
+  sent = asking.then(:command("bob", :hand_over))
+  expect sent == :transferring("ann", "cy", "bob")
+  expect sent.timer() == asking.timer()
 }
