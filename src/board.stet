@@ -18,11 +18,12 @@ data Extension {
 
 data Call { stage: Stage, deadline: MonotonicTime? }
 
-pub data Policy { fallback: Name, ring_time: Duration }
+pub data Policy { fallback: Name, ring_time: Duration, park_time: Duration }
 
 fn Policy.time_for(self, timer: Timer) -> Duration {
   match timer {
     :ring(_) | :ring_back(_) => @ring_time
+    :park => @park_time
   }
 }
 
@@ -107,6 +108,15 @@ pub fn Board.status(self, session: Session) -> List<Text> {
   })
 }
 
+// Lists the calls that anyone may pick up.
+pub fn Board.parking_lot(self, session: Session) -> List<Text> {
+  _ = @extension_of(session)
+  @calls.keys().sorted().filter_map(call_id => {
+    :parked(caller, keeper) = @calls.at(call_id).stage else return none
+    "SPOT {call_id} {caller} keeper={keeper}"
+  })
+}
+
 pub fn Board.dial(edit self, session: Session, callee: Name) {
   if @call_on_line(session) is not none { fail Refusal.line_in_use }
   if not @extensions.has(callee) { fail Refusal.away }
@@ -155,13 +165,14 @@ fn Board.default_call(self, session: Session, action: Action) -> Int? {
   match action {
     :answer | :reject =>
       extension.call_ids.first_where(id => @calls.at(id).stage.rung() == session.name)
+    :pick_up => none
     :resume => {
       held_ids = extension.call_ids.filter(id => @calls.at(id).stage.holder() == session.name)
       held_ids.first_where(id => extension.latest_id == id) else held_ids.first()
     }
 
     // If that call has just ended, these mustn't fall on some other caller who's on hold.
-    :hang_up | :hold | :consult(_) | :swap | :cancel | :merge | :hand_over | :transfer(_) =>
+    :hang_up | :hold | :consult(_) | :swap | :cancel | :merge | :hand_over | :transfer(_) | :park =>
       extension.latest_id
   }
 }

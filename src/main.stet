@@ -14,6 +14,7 @@ data Options is cli.Cli {
   listen: net.Address,    // where extensions connect
   fallback: Name,         // who gets a returning call if its sender has gone or doesn't answer
   ring_time: Wait = 30s,  // how long a phone rings
+  park_time: Wait = 2m,   // how long a call stays parked before it returns
 }
 
 type Wait = Duration where 1s <= it <= 24h
@@ -29,7 +30,12 @@ fn main() {
 
   if not tokens.has(options.fallback) { fail config.exit_error(2, "--fallback isn't in TOKENS") }
 
-  policy = Policy { fallback: options.fallback, ring_time: options.ring_time }
+  policy = Policy {
+    fallback: options.fallback,
+    ring_time: options.ring_time,
+    park_time: options.park_time,
+  }
+
   with live.Switchboard = live.share(Board(policy)) { listen(options.listen, tokens) }
 }
 

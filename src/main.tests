@@ -321,3 +321,46 @@ test "a handover that crosses the colleague's hang-up never strands the caller" 
     }
   })
 }
+
+// ## Parking
+
+fn park_ann() {
+  connect("ann", "bob")
+  expect send("bob", "PARK") == ["KEEPING 1 ann", "OK"]
+  expect receive("ann") == ["PARKED 1 bob"]
+}
+
+test "when two people pick up a parked call at once, only one gets it" {
+  with_office(["ann", "bob", "cy", "dee"], () => {
+    park_ann()
+    expect send("cy", "LOT") == ["SPOT 1 ann keeper=bob", "OK"]
+    replies = simulate(only: [], () => tasks.map(["cy", "dee"], name => send(name, "PICKUP 1")))
+    expect replies.sorted() == [["CONNECTED 1 ann", "OK"], ["ERR no_call"]]
+    expect receive("ann")
+      == [if replies[0].has("OK") { "CONNECTED 1 cy" } else { "CONNECTED 1 dee" }]
+    expect send("bob", "LOT") == ["ENDED 1 picked_up", "OK"]
+  })
+}
+
+test "a parked call returns to its keeper, even during another call" {
+  with_office(["ann", "bob", "cy"], () => {
+    park_ann()
+    connect("bob", "cy")
+    wait(2m)
+    expect send("bob", "HOLD") == ["RING 1 ann returned=park", "HOLDING 2 cy", "OK"]
+    expect send("bob", "ANSWER") == ["CONNECTED 1 ann", "OK"]
+  })
+}
+
+test "the fallback takes over a parked call, which returns no later for that" {
+  with_office(["ann", "bob", "desk"], () => {
+    park_ann()
+    wait(1m)
+    close("bob")
+    wait(58s)
+    expect receive("desk") == ["KEEPING 1 ann"]
+    wait(2s)
+    expect receive("desk") == ["RING 1 ann returned=park"]
+    expect receive("ann") == ["PARKED 1 desk", "WAITING 1 desk"]
+  })
+}

@@ -11,6 +11,8 @@ pub type Notice =
   | held(holder: Name)
   | waiting(for_whom: Name)
   | transferring(caller: Name, target: Name)
+  | parked(keeper: Name)
+  | keeping(caller: Name)
   | unanswered(name: Name, cause: Cause)
   | ended(cause: Cause)
 
@@ -33,6 +35,7 @@ pub fn view(stage: Stage, person: Name) -> Notice? {
     :transferring(caller, to, _) | :returning(caller, to, _) if person == caller => :waiting(to)
     :transferring(caller, target, sender) if person == target => :ring(caller, :transfer(sender))
     :transferring(caller, target, _) => :transferring(caller, target)
+    :parked(caller, keeper) => if person == caller { :parked(keeper) } else { :keeping(caller) }
     :returning(caller, _, origin) => :ring(caller, :returned(origin))
     :ended => none
   }
@@ -74,6 +77,8 @@ pub fn Notice.line(self, call_id: Int) -> Text {
     :held(holder) => "HELD {call_id} {holder}"
     :waiting(name) => "WAITING {call_id} {name}"
     :transferring(caller, target) => "TRANSFERRING {call_id} {caller} to={target}"
+    :parked(keeper) => "PARKED {call_id} {keeper}"
+    :keeping(caller) => "KEEPING {call_id} {caller}"
     :unanswered(name, cause) => "UNANSWERED {call_id} {name} {cause.name}"
     :ended(cause) => "ENDED {call_id} {cause.name}"
   }

@@ -8,6 +8,7 @@ pub type Command =
   | act(action: Action, call_id: Int?)
   | say(text: Text, only_to: Name?)
   | status
+  | lot
   | who
   | quit
 
@@ -38,12 +39,15 @@ pub fn parse(line: [u8]) -> Command {
       (name, call_id) = first_word(rest)
       :act(:transfer(name_in(name)), optional_call_id(call_id))
     }
+    "PARK" => :act(:park, optional_call_id(rest))
+    "PICKUP" => :act(:pick_up, optional_call_id(rest) else fail Refusal.bad_arguments)
     "SAY" => :say(speech(rest), none)
     "PRIVATE" => {
       (name, text) = first_word(rest)
       :say(speech(text), name_in(name))
     }
     "STATUS" => bare(:status, rest)
+    "LOT" => bare(:lot, rest)
     "WHO" => bare(:who, rest)
     "QUIT" => bare(:quit, rest)
     else => fail Refusal.unknown_command

@@ -14,11 +14,12 @@ pub type Stage =
   | swapped(caller: Name, holder: Name, colleague: Name)     // consulting, with the colleague held
   | conference(first: Name, second: Name, third: Name)
   | transferring(caller: Name, target: Name, sender: Name?)  // The sender may have gone.
-  | returning(caller: Name, to: Name, origin: Origin)        // ringing its sender, or the fallback
+  | parked(caller: Name, keeper: Name)  // The keeper is whoever parked it, or else the fallback.
+  | returning(caller: Name, to: Name, origin: Origin)  // ringing its sender, or the fallback
   | ended
 
 // Where a returning call has come back from.
-pub type Origin = hold | transfer
+pub type Origin = hold | transfer | park
 
 pub type Action =
   | answer
@@ -32,6 +33,8 @@ pub type Action =
   | merge
   | hand_over
   | transfer(Name)
+  | park
+  | pick_up
 
 // The person whom an action brings into the call.
 pub fn Action.invitee(self) -> Name? {
@@ -41,15 +44,16 @@ pub fn Action.invitee(self) -> Name? {
 pub type Event = command(actor: Name, action: Action) | sign_out(name: Name) | timeout
 
 // Why a call changed. It's `moved` for a command that just does what it says.
-pub type Cause = moved | answered | transferred | rejected | hung_up | gone | no_answer
+pub type Cause = moved | answered | transferred | picked_up | rejected | hung_up | gone | no_answer
 
 pub fn Event.cause(self) -> Cause {
   match self {
     :command(_, :answer) => :answered
     :command(_, :reject) => :rejected
     :command(_, :hang_up | :cancel) => :hung_up
-    :command(_, :hold | :resume | :consult(_) | :swap | :merge) => :moved
+    :command(_, :hold | :resume | :consult(_) | :swap | :merge | :park) => :moved
     :command(_, :hand_over | :transfer(_)) => :transferred
+    :command(_, :pick_up) => :picked_up
     :sign_out(_) => :gone
     :timeout => :no_answer
   }
@@ -60,7 +64,7 @@ pub fn Event.cause(self) -> Cause {
 // Everyone who has a part in the call.
 pub fn Stage.people(self) -> List<Name> {
   match self {
-    :dialing(a, b) | :talking(a, b) | :held(a, b) | :returning(a, b, _) => [a, b]
+    :dialing(a, b) | :talking(a, b) | :held(a, b) | :parked(a, b) | :returning(a, b, _) => [a, b]
     :asking(a, b, c) | :consulting(a, b, c) | :swapped(a, b, c) | :conference(a, b, c) => [a, b, c]
     :transferring(a, b, some(c)) => [a, b, c]
     :transferring(a, b, none) => [a, b]
@@ -107,6 +111,7 @@ pub fn Stage.occupies(self, person: Name) -> Bool {
     :dialing(caller, _)
       | :held(caller, _)
       | :transferring(caller, _, _)
+      | :parked(caller, _)
       | :returning(caller, _, _) => person == caller
     :asking(caller, holder, _) => person == caller or person == holder
     :talking(_, _) | :consulting(_, _, _) | :swapped(_, _, _) | :conference(_, _, _) =>
@@ -116,12 +121,13 @@ pub fn Stage.occupies(self, person: Name) -> Bool {
 }
 
 // A wait that has a time limit. Its clock keeps running as long as the call has the same Timer.
-pub type Timer = ring(Name) | ring_back(Name)
+pub type Timer = ring(Name) | ring_back(Name) | park
 
 pub fn Stage.timer(self) -> Timer? {
   match self {
     :dialing(_, name) | :asking(_, _, name) | :transferring(_, name, _) => :ring(name)
     :returning(_, name, _) => :ring_back(name)
+    :parked(_, _) => :park
     :talking(_, _)
       | :held(_, _)
       | :consulting(_, _, _)
@@ -148,6 +154,11 @@ pub fn Stage.after(self, event: Event, fallback: Name?) -> Stage {
 }
 
 fn Stage.after_command(self, actor: Name, action: Action, fallback: Name?) -> Stage {
+  // This is the one thing that someone outside a call can do to it.
+  if action is :pick_up and self is :parked(caller, _) and actor != caller {
+    return :talking(caller, actor)
+  }
+
   if not @people().has(actor) { fail Refusal.no_call }
   if action.invitee() is some(name) and @people().has(name) { fail Refusal.same_call }
   next = if @rung() == actor {
@@ -182,6 +193,7 @@ fn after_talker(actor: Name, other: Name, action: Action) -> Stage? {
     :hold => :held(other, actor)
     :consult(colleague) => :asking(other, actor, colleague)
     :transfer(target) => :transferring(other, target, actor)
+    :park => :parked(other, actor)
     else => none
   }
 }
@@ -192,6 +204,7 @@ fn Stage.after_holder(self, action: Action) -> Stage? {
       :resume => :talking(caller, holder)
       :consult(colleague) => :asking(caller, holder, colleague)
       :transfer(target) => :transferring(caller, target, holder)
+      :park => :parked(caller, holder)
       :hang_up => :returning(caller, holder, :hold)
       else => none
     }
@@ -226,9 +239,10 @@ fn Stage.after_holder(self, action: Action) -> Stage? {
 fn Stage.without(self, leaver: Name, fallback: Name?) -> Stage {
   match self {
     :dialing(_, _) | :talking(_, _) | :ended => :ended
-    :held(caller, _) | :transferring(caller, _, _) | :returning(caller, _, _) if leaver == caller =>
-      :ended
+    :held(caller, _) | :transferring(caller, _, _) | :parked(caller, _) | :returning(caller, _, _)
+      if leaver == caller => :ended
     :held(caller, _) => to_fallback(caller, leaver, :hold, fallback)
+    :parked(caller, _) => :parked(caller, stand_in(caller, leaver, fallback) else return :ended)
     :transferring(caller, target, _) if leaver != target => :transferring(caller, target, none)
     :transferring(_, _, _) | :returning(_, _, _) => @unanswered(fallback)
     :conference(a, b, c) if leaver == a => :talking(b, c)
@@ -251,6 +265,7 @@ fn Stage.unanswered(self, fallback: Name?) -> Stage {
     :asking(caller, holder, _) => :held(caller, holder)
     :transferring(caller, _, some(sender)) => :returning(caller, sender, :transfer)
     :transferring(caller, target, none) => to_fallback(caller, target, :transfer, fallback)
+    :parked(caller, keeper) => :returning(caller, keeper, :park)
     :returning(caller, to, origin) => to_fallback(caller, to, origin, fallback)
     else => self
   }

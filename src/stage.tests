@@ -96,3 +96,15 @@ test "handing over before the colleague answers is a transfer, and their ring go
   expect sent == :transferring("ann", "cy", "bob")
   expect sent.timer() == asking.timer()
 }
+
+test "anyone but the caller can pick up a parked call, and no other kind" {
+  parked = Stage.talking("ann", "bob").then(:command("bob", :park))
+  name: Name = each("bob", "cy")
+  expect parked.then(:command(name, :pick_up)) == :talking("ann", name)
+  expect parked.then(:command("ann", :pick_up)) fails :not_now
+  expect Stage.held("ann", "bob").then(:command("cy", :pick_up)) fails :no_call
+}
+
+test "a parked call ends if its keeper goes and nobody can stand in" {
+  expect Stage.parked("ann", "bob").after(:sign_out("bob"), none) == :ended
+}

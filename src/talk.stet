@@ -96,6 +96,7 @@ fn run(session: Session, command: Command) -> Text {
     :say(text, only_to) => live.change(board => board.say(session, text, only_to))
     :quit => live.change(board => board.quit(session))
     :status => return listing(live.read(board => board.status(session)))
+    :lot => return listing(live.read(board => board.parking_lot(session)))
     :who => return listing(live.read(board => board.signed_in(session)).map(name => "HERE {name}"))
   }
 
