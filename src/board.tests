@@ -1,0 +1,180 @@
+// Has five extensions do random things, and checks the rules in NOTES.md after every step. The
+// checks use only the lines that each extension was sent, and none of the board's own reasoning.
+import random
+
+const staff: List<Name> = ["ann", "bob", "cy", "dee", "desk"]
+
+// `screen` has the words of the latest notice about each call, without the call's number.
+data Phone { session: Session, screen: Map<Int, List<Text>> = Map(), heard: List<Text> = [] }
+
+type Office {
+  board: Board = Board(Policy { fallback: "desk", ring_time: 30s, park_time: 2m }),
+  phones: Map<Name, Phone> = Map(),
+  kinds_seen: Set<Text> = Set(),
+}
+
+fn Phone.read_notice(edit self, line: Str) {
+  words = line.words().map(word => "{word}")
+  call_id = words[1].to_int() else panic("a notice has a call's number")
+  match words[0] {
+    "SAID" => @heard.push(line)
+    "UNANSWERED" => {}
+    "ENDED" => expect @screen.swap_remove(call_id) is not none
+    else => @screen[call_id] = [words[0]] + words[2..]
+  }
+}
+
+fn Phone.calls_on_line(self) -> List<Int> {
+  @screen.keys()
+    .filter(id => @screen[id][0] is "CALLING" | "CONNECTED" | "HELD" | "WAITING" | "PARKED")
+}
+
+// The people whom the screen shows as connected in this call.
+fn Phone.partners(self, call_id: Int) -> List<Text> {
+  words = @screen.get(call_id) else return []
+  if words[0] == "CONNECTED" { words[1..].filter(word => not word.contains("=")) } else { [] }
+}
+
+fn Office.read_output(edit self) {
+  _ = @board.take_sessions_to_wake()
+  for name in @phones.keys() {
+    edit phone = @phones[name]
+    phone.heard.clear()
+    for line in @board.take_output(phone.session).text.lines() {
+      phone.read_notice(line)
+      words = line.words().list()
+      @kinds_seen.add("{words[0]} {words.size}")
+    }
+  }
+}
+
+fn Office.pass_time(edit self, time: Duration) {
+  @board.now = @board.now + time
+  @board.sound_due_alarms()
+  @read_output()
+}
+
+fn Office.say(edit self, name: Name, only_to: Name?) {
+  phone = copy @phones[name]
+  call_id = phone.calls_on_line().first() else 0
+  partners = phone.partners(call_id)
+  should_accept = not partners.is_empty() and (only_to is none or partners == [only_to else ""])
+  was_accepted = {
+    @board.say(phone.session, "hi", only_to)
+    true
+  } catch _ {
+    false
+  }
+
+  expect was_accepted == should_accept
+
+  @read_output()
+  for other, their_phone in @phones {
+    expected: List<Text> = if was_accepted and partners.has(other) {
+      ["SAID {call_id} {name} hi"]
+    } else {
+      []
+    }
+
+    expect their_phone.heard == expected
+  }
+}
+
+// A refused command's draft is dropped, as it is in the server.
+fn Office.attempt(edit self, command: fn(edit Board) fails Refusal) {
+  var draft = copy @board
+  command(edit draft) catch _ { return }
+  @board = draft
+}
+
+fn Office.take_step(edit self, name: Name, edit rng: random.Rng) {
+  (other, roll) = (staff[rng.below(staff.size)], rng.below(100))
+  if not @phones.has(name) or roll == 0 {
+    @phones[name] = Phone { session: @board.sign_in(name) }
+    return
+  }
+
+  session = @phones[name].session
+  actions: List<Action> = [
+    :answer,
+    :answer,
+    :answer,
+    :reject,
+    :hang_up,
+    :hold,
+    :resume,
+    :consult(other),
+    :consult(other),
+    :consult(other),
+    :swap,
+    :swap,
+    :cancel,
+    :merge,
+    :hand_over,
+    :transfer(other),
+    :park,
+    :pick_up,
+  ]
+  action = actions[rng.below(actions.size)]
+  call_id: Int? = if rng.below(3) == 0 { rng.choice(@board.calls.keys().sorted()) } else { none }
+  match roll {
+    1 => {
+      _ = @board.sign_out(session)
+      @phones.swap_remove(name)
+    }
+    2 => @pass_time(1s * rng.below(60))
+    3..=12 => @say(name, none)
+    13..=16 => @say(name, other)
+    17..=22 => @attempt(board => board.dial(session, other))
+    else => @attempt(board => board.act(session, action, call_id))
+  }
+}
+
+fn Office.check_phone(self, name: Name) {
+  phone = @phones[name]
+  expect phone.calls_on_line().size <= 1
+  expect @board.status(phone.session).size == phone.screen.size
+  for call_id, words in phone.screen {
+    for partner in phone.partners(call_id) {
+      expect @phones[Name(partner)].partners(call_id).has(name)
+    }
+
+    // Whoever I'm waiting for is here, and their own phone shows them that I am.
+    if words[0] is "HELD" | "WAITING" | "PARKED" {
+      their_words = @phones[Name(words[1])].screen[call_id]
+      is_about_me = their_words[0] is "HOLDING" | "KEEPING" | "RING" and their_words[1] == name
+      expect is_about_me or their_words.has("holding={name}")
+    }
+  }
+}
+
+test "whatever anyone does, lines reach just those connected, and nobody is stranded" {
+  set_time_limit(120s)
+  var office = Office {}, rng = random.new(each(0..4))
+  for _ in 0..15_000 {
+    actor = staff[rng.below(staff.size)]
+    before = copy office.phones
+    office.take_step(actor, edit rng)
+    office.read_output()
+    for name, phone in office.phones {
+      office.check_phone(name)
+
+      // Nobody else can put me on a call.
+      if name != actor {
+        expect phone.calls_on_line().all(id => before[name].calls_on_line().has(id))
+      }
+    }
+  }
+
+  // The run was long enough to reach a consultation or a conference, and a failed transfer.
+  expect ["CONNECTED 4", "UNANSWERED 4", "KEEPING 3"].all(kind => office.kinds_seen.has(kind))
+
+  // If nobody does anything, every wait ends, apart from a hold.
+  for time in [2m, 30s, 30s] { office.pass_time(time) }
+  for _, phone in office.phones {
+    expect phone.screen.all((_, words) => words[0] is "CONNECTED" | "HELD" | "HOLDING")
+  }
+
+  for _, phone in copy office.phones { _ = office.board.sign_out(phone.session) }
+  expect office.board.calls.is_empty() and office.board.extensions.is_empty()
+}
