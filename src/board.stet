@@ -1,6 +1,7 @@
 // The switchboard's live state: who is signed in, the calls in progress, and the lines waiting to
 // go out. It applies the rules in stage.stet to each call, and has the rules that span calls.
-import shared_state { PriorityQueue, Table, Visitor }
+import shared_state { PriorityQueue, Queue, Table, Visitor }
+import ./history { Entry, Record }
 import ./name { Name }
 import ./notice
 import ./outbox { Outboxes, Output }
@@ -16,7 +17,7 @@ data Extension {
   latest_id: Int? = none,    // the last call to take up its line, which may since have ended
 }
 
-data Call { stage: Stage, deadline: MonotonicTime? }
+data Call { stage: Stage, deadline: MonotonicTime?, entry_count: Int }
 
 pub data Policy { fallback: Name, ring_time: Duration, park_time: Duration }
 
@@ -29,23 +30,28 @@ fn Policy.time_for(self, timer: Timer) -> Duration {
 
 pub type Board {
   policy: Policy,
-  pub now: MonotonicTime = MonotonicTime.distant_past(),  // Set this before each change.
-  extensions: Table<Name, Extension> = Table(),           // only those that are signed in
-  calls: Table<Int, Call> = Table(),                      // only those that haven't ended
+  // Set both of these before each change. Deadlines use the first, and the history the second.
+  pub now: MonotonicTime = MonotonicTime.distant_past(),
+  pub date: Moment = Moment.epoch(),
+  extensions: Table<Name, Extension> = Table(),  // only those that are signed in
+  calls: Table<Int, Call> = Table(),             // only those that haven't ended
   // Each deadline and its call. An entry stays until it's due, even if the call has moved on.
   alarms: PriorityQueue<(MonotonicTime, Int)> = PriorityQueue(),
   outboxes: Outboxes = Outboxes(),
   session_count: Int = 0,
-  last_call_id: Int = 0,
+  last_call_id: Int,
+  unsaved: Queue<Record> = Queue(),
+  pub readonly saved_count: Int = 0,
 }
 
-pub fn Board.new(policy: Policy) -> Board { Board { policy } }
+pub fn Board.new(policy: Policy, last_call_id: Int) -> Board { Board { policy, last_call_id } }
 
 pub fn Board.visit_tables(edit self, edit visitor: Visitor) {
   @extensions.visit(edit visitor)
   @calls.visit(edit visitor)
   @alarms.visit(edit visitor)
   @outboxes.visit(edit visitor)
+  @unsaved.visit(edit visitor)
 }
 
 // ## Sessions
@@ -214,18 +220,20 @@ fn Board.impose(edit self, call_id: Int, event: Event) {
 
 // Every change to a call goes through here. A new call comes from `:ended`, which has nobody in it.
 fn Board.move_call(edit self, call_id: Int, after: Stage, cause: Cause) {
-  call = @calls.get(call_id) else Call { stage: :ended, deadline: none }
+  call = @calls.get(call_id) else Call { stage: :ended, deadline: none, entry_count: 0 }
   before = call.stage
   deadline = @arm_timer(call_id, call, after)
   if after is :ended {
     @calls.remove(call_id)
   } else {
-    @calls.put(call_id, Call { stage: after, deadline })
+    @calls.put(call_id, Call { stage: after, deadline, entry_count: call.entry_count + 1 })
   }
 
-  var people = before.people()
-  for person in after.people() { people.push_unique(person) }
-  for person in people {
+  newcomers = after.people().filter(person => not before.people().has(person))
+  entry = Entry { at: @date, stage: after, cause }
+  @unsaved.push_back(Record { call_id, index: call.entry_count, entry, newcomers })
+
+  for person in before.people() + newcomers {
     @extensions.at_to_edit(person).track(call_id, after, person)
     for news in notice.for_change(before, after, cause, person) {
       @tell(person, news.line(call_id))
@@ -241,6 +249,26 @@ fn Extension.track(edit self, call_id: Int, now: Stage, name: Name) {
   }
 
   if now.occupies(name) { @latest_id = call_id }
+}
+
+// ## History
+
+pub fn Board.has_unsaved(self) -> Bool { not @unsaved.is_empty() }
+
+// The records stay in the queue until `mark_saved`.
+pub fn Board.oldest_unsaved(self, limit: Size) -> List<Record> {
+  List.filled_by(min(limit, @unsaved.size()), at => @unsaved.get(at) else panic("it's in range"))
+}
+
+pub fn Board.mark_saved(edit self, count: Size) {
+  for _ in 0..count { @unsaved.pop_front() }
+  @saved_count += count
+}
+
+// What `saved_count` will be once everything so far has been saved.
+pub fn Board.record_count(self, session: Session) -> Int {
+  _ = @extension_of(session)
+  @saved_count + @unsaved.size()
 }
 
 // ## Output

@@ -8,7 +8,7 @@ const staff: List<Name> = ["ann", "bob", "cy", "dee", "desk"]
 data Phone { session: Session, screen: Map<Int, List<Text>> = Map(), heard: List<Text> = [] }
 
 type Office {
-  board: Board = Board(Policy { fallback: "desk", ring_time: 30s, park_time: 2m }),
+  board: Board = Board(Policy { fallback: "desk", ring_time: 30s, park_time: 2m }, 0),
   phones: Map<Name, Phone> = Map(),
   kinds_seen: Set<Text> = Set(),
 }
@@ -37,6 +37,7 @@ fn Phone.partners(self, call_id: Int) -> List<Text> {
 
 fn Office.read_output(edit self) {
   _ = @board.take_sessions_to_wake()
+  @board.mark_saved(@board.unsaved.size())
   for name in @phones.keys() {
     edit phone = @phones[name]
     phone.heard.clear()

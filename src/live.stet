@@ -9,6 +9,9 @@ pub shared port Switchboard = SharedState<Board>
 const output_added = tasks.Notify.new()
 const alarm_changed = tasks.Notify.new()
 
+// This is woken when there's history to save, and when some has been saved.
+pub const history_changed = tasks.Notify.new()
+
 pub fn share(take board: Board) -> SharedState<Board> {
   shared_state.new(board, Board.visit_tables)
 }
@@ -23,9 +26,12 @@ pub fn read<R: Owned, E>(look: pure fn(Board) -> R fails E uses nothing) -> R fa
 pub fn change<R: Owned, E>(apply: pure fn(edit Board) -> R fails E uses nothing) -> R fails E {
   shared_state.change(Switchboard, (board, tx) => {
     alarm = board.next_alarm()
+    progress = (board.has_unsaved(), board.saved_count)
     board.now = Clock.monotonic()
+    board.date = Clock.now()
     result = apply(edit board)
     if board.next_alarm() != alarm { tx.wake_all(alarm_changed) }
+    if (board.has_unsaved(), board.saved_count) != progress { tx.wake_all(history_changed) }
     for session_id in board.take_sessions_to_wake() { tx.wake_all(output_added.derive(session_id)) }
 
     result

@@ -5,6 +5,9 @@ import system
 import tasks
 import server/config
 import server/listener
+import server/saved_state
+import server/saved_state_disk
+import ./archive { database }
 import ./board { Board, Policy }
 import ./live
 import ./name { Name }
@@ -19,7 +22,8 @@ data Options is cli.Cli {
 
 type Wait = Duration where 1s <= it <= 24h
 
-// The exit code is 2 for a bad setting, and 1 for any other failure.
+// The exit code is 2 for a bad setting, 3 if the data is in use, 4 if it's damaged, and 1 for any
+// other failure.
 fn main() {
   system.private_file_modes()  // so that this machine's other users can't read what it saves
   options = cli.read<Options>("switchboard")
@@ -36,7 +40,16 @@ fn main() {
     park_time: options.park_time,
   }
 
-  with live.Switchboard = live.share(Board(policy)) { listen(options.listen, tokens) }
+  with saved_state.Store = saved_state_disk.open(database) {
+    with live.Switchboard = live.share(Board(policy, database.state().last_call_id)) {
+      database.upkeep().run(() => {
+        listen(options.listen, tokens)
+
+        // The shutdown has just ended every call.
+        archive.save_waiting()
+      })
+    }
+  }
 }
 
 fn listen(address: net.Address, tokens: config.Tokens) {
@@ -47,7 +60,7 @@ fn listen(address: net.Address, tokens: config.Tokens) {
     port => Console.line("listening on {address.line_with_port(port)}"),
     connection => talk.handle_connection(edit connection, tokens),
     talk.send_goodbye,
-    background: live.run_alarms,
+    background: () => { _ = tasks.all(live.run_alarms, archive.keep_saving) },
   )
   if not has_listened { tasks.quit(1) }
 }

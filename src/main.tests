@@ -1,7 +1,9 @@
 // These tests run the real main on a simulated network and clock. Each connection has the name of
 // its extension.
 import tasks
-import server/scenarios { checkpoint, close, send_sigterm, wait, write_bytes }
+import server/scenarios {
+  checkpoint, close, power_loss, send_sigterm, set_disk_fault, start, wait, write_bytes,
+}
 
 with scenarios
 
@@ -362,5 +364,48 @@ test "the fallback takes over a parked call, which returns no later for that" {
     wait(2s)
     expect receive("desk") == ["RING 1 ann returned=park"]
     expect receive("ann") == ["PARKED 1 desk", "WAITING 1 desk"]
+  })
+}
+
+// ## History
+
+// Sends a command that lists the history, and leaves the times out of its reply.
+fn ask(name: Str, command: Str) -> List<Text> {
+  reply = write_bytes(name, "{command}\n", 5s).bytes().utf8_lossy()
+  reply.lines().map(line => line.words().filter(word => not word.ends_with("Z")).join(" "))
+}
+
+// Starts a server that has stopped, and signs these extensions in again.
+fn restart(names: [Str]) {
+  start([])
+  for name in names {
+    close(name)
+    sign_in(name)
+  }
+}
+
+test "each extension can list its own calls, even after a power failure" {
+  with_office(["ann", "bob", "cy", "dee"], () => {
+    start_consultation()
+    _ = send("dee", "DIAL cy\nHANGUP")
+    _ = receive("cy")
+    expect ask("cy", "CALLS") == ["CALL 2 dee", "CALL 1 ann", "OK"]
+    expect ask("cy", "CALLS 2") == ["CALL 1 ann", "OK"]
+
+    power_loss()
+    restart(["ann", "bob"])
+    expect send("bob", "DIAL ann") == ["CALLING 3 ann", "OK"]
+    expect ask("bob", "CALLS") == ["CALL 3 ann", "CALL 1 ann", "OK"]
+  })
+}
+
+test "calls go on while the disk is full, and their history is saved afterward" {
+  with_office(["ann", "bob"], () => {
+    set_disk_fault(:full)
+    connect("ann", "bob")
+    expect ask("ann", "CALLS") == ["ERR history_down"]
+    set_disk_fault(:ok)
+    wait(10s)
+    expect ask("ann", "CALLS") == ["CALL 1 bob", "OK"]
   })
 }

@@ -7,6 +7,7 @@ pub type Command =
   | dial(callee: Name)
   | act(action: Action, call_id: Int?)
   | say(text: Text, only_to: Name?)
+  | calls(before_id: Int?)
   | status
   | lot
   | who
@@ -46,6 +47,7 @@ pub fn parse(line: [u8]) -> Command {
       (name, text) = first_word(rest)
       :say(speech(text), name_in(name))
     }
+    "CALLS" => :calls(optional_call_id(rest))
     "STATUS" => bare(:status, rest)
     "LOT" => bare(:lot, rest)
     "WHO" => bare(:who, rest)

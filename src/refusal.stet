@@ -12,3 +12,4 @@ pub type Refusal =
   | not_connected  // Nobody would receive the line.
   | not_private    // Someone other than the person you named would receive the line.
   | backlog        // Someone who would receive the line is too far behind with their reading.
+  | history_down   // The disk is failing, so the history is incomplete for now.

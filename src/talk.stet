@@ -3,6 +3,7 @@ import net
 import server/auth_throttle
 import server/config
 import server/listener
+import ./archive
 import ./board { Session }
 import ./live
 import ./name { Name }
@@ -69,7 +70,7 @@ fn serve(edit connection: listener.Connection, session: Session) {
     connection.mark_idle()
     reply = {
       line = next_line(edit connection, session)
-      if line is some(bytes) { run(session, protocol.parse(bytes)) } else { "" }
+      if line is some(bytes) { run(edit connection, session, protocol.parse(bytes)) } else { "" }
     } catch Refusal(refusal) {
       "ERR {refusal.name}\n"
     }
@@ -88,13 +89,14 @@ fn next_line(edit connection: listener.Connection, session: Session) -> List<u8>
   }
 }
 
-// Returns the reply.
-fn run(session: Session, command: Command) -> Text {
+// Returns the reply, or the end of one that has been sent in parts.
+fn run(edit connection: listener.Connection, session: Session, command: Command) -> Text {
   match command {
     :dial(callee) => live.change(board => board.dial(session, callee))
     :act(action, call_id) => live.change(board => board.act(session, action, call_id))
     :say(text, only_to) => live.change(board => board.say(session, text, only_to))
     :quit => live.change(board => board.quit(session))
+    :calls(before_id) => archive.list_calls(session, before_id, line => connection.send("{line}\n"))
     :status => return listing(live.read(board => board.status(session)))
     :lot => return listing(live.read(board => board.parking_lot(session)))
     :who => return listing(live.read(board => board.signed_in(session)).map(name => "HERE {name}"))

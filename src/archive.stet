@@ -1,0 +1,116 @@
+// Keeps the history on disk. Calls don't wait for it: the board queues its records, and one task
+// saves them in order, so the phones go on working while the disk is slow or full.
+import tasks
+import server/marks
+import server/rules
+import server/saved_state
+import server/store
+import ./board { Session }
+import ./history { Entry, Record }
+import ./live
+import ./name { Name }
+import ./refusal { Refusal }
+
+const batch_size = 1_000
+const calls_per_page = 100
+const retry_delay = 1s
+const catch_up_time = 2s  // How long a reader waits for the latest records to be saved.
+
+// When someone last came into a call, and whom they found there.
+data Part { at: Moment, other: Name }
+
+pub type State {
+  pub readonly last_call_id: Int = 0,
+  entries: store.Table<(Int, Int), Entry, store.OnDisk> = store.Table(),  // by call and index
+  parts: store.Table<(Text, Int), Part, store.OnDisk> = store.Table(),    // by person and call
+}
+
+pub State is store.Tables
+
+pub State is saved_state.Stored {
+  fn rules(before: State, after: State, edit tx: saved_state.Tx) {
+    tx.guard_rule(
+      "a saved call's number isn't used again",
+      after.last_call_id >= before.last_call_id,
+    )
+  }
+}
+
+pub const database = saved_state.Database<State>.new()
+
+// ## Saving
+
+// A failed save may have gone through, so this has to be safe to repeat.
+fn State.add(edit self, record: Record) {
+  @last_call_id = max(@last_call_id, record.call_id)
+  @entries.put((record.call_id, record.index), record.entry)
+  people = record.entry.stage.people()
+  for name in record.newcomers {
+    other = people.first_where(person => person != name) else panic("nobody is alone in a call")
+    @parts.put((name, record.call_id), Part { at: record.entry.at, other })
+  }
+}
+
+// Saves records until there are none left.
+pub fn save_waiting() {
+  loop {
+    batch = live.read(board => board.oldest_unsaved(batch_size))
+    if batch.is_empty() { return }
+    database.change(rules.no_caller(), (state, _) => {
+      for record in batch { state.add(record) }
+    })
+
+    live.change(board => board.mark_saved(batch.size))
+  }
+}
+
+// Runs until it's canceled.
+pub fn keep_saving() {
+  while not tasks.is_canceled() {
+    if not live.history_changed.wait_until(forever, () => live.read(board => board.has_unsaved())) {
+      continue
+    }
+
+    save_waiting() catch e {
+      if tasks.is_canceled() { return }
+      Log.line("can't save the history, and will try again: {e}")
+      _ = tasks.sleep(retry_delay)
+    }
+  }
+}
+
+// ## Reading
+
+// Waits for what has happened so far to be saved, and returns false if it hasn't been in time.
+fn catch_up(session: Session) -> Bool {
+  target = live.read(board => board.record_count(session))
+  live.history_changed.wait_until(
+    catch_up_time,
+    () => live.read(board => board.saved_count >= target),
+  )
+}
+
+fn read<T: Copy + Owned>(look: pure fn(State) -> T allowing marks.Rows) -> T fails Refusal {
+  store.read_state(database.state(), state => look(state)) catch e {
+    Log.line("can't read the history: {e}")
+    fail Refusal.history_down
+  }
+}
+
+// Sends a line for each of the latest calls that the session's extension had a part in.
+pub fn list_calls<E>(session: Session, before_id: Int?, send: fn(Str) fails E) {
+  is_complete = catch_up(session)
+  end = before_id else Int.max_value()
+  parts = read(state => {
+    state.parts.all()
+      .under(session.name)
+      .before((session.name, end))
+      .reversed()
+      .limit(calls_per_page)
+      .to_list()
+  })
+
+  for ((_, call_id), part) in parts { send("CALL {call_id} {part.at} {part.other}") }
+
+  if not is_complete { fail Refusal.history_down }
+}
