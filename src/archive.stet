@@ -114,3 +114,31 @@ pub fn list_calls<E>(session: Session, before_id: Int?, send: fn(Str) fails E) {
 
   if not is_complete { fail Refusal.history_down }
 }
+
+// Sends a call's history, a batch at a time, since a long call can have any number of entries.
+pub fn tell_history<E>(session: Session, call_id: Int, send: fn(Str) fails E) {
+  is_over = live.read(board => board.is_over(call_id))
+  is_complete = catch_up(session)
+  if not read(state => state.parts.has((session.name, call_id))) {
+    fail if is_complete { Refusal.no_call } else { Refusal.history_down }
+  }
+
+  var reader = history.Reader(session.name), start = 0
+  loop {
+    from = start
+    entries = read(
+      state => state.entries.all().under(call_id).from((call_id, from)).limit(batch_size).values()
+    )
+    for entry in entries {
+      if reader.read(entry) is some(line) { send("EVENT {line}") }
+    }
+
+    if entries.size < batch_size { break }
+    start += batch_size
+  }
+
+  if not is_complete { fail Refusal.history_down }
+
+  // The server was killed during the call, or before it had saved the call's end.
+  if is_over and not reader.has_ended() { send("INTERRUPTED") }
+}

@@ -253,6 +253,10 @@ fn Extension.track(edit self, call_id: Int, now: Stage, name: Name) {
 
 // ## History
 
+pub fn Board.is_over(self, call_id: Int) -> Bool {
+  call_id <= @last_call_id and not @calls.has(call_id)
+}
+
 pub fn Board.has_unsaved(self) -> Bool { not @unsaved.is_empty() }
 
 // The records stay in the queue until `mark_saved`.

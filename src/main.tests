@@ -409,3 +409,69 @@ test "calls go on while the disk is full, and their history is saved afterward" 
     expect ask("ann", "CALLS") == ["CALL 1 bob", "OK"]
   })
 }
+
+test "the history shows who was connected, and a consultation only to its two sides" {
+  with_office(["ann", "bob", "cy", "dee"], () => {
+    start_consultation()
+    _ = send("bob", "SAY secret\nHANDOVER")
+    _ = send("cy", "HANGUP")
+    _ = receive("ann")
+    expect ask(each("bob", "cy"), "HISTORY 1") == [
+      "EVENT dialing ann to=bob",
+      "EVENT connected ann bob",
+      "EVENT dialing bob to=cy holding=ann",
+      "EVENT connected bob cy holding=ann",
+      "EVENT connected ann cy",
+      "EVENT ended hung_up",
+      "OK",
+    ]
+    expect ask("ann", "HISTORY 1") == [
+      "EVENT dialing ann to=bob",
+      "EVENT connected ann bob",
+      "EVENT held ann by=bob",
+      "EVENT connected ann cy",
+      "EVENT ended hung_up",
+      "OK",
+    ]
+    expect ask("dee", "HISTORY {each(1, 2)}") == ["ERR no_call"]
+  })
+}
+
+test "a shutdown saves the end of each call, and a crash leaves it interrupted" {
+  with_office(["ann", "bob"], () => {
+    connect("ann", "bob")
+    was_clean = each(true, false)
+    if was_clean { send_sigterm() } else { power_loss() }
+    restart(["ann"])
+    expect ask("ann", "HISTORY 1") == [
+      "EVENT dialing ann to=bob",
+      "EVENT connected ann bob",
+      if was_clean { "EVENT ended gone" } else { "INTERRUPTED" },
+      "OK",
+    ]
+  })
+}
+
+test "whatever the disk does, history that has been read is kept, and has no gaps or repeats" {
+  set_time_limit(120s)
+  with_office(["ann", "bob"], () => {
+    connect("ann", "bob")
+    seen = simulate(() => ask("bob", "HOLD\nRESUME\nPARK\nHISTORY 1"))
+      .filter(line => line.starts_with("EVENT"))
+
+    wait(10s)
+    power_loss()
+    restart(["bob"])
+    kept = ask("bob", "HISTORY 1").filter(line => line.starts_with("EVENT"))
+    happened = [
+      "EVENT dialing ann to=bob",
+      "EVENT connected ann bob",
+      "EVENT held ann by=bob",
+      "EVENT connected ann bob",
+      "EVENT parked ann keeper=bob",
+    ]
+    stages = kept.filter(line => line != "EVENT ended gone")
+    expect stages.size >= 2 and stages.join("\n") == happened.first_items(stages.size).join("\n")
+    expect kept.first_items(seen.size) == seen
+  })
+}

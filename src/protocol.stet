@@ -8,6 +8,7 @@ pub type Command =
   | act(action: Action, call_id: Int?)
   | say(text: Text, only_to: Name?)
   | calls(before_id: Int?)
+  | history(call_id: Int)
   | status
   | lot
   | who
@@ -41,13 +42,14 @@ pub fn parse(line: [u8]) -> Command {
       :act(:transfer(name_in(name)), optional_call_id(call_id))
     }
     "PARK" => :act(:park, optional_call_id(rest))
-    "PICKUP" => :act(:pick_up, optional_call_id(rest) else fail Refusal.bad_arguments)
+    "PICKUP" => :act(:pick_up, call_id_in(rest))
     "SAY" => :say(speech(rest), none)
     "PRIVATE" => {
       (name, text) = first_word(rest)
       :say(speech(text), name_in(name))
     }
     "CALLS" => :calls(optional_call_id(rest))
+    "HISTORY" => :history(call_id_in(rest))
     "STATUS" => bare(:status, rest)
     "LOT" => bare(:lot, rest)
     "WHO" => bare(:who, rest)
@@ -69,9 +71,10 @@ fn bare(command: Command, rest: Str) -> Command {
 
 fn name_in(text: Str) -> Name { Name.of(text.trim()) else fail Refusal.bad_arguments }
 
+fn call_id_in(text: Str) -> Int { text.trim().parse_digits(10) else fail Refusal.bad_arguments }
+
 fn optional_call_id(text: Str) -> Int? {
-  if text.is_blank() { return none }
-  text.trim().parse_digits(10) else fail Refusal.bad_arguments
+  if text.is_blank() { none } else { call_id_in(text) }
 }
 
 // With a control character, such as CR, part of a line could pass for a notice from the server.

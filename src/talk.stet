@@ -97,6 +97,7 @@ fn run(edit connection: listener.Connection, session: Session, command: Command)
     :say(text, only_to) => live.change(board => board.say(session, text, only_to))
     :quit => live.change(board => board.quit(session))
     :calls(before_id) => archive.list_calls(session, before_id, line => connection.send("{line}\n"))
+    :history(call_id) => archive.tell_history(session, call_id, line => connection.send("{line}\n"))
     :status => return listing(live.read(board => board.status(session)))
     :lot => return listing(live.read(board => board.parking_lot(session)))
     :who => return listing(live.read(board => board.signed_in(session)).map(name => "HERE {name}"))
