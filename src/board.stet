@@ -8,6 +8,9 @@ import ./outbox { Outboxes, Output }
 import ./refusal { Refusal }
 import ./stage { Action, Cause, Event, Stage, Timer }
 
+// With this many records waiting for the disk, no new waits begin, so that none has to be dropped.
+const max_unsaved = 100_000
+
 // One sign-in of an extension. The id tells it from a later sign-in that replaces it.
 pub data Session { name: Name, id: Int }
 
@@ -127,6 +130,7 @@ pub fn Board.dial(edit self, session: Session, callee: Name) {
   if @call_on_line(session) is not none { fail Refusal.line_in_use }
   if not @extensions.has(callee) { fail Refusal.away }
   ringing = stage.dial(session.name, callee)
+  @check_room_for_history()
   @last_call_id += 1
   @move_call(@last_call_id, ringing, :moved)
 }
@@ -142,6 +146,7 @@ pub fn Board.act(edit self, session: Session, action: Action, chosen_id: Int?) {
     fail Refusal.line_in_use
   }
 
+  if action.starts_a_wait() { @check_room_for_history() }
   @move_call(call_id, after, event.cause())
 }
 
@@ -255,6 +260,10 @@ fn Extension.track(edit self, call_id: Int, now: Stage, name: Name) {
 
 pub fn Board.is_over(self, call_id: Int) -> Bool {
   call_id <= @last_call_id and not @calls.has(call_id)
+}
+
+fn Board.check_room_for_history(self) {
+  if @unsaved.size() >= max_unsaved { fail Refusal.history_down }
 }
 
 pub fn Board.has_unsaved(self) -> Bool { not @unsaved.is_empty() }

@@ -179,3 +179,19 @@ test "whatever anyone does, lines reach just those connected, and nobody is stra
   for _, phone in copy office.phones { _ = office.board.sign_out(phone.session) }
   expect office.board.calls.is_empty() and office.board.extensions.is_empty()
 }
+
+test "when too much history is unsaved, no wait can begin, but a held caller can be resumed" {
+  var board = Office {}.board
+  (ann, bob, cy) = (board.sign_in("ann"), board.sign_in("bob"), board.sign_in("cy"))
+  board.dial(ann, "bob")
+  board.act(bob, :answer, none)
+  board.act(bob, :hold, none)
+  record = board.oldest_unsaved(1)[0]
+  while board.unsaved.size() < max_unsaved { board.unsaved.push_back(record) }
+
+  expect board.dial(cy, "bob") fails :history_down
+  expect board.act(bob, :park, none) fails :history_down
+  board.act(bob, :resume, none)
+  board.mark_saved(2)
+  board.act(bob, :park, none)
+}

@@ -475,3 +475,14 @@ test "whatever the disk does, history that has been read is kept, and has no gap
     expect kept.first_items(seen.size) == seen
   })
 }
+
+test "a flood of holds is cut short, and its long history is all there" {
+  with_office(["ann", "bob"], () => {
+    connect("ann", "bob")
+    replies = exchange("bob", "HOLD\nRESUME\n".repeat(601))
+    expect replies.count(line => line == "OK") == 1_200
+    expect replies[replies.size - 2..] == ["ERR slow_down", "ERR no_call"]
+    expect send("bob", "HANGUP") == ["ENDED 1 hung_up", "OK"]
+    expect ask("bob", "HISTORY 1").count(line => line.starts_with("EVENT")) == 1_203
+  })
+}

@@ -14,6 +14,10 @@ pub type Command =
   | who
   | quit
 
+pub fn Command.starts_a_wait(self) -> Bool {
+  self is :dial(_) or (self is :act(action, _) and action.starts_a_wait())
+}
+
 // Returns the token in a connection's first line.
 pub fn parse_hello(line: [u8]) -> Text? {
   [verb, token] = (try line.utf8()).words().list() else return none

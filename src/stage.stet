@@ -41,6 +41,15 @@ pub fn Action.invitee(self) -> Name? {
   if self is :consult(name) | :transfer(name) { name } else { none }
 }
 
+// Limits apply to these actions alone. The others only get a call out of a wait or end it, so they
+// can't be repeated for long, and refusing one could strand a caller.
+pub fn Action.starts_a_wait(self) -> Bool {
+  match self {
+    :hold | :consult(_) | :swap | :transfer(_) | :park => true
+    :answer | :reject | :hang_up | :resume | :cancel | :merge | :hand_over | :pick_up => false
+  }
+}
+
 pub type Event = command(actor: Name, action: Action) | sign_out(name: Name) | timeout
 
 // Why a call changed. It's `moved` for a command that just does what it says.

@@ -3,6 +3,7 @@ import net
 import server/auth_throttle
 import server/config
 import server/listener
+import server/rate
 import ./archive
 import ./board { Session }
 import ./live
@@ -11,6 +12,9 @@ import ./protocol { Command }
 import ./refusal { Refusal }
 
 const max_line_size = 4_096
+
+// This keeps one extension from filling the disk with history, or another's outbox with notices.
+const pace = rate.Rate { name: "call changes", n: 600, per: 1m }
 
 pub const options: listener.Options = listener.Options {
   idle_timeout: 30s,  // This only applies until the client has signed in.
@@ -91,6 +95,7 @@ fn next_line(edit connection: listener.Connection, session: Session) -> List<u8>
 
 // Returns the reply, or the end of one that has been sent in parts.
 fn run(edit connection: listener.Connection, session: Session, command: Command) -> Text {
+  if command.starts_a_wait() and not rate.spend(pace, session.name, 1) { fail Refusal.slow_down }
   match command {
     :dial(callee) => live.change(board => board.dial(session, callee))
     :act(action, call_id) => live.change(board => board.act(session, action, call_id))
