@@ -20,7 +20,9 @@ data Extension {
   latest_id: Int? = none,    // the last call to take up its line, which may since have ended
 }
 
-data Call { stage: Stage, deadline: MonotonicTime?, entry_count: Int }
+type Call { stage: Stage, deadline: MonotonicTime?, entry_count: Int }
+  // The proofs in promises.stet take this as given.
+  claim @stage.is_valid()
 
 pub data Policy { fallback: Name, ring_time: Duration, park_time: Duration }
 
@@ -154,14 +156,30 @@ pub fn Board.act(edit self, session: Session, action: Action, chosen_id: Int?) {
 // person is the only listener, which protects a line that crosses a swap or a transfer.
 pub fn Board.say(edit self, session: Session, text: Str, only_to: Name?) {
   call_id = @call_on_line(session) else fail Refusal.not_connected
-  listeners = @calls.at(call_id).stage.listeners(session.name)
+  @relay(call_id, @calls.at(call_id).stage, session.name, text, only_to)
+}
+
+fn Board.relay(edit self, call_id: Int, call: Stage, speaker: Name, text: Str, only_to: Name?) {
+  // Only a listener gets the line, and only the one that a private line names.
+  claim before Board.tell(_, name, _) { call.listeners(speaker).has(name) }
+  claim before Board.tell(_, name, _) { only_to is none or only_to == name }
+
+  // Each of them gets it if it's accepted, and none if it's refused.
+  claim if succeeds { Board.tell.calls.size == call.listeners(speaker).size }
+  claim if succeeds {
+    every listener in call.listeners(speaker) { Board.tell(name: listener) called }
+  }
+
+  claim if fails { Board.tell never called }
+
+  listeners = call.listeners(speaker)
   if listeners.is_empty() { fail Refusal.not_connected }
   if only_to is some(name) and listeners != [name] { fail Refusal.not_private }
   if not listeners.all(name => @outboxes.has_room(@extensions.at(name).session_id)) {
     fail Refusal.backlog
   }
 
-  for name in listeners { @tell(name, "SAID {call_id} {session.name} {text}") }
+  for name in listeners { @tell(name, "SAID {call_id} {speaker} {text}") }
 }
 
 // The call that takes up the session's line, if there is one.
@@ -225,6 +243,8 @@ fn Board.impose(edit self, call_id: Int, event: Event) {
 
 // Every change to a call goes through here. A new call comes from `:ended`, which has nobody in it.
 fn Board.move_call(edit self, call_id: Int, after: Stage, cause: Cause) {
+  proved require after.is_valid()
+
   call = @calls.get(call_id) else Call { stage: :ended, deadline: none, entry_count: 0 }
   before = call.stage
   deadline = @arm_timer(call_id, call, after)

@@ -81,6 +81,14 @@ pub fn Stage.people(self) -> List<Name> {
   }
 }
 
+// Nobody has two parts in the call.
+pub spec fn Stage.is_valid(self) -> Bool {
+  people = @people()
+  every i in 0..people.size {
+    every j in 0..i { people[i] != people[j] }
+  }
+}
+
 // The people who are connected to each other.
 fn Stage.speakers(self) -> List<Name> {
   match self {
@@ -149,12 +157,20 @@ pub fn Stage.timer(self) -> Timer? {
 // ## Moving on
 
 pub fn dial(caller: Name, callee: Name) -> Stage {
+  claim if succeeds { result.is_valid() }
+
   if caller == callee { fail Refusal.same_call }
   :dialing(caller, callee)
 }
 
 // `fallback` is none while the fallback extension isn't signed in.
 pub fn Stage.after(self, event: Event, fallback: Name?) -> Stage {
+  claim if succeeds and @is_valid() { result.is_valid() }
+
+  // Nothing can stop someone from leaving, or time from running out.
+  claim if event is not :command(_, _) { succeeds }
+  claim if event is :command(actor, :hang_up) and @is_valid() and @occupies(actor) { succeeds }
+
   match event {
     :command(actor, action) => @after_command(actor, action, fallback)
     :sign_out(name) => if @people().has(name) { @without(name, fallback) } else { self }

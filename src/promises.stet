@@ -1,0 +1,204 @@
+// What's proved about a single call, for every stage, event and set of names. The terms here are
+// written apart from the code's own, so that a slip in one isn't repeated in the other.
+import ./name { Name }
+import ./notice
+import ./stage { Event, Stage }
+
+// ## Terms
+
+// Whom the person is on hold with.
+spec fn held_by(call: Stage, person: Name) -> Name? {
+  match call {
+    :held(on_hold, holder)
+        | :asking(on_hold, holder, _)
+        | :consulting(on_hold, holder, _)
+        | :swapped(_, holder, on_hold) if person == on_hold => holder
+    else => none
+  }
+}
+
+// Who is responsible for the person, if they've been left to wait.
+spec fn waits_for(call: Stage, person: Name) -> Name? {
+  match call {
+    :transferring(caller, other, _) | :parked(caller, other) | :returning(caller, other, _)
+      if person == caller => other
+    else => held_by(call, person)
+  }
+}
+
+spec fn are_connected(call: Stage, a: Name, b: Name) -> Bool {
+  spec is_live =
+    call is :talking(_, _) | :consulting(_, _, _) | :swapped(_, _, _) | :conference(_, _, _)
+  is_live
+    and a != b
+    and takes_part(call, a)
+    and takes_part(call, b)
+    and held_by(call, a) is none
+    and held_by(call, b) is none
+}
+
+spec fn takes_part(call: Stage, person: Name) -> Bool { call.people().has(person) }
+
+spec fn is_done_by(event: Event, person: Name) -> Bool {
+  event is :command(actor, _) | :sign_out(actor) and actor == person
+}
+
+// ## Privacy
+
+pub proof fn a_line_goes_once_to_each_person_connected(call: Stage, speaker: Name, person: Name) {
+  require call.is_valid()
+
+  claim call.listeners(speaker).count(name => name == person)
+    == if are_connected(call, speaker, person) { 1 } else { 0 }
+}
+
+pub proof fn nobody_who_waits_hears_or_is_heard(call: Stage, waiter: Name, other: Name) {
+  require call.is_valid() and waits_for(call, waiter) is not none
+
+  claim not call.listeners(other).has(waiter)
+  claim call.listeners(waiter).is_empty()
+}
+
+pub proof fn nobody_on_hold_is_told_anything(
+  before: Stage,
+  after: Stage,
+  cause: stage.Cause,
+  person: Name,
+) {
+  require before.is_valid() and after.is_valid()
+  require held_by(before, person) is not none and held_by(after, person) == held_by(before, person)
+
+  claim notice.for_change(before, after, cause, person).is_empty()
+}
+
+pub proof fn only_the_holder_connects_someone_on_hold(
+  call: Stage,
+  event: Event,
+  fallback: Name?,
+  person: Name,
+  other: Name,
+) {
+  require call.is_valid()
+  require call.after(event, fallback) succeeds
+
+  claim if held_by(call, person) is some(holder)
+      and are_connected(call.after(event, fallback), person, other) {
+    event is :command(actor, :resume | :swap | :cancel | :merge | :hand_over) and actor == holder
+  }
+}
+
+pub proof fn leaving_connects_nobody(call: Stage, event: Event, fallback: Name?, a: Name, b: Name) {
+  require call.is_valid()
+  require event is :timeout | :sign_out(_) | :command(_, :hang_up | :reject)
+  require call.after(event, fallback) succeeds
+
+  claim if are_connected(call.after(event, fallback), a, b) { are_connected(call, a, b) }
+}
+
+pub proof fn only_i_can_take_up_my_line(call: Stage, event: Event, fallback: Name?, person: Name) {
+  require call.is_valid()
+  require call.after(event, fallback) succeeds
+
+  claim if call.after(event, fallback).occupies(person) {
+    call.occupies(person) or (event is :command(actor, _) and actor == person)
+  }
+}
+
+// ## Nobody is stranded
+
+pub proof fn someone_is_responsible(call: Stage, person: Name) {
+  require call.is_valid() and call.occupies(person) and call.listeners(person).is_empty()
+
+  // They're waiting for someone else in the call, or ringing someone themselves.
+  claim (waits_for(call, person) else call.rung()) is some(other)
+    and other != person
+    and takes_part(call, other)
+
+  // Only a hold has no time limit.
+  claim held_by(call, person) is not none or call.timer() is not none
+}
+
+pub proof fn whoever_signs_out_is_gone(call: Stage, leaver: Name, fallback: Name?) {
+  require call.is_valid()
+
+  claim not takes_part(call.after(:sign_out(leaver), fallback), leaver)
+}
+
+pub proof fn nobody_joins_unasked(call: Stage, event: Event, fallback: Name?, person: Name) {
+  require call.is_valid() and not takes_part(call, person)
+  require call.after(event, fallback) succeeds
+
+  claim if takes_part(call.after(event, fallback), person) {
+    fallback == person or match event {
+      :command(actor, :pick_up) => actor == person
+      :command(_, action) => action.invitee() == person
+      else => false
+    }
+  }
+}
+
+// A colleague who's on hold after a swap is left out: they're let go with the consultation.
+pub proof fn a_waiting_caller_is_never_cut_off(
+  call: Stage,
+  event: Event,
+  fallback: Name,
+  caller: Name,
+) {
+  require call.is_valid() and call is not :swapped(_, _, _)
+  require waits_for(call, caller) is some(other) and other != fallback
+  require caller != fallback and not is_done_by(event, caller)
+  require call.after(event, fallback) succeeds
+
+  claim takes_part(call.after(event, fallback), caller)
+}
+
+pub proof fn whoever_is_dropped_is_told(
+  before: Stage,
+  after: Stage,
+  cause: stage.Cause,
+  person: Name,
+) {
+  require takes_part(before, person) and not takes_part(after, person)
+
+  claim notice.for_change(before, after, cause, person) == [notice.Notice.ended(cause)]
+}
+
+// ## Calls find their way back
+
+pub proof fn a_failed_transfer_returns(
+  caller: Name,
+  target: Name,
+  sender: Name,
+  failure: Event,
+  fallback: Name?,
+) {
+  require Stage.transferring(caller, target, sender).is_valid()
+  require failure == :timeout
+    or failure == :command(target, :reject)
+    or failure == :sign_out(target)
+
+  claim Stage.transferring(caller, target, sender).after(failure, fallback)
+    == :returning(caller, sender, :transfer)
+
+  claim if fallback is some(name) and name != caller and name != target {
+    Stage.transferring(caller, target, sender)
+        .after(:sign_out(sender), fallback)
+        .after(failure, fallback)
+      == :returning(caller, name, :transfer)
+  }
+}
+
+pub proof fn a_parked_call_returns(caller: Name, keeper: Name, fallback: Name?) {
+  require caller != keeper
+
+  claim Stage.parked(caller, keeper).after(:timeout, fallback) == :returning(caller, keeper, :park)
+  claim if fallback is some(name) and name != caller and name != keeper {
+    Stage.parked(caller, keeper).after(:sign_out(keeper), fallback).after(:timeout, fallback)
+      == :returning(caller, name, :park)
+  }
+}
+
+pub proof fn no_call_bounces_forever(call: Stage, fallback: Name?) {
+  claim call.after(:timeout, fallback).after(:timeout, fallback).after(:timeout, fallback).timer()
+    is none
+}
