@@ -1,0 +1,130 @@
+#!/usr/bin/env python3
+"""Runs the built server with a large office, for what a simulation can't show: real sockets, the
+largest lines, a reader who stalls, and a restart on a real disk."""
+import asyncio
+import os
+import subprocess
+import time
+
+PROGRAM, PORT = os.environ["PROGRAM"], int(os.environ["PORT"])
+GROUPS = 200  # Each has a caller, a holder and a colleague.
+MAX_LINE = 4096
+NAMES = ["desk"] + [f"{role}{n}" for n in range(GROUPS) for role in "abc"]
+
+
+def token(name):
+    return f"the-secret-token-of-{name}"
+
+
+def command_line(fallback="desk"):
+    return [PROGRAM, "--listen", f"127.0.0.1:{PORT}", "--fallback", fallback]
+
+
+def environment(names=NAMES):
+    return {**os.environ, "DATA": "data", "TOKENS": ",".join(f"{n}:{token(n)}" for n in names)}
+
+
+class Phone:
+    @classmethod
+    async def sign_in(cls, name):
+        phone = cls()
+        phone.name = name
+        phone.reader, phone.writer = await asyncio.open_connection("127.0.0.1", PORT)
+        assert await phone.send(f"HELLO {token(name)}") == [f"OK {name}"]
+        return phone
+
+    async def line(self):
+        line = await asyncio.wait_for(self.reader.readline(), 60)
+        assert line.endswith(b"\n"), f"{self.name} was cut off"
+        return line.decode()[:-1]
+
+    async def send(self, command):
+        """Returns every line up to the reply."""
+        self.writer.write(f"{command}\n".encode())
+        lines = [await self.line()]
+        while not lines[-1].startswith(("OK", "ERR", "BYE")):
+            lines.append(await self.line())
+        return lines
+
+
+async def consult(caller, holder, colleague):
+    """Holds a consultation in the longest lines, and returns the call's number."""
+    call = (await caller.send(f"DIAL {holder.name}"))[0].split()[1]
+    await holder.send("ANSWER")
+    await holder.send(f"CONSULT {colleague.name}")
+    await colleague.send("ANSWER")
+    for n in range(20):
+        text = f"{n} ".ljust(MAX_LINE - len("SAY "), "x")
+        assert (await holder.send(f"SAY {text}"))[-1] == "OK"
+        assert await colleague.line() == f"SAID {call} {holder.name} {text}"
+    held = f"HELD {call} {holder.name}"
+    assert await caller.send("STATUS") == [f"CONNECTED {call} {holder.name}", held, held, "OK"]
+    return call
+
+
+async def stall(speaker, reader, call):
+    """The reader stops reading until lines are refused, and then shuts its sending side."""
+    text, accepted = "x" * 4000, 0
+    while (reply := await speaker.send(f"SAY {accepted} {text}")) == ["OK"]:
+        accepted += 1
+    assert reply == ["ERR backlog"], reply
+    reader.writer.write_eof()
+    for n in range(accepted):
+        assert await reader.line() == f"SAID {call} {speaker.name} {n} {text}"
+    assert await speaker.line() == f"ENDED {call} gone"
+
+
+async def busy_day(server):
+    phones = {name: await Phone.sign_in(name) for name in NAMES}
+    desk = phones["desk"]
+    groups = [[phones[f"{role}{n}"] for role in "abc"] for n in range(GROUPS)]
+    calls = await asyncio.gather(*(consult(*group) for group in groups))
+
+    # Every holder's connection drops at once, and every caller rings the fallback.
+    for _, holder, _ in groups:
+        holder.writer.transport.abort()
+    rings = {await desk.line() for _ in groups}
+    assert rings == {f"RING {c} {group[0].name} returned=hold" for c, group in zip(calls, groups)}
+
+    caller = groups[0][0]
+    await desk.send(f"ANSWER {calls[0]}")
+    await caller.send("STATUS")
+    await stall(desk, caller, calls[0])
+
+    server.terminate()
+    while await desk.line() != "BYE shutdown":
+        pass
+    return calls[1]
+
+
+async def next_day(server, call):
+    phone = await Phone.sign_in("a1")
+    *events, reply = await phone.send(f"HISTORY {call}")
+    assert reply == "OK"
+    assert [event.split(" ", 2)[2] for event in events] == [
+        "dialing a1 to=b1",
+        "connected a1 b1",
+        "held a1 by=b1",
+        "returning a1 to=desk from=hold",
+        "ended gone",
+    ], events
+    server.terminate()
+
+
+def with_server(scenario, *args):
+    server = subprocess.Popen(command_line(), env=environment(), stdout=subprocess.PIPE)
+    try:
+        assert server.stdout.readline().startswith(b"listening")
+        started = time.monotonic()
+        result = asyncio.run(scenario(server, *args))
+        assert server.wait(20) == 0
+        print(f"{scenario.__name__}: {time.monotonic() - started:.1f} s")
+        return result
+    finally:
+        server.kill()
+
+
+for fallback, names in [("nobody", ["desk"]), ("desk", ["desk", "Ann"])]:
+    assert subprocess.run(command_line(fallback), env=environment(names), timeout=20).returncode == 2
+
+with_server(next_day, with_server(busy_day))
