@@ -216,6 +216,13 @@ test "whoever is on hold hears nothing, on either side of a swap" {
   })
 }
 
+test "a held caller can't find out who is being consulted by naming them" {
+  with_office(["ann", "bob", "cy", "dee"], () => {
+    start_consultation()
+    expect send("ann", "{each("CONSULT", "TRANSFER")} {each("cy", "dee")}") == ["ERR not_now"]
+  })
+}
+
 test "a colleague who can't be reached leaves the caller on hold, and none the wiser" {
   with_office(["ann", "bob", "cy"], () => {
     connect("ann", "bob")

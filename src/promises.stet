@@ -71,6 +71,18 @@ pub proof fn nobody_on_hold_is_told_anything(
   claim notice.for_change(before, after, cause, person).is_empty()
 }
 
+// So no refusal lets them find out what's going on.
+pub proof fn someone_on_hold_can_only_hang_up(
+  call: Stage,
+  action: stage.Action,
+  fallback: Name?,
+  person: Name,
+) {
+  require call.is_valid() and held_by(call, person) is not none and action is not :hang_up
+
+  claim call.after(:command(person, action), fallback) fails :not_now
+}
+
 pub proof fn only_the_holder_connects_someone_on_hold(
   call: Stage,
   event: Event,

@@ -185,7 +185,6 @@ fn Stage.after_command(self, actor: Name, action: Action, fallback: Name?) -> St
   }
 
   if not @people().has(actor) { fail Refusal.no_call }
-  if action.invitee() is some(name) and @people().has(name) { fail Refusal.same_call }
   next = if @rung() == actor {
     @after_rung_person(action, fallback)
   } else if @holder() == actor {
@@ -198,7 +197,11 @@ fn Stage.after_command(self, actor: Name, action: Action, fallback: Name?) -> St
     none
   }
 
-  next else fail Refusal.not_now
+  allowed = next else fail Refusal.not_now
+
+  // This comes last, or a held caller could try names to learn who's being consulted.
+  if action.invitee() is some(name) and @people().has(name) { fail Refusal.same_call }
+  allowed
 }
 
 // Each of the next three says what one role may do, and returns none for anything else.
