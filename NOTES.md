@@ -12,3 +12,25 @@
 4. A call that I park, or send to someone who doesn't answer, comes back to me. If I've gone, it goes to the fallback.
 5. I'm on one call at a time, and nobody but me can put me on one.
 6. A call's history says who was connected to whom, in order, and only people who had a part in the call can read it.
+
+## Other rules
+- A direct call that isn't answered just ends. Only a caller who was held, transferred or parked goes to the fallback.
+- A returning call rings its sender, and then the fallback if they don't take it. The fallback doesn't stand in for itself or for its own call.
+- Someone who signs out has gone for the calls that they had, even if they sign in again before those return.
+- A second sign-in replaces the first, which leaves its calls as if it had disconnected.
+- When whoever parked a call goes, the fallback keeps it for the rest of its time. With no fallback, it ends at once.
+- A parked call can't be picked up once it has begun to ring back.
+- A hold has no time limit.
+- If a colleague leaves or doesn't answer, the caller stays on hold until the holder resumes.
+- If a holder disconnects during a consultation, the colleague is let go and the caller rings the fallback, even after a swap.
+- If the caller hangs up during a consultation, the holder and the colleague keep the call.
+- A call of three can't be held, parked or transferred. When one leaves, the other two have an ordinary call.
+- The sender of a transfer or a parked call can't hang up on it.
+- A line can't be empty, or hold a tab or any other control character.
+- A line is refused for everyone while one of its listeners has 64 KB waiting. A reader with 1 MB of notices waiting, or who reads nothing for a minute while data waits, is disconnected.
+- A line that was accepted is lost if its listener's connection breaks before they read it. Lines are never saved.
+- An extension may dial, hold, consult, swap, transfer or park 600 times a minute. No other command has such a limit.
+- Anyone who was in a call or was rung for it can read its history. For a caller who left during a consultation, it ends there.
+- History is kept forever. It's saved just after it happens, so a crash can lose the last moments, and the number of a call that had nothing saved can be used again.
+- Calls go on while the disk is failing. `CALLS` and `HISTORY` then list what's saved and end in `ERR history_down`. With 100,000 entries unsaved, the six commands that have a limit are refused too.
+- A restart ends every call.

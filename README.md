@@ -1,2 +1,99 @@
 # Hold, Transfer and Park
-A switchboard for an office's text calls, over TCP. SPEC.md says what it's for.
+A switchboard for an office's text calls, over TCP. Extensions call each other, hold, consult, swap, merge, transfer and park. A call that nobody takes returns to whoever sent it, or else to a fallback extension, and each call leaves a history on disk.
+
+## Running it
+    stet build
+    export TOKENS=ann:ann-0123456789abcdef,bob:bob-0123456789abcdef,desk:desk-0123456789abcdef
+    tmp/main --listen 127.0.0.1:7000 --fallback desk
+
+| Setting | Meaning |
+|-|-|
+| `TOKENS` | Each extension's name and secret. A name is 1 to 32 of `a-z 0-9 - _`. Make each real token from 16 random bytes. |
+| `--fallback NAME` | Who gets a returning call if its sender has gone or doesn't answer |
+| `--ring-time 30s` | How long a phone rings, from 1s to 24h |
+| `--park-time 2m` | How long a call stays parked before it returns, from 1s to 24h |
+| `DATA` | The folder for the history, which is `data` by default |
+
+There's no TLS, so listen on a trusted network or behind a tunnel. Any line-based client will do, such as `nc 127.0.0.1 7000`. Here Ann calls the desk, which asks Bob and then puts her through:
+
+    ann>  HELLO ann-0123456789abcdef
+    bob>  HELLO bob-0123456789abcdef
+    desk> HELLO desk-0123456789abcdef
+    ann>  DIAL desk
+    desk> ANSWER
+    desk> CONSULT bob
+    bob>  ANSWER
+    desk> SAY Will you take Ann?
+    desk> HANDOVER
+    bob>  SAY Hello, Ann.
+
+Ann receives this, and nothing of the consultation:
+
+    OK ann
+    CALLING 1 desk
+    OK
+    CONNECTED 1 desk
+    HELD 1 desk
+    CONNECTED 1 bob
+    SAID 1 bob Hello, Ann.
+
+## The protocol
+A line is UTF-8, of up to 4,096 bytes, and ends in LF or CR LF. The first has to be `HELLO token`, within 30 seconds. After that, each command gets `OK` or `ERR reason`, following any notices that it caused. A refused command changes nothing, and src/refusal.stet explains each reason. `BYE reason` comes before the server closes a connection, and is the only reply to `QUIT`.
+
+You're on one call at a time. Calls that you hold, have parked or are being rung for don't take up your line, so you can hold one caller and answer the next.
+
+| Command | What it does |
+|-|-|
+| `DIAL name` | Rings an extension, even one that's on a call |
+| `ANSWER [call]`, `REJECT [call]` | Takes or turns down a ringing call, by default the first to reach you |
+| `SAY text` | Sends a line to everyone you're connected to |
+| `PRIVATE name text` | The same, but it's refused unless only that person would get it. Use it if a swap, a merge or a handover might cross your line. |
+| `HANGUP [call]` | Leaves the call. If you have someone on hold in it, they ring you back. |
+| `HOLD [call]`, `RESUME [call]` | Puts the other person on hold, and takes them off it |
+| `CONSULT name [call]` | Holds the caller, and rings a colleague |
+| `SWAP [call]` | Switches between the caller and the colleague |
+| `CANCEL [call]` | Lets the colleague go, and returns to the caller |
+| `MERGE [call]` | Connects all three |
+| `HANDOVER [call]` | Connects the caller to the colleague, and leaves. If the colleague is still being rung, it's a `TRANSFER`. |
+| `TRANSFER name [call]` | Sends the caller on without consulting. If that fails, they ring you back. |
+| `PARK [call]`, `PICKUP call` | Leaves the caller for anyone to pick up. If nobody does, they ring you back. |
+| `LOT` | Lists the parked calls, as `SPOT call caller keeper=name` |
+| `WHO` | Lists who is signed in, as `HERE name` |
+| `STATUS` | Repeats where you stand in each of your calls |
+| `CALLS [before]` | Lists your last 100 calls, or those before that number, as `CALL call time name` |
+| `HISTORY call` | Lists one of your calls' stages, as in `EVENT time connected ann bob`. It ends with `INTERRUPTED` if the server crashed before it saved the call's end. |
+| `QUIT` | Signs out, as closing the connection does |
+
+Without a number, a command is about the call that you were last on. If you aren't holding that one, `RESUME` takes the first that you are.
+
+Notices can arrive at any time. Each but the last three replaces the one before it for that call.
+
+| Notice | Meaning |
+|-|-|
+| `CALLING call name [holding=name]` | You're ringing them |
+| `RING call name` | They're ringing you. It may add `for=consultation`, `for=transfer [by=name]`, or `returned=` and `hold`, `transfer` or `park`. |
+| `CONNECTED call name… [holding=name]` | These people get your lines, and you get theirs |
+| `HELD call name`, `PARKED call name`, `WAITING call name` | You're on hold, parked or ringing through, and this person is responsible for you |
+| `HOLDING call name`, `KEEPING call name`, `TRANSFERRING call name to=name` | You have this person on hold, parked or on their way |
+| `UNANSWERED call name why` | The person whom you consulted or transferred to didn't come |
+| `SAID call name text` | A line from someone you're connected to |
+| `ENDED call why` | You have no more part in the call: `hung_up`, `gone`, `rejected`, `no_answer`, `answered`, `transferred` or `picked_up` |
+
+## What's proved
+These hold within any one call, whatever its stage and whatever happens next (src/promises.stet, and `Board.relay`).
+- An accepted line is handed on once for each person connected to its speaker, and for nobody else. A refused line is handed to nobody.
+- Someone who is on hold, parked or being transferred is never among a line's listeners.
+- While you stay on hold, the call sends you no notice, and every action of yours but hanging up gets the same refusal. Only your holder can connect you again, and nobody is ever connected by a hang-up, a sign-out or a timeout.
+- Only your own command can make a call take up your line.
+- Whoever is waiting has someone else in the call who is responsible for them, and whoever signs out is no longer in it. Whoever is dropped from a call gets an `ENDED` notice.
+- A caller who is waiting isn't cut off while the fallback is signed in and is neither the caller nor the one being waited for. That leaves out a colleague who's on hold after a swap.
+- A failed transfer or an expired park rings its sender, or the fallback if the sender has signed out. Every wait but a hold has a timer, and none outlasts three timeouts.
+
+## What's only tested
+- All that spans calls: that you're on one at a time, that a sign-out reaches each of your calls, that only people who are signed in are rung, and that timers fire. Long random runs check these from what each phone is told, and check that lines are accepted and delivered as its notices say.
+- The way from an outbox to a socket, slow readers, commands that race, parsing and sign-in.
+- The history: what it says, who may see what, and that it survives crashes and disk faults.
+- test/office.py runs 601 extensions and the longest lines through the built server.
+
+## The code
+stage.stet has the rules for one call, and notice.stet what each person is told. board.stet applies them to the whole office, and queues lines in outbox.stet. None of those waits or does I/O. live.stet shares the board and runs its timers, talk.stet and protocol.stet serve a connection, and history.stet and archive.stet keep the history.
