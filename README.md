@@ -86,7 +86,7 @@ These hold within any one call, whatever its stage and whatever happens next (sr
 - While you stay on hold, the call sends you no notice, and every action of yours but hanging up gets the same refusal. Only your holder can connect you again, and nobody is ever connected by a hang-up, a sign-out or a timeout.
 - Only your own command can make a call take up your line.
 - Whoever is waiting has someone else in the call who is responsible for them, and whoever signs out is no longer in it. Whoever is dropped from a call gets an `ENDED` notice.
-- A caller who is waiting isn't cut off while the fallback is signed in and is neither the caller nor the one being waited for. That leaves out a colleague who's on hold after a swap.
+- A caller who is waiting isn't cut off by anyone else while the fallback is signed in and is neither the caller nor the one being waited for. That leaves out a colleague who's on hold after a swap.
 - A failed transfer or an expired park rings its sender, or the fallback if the sender has signed out. Every wait but a hold has a timer, and none outlasts three timeouts.
 
 ## What's only tested

@@ -37,7 +37,16 @@ spec fn are_connected(call: Stage, a: Name, b: Name) -> Bool {
     and held_by(call, b) is none
 }
 
-spec fn takes_part(call: Stage, person: Name) -> Bool { call.people().has(person) }
+spec fn takes_part(call: Stage, person: Name) -> Bool {
+  match call {
+    :dialing(a, b) | :talking(a, b) | :held(a, b) | :parked(a, b) | :returning(a, b, _) =>
+      person == a or person == b
+    :asking(a, b, c) | :consulting(a, b, c) | :swapped(a, b, c) | :conference(a, b, c) =>
+      person == a or person == b or person == c
+    :transferring(a, b, sender) => person == a or person == b or sender == person
+    :ended => false
+  }
+}
 
 spec fn is_done_by(event: Event, person: Name) -> Bool {
   event is :command(actor, _) | :sign_out(actor) and actor == person
@@ -105,6 +114,12 @@ pub proof fn leaving_connects_nobody(call: Stage, event: Event, fallback: Name?,
   require call.after(event, fallback) succeeds
 
   claim if are_connected(call.after(event, fallback), a, b) { are_connected(call, a, b) }
+}
+
+pub proof fn talking_or_waiting_takes_up_my_line(call: Stage, person: Name, other: Name) {
+  require are_connected(call, person, other) or waits_for(call, person) is not none
+
+  claim call.occupies(person)
 }
 
 pub proof fn only_i_can_take_up_my_line(call: Stage, event: Event, fallback: Name?, person: Name) {
