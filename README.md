@@ -80,7 +80,9 @@ Notices can arrive at any time. Each but the last three replaces the one before 
 | `ENDED call why` | You have no more part in the call: `hung_up`, `gone`, `rejected`, `no_answer`, `answered`, `transferred` or `picked_up` |
 
 ## What's proved
-These hold within any one call, whatever its stage and whatever happens next (src/promises.stet, and `Board.relay`).
+These hold within any one call, whatever its stage and whatever happens next (src/moves.stet, src/promises.stet, and `Board.relay`).
+- Each command is accepted at just the stages, and from just the people, that the tables in moves.stet give, and leads to the stage that they give. So does each sign-out and timeout.
+- A handover connects the caller to the colleague, on either side of a swap. Short of hanging up or rejecting, no command drops a caller, and nobody else can part two people who are connected.
 - An accepted line is handed on once for each person connected to its speaker, and for nobody else. A refused line is handed to nobody.
 - Someone who is on hold, parked or being transferred is never among a line's listeners.
 - While you stay on hold, the call sends you no notice, and every action of yours but hanging up gets the same refusal. Only your holder can connect you again, and nobody is ever connected by a hang-up, a sign-out or a timeout.

@@ -294,6 +294,16 @@ test "a caller is handed over after a consultation" {
   })
 }
 
+test "a handover after a swap connects the caller to the colleague too" {
+  with_office(["ann", "bob", "cy"], () => {
+    start_consultation()
+    expect send("bob", "SWAP\nHANDOVER")
+      == ["CONNECTED 1 ann holding=cy", "OK", "ENDED 1 transferred", "OK"]
+    expect receive("ann") == ["CONNECTED 1 bob", "CONNECTED 1 cy"]
+    expect receive("cy") == ["HELD 1 bob", "CONNECTED 1 ann"]
+  })
+}
+
 test "an unanswered transfer rings its sender, and then the fallback" {
   with_office(["ann", "bob", "cy", "desk"], () => {
     connect("ann", "bob")

@@ -1,56 +1,9 @@
-// What's proved about a single call, for every stage, event and set of names. The terms here are
-// written apart from the code's own, so that a slip in one isn't repeated in the other.
+// What's proved about a single call, for every stage, event and set of names. moves.stet says what
+// each event does, and this says what must never come of it.
 import ./name { Name }
 import ./notice
 import ./stage { Event, Stage }
-
-// ## Terms
-
-// Whom the person is on hold with.
-spec fn held_by(call: Stage, person: Name) -> Name? {
-  match call {
-    :held(on_hold, holder)
-        | :asking(on_hold, holder, _)
-        | :consulting(on_hold, holder, _)
-        | :swapped(_, holder, on_hold) if person == on_hold => holder
-    else => none
-  }
-}
-
-// Who is responsible for the person, if they've been left to wait.
-spec fn waits_for(call: Stage, person: Name) -> Name? {
-  match call {
-    :transferring(caller, other, _) | :parked(caller, other) | :returning(caller, other, _)
-      if person == caller => other
-    else => held_by(call, person)
-  }
-}
-
-spec fn are_connected(call: Stage, a: Name, b: Name) -> Bool {
-  spec is_live =
-    call is :talking(_, _) | :consulting(_, _, _) | :swapped(_, _, _) | :conference(_, _, _)
-  is_live
-    and a != b
-    and takes_part(call, a)
-    and takes_part(call, b)
-    and held_by(call, a) is none
-    and held_by(call, b) is none
-}
-
-spec fn takes_part(call: Stage, person: Name) -> Bool {
-  match call {
-    :dialing(a, b) | :talking(a, b) | :held(a, b) | :parked(a, b) | :returning(a, b, _) =>
-      person == a or person == b
-    :asking(a, b, c) | :consulting(a, b, c) | :swapped(a, b, c) | :conference(a, b, c) =>
-      person == a or person == b or person == c
-    :transferring(a, b, sender) => person == a or person == b or sender == person
-    :ended => false
-  }
-}
-
-spec fn is_done_by(event: Event, person: Name) -> Bool {
-  event is :command(actor, _) | :sign_out(actor) and actor == person
-}
+import ./terms { are_connected, held_by, is_done_by, takes_part, waits_for }
 
 // ## Privacy
 
@@ -177,6 +130,52 @@ pub proof fn a_waiting_caller_is_never_cut_off(
   require call.after(event, fallback) succeeds
 
   claim takes_part(call.after(event, fallback), caller)
+}
+
+// Whoever arranges a call can't lose anyone by it. Only they can go, or whoever they relieve, or
+// the colleague in a consultation that they cancel.
+pub proof fn arranging_a_call_drops_nobody(
+  call: Stage,
+  actor: Name,
+  action: stage.Action,
+  fallback: Name?,
+  person: Name,
+) {
+  require call.is_valid() and takes_part(call, person) and action is not :hang_up | :reject
+  require call.after(:command(actor, action), fallback) succeeds
+
+  claim takes_part(call.after(:command(actor, action), fallback), person) or match (action, call) {
+    (:hand_over, _) => person == actor
+    (:answer, :transferring(_, _, sender)) => sender == person
+    (:pick_up, :parked(_, keeper)) => person == keeper
+    (
+      :cancel,
+      :asking(_, _, colleague) | :consulting(_, _, colleague) | :swapped(_, _, colleague),
+    ) => person == colleague
+    else => false
+  }
+}
+
+pub proof fn a_handover_connects_the_other_two(
+  call: Stage,
+  actor: Name,
+  fallback: Name?,
+  a: Name,
+  b: Name,
+) {
+  require call.is_valid() and call is :consulting(_, _, _) | :swapped(_, _, _)
+  require call.after(:command(actor, :hand_over), fallback) succeeds
+
+  claim are_connected(call.after(:command(actor, :hand_over), fallback), a, b)
+    == (a != b and a != actor and b != actor and takes_part(call, a) and takes_part(call, b))
+}
+
+pub proof fn only_we_can_part_us(call: Stage, event: Event, fallback: Name?, a: Name, b: Name) {
+  require call.is_valid() and are_connected(call, a, b)
+  require not is_done_by(event, a) and not is_done_by(event, b)
+  require call.after(event, fallback) succeeds
+
+  claim are_connected(call.after(event, fallback), a, b)
 }
 
 pub proof fn whoever_is_dropped_is_told(

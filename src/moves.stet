@@ -1,0 +1,172 @@
+// Says exactly what each event does to a call at each stage, and proves that stage.stet does it.
+// The tables follow README.md and NOTES.md, one event at a time, and share no code with the rules.
+import ./name { Name }
+import ./stage { Action, Origin, Stage }
+import ./terms { takes_part }
+
+// Where a command takes the call, or none if it has to be refused.
+spec fn commanded(call: Stage, me: Name, action: Action, fallback: Name?) -> Stage? {
+  match action {
+    :answer => match call {
+      :dialing(caller, rung) | :transferring(caller, rung, _) | :returning(caller, rung, _)
+        if me == rung => :talking(caller, me)
+      :asking(caller, holder, rung) if me == rung => :consulting(caller, holder, me)
+      else => none
+    }
+    :reject => match call {
+      :dialing(_, rung) | :asking(_, _, rung) | :transferring(_, rung, _) | :returning(_, rung, _)
+        if me == rung => timed_out(call, fallback)
+      else => none
+    }
+    :hang_up => match call {
+      // Whoever I have on hold rings me back.
+      :held(on_hold, holder)
+          | :asking(on_hold, holder, _)
+          | :consulting(on_hold, holder, _)
+          | :swapped(_, holder, on_hold) if me == holder => :returning(on_hold, me, :hold)
+
+      // Someone who is being rung, or has sent the caller away, has nothing to hang up on.
+      :dialing(caller, _)
+          | :asking(caller, _, _)
+          | :transferring(caller, _, _)
+          | :parked(caller, _)
+          | :returning(caller, _, _) if me != caller => none
+      else => if takes_part(call, me) { left_by(call, me, fallback) } else { none }
+    }
+    :hold => if call is :talking(_, _) { :held(try my_caller(call, me), me) } else { none }
+    :resume => if call is :held(caller, holder) and me == holder {
+      :talking(caller, me)
+    } else {
+      none
+    }
+    :consult(name) => if takes_part(call, name) {
+      none
+    } else {
+      :asking(try my_caller(call, me), me, name)
+    }
+    :transfer(name) => if takes_part(call, name) {
+      none
+    } else {
+      :transferring(try my_caller(call, me), name, me)
+    }
+    :park => :parked(try my_caller(call, me), me)
+    :pick_up => if call is :parked(caller, _) and me != caller {
+      :talking(caller, me)
+    } else {
+      none
+    }
+    :swap => match call {
+      :consulting(caller, holder, colleague) if me == holder => :swapped(caller, me, colleague)
+      :swapped(caller, holder, colleague) if me == holder => :consulting(caller, me, colleague)
+      else => none
+    }
+    :cancel => match call {
+      :asking(caller, holder, _) | :consulting(caller, holder, _) | :swapped(caller, holder, _)
+        if me == holder => :talking(caller, me)
+      else => none
+    }
+    :merge => match call {
+      :consulting(caller, holder, colleague) | :swapped(caller, holder, colleague)
+        if me == holder => :conference(caller, me, colleague)
+      else => none
+    }
+    :hand_over => match call {
+      :asking(caller, holder, colleague) if me == holder => :transferring(caller, colleague, me)
+      :consulting(caller, holder, colleague) | :swapped(caller, holder, colleague)
+        if me == holder => :talking(caller, colleague)
+      else => none
+    }
+  }
+}
+
+// The other person in a call of two, if I'm talking to them or have them on hold.
+spec fn my_caller(call: Stage, me: Name) -> Name? {
+  match call {
+    :talking(other, person) | :held(other, person) if me == person => other
+    :talking(person, other) if me == person => other
+    else => none
+  }
+}
+
+// Where the call goes when its time runs out.
+spec fn timed_out(call: Stage, fallback: Name?) -> Stage {
+  match call {
+    :dialing(_, _) => :ended
+    :asking(caller, holder, _) => :held(caller, holder)
+    :parked(caller, keeper) => :returning(caller, keeper, :park)
+    :transferring(caller, _, some(sender)) => :returning(caller, sender, :transfer)
+    :transferring(caller, rung, none) => last_resort(caller, rung, :transfer, fallback)
+    :returning(caller, rung, origin) => last_resort(caller, rung, origin, fallback)
+    else => call
+  }
+}
+
+// Where the call goes when someone signs out.
+spec fn left_by(call: Stage, me: Name, fallback: Name?) -> Stage {
+  if not takes_part(call, me) { return call }
+  match call {
+    :conference(a, b, c) if me == a => :talking(b, c)
+    :conference(a, b, c) if me == b => :talking(a, c)
+    :conference(a, b, _) => :talking(a, b)
+
+    // The caller has gone. A holder and a colleague carry on as they were.
+    :asking(caller, holder, colleague) if me == caller => :dialing(holder, colleague)
+    :consulting(caller, holder, colleague) if me == caller => :talking(holder, colleague)
+    :swapped(caller, holder, colleague) if me == caller => :held(colleague, holder)
+
+    // The colleague has gone. The caller and the holder carry on as they were.
+    :asking(caller, holder, colleague) | :consulting(caller, holder, colleague)
+      if me == colleague => :held(caller, holder)
+    :swapped(caller, holder, colleague) if me == colleague => :talking(caller, holder)
+
+    // Whoever was responsible for the caller has gone.
+    :held(caller, holder)
+        | :asking(caller, holder, _)
+        | :consulting(caller, holder, _)
+        | :swapped(caller, holder, _) if me == holder => last_resort(caller, me, :hold, fallback)
+    :parked(caller, keeper) if me == keeper => if fallback is some(name)
+        and name != caller
+        and name != me {
+      :parked(caller, name)
+    } else {
+      :ended
+    }
+    :transferring(caller, target, sender) if sender == me => :transferring(caller, target, none)
+    :transferring(_, rung, _) | :returning(_, rung, _) if me == rung => timed_out(call, fallback)
+
+    else => :ended
+  }
+}
+
+spec fn last_resort(caller: Name, missing: Name, origin: Origin, fallback: Name?) -> Stage {
+  if fallback is some(name) and name != caller and name != missing {
+    :returning(caller, name, origin)
+  } else {
+    :ended
+  }
+}
+
+pub proof fn a_command_does_what_the_table_says(
+  call: Stage,
+  me: Name,
+  action: Action,
+  fallback: Name?,
+) {
+  require call.is_valid()
+
+  claim if commanded(call, me, action, fallback) is some(next) {
+    call.after(:command(me, action), fallback) == next
+  } else {
+    not (call.after(:command(me, action), fallback) succeeds)
+  }
+}
+
+pub proof fn a_sign_out_does_what_the_table_says(call: Stage, me: Name, fallback: Name?) {
+  require call.is_valid()
+
+  claim call.after(:sign_out(me), fallback) == left_by(call, me, fallback)
+}
+
+pub proof fn a_timeout_does_what_the_table_says(call: Stage, fallback: Name?) {
+  claim call.after(:timeout, fallback) == timed_out(call, fallback)
+}

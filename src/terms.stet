@@ -1,0 +1,50 @@
+// The words that the claims use. They're written apart from the code's own, so that a slip in one
+// isn't repeated in the other.
+import ./name { Name }
+import ./stage { Event, Stage }
+
+// Whom the person is on hold with.
+pub spec fn held_by(call: Stage, person: Name) -> Name? {
+  match call {
+    :held(on_hold, holder)
+        | :asking(on_hold, holder, _)
+        | :consulting(on_hold, holder, _)
+        | :swapped(_, holder, on_hold) if person == on_hold => holder
+    else => none
+  }
+}
+
+// Who is responsible for the person, if they've been left to wait.
+pub spec fn waits_for(call: Stage, person: Name) -> Name? {
+  match call {
+    :transferring(caller, other, _) | :parked(caller, other) | :returning(caller, other, _)
+      if person == caller => other
+    else => held_by(call, person)
+  }
+}
+
+pub spec fn are_connected(call: Stage, a: Name, b: Name) -> Bool {
+  spec is_live =
+    call is :talking(_, _) | :consulting(_, _, _) | :swapped(_, _, _) | :conference(_, _, _)
+  is_live
+    and a != b
+    and takes_part(call, a)
+    and takes_part(call, b)
+    and held_by(call, a) is none
+    and held_by(call, b) is none
+}
+
+pub spec fn takes_part(call: Stage, person: Name) -> Bool {
+  match call {
+    :dialing(a, b) | :talking(a, b) | :held(a, b) | :parked(a, b) | :returning(a, b, _) =>
+      person == a or person == b
+    :asking(a, b, c) | :consulting(a, b, c) | :swapped(a, b, c) | :conference(a, b, c) =>
+      person == a or person == b or person == c
+    :transferring(a, b, sender) => person == a or person == b or sender == person
+    :ended => false
+  }
+}
+
+pub spec fn is_done_by(event: Event, person: Name) -> Bool {
+  event is :command(actor, _) | :sign_out(actor) and actor == person
+}
