@@ -7,6 +7,7 @@ import ./notice
 import ./outbox { Outboxes, Output }
 import ./refusal { Refusal }
 import ./stage { Action, Cause, Event, Stage, Timer }
+import ./terms { takes_part }
 
 // With this many records waiting for the disk, no new waits begin, so that none has to be dropped.
 const max_unsaved = 100_000
@@ -23,6 +24,7 @@ data Extension {
 type Call { stage: Stage, deadline: MonotonicTime?, entry_count: Int }
   // The proofs in promises.stet take this as given.
   claim @stage.is_valid()
+  claim (@deadline is none) == (@stage.timer() is none)
 
 pub data Policy { fallback: Name, ring_time: Duration, park_time: Duration }
 
@@ -47,6 +49,44 @@ pub type Board {
   last_call_id: Int,
   unsaved: Queue<Record> = Queue(),
   pub readonly saved_count: Int = 0,
+}
+  // Everyone in a call is signed in, and their extension knows of it. It can only name one call as
+  // the one on its line, so nobody is on two.
+  claim every id: Int, name: Name {
+    is_tracked(@extensions.get(name), name, id, stage_of(@calls, id))
+  }
+
+  // A new call can't take the number of one that's in progress.
+  claim every id: Int {
+    if id > @last_call_id { not @calls.has(id) }
+  }
+
+  // Nothing but these two commands puts anyone on a call, and they only put their own sender on.
+  claim every pub method except [dial, act] { takes_no_line(old @calls, @calls, none) }
+
+spec fn stage_of(calls: Table<Int, Call>, call_id: Int) -> Stage {
+  if calls.get(call_id) is some(call) { call.stage } else { :ended }
+}
+
+spec fn is_signed_in(extensions: Table<Name, Extension>, session: Session) -> Bool {
+  extensions.get(session.name) is some(extension) and extension.session_id == session.id
+}
+
+// Whether everyone who is on a call now was on it before, apart from `actor`.
+spec fn takes_no_line(before: Table<Int, Call>, now: Table<Int, Call>, actor: Name?) -> Bool {
+  every id: Int, name: Name {
+    if stage_of(now, id).occupies(name) { actor == name or stage_of(before, id).occupies(name) }
+  }
+}
+
+spec fn is_tracked(extension: read Extension?, name: Name, call_id: Int, call: Stage) -> Bool {
+  if takes_part(call, name) {
+    extension is some(mine)
+      and mine.call_ids.has(call_id)
+      and (not call.occupies(name) or mine.latest_id == call_id)
+  } else {
+    true
+  }
 }
 
 pub fn Board.new(policy: Policy, last_call_id: Int) -> Board { Board { policy, last_call_id } }
@@ -73,11 +113,20 @@ pub fn Board.sign_in(edit self, name: Name) -> Session {
 // Returns the lines that the session hadn't been sent yet. It's safe to repeat this, and it does
 // nothing to a later session of the same extension.
 pub fn Board.sign_out(edit self, session: Session) -> Text {
+  claim if is_signed_in(old @extensions, session) {
+    not @extensions.has(session.name)
+  } else {
+    identical(@extensions, old @extensions) and identical(@calls, old @calls)
+  }
+
   if @is_live(session) { @leave(session.name) }
   @outboxes.remove(session.id)
 }
 
 pub fn Board.quit(edit self, session: Session) {
+  claim succeeds == is_signed_in(old @extensions, session)
+  claim if succeeds { not @extensions.has(session.name) }
+
   _ = @extension_of(session)
   @dismiss(session.name, "quit")
 }
@@ -89,7 +138,17 @@ fn Board.dismiss(edit self, name: Name, reason: Str) {
 }
 
 fn Board.leave(edit self, name: Name) {
-  for call_id in copy @extensions.at(name).call_ids { @impose(call_id, :sign_out(name)) }
+  claim not @extensions.has(name) and takes_no_line(old @calls, @calls, none)
+
+  call_ids = copy @extensions.at(name).call_ids
+  for done, call_id in call_ids {
+    invariant takes_no_line(old @calls, @calls, none)
+    invariant every id: Int {
+      if takes_part(stage_of(@calls, id), name) { call_ids[done..].has(id) }
+    }
+
+    @impose(call_id, :sign_out(name))
+  }
 
   @extensions.remove(name)
 }
@@ -129,6 +188,9 @@ pub fn Board.parking_lot(self, session: Session) -> List<Text> {
 }
 
 pub fn Board.dial(edit self, session: Session, callee: Name) {
+  claim if succeeds { is_signed_in(old @extensions, session) }
+  claim takes_no_line(old @calls, @calls, session.name)
+
   if @call_on_line(session) is not none { fail Refusal.line_in_use }
   if not @extensions.has(callee) { fail Refusal.away }
   ringing = stage.dial(session.name, callee)
@@ -138,6 +200,9 @@ pub fn Board.dial(edit self, session: Session, callee: Name) {
 }
 
 pub fn Board.act(edit self, session: Session, action: Action, chosen_id: Int?) {
+  claim if succeeds { is_signed_in(old @extensions, session) }
+  claim takes_no_line(old @calls, @calls, session.name)
+
   on_line = @call_on_line(session)
   call_id = chosen_id else @default_call(session, action) else fail Refusal.no_call
   call = @calls.get(call_id) else fail Refusal.no_call
@@ -149,6 +214,7 @@ pub fn Board.act(edit self, session: Session, action: Action, chosen_id: Int?) {
   }
 
   if action.starts_a_wait() { @check_room_for_history() }
+  proof only_the_expected_come_in(call.stage, event, @fallback(), after)
   @move_call(call_id, after, event.cause())
 }
 
@@ -212,6 +278,8 @@ pub fn Board.next_alarm(self) -> MonotonicTime? { @alarms.first()?.0 }
 
 pub fn Board.sound_due_alarms(edit self) {
   while @alarms.first() is some((deadline, call_id)) and deadline <= @now {
+    invariant takes_no_line(old @calls, @calls, none)
+
     _ = @alarms.pop()
     if @calls.get(call_id)?.deadline == deadline { @impose(call_id, :timeout) }
   }
@@ -234,16 +302,59 @@ fn Board.fallback(self) -> Name? {
 
 // Applies an event that isn't a command.
 fn Board.impose(edit self, call_id: Int, event: Event) {
+  proved require event is :sign_out(_) | :timeout
+
+  claim every id: Int {
+    id == call_id or stage_of(@calls, id) == stage_of(old @calls, id)
+  }
+
+  claim if event is :sign_out(name) { not takes_part(stage_of(@calls, call_id), name) }
+  claim takes_no_line(old @calls, @calls, none)
+
   after = @calls.at(call_id).stage.after(event, @fallback()) catch _ {
     panic("only a command can be refused")
   }
 
+  proof only_the_expected_come_in(@calls.at(call_id).stage, event, @fallback(), after)
   @move_call(call_id, after, event.cause())
+}
+
+proof fn only_the_expected_come_in(call: Stage, event: Event, fallback: Name?, after: Stage) {
+  require call.is_valid() and call.after(event, fallback) returns next and next == after
+
+  claim every name: Name {
+    if takes_part(after, name) {
+      takes_part(call, name)
+        or fallback == name
+        or (event is :command(actor, action) and (actor == name or action.invitee() == name))
+    }
+  }
+
+  claim every name: Name {
+    if after.occupies(name) {
+      call.occupies(name) or (event is :command(actor, _) and actor == name)
+    }
+  }
 }
 
 // Every change to a call goes through here. A new call comes from `:ended`, which has nobody in it.
 fn Board.move_call(edit self, call_id: Int, after: Stage, cause: Cause) {
-  proved require after.is_valid()
+  proved require after.is_valid() and call_id <= @last_call_id
+  proved require every name: Name {
+    if takes_part(after, name) { @extensions.has(name) }
+  }
+
+  proved require every id: Int, name: Name {
+    if after.occupies(name) and stage_of(@calls, id).occupies(name) { id == call_id }
+  }
+
+  claim every id: Int {
+    stage_of(@calls, id) == if id == call_id { after } else { stage_of(old @calls, id) }
+  }
+
+  claim every name: Name {
+    @extensions.get(name)?.session_id == (old @extensions).get(name)?.session_id
+  }
 
   call = @calls.get(call_id) else Call { stage: :ended, deadline: none, entry_count: 0 }
   before = call.stage
@@ -258,15 +369,65 @@ fn Board.move_call(edit self, call_id: Int, after: Stage, cause: Cause) {
   entry = Entry { at: @date, stage: after, cause }
   @unsaved.push_back(Record { call_id, index: call.entry_count, entry, newcomers })
 
-  for person in before.people() + newcomers {
-    @extensions.at_to_edit(person).track(call_id, after, person)
+  people = before.people() + newcomers
+  prove every name: Name {
+    if takes_part(after, name) { people.has(name) }
+  }
+
+  track_call(edit @extensions, people, call_id, after)
+  prove every name: Name { is_tracked(@extensions.get(name), name, call_id, after) }
+  prove every id: Int, name: Name {
+    id == call_id or is_tracked(@extensions.get(name), name, id, stage_of(old @calls, id))
+  }
+
+  prove every id: Int {
+    stage_of(@calls, id) == if id == call_id { after } else { stage_of(old @calls, id) }
+  }
+
+  for person in people {
     for news in notice.for_change(before, after, cause, person) {
       @tell(person, news.line(call_id))
     }
   }
 }
 
+// Brings these people's extensions up to date with a call's new stage.
+fn track_call(edit extensions: Table<Name, Extension>, people: [Name], call_id: Int, now: Stage) {
+  claim every name: Name {
+    follows((old extensions).get(name), extensions.get(name), name, call_id, now)
+  }
+
+  claim every name in people { is_tracked(extensions.get(name), name, call_id, now) }
+
+  for done, person in people {
+    invariant every name: Name {
+      follows((old extensions).get(name), extensions.get(name), name, call_id, now)
+    }
+
+    invariant every name in people[..done] { is_tracked(extensions.get(name), name, call_id, now) }
+
+    extensions.at_to_edit(person).track(call_id, now, person)
+  }
+}
+
+// Whether an extension is as it was, in all that isn't about this call.
+spec fn follows(
+  before: read Extension?,
+  after: read Extension?,
+  name: Name,
+  call_id: Int,
+  now: Stage,
+) -> Bool {
+  was = before else return after is none
+  mine = after else return false
+  mine.session_id == was.session_id
+    and (now.occupies(name) or mine.latest_id == was.latest_id)
+    and every id in was.call_ids { id == call_id or mine.call_ids.has(id) }
+}
+
 fn Extension.track(edit self, call_id: Int, now: Stage, name: Name) {
+  claim follows(old self, self, name, call_id, now) and is_tracked(self, name, call_id, now)
+
   if now.people().has(name) {
     @call_ids.push_unique(call_id)
   } else {

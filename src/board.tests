@@ -195,3 +195,22 @@ test "when too much history is unsaved, no wait can begin, but a held caller can
   board.mark_saved(2)
   board.act(bob, :park, none)
 }
+
+test "a session that has been replaced can do nothing, and can't sign its successor out" {
+  var board = Office {}.board
+  (stale, bob) = (board.sign_in("ann"), board.sign_in("bob"))
+  ann = board.sign_in("ann")
+  board.dial(ann, "bob")
+  board.act(bob, :answer, none)
+
+  expect board.say(stale, "hi", none) fails :signed_out
+  expect board.act(stale, :hang_up, 1) fails :signed_out
+  expect board.dial(stale, "bob") fails :signed_out
+  expect board.status(stale) fails :signed_out
+  expect board.parking_lot(stale) fails :signed_out
+  expect board.signed_in(stale) fails :signed_out
+  expect board.record_count(stale) fails :signed_out
+  expect board.quit(stale) fails :signed_out
+  expect board.sign_out(stale) == "BYE replaced\n"
+  expect board.status(ann) == ["CONNECTED 1 bob"]
+}
