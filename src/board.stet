@@ -7,7 +7,7 @@ import ./notice
 import ./outbox { Outboxes, Output }
 import ./refusal { Refusal }
 import ./stage { Action, Cause, Event, Stage, Timer }
-import ./terms { takes_part }
+import ./terms { are_connected, takes_part }
 
 // With this many records waiting for the disk, no new waits begin, so that none has to be dropped.
 const max_unsaved = 100_000
@@ -54,6 +54,16 @@ pub type Board {
   // the one on its line, so nobody is on two.
   claim every id: Int, name: Name {
     is_tracked(@extensions.get(name), name, id, stage_of(@calls, id))
+  }
+
+  // No two extensions share an outbox.
+  claim every name: Name {
+    @extensions.get(name) is not some(mine) or mine.session_id <= @session_count
+  }
+  claim every a: Name, b: Name {
+    if @extensions.get(a) is some(first) and @extensions.get(b) is some(second) {
+      a == b or first.session_id != second.session_id
+    }
   }
 
   // A new call can't take the number of one that's in progress.
@@ -221,14 +231,65 @@ pub fn Board.act(edit self, session: Session, action: Action, chosen_id: Int?) {
 // A line goes to all of its listeners or to none of them. With `only_to`, it's refused unless that
 // person is the only listener, which protects a line that crosses a swap or a transfer.
 pub fn Board.say(edit self, session: Session, text: Str, only_to: Name?) {
+  // Only someone who is connected to the speaker is told anything, and it's exactly this line.
+  claim before Board.tell(_, name, line) {
+    is_signed_in(old @extensions, session) and any id: Int {
+      are_connected(stage_of(old @calls, id), session.name, name)
+        and line == "SAID {id} {session.name} {text}"
+    }
+  }
+
+  claim before Board.tell(_, name, _) { only_to is none or only_to == name }
+
+  // Each of them is told if it's accepted, and nobody is if it's refused.
+  claim if succeeds {
+    every id: Int, name: Name {
+      if are_connected(stage_of(old @calls, id), session.name, name) {
+        Board.tell(name: name) called
+      }
+    }
+  }
+
+  claim Board.relay.calls.size <= 1
+  claim if fails { Board.tell never called }
+
+  // It's only up to `relay` whether a line is refused, if the speaker is connected to anyone.
+  claim every id: Int, name: Name {
+    if is_signed_in(old @extensions, session)
+        and are_connected(stage_of(old @calls, id), session.name, name) {
+      Board.relay(call: stage_of(old @calls, id), speaker: session.name, only_to: only_to) called
+    }
+  }
+
+  claim if fails { Board.relay never returned _ }
+
   call_id = @call_on_line(session) else fail Refusal.not_connected
-  @relay(call_id, @calls.at(call_id).stage, session.name, text, only_to)
+  call = @calls.at(call_id).stage
+  proof listeners_are_connected(call, session.name)
+  @relay(call_id, call, session.name, text, only_to)
+}
+
+proof fn listeners_are_connected(call: Stage, speaker: Name) {
+  require call.is_valid()
+
+  claim every name: Name {
+    call.listeners(speaker).has(name) == are_connected(call, speaker, name)
+  }
+}
+
+spec fn can_take_a_line(
+  extensions: Table<Name, Extension>,
+  outboxes: Outboxes,
+  name: Name,
+) -> Bool {
+  extensions.get(name) is some(theirs) and outboxes.is_keeping_up(theirs.session_id)
 }
 
 fn Board.relay(edit self, call_id: Int, call: Stage, speaker: Name, text: Str, only_to: Name?) {
   // Only a listener gets the line, and only the one that a private line names.
   claim before Board.tell(_, name, _) { call.listeners(speaker).has(name) }
   claim before Board.tell(_, name, _) { only_to is none or only_to == name }
+  claim before Board.tell(_, _, line) { line == "SAID {call_id} {speaker} {text}" }
 
   // Each of them gets it if it's accepted, and none if it's refused.
   claim if succeeds { Board.tell.calls.size == call.listeners(speaker).size }
@@ -237,6 +298,12 @@ fn Board.relay(edit self, call_id: Int, call: Stage, speaker: Name, text: Str, o
   }
 
   claim if fails { Board.tell never called }
+  claim succeeds
+    == (not call.listeners(speaker).is_empty()
+      and (only_to is none or (only_to is some(name) and call.listeners(speaker) == [name]))
+      and every name in call.listeners(speaker) {
+        can_take_a_line(old @extensions, old @outboxes, name)
+      })
 
   listeners = call.listeners(speaker)
   if listeners.is_empty() { fail Refusal.not_connected }
@@ -250,6 +317,13 @@ fn Board.relay(edit self, call_id: Int, call: Stage, speaker: Name, text: Str, o
 
 // The call that takes up the session's line, if there is one.
 fn Board.call_on_line(self, session: Session) -> Int? {
+  claim succeeds == is_signed_in(@extensions, session)
+  claim if succeeds {
+    every id: Int {
+      stage_of(@calls, id).occupies(session.name) == (result == id)
+    }
+  }
+
   call_id = try @extension_of(session).latest_id
   if (try @calls.get(call_id)).stage.occupies(session.name) { call_id } else { none }
 }
@@ -468,6 +542,13 @@ pub fn Board.record_count(self, session: Session) -> Int {
 // ## Output
 
 fn Board.tell(edit self, name: Name, line: Str) {
+  // The line goes into that person's outbox, once and unchanged, and into no other.
+  claim before Outboxes.add(_, id, added) {
+    (old @extensions).get(name)?.session_id == id and added == line
+  }
+
+  claim Outboxes.add.calls.size == 1
+
   @outboxes.add(@extensions.at(name).session_id, line)
 }
 

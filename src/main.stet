@@ -11,7 +11,13 @@ import ./archive { database }
 import ./board { Board, Policy }
 import ./live
 import ./name { Name }
+import ./outbox { Outboxes }
 import ./talk
+
+// An outbox only gets a line that was said, a notice about a change to a call, or a goodbye.
+claim never uses Board.tell except [Board.relay, Board.move_call]
+claim never uses Board.relay except [Board.say]
+claim never uses Outboxes.add except [Board.tell]
 
 data Options is cli.Cli {
   listen: net.Address,    // where extensions connect

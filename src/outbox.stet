@@ -49,8 +49,14 @@ fn Outboxes.push(edit self, session_id: Int, line: Str) {
 
 // If this is true, the next line that's added won't be dropped.
 pub fn Outboxes.has_room(self, session_id: Int) -> Bool {
+  claim result == @is_keeping_up(session_id)
+
   outbox = @by_session.at(session_id)
   not outbox.is_closed and outbox.size < backlog_size
+}
+
+pub spec fn Outboxes.is_keeping_up(self, session_id: Int) -> Bool {
+  @by_session.get(session_id) is some(outbox) and not outbox.is_closed and outbox.size < 65_536
 }
 
 pub fn Outboxes.has_output(self, session_id: Int) -> Bool { @by_session.at(session_id).size > 0 }
