@@ -1,15 +1,23 @@
 // Has five extensions do random things, and checks the rules in NOTES.md after every step. The
 // checks use only the lines that each extension was sent, and none of the board's own reasoning.
 import random
+import ./history { Reader }
 
 const staff: List<Name> = ["ann", "bob", "cy", "dee", "desk"]
 
 // `screen` has the words of the latest notice about each call, without the call's number.
 data Phone { session: Session, screen: Map<Int, List<Text>> = Map(), heard: List<Text> = [] }
 
+// One person's copy of a call's history, and the words of its latest line, without the time.
+data Copybook { reader: Reader, latest: List<Text> = [] }
+
+// `readers` are the people whom the records let read it.
+data History { copies: Map<Name, Copybook>, readers: Set<Name> = Set(), size: Int = 0 }
+
 type Office {
   board: Board = Board(Policy { fallback: "desk", ring_time: 30s, park_time: 2m }, 0),
   phones: Map<Name, Phone> = Map(),
+  histories: Map<Int, History> = Map(),  // for the calls that haven't ended
   kinds_seen: Set<Text> = Set(),
 }
 
@@ -37,7 +45,6 @@ fn Phone.partners(self, call_id: Int) -> List<Text> {
 
 fn Office.read_output(edit self) {
   _ = @board.take_sessions_to_wake()
-  @board.mark_saved(@board.unsaved.size())
   for name in @phones.keys() {
     edit phone = @phones[name]
     phone.heard.clear()
@@ -46,6 +53,32 @@ fn Office.read_output(edit self) {
       words = line.words().list()
       @kinds_seen.add("{words[0]} {words.size}")
     }
+  }
+
+  for record in @board.oldest_unsaved(@board.unsaved.size()) { @read_record(record) }
+
+  @board.mark_saved(@board.unsaved.size())
+}
+
+fn Office.read_record(edit self, record: Record) {
+  edit log = @histories.get_or_insert_by(record.call_id, () => History {
+    copies: Map.of(staff, name => (name, Copybook { reader: Reader(name) })),
+  })
+
+  expect record.index == log.size
+  log.size += 1
+
+  // Nobody becomes a reader unless the call is on their phone.
+  for name in record.newcomers {
+    expect @phones[name].screen.has(record.call_id)
+    log.readers.add(name)
+  }
+
+  for name in staff {
+    edit book = log.copies[name]
+    line = book.reader.read(record.entry) else continue
+    book.latest = line.words().list()[1..].map(word => "{word}")
+    @kinds_seen.add("{book.latest[0]} {book.latest.size}")
   }
 }
 
@@ -149,7 +182,65 @@ fn Office.check_phone(self, name: Name) {
   }
 }
 
-test "whatever anyone does, lines reach just those connected, and nobody is stranded" {
+// What the person's phone shows about a call, which is nothing if they aren't in it.
+fn Office.screen(self, name: Str, call_id: Int) -> Text {
+  (@phones.get(Name(name))?.screen.get(call_id) else return "").join(" ")
+}
+
+fn value_of(option: Str) -> Str { option.cut('=').1 else panic("it has a key and a value") }
+
+// Checks the latest line of one person's history against the phones of the people that it names.
+fn Office.check_line(self, call_id: Int, reader: Name, line: [Text]) {
+  match line {
+    ["dialing", caller, to] => {
+      expect @screen(caller, call_id) == "CALLING {value_of(to)}"
+      expect @screen(value_of(to), call_id) == "RING {caller}"
+    }
+    ["dialing", holder, to, holding] => {
+      expect @screen(holder, call_id) == "CALLING {value_of(to)} {holding}"
+      expect reader == holder or reader == value_of(to)
+    }
+    ["connected", ..] => {
+      names = line[1..].filter(word => not word.contains("="))
+      expect names.size >= 2
+      for name in names {
+        expect (@phones[Name(name)].partners(call_id) + [name]).sorted() == names.sorted()
+      }
+
+      if line.size > names.size + 1 {
+        expect @screen(names[0], call_id) == "CONNECTED {line[2..].join(" ")}"
+      }
+    }
+    ["held", caller, by] => expect @screen(caller, call_id) == "HELD {value_of(by)}"
+    ["transferring", caller, to, ..] => expect @screen(value_of(to), call_id)
+      == (["RING {caller} for=transfer"] + line[3..]).join(" ")
+    ["parked", caller, keeper] => expect @screen(caller, call_id) == "PARKED {value_of(keeper)}"
+    ["returning", caller, to, from] =>
+      expect @screen(value_of(to), call_id) == "RING {caller} returned={value_of(from)}"
+    else => expect line[0] == "ended" and @screen(reader, call_id) == ""
+  }
+
+  // Nothing is left out that the reader's own phone shows.
+  mine = @screen(reader, call_id)
+  if mine.starts_with("CONNECTED") { expect line[0] == "connected" and line.has(reader) }
+  if mine.contains("holding=") {
+    expect mine.ends_with(line[line.size - 1]) and line.size == 4
+  }
+}
+
+fn Office.check_histories(edit self) {
+  for name, phone in @phones {
+    expect phone.screen.all((call_id, _) => @histories[call_id].readers.has(name))
+  }
+
+  for call_id, log in @histories {
+    for name in log.readers { @check_line(call_id, name, log.copies[name].latest) }
+  }
+
+  @histories.retain((_, log) => log.copies.any((_, book) => not book.reader.has_ended()))
+}
+
+test "whatever anyone does, lines reach just those connected, nobody is stranded, and the history is true" {
   set_time_limit(120s)
   var office = Office {}, rng = random.new(each(0..4))
   for _ in 0..15_000 {
@@ -157,6 +248,7 @@ test "whatever anyone does, lines reach just those connected, and nobody is stra
     before = copy office.phones
     office.take_step(actor, edit rng)
     office.read_output()
+    office.check_histories()
     for name, phone in office.phones {
       office.check_phone(name)
 
@@ -169,6 +261,7 @@ test "whatever anyone does, lines reach just those connected, and nobody is stra
 
   // The run was long enough to reach a consultation or a conference, and a failed transfer.
   expect ["CONNECTED 4", "UNANSWERED 4", "KEEPING 3"].all(kind => office.kinds_seen.has(kind))
+  expect ["dialing 4", "transferring 3", "returning 4"].all(kind => office.kinds_seen.has(kind))
 
   // If nobody does anything, every wait ends, apart from a hold.
   for time in [2m, 30s, 30s] { office.pass_time(time) }

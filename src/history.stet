@@ -1,6 +1,9 @@
 // A call's history is each stage that it went through. It never holds what was said.
 import ./name { Name }
 import ./stage { Cause, Stage }
+import ./terms { are_connected, held_by, takes_part }
+
+part history_proofs
 
 pub data Entry { at: Moment, stage: Stage, cause: Cause }
 
@@ -20,6 +23,17 @@ pub fn Reader.new(person: Name) -> Reader { Reader { person } }
 
 // Returns none if the entry is hidden, or looks to this person just like the one before it.
 pub fn Reader.read(edit self, entry: Entry) -> Text? {
+  // Someone who is in the call is shown each change to what they may see of it.
+  claim if takes_part(entry.stage, @person) {
+    @last_shown == seen_by(entry.stage, @person)
+      and if old @last_shown == @last_shown {
+        result is none
+      } else {
+        result is some(line)
+          and line == "{entry.at} {describe(seen_by(entry.stage, @person), entry.cause)}"
+      }
+  }
+
   // When a caller leaves during a consultation, the other two carry on, which would give it away.
   // So for that caller, the history ends there, unless they come back into the call.
   was_kept_out = @last_stage is some(stage) and kept_out_of(stage) == @person

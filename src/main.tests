@@ -1,6 +1,7 @@
 // These tests run the real main on a simulated network and clock. Each connection has the name of
 // its extension.
 import tasks
+import time
 import server/scenarios {
   checkpoint, close, power_loss, send_sigterm, set_disk_fault, start, wait, write_bytes,
 }
@@ -451,6 +452,30 @@ test "the history shows who was connected, and a consultation only to its two si
       "OK",
     ]
     expect ask("dee", "HISTORY {each(1, 2)}") == ["ERR no_call"]
+  })
+}
+
+test "the history follows a swap and a merge, and says when each began" {
+  with_office(["ann", "bob", "cy"], () => {
+    start_consultation()
+    _ = send("bob", "SWAP")
+    wait(1m)
+    merged_at = Moment.from_ms(checkpoint().at)
+    _ = send("bob", "MERGE")
+    wait(1m)
+    _ = send("ann", "HANGUP")
+    _ = receive("bob")
+    expect ask("bob", "HISTORY 1")[3..] == [
+      "EVENT connected bob cy holding=ann",
+      "EVENT connected bob ann holding=cy",
+      "EVENT connected ann bob cy",
+      "EVENT connected bob cy",
+      "OK",
+    ]
+
+    merge = send("ann", "HISTORY 1")[4].words().map(word => "{word}")
+    expect merge[2..] == ["connected", "ann", "bob", "cy"]
+    expect time.parse(merge[1]) is some(at) and merged_at <= at < merged_at + 1s
   })
 }
 
