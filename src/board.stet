@@ -7,7 +7,7 @@ import ./notice
 import ./outbox { Outboxes, Output }
 import ./refusal { Refusal }
 import ./stage { Action, Cause, Event, Stage, Timer }
-import ./terms { are_connected, takes_part }
+import ./terms { are_connected, is_kept_out, takes_part }
 
 // With this many records waiting for the disk, no new waits begin, so that none has to be dropped.
 const max_unsaved = 100_000
@@ -182,6 +182,14 @@ pub fn Board.signed_in(self, session: Session) -> List<Name> {
 
 // Repeats the latest notice about each of the session's calls.
 pub fn Board.status(self, session: Session) -> List<Text> {
+  claim if succeeds {
+    every line in result {
+      any id: Int {
+        notice.view(stage_of(@calls, id), session.name) is some(view) and line == view.line(id)
+      }
+    }
+  }
+
   @extension_of(session).call_ids.map(call_id => {
     view = notice.view(@calls.at(call_id).stage, session.name) else panic("they have a part in it")
     view.line(call_id)
@@ -212,6 +220,14 @@ pub fn Board.dial(edit self, session: Session, callee: Name) {
 pub fn Board.act(edit self, session: Session, action: Action, chosen_id: Int?) {
   claim if succeeds { is_signed_in(old @extensions, session) }
   claim takes_no_line(old @calls, @calls, session.name)
+
+  // No check of the board's comes before the call's own, to give a caller a more telling refusal.
+  claim if is_signed_in(old @extensions, session)
+      and chosen_id is some(id)
+      and action is not :hang_up
+      and is_kept_out(stage_of(old @calls, id), session.name) {
+    fails :not_now
+  }
 
   on_line = @call_on_line(session)
   call_id = chosen_id else @default_call(session, action) else fail Refusal.no_call
@@ -428,6 +444,13 @@ fn Board.move_call(edit self, call_id: Int, after: Stage, cause: Cause) {
 
   claim every name: Name {
     @extensions.get(name)?.session_id == (old @extensions).get(name)?.session_id
+  }
+
+  // Each person is only told their own side of this change.
+  claim before Board.tell(_, name, line) {
+    any news in notice.for_change(stage_of(old @calls, call_id), after, cause, name) {
+      line == news.line(call_id)
+    }
   }
 
   call = @calls.get(call_id) else Call { stage: :ended, deadline: none, entry_count: 0 }

@@ -1,7 +1,7 @@
 // A call's history is each stage that it went through. It never holds what was said.
 import ./name { Name }
 import ./stage { Cause, Stage }
-import ./terms { are_connected, held_by, takes_part }
+import ./terms { are_connected, held_by, is_kept_out, takes_part }
 
 part history_proofs
 

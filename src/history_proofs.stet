@@ -31,3 +31,46 @@ pub proof fn i_see_my_own_connections(call: Stage, me: Name, a: Name, b: Name) {
   claim if are_connected(seen_by(call, me), a, b) { are_connected(call, a, b) }
   claim if are_connected(call, me, b) { are_connected(seen_by(call, me), me, b) }
 }
+
+// ## It hides a consultation from the caller
+
+// Reads any history twice, as one person: once as it was saved, and once with every consultation
+// behind their back cut out of it. They get the same lines, with the same times, from both. The
+// second has no colleague in those entries, and isn't even given the ones that only differ in what
+// was hidden. Nothing calls this, and it leaves `kept_out_of` and `seen_by` alone on purpose.
+pub fn a_consultation_leaves_no_trace(me: Name, entries: [Entry]) -> Bool {
+  // `Board.move_call` makes every entry, and has its callers prove this.
+  proved require every entry in entries { entry.stage.is_valid() }
+
+  claim result
+
+  var real = Reader(me), plain = Reader(me), known: Stage? = none, is_hidden = false
+  for entry in entries {
+    invariant real.person == me and plain.person == me and real.last_shown == plain.last_shown
+    invariant plain.last_stage == known and not plain.is_shut_out
+    invariant known is not some(stage)
+      or (not is_kept_out(stage, me) and plain.last_shown == seen_by(stage, me))
+    invariant is_hidden
+      == (real.is_shut_out or (real.last_stage is some(stage) and is_kept_out(stage, me)))
+
+    (stage, is_hidden_now) = match entry.stage {
+      :asking(caller, holder, _) | :consulting(caller, holder, _) if caller == me =>
+        (Stage.held(me, holder), true)
+      :swapped(caller, holder, _) if caller == me => (Stage.talking(me, holder), true)
+
+      // With no consultation, the call would have ended when I left it.
+      else => if is_hidden and not entry.stage.people().has(me) {
+        (Stage.ended, true)
+      } else {
+        (entry.stage, false)
+      }
+    }
+
+    expected = if known == stage { none } else { plain.read(Entry { ..entry, stage }) }
+    if real.read(entry) != expected or real.has_ended() != plain.has_ended() { return false }
+    known = stage
+    is_hidden = is_hidden_now
+  }
+
+  true
+}

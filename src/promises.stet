@@ -3,7 +3,7 @@
 import ./name { Name }
 import ./notice
 import ./stage { Event, Stage }
-import ./terms { are_connected, held_by, is_done_by, takes_part, waits_for }
+import ./terms { are_connected, held_by, is_done_by, is_kept_out, takes_part, waits_for }
 
 // ## Privacy
 
@@ -43,6 +43,51 @@ pub proof fn someone_on_hold_can_only_hang_up(
   require call.is_valid() and held_by(call, person) is not none and action is not :hang_up
 
   claim call.after(:command(person, action), fallback) fails :not_now
+}
+
+// This is what `STATUS` repeats. After a swap, it's just what an ordinary call would show.
+pub proof fn a_caller_is_shown_only_the_holder(call: Stage, caller: Name, holder: Name) {
+  require call.is_valid()
+
+  claim if held_by(call, caller) == holder {
+    notice.view(call, caller) == notice.Notice.held(holder)
+  }
+
+  claim if is_kept_out(call, caller) and are_connected(call, caller, holder) {
+    notice.view(call, caller) == notice.view(:talking(caller, holder), caller)
+  }
+}
+
+// However a hold ends, the caller gets one notice, and never an UNANSWERED with a colleague's name.
+pub proof fn a_caller_is_never_told_who_did_not_come(
+  before: Stage,
+  after: Stage,
+  cause: stage.Cause,
+  caller: Name,
+) {
+  require before.is_valid() and is_kept_out(before, caller)
+
+  claim every news in notice.for_change(before, after, cause, caller) {
+    news == :ended(cause) or notice.view(after, caller) == news
+  }
+}
+
+// That goes for a caller who has been swapped back to, and for one who has hung up.
+pub proof fn no_refusal_tells_who_is_consulted(
+  call: Stage,
+  action: stage.Action,
+  fallback: Name?,
+  person: Name,
+) {
+  require call.is_valid()
+
+  claim if is_kept_out(call, person) and action is not :hang_up {
+    call.after(:command(person, action), fallback) fails :not_now
+  }
+
+  claim if not takes_part(call, person) and not (action is :pick_up and call is :parked(_, _)) {
+    call.after(:command(person, action), fallback) fails :no_call
+  }
 }
 
 pub proof fn only_the_holder_connects_someone_on_hold(

@@ -48,3 +48,9 @@ pub spec fn takes_part(call: Stage, person: Name) -> Bool {
 pub spec fn is_done_by(event: Event, person: Name) -> Bool {
   event is :command(actor, _) | :sign_out(actor) and actor == person
 }
+
+// The caller, while a colleague is being rung or consulted behind their back.
+pub spec fn is_kept_out(call: Stage, person: Name) -> Bool {
+  call is :asking(caller, _, _) | :consulting(caller, _, _) | :swapped(caller, _, _)
+    and person == caller
+}
