@@ -3,6 +3,7 @@
 ## Open questions about the spec
 - **What if the fallback has gone too, or doesn't answer?** The spec only says that nobody is left waiting without someone responsible. The call ends, and the caller is told why.
 - **Is it private whom you consulted, or only what was said?** Both are taken to be. Neither a held caller's notices nor their copy of the history show a consultation.
+- **Should that privacy outlast the caller's part in the call?** It does in their history, but a parked call is public. If a caller hangs up during a consultation and the holder then parks the colleague, `LOT` shows everyone, that caller too, the colleague's name under the same call's number. Hiding it would need a new number for what's left of the call, or a spot that one person can't pick up.
 - **Does hanging up during a consultation hand the caller over, as on some desk phones?** It doesn't, since the colleague may have said no. Whoever was on hold rings back.
 
 ## What must always hold
@@ -31,6 +32,12 @@
 - A line that was accepted is lost if its listener's connection breaks before they read it. Lines are never saved.
 - An extension may dial, hold, consult, swap, transfer or park 600 times a minute. No other command has such a limit.
 - Anyone who was in a call or was rung for it can read its history. For a caller who left during a consultation, it ends there.
+- A consultation is hidden from its caller while they're on hold, and afterward in their history. Besides `LOT`, that stops in these places:
+  - A caller who is merged with the colleague, handed over to them, or later rung into the same call, sees who they are.
+  - After a swap, a caller can tell that someone is on hold, but not who. They can't hold, consult, transfer or park, and they go to the fallback if the holder disconnects.
+  - Once the caller has left, what remains is an ordinary call, which anyone else who had a part in it can read.
+  - While the disk is failing, `ERR history_down` shows that some call has changed, though not which.
+  - The colleague is told nothing of the caller by a notice, but can read their name in `CALLS` and `HISTORY`.
 - History is kept forever. It's saved just after it happens, so a crash can lose the last moments, and the number of a call that had nothing saved can be used again.
 - Calls go on while the disk is failing. `CALLS` and `HISTORY` then list what's saved and end in `ERR history_down`. With 100,000 entries unsaved, the six commands that have a limit are refused too.
 - A restart ends every call.

@@ -528,3 +528,113 @@ test "a flood of holds is cut short, and its long history is all there" {
     expect ask("bob", "HISTORY 1").count(line => line.starts_with("EVENT")) == 1_203
   })
 }
+
+// ## What a caller can find out
+
+// Each step of a script is a name and what they send. "wait" lets a phone ring out.
+const consultations: List<Text> = [
+  "bob CONSULT cy",
+  "bob CONSULT cy, cy ANSWER, bob SAY secret, cy SAY secret, bob PRIVATE cy secret",
+  "bob CONSULT cy, cy REJECT",
+  "bob CONSULT cy, wait",
+  "bob CONSULT cy, cy ANSWER, cy HANGUP, bob CONSULT dee, dee ANSWER",
+  "bob CONSULT cy, cy ANSWER, cy QUIT",
+  "bob CONSULT desk, desk ANSWER",
+]
+
+// Once Ann has left, the others go on to use the call in every way but parking it.
+const carrying_on = "cy ANSWER, bob SAY secret, bob CONSULT dee, dee ANSWER, bob MERGE, bob HANGUP"
+
+const ends_of_hold: List<Text> = [
+  "ann HANGUP, {carrying_on}",
+  "ann QUIT, {carrying_on}",
+  "bob HANGUP, wait, wait",
+  "bob QUIT, desk ANSWER",
+  "bob CANCEL\nRESUME",
+]
+
+// Every command that might tell Ann something, and that leaves her on hold.
+const questions = """
+  STATUS
+  CALLS
+  HISTORY 1
+  HISTORY 2
+  LOT
+  WHO
+  SAY hello?
+  PRIVATE cy hello?
+  PICKUP 1
+  ANSWER 1
+  REJECT 1
+  RESUME 1
+  SWAP 1
+  CANCEL 1
+  MERGE 1
+  HANDOVER 1
+  CONSULT ann
+  CONSULT bob 1
+  """
+
+// Ann may only try these while she's waiting, since otherwise they'd be accepted.
+const questions_on_hold = "DIAL cy\nHOLD\nPARK\nCONSULT cy\nCONSULT dee\nTRANSFER cy\nTRANSFER desk"
+
+fn wait_until(ms: Int) { wait(Duration.from_ms(ms - checkpoint().at)) }
+
+// Plays a script on a new server, and returns all that Ann is sent. She asks her questions after
+// each step. The network's delays differ by milliseconds from one server to the next, so each step
+// begins on a whole second of a fixed timetable, and times are cut to the second.
+fn seen_by_ann(while_held: Str, afterward: Str) -> List<Text> {
+  var seen = List<Text>()
+  with_office(staff.map(name => name[..]), () => {
+    var next_at = checkpoint().at.round_up(10_000)
+    wait_until(next_at)
+    connect("ann", "bob")
+    for (script, extra) in [(while_held, questions_on_hold), (afterward, "WHO")] {
+      for step in script.split_text(", ") {
+        next_at += 2_000
+        wait_until(next_at)
+        (name, lines) = step.cut(' ')
+        if lines is some(commands) {
+          reply = send(name, commands)
+          if name == "ann" { seen.append(reply) }
+        }
+
+        if lines == "QUIT" {
+          close(name)
+          sign_in(name)
+        }
+
+        if step == "wait" { next_at += 30_000 }
+        wait_until(next_at + 1_000)
+        seen.append(send("ann", "{questions}\n{extra}"))
+      }
+    }
+  })
+
+  seen.map(
+    line => line.words().map(word => if word.ends_with("Z") { word[..19] } else { word }).join(" ")
+  )
+}
+
+test "nothing that a held caller can see tells a consultation from a plain hold" {
+  set_time_limit(120s)
+  (consultation, ending) = (each(consultations), each(ends_of_hold))
+  plain_hold = consultation.split_text(", ")
+    .map(step => if step.starts_with("bob CONSULT") { "bob HOLD" } else { "{step}" })
+    .join(", ")
+
+  seen = seen_by_ann(consultation, ending)
+  expect seen == seen_by_ann(plain_hold, ending)
+  expect seen.has("HELD 1 bob") and seen.any(line => line.ends_with("held ann by=bob"))
+}
+
+// This is where that privacy stops. NOTES.md asks the owner about it.
+test "a parked call is public, even to a caller who left it during a consultation" {
+  with_office(["ann", "bob", "cy"], () => {
+    start_consultation()
+    _ = send("ann", "HANGUP")
+    _ = send("bob", "PARK")
+    expect send("ann", "LOT") == ["SPOT 1 cy keeper=bob", "OK"]
+    expect ask("ann", "HISTORY 1")[2..] == ["EVENT held ann by=bob", "EVENT ended hung_up", "OK"]
+  })
+}
