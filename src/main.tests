@@ -417,6 +417,26 @@ test "each extension can list its own calls, even after a power failure" {
   })
 }
 
+test "an extension's calls are listed 100 at a time, the latest first" {
+  with_office(["ann", "bob", "cy"], () => {
+    _ = exchange("bob", "DIAL cy\nHANGUP\n".repeat(5))
+    _ = exchange("ann", "DIAL bob\nHANGUP\n".repeat(201))
+    _ = exchange("bob", "DIAL cy\nHANGUP\n".repeat(5))
+
+    // Ann's are the calls from 6 to 206.
+    for (command, latest, count) in [
+      ("CALLS", 206, 100),
+      ("CALLS 9223372036854775807", 206, 100),
+      ("CALLS 107", 106, 100),
+      ("CALLS 7", 6, 1),
+      ("CALLS 6", 0, 0),
+      ("CALLS 0", 0, 0),
+    ] {
+      expect ask("ann", command) == List.filled_by(count, i => "CALL {latest - i} bob") + ["OK"]
+    }
+  })
+}
+
 test "calls go on while the disk is full, and their history is saved afterward" {
   with_office(["ann", "bob"], () => {
     set_disk_fault(:full)
