@@ -177,6 +177,21 @@ test "a holder can take another call, which the held caller doesn't hear" {
   })
 }
 
+test "without a number, ANSWER takes the first to ring, and RESUME the last call or else the first" {
+  with_office(["ann", "bob", "cy", "dee"], () => {
+    for caller in ["ann", "cy", "dee"] { _ = send(caller, "DIAL bob") }
+
+    _ = receive("bob")
+    for at, caller in ["ann", "cy", "dee"] {
+      expect send("bob", "ANSWER\nHOLD")
+        == ["CONNECTED {at + 1} {caller}", "OK", "HOLDING {at + 1} {caller}", "OK"]
+    }
+
+    expect send("bob", "RESUME\nHANGUP") == ["CONNECTED 3 dee", "OK", "ENDED 3 hung_up", "OK"]
+    expect send("bob", "RESUME") == ["CONNECTED 1 ann", "OK"]
+  })
+}
+
 test "when a holder disconnects, each of their held callers rings the fallback" {
   with_office(["ann", "bob", "cy", "desk"], () => {
     for caller in ["ann", "cy"] {
@@ -305,6 +320,15 @@ test "a handover after a swap connects the caller to the colleague too" {
   })
 }
 
+test "the sender of a transfer is let go when it's answered" {
+  with_office(["ann", "bob", "cy"], () => {
+    connect("ann", "bob")
+    _ = send("bob", "TRANSFER cy")
+    expect send("cy", "ANSWER") == ["RING 1 ann for=transfer by=bob", "CONNECTED 1 ann", "OK"]
+    expect receive("bob") == ["ENDED 1 answered"]
+  })
+}
+
 test "an unanswered transfer rings its sender, and then the fallback" {
   with_office(["ann", "bob", "cy", "desk"], () => {
     connect("ann", "bob")
@@ -359,6 +383,20 @@ test "when two people pick up a parked call at once, only one gets it" {
     expect receive("ann")
       == [if replies[0].has("OK") { "CONNECTED 1 cy" } else { "CONNECTED 1 dee" }]
     expect send("bob", "LOT") == ["ENDED 1 picked_up", "OK"]
+  })
+}
+
+test "LOT lists every parked call and no other, and PICKUP takes the one that it names" {
+  with_office(["ann", "bob", "cy", "dee", "desk"], () => {
+    park_ann()
+    for (caller, command) in [("cy", "HOLD"), ("dee", "PARK")] {
+      connect(caller, "bob")
+      _ = send("bob", command)
+    }
+
+    expect send("desk", "LOT") == ["SPOT 1 ann keeper=bob", "SPOT 3 dee keeper=bob", "OK"]
+    expect send("desk", "PICKUP 3") == ["CONNECTED 3 dee", "OK"]
+    expect send("desk", "PICKUP 1") == ["ERR line_in_use"]
   })
 }
 

@@ -4,6 +4,30 @@ test "a verb can be in any case, and a call's number is optional" {
   expect parse("HANGUP  12 ") == :act(:hang_up, 12)
 }
 
+test "each action has its verb, and keeps the call's number that it's given" {
+  (words, action): (Str, Action) = each(
+    ("ANSWER", :answer),
+    ("REJECT", :reject),
+    ("HANGUP", :hang_up),
+    ("HOLD", :hold),
+    ("RESUME", :resume),
+    ("CONSULT cy", :consult("cy")),
+    ("SWAP", :swap),
+    ("CANCEL", :cancel),
+    ("MERGE", :merge),
+    ("HANDOVER", :hand_over),
+    ("TRANSFER cy", :transfer("cy")),
+    ("PARK", :park),
+  )
+  expect parse(words) == :act(action, none)
+  expect parse("{words} 7") == :act(action, 7)
+}
+
+test "only HELLO signs in" {
+  expect parse_hello("hello secret") == "secret"
+  expect parse_hello(each("DIAL secret", "secret", "HELLO", "HELLO secret more")) is none
+}
+
 test "what's said is kept exactly" {
   expect parse("SAY  two  spaces, café ") == :say(" two  spaces, café ", none)
   expect parse("PRIVATE cy  so ") == :say(" so ", "cy")
