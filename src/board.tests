@@ -280,7 +280,7 @@ test "when too much history is unsaved, no wait can begin, but a held caller can
   board.act(bob, :answer, none)
   board.act(bob, :hold, none)
   record = board.oldest_unsaved(1)[0]
-  while board.unsaved.size() < max_unsaved { board.unsaved.push_back(record) }
+  while board.unsaved.size() < 100_000 { board.unsaved.push_back(record) }
 
   expect board.dial(cy, "bob") fails :history_down
   expect board.act(bob, :park, none) fails :history_down

@@ -41,3 +41,10 @@ test "a caller who is brought back sees the call again from there" {
   expect shown_to("ann", stages)
     == ["connected ann bob", "ended hung_up", "transferring cy to=ann by=bob"]
 }
+
+test "the end of a call says why it ended" {
+  cause = each(Cause.all)
+  var reader = Reader("ann")
+  expect reader.read(Entry { at: Moment.epoch(), stage: :ended, cause })
+    == "{Moment.epoch()} ended {cause.name}"
+}

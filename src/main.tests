@@ -63,6 +63,31 @@ test "a bad line is refused, and the session goes on" {
   })
 }
 
+test "a stranger has 30 seconds to sign in, whether they're silent or send a byte at a time" {
+  with_office([], () => {
+    drip = each("", "x")
+    for _ in 0..3 { expect not write_bytes("stranger", drip, 9s).is_closed() }
+
+    reply = write_bytes("stranger", drip, 9s)
+    expect reply.bytes() == "BYE idle\n" and reply.is_closed()
+  })
+}
+
+test "once signed in, an extension can take as long as it likes over a line" {
+  with_office(["ann"], () => {
+    expect exchange("ann", "WH") == []
+    wait(5m)
+    expect send("ann", "O") == ["HERE ann", "OK"]
+  })
+}
+
+test "a line can have 4,096 bytes, and no more" {
+  with_office(["ann"], () => {
+    expect send("ann", "WHO".pad_end(4_096)) == ["HERE ann", "OK"]
+    expect send("ann", "WHO".pad_end(4_097)) == ["ERR too_long"]
+  })
+}
+
 test "a second sign-in replaces the first" {
   with_office(["ann"], () => {
     expect send("laptop", "HELLO {token("ann")}") == ["OK ann"]
@@ -423,6 +448,22 @@ test "the fallback takes over a parked call, which returns no later for that" {
   })
 }
 
+test "the times to ring and to stay parked can be set" {
+  with_office([], () => {
+    start([
+      "--listen", "127.0.0.1:8090", "--fallback", "desk", "--ring-time", "5s", "--park-time", "9s",
+    ])
+    for name in ["ann", "bob"] { sign_in(name) }
+
+    park_ann()
+    for (time, notice) in [(8s, "WAITING 1 bob"), (4s, "ENDED 1 no_answer")] {
+      wait(time)
+      expect receive("ann") == []
+      expect write_bytes("ann", "", 1s).bytes() == "{notice}\n"
+    }
+  })
+}
+
 // ## History
 
 // Sends a command that lists the history, and leaves the times out of its reply.
@@ -472,6 +513,42 @@ test "an extension's calls are listed 100 at a time, the latest first" {
     ] {
       expect ask("ann", command) == List.filled_by(count, i => "CALL {latest - i} bob") + ["OK"]
     }
+  })
+}
+
+test "a history that's behind says so, and doesn't deny a call that it hasn't saved" {
+  with_office(["ann", "bob", "cy"], () => {
+    connect("ann", "bob")
+    set_disk_fault(:full)
+    _ = send("bob", "HOLD\nDIAL cy")
+    expect ask("bob", "HISTORY 1")
+      == ["EVENT dialing ann to=bob", "EVENT connected ann bob", "ERR history_down"]
+    expect ask("bob", "HISTORY 2") == ["ERR history_down"]
+  })
+}
+
+test "an older call that's saved last doesn't free a later call's number" {
+  with_office(["ann", "bob", "cy"], () => {
+    connect("ann", "bob")
+    _ = send("cy", "DIAL bob\nHANGUP")
+    _ = send("ann", "HANGUP")
+    expect ask("ann", "CALLS") == ["CALL 1 bob", "OK"]
+
+    power_loss()
+    restart(["ann", "bob"])
+    expect send("ann", "DIAL bob") == ["CALLING 3 bob", "OK"]
+  })
+}
+
+test "what's said never reaches the disk or the log" {
+  with_office(["ann", "bob", "desk"], () => {
+    since = checkpoint()
+    connect("ann", "desk")
+    _ = send("ann", "SAY between us\nPRIVATE desk between us\nPRIVATE bob between us")
+    send_sigterm()
+    expect scenarios.count_writes_containing("desk") > 0
+    expect scenarios.count_writes_containing("between us") == 0
+    expect since.places_reached("between us") == []
   })
 }
 
@@ -531,6 +608,10 @@ test "the history follows a swap and a merge, and says when each began" {
       "OK",
     ]
 
+    // Cy came into the call as the consultation began.
+    expect send("cy", "CALLS").first_where(line => line.starts_with("CALL 1"))?.words().get(2)
+      == send("bob", "HISTORY 1")[2].words().get(1)
+
     merge = send("ann", "HISTORY 1")[4].words().map(word => "{word}")
     expect merge[2..] == ["connected", "ann", "bob", "cy"]
     expect time.parse(merge[1]) is some(at) and merged_at <= at < merged_at + 1s
@@ -584,6 +665,19 @@ test "a flood of holds is cut short, and its long history is all there" {
     expect replies[replies.size - 2..] == ["ERR slow_down", "ERR no_call"]
     expect send("bob", "HANGUP") == ["ENDED 1 hung_up", "OK"]
     expect ask("bob", "HISTORY 1").count(line => line.starts_with("EVENT")) == 1_203
+  })
+}
+
+test "an extension that has used up its pace can begin no wait, but can still end any" {
+  with_office(["ann", "bob"], () => {
+    limited: List<Text> = ["DIAL cy", "HOLD", "CONSULT cy", "SWAP", "TRANSFER cy", "PARK"]
+    free: List<Text> = [
+      "ANSWER", "REJECT", "HANGUP", "RESUME", "CANCEL", "MERGE", "HANDOVER", "PICKUP 1",
+    ]
+    replies = send("bob", "HOLD\n".repeat(600) + (limited + free).join("\n"))
+    expect replies[600..].join(",")
+      == (limited.map(_ => "ERR slow_down") + free.map(_ => "ERR no_call")).join(",")
+    expect send("ann", "HOLD") == ["ERR no_call"]
   })
 }
 

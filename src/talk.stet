@@ -1,5 +1,6 @@
 // Handles one connection: it signs the client in, and then runs its commands.
 import net
+import tasks
 import server/auth_throttle
 import server/config
 import server/listener
@@ -12,12 +13,13 @@ import ./protocol { Command }
 import ./refusal { Refusal }
 
 const max_line_size = 4_096
+const sign_in_time = 30s
 
 // This keeps one extension from filling the disk with history, or another's outbox with notices.
 const pace = rate.Rate { name: "call changes", n: 600, per: 1m }
 
 pub const options: listener.Options = listener.Options {
-  idle_timeout: 30s,  // This only applies until the client has signed in.
+  idle_timeout: sign_in_time,  // This only applies until the client has signed in.
   shutdown_timeout: 4s,
 }
 
@@ -48,7 +50,10 @@ pub fn handle_connection(edit connection: listener.Connection, tokens: config.To
 // A client gets one try, since it may be guessing, or speaking some other protocol.
 fn authenticate(edit connection: listener.Connection, tokens: config.Tokens) -> Name? {
   connection.mark_idle()
-  token = protocol.parse_hello(connection.read_line(max_line_size)) else {
+
+  // The idle timeout isn't enough, since each byte starts it again.
+  hello = tasks.limit_waits(sign_in_time, () => connection.read_line(max_line_size))
+  token = protocol.parse_hello(hello) else {
     connection.send("BYE hello_first\n")
     return none
   }
