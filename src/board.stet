@@ -5,6 +5,7 @@ import ./history { Entry, Record }
 import ./name { Name }
 import ./notice
 import ./outbox { Outboxes, Output }
+import ./promises
 import ./refusal { Refusal }
 import ./stage { Action, Cause, Event, Stage, Timer }
 import ./terms { are_connected, is_kept_out, takes_part }
@@ -80,6 +81,10 @@ spec fn stage_of(calls: Table<Int, Call>, call_id: Int) -> Stage {
 
 spec fn is_signed_in(extensions: Table<Name, Extension>, session: Session) -> Bool {
   extensions.get(session.name) is some(extension) and extension.session_id == session.id
+}
+
+spec fn fallback_in(extensions: Table<Name, Extension>, policy: Policy) -> Name? {
+  if extensions.get(policy.fallback) is none { none } else { policy.fallback }
 }
 
 // Whether everyone who is on a call now was on it before, apart from `actor`.
@@ -221,6 +226,33 @@ pub fn Board.act(edit self, session: Session, action: Action, chosen_id: Int?) {
   claim if succeeds { is_signed_in(old @extensions, session) }
   claim takes_no_line(old @calls, @calls, session.name)
 
+  // An accepted command moves one call, which is the one that it names, as moves.stet says.
+  claim Board.move_call.calls.size == if succeeds { 1 } else { 0 }
+  claim before Board.move_call(_, id, next, _) {
+    (chosen_id is none or chosen_id == id)
+      and stage_of(old @calls, id).after(
+        :command(session.name, action),
+        fallback_in(old @extensions, old @policy),
+      ) returns allowed
+      and next == allowed
+  }
+
+  // The board only refuses what the call allows if someone is away, busy, or the disk is far
+  // behind.
+  claim if is_signed_in(old @extensions, session)
+      and chosen_id is some(id)
+      and stage_of(old @calls, id).after(
+        :command(session.name, action),
+        fallback_in(old @extensions, old @policy),
+      ) returns next
+      and (action.invitee() is not some(name) or (old @extensions).has(name))
+      and (not next.occupies(session.name) or every other: Int {
+        other == id or not stage_of(old @calls, other).occupies(session.name)
+      })
+      and (not action.starts_a_wait() or (old @unsaved).size() < 100_000) {
+    succeeds
+  }
+
   // No check of the board's comes before the call's own, to give a caller a more telling refusal.
   claim if is_signed_in(old @extensions, session)
       and chosen_id is some(id)
@@ -233,6 +265,7 @@ pub fn Board.act(edit self, session: Session, action: Action, chosen_id: Int?) {
   call_id = chosen_id else @default_call(session, action) else fail Refusal.no_call
   call = @calls.get(call_id) else fail Refusal.no_call
   event = Event.command(session.name, action)
+  proof promises.no_refusal_tells_who_is_consulted(call.stage, action, @fallback(), session.name)
   after = call.stage.after(event, @fallback())
   if action.invitee() is some(name) and not @extensions.has(name) { fail Refusal.away }
   if after.occupies(session.name) and on_line is some(id) and id != call_id {
@@ -394,6 +427,13 @@ fn Board.fallback(self) -> Name? {
 fn Board.impose(edit self, call_id: Int, event: Event) {
   proved require event is :sign_out(_) | :timeout
 
+  // No call times out early.
+  proved require if event is :timeout {
+    @calls.get(call_id)?.deadline is some(time) and time <= @now
+  }
+
+  claim stage_of(@calls, call_id)
+    == stage_of(old @calls, call_id).after(event, fallback_in(old @extensions, old @policy))
   claim every id: Int {
     id == call_id or stage_of(@calls, id) == stage_of(old @calls, id)
   }

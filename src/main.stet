@@ -10,6 +10,7 @@ import server/saved_state_disk
 import ./archive { database }
 import ./board { Board, Policy }
 import ./live
+import ./moves
 import ./name { Name }
 import ./outbox { Outboxes }
 import ./talk
