@@ -157,7 +157,6 @@ fn Board.leave(edit self, name: Name) {
 
   call_ids = copy @extensions.at(name).call_ids
   for done, call_id in call_ids {
-    invariant takes_no_line(old @calls, @calls, none)
     invariant every id: Int {
       if takes_part(stage_of(@calls, id), name) { call_ids[done..].has(id) }
     }
@@ -401,8 +400,6 @@ pub fn Board.next_alarm(self) -> MonotonicTime? { @alarms.first()?.0 }
 
 pub fn Board.sound_due_alarms(edit self) {
   while @alarms.first() is some((deadline, call_id)) and deadline <= @now {
-    invariant takes_no_line(old @calls, @calls, none)
-
     _ = @alarms.pop()
     if @calls.get(call_id)?.deadline == deadline { @impose(call_id, :timeout) }
   }
