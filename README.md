@@ -80,22 +80,41 @@ Notices can arrive at any time. Each but the last three replaces the one before 
 | `ENDED call why` | You have no more part in the call: `hung_up`, `gone`, `rejected`, `no_answer`, `answered`, `transferred` or `picked_up` |
 
 ## What's proved
-These hold within any one call, whatever its stage and whatever happens next (src/moves.stet, src/promises.stet, and `Board.relay`).
-- Each command is accepted at just the stages, and from just the people, that the tables in moves.stet give, and leads to the stage that they give. So does each sign-out and timeout.
+The proofs are about the board and the history's wording. They start from a parsed command and its session, and end where a line is handed to an outbox. They don't rule out a panic, which leaves the board as it was.
+
+**What a call does** (moves.stet, promises.stet, `Board.act` and `Board.impose`)
+- At each stage, a command is allowed to just the people that the tables in moves.stet give, and leads to the stage that they give. So does each sign-out and timeout.
+- An allowed command that names its call is carried out on that call and no other, unless the person whom it invites is away, your line is in use, or 100,000 entries of history are unsaved. The limit on pace comes before this, and is only tested.
 - A handover connects the caller to the colleague, on either side of a swap. Short of hanging up or rejecting, no command drops a caller, and nobody else can part two people who are connected.
-- An accepted line is handed on once for each person connected to its speaker, and for nobody else. A refused line is handed to nobody.
+- You're on one call at a time, and only your own command can put you on one. Everyone in a call is signed in, so whoever signs out leaves all of theirs.
+
+**Lines** (`Board.say`, `Board.relay`, `Board.tell` and the top of main.stet)
+- An accepted line is handed, once and with its call, speaker and text, to the outbox of each person who is connected to the speaker, and to no other. A refused line is handed to nobody.
+- A line is accepted just when you're connected to someone, no listener is behind or being disconnected, and a `PRIVATE` line would reach only the person that it names.
 - Someone who is on hold, parked or being transferred is never among a line's listeners.
-- While you stay on hold, the call sends you no notice, and every action of yours but hanging up gets the same refusal. Only your holder can connect you again, and nobody is ever connected by a hang-up, a sign-out or a timeout.
-- Only your own command can make a call take up your line.
-- Whoever is waiting has someone else in the call who is responsible for them, and whoever signs out is no longer in it. Whoever is dropped from a call gets an `ENDED` notice.
+- Nothing else is put in an outbox but a goodbye, or that person's own notice of a change.
+
+**A held caller** (promises.stet and history_proofs.stet)
+- While you stay on hold, the call sends you no notice, `STATUS` shows only your holder, and every action of yours but hanging up gets the same refusal. Only your holder can connect you again, and nobody is ever connected by a hang-up, a sign-out or a timeout.
+- Whatever entries are saved for a call, you get the same `EVENT` lines from them as you would with every consultation behind your back cut out, even if you left during one. NOTES.md says where this privacy stops, as it does at `LOT`.
+
+**Nobody is stranded** (promises.stet)
+- Whoever is waiting has someone else in the call who is responsible for them. Whoever is dropped from a call is due an `ENDED` notice.
 - A caller who is waiting isn't cut off by anyone else while the fallback is signed in and is neither the caller nor the one being waited for. That leaves out a colleague who's on hold after a swap.
-- A failed transfer or an expired park rings its sender, or the fallback if the sender has signed out. Every wait but a hold has a timer, and none outlasts three timeouts.
+- A failed transfer or an expired park rings its sender, or the fallback if the sender has signed out. Every wait but a hold has a deadline, none times out before it, and none outlasts three timeouts.
+
+**The history** (history_proofs.stet and `Reader.read`)
+- A `connected` line names everyone who is connected in its entry, and nobody else but whoever is on hold, after `holding=`. Hiding a consultation never makes up a connection, or hides one that you were in.
 
 ## What's only tested
-- All that spans calls: that you're on one at a time, that a sign-out reaches each of your calls, that only people who are signed in are rung, and that timers fire. Long random runs check these from what each phone is told, and check that lines are accepted and delivered as its notices say.
-- The way from an outbox to a socket, slow readers, commands that race, parsing and sign-in.
-- The history: what it says, who may see what, and that it survives crashes and disk faults.
+- That each notice that's due is sent, that timers are set to the right times and fire, and which call a command is about if it gives no number. Long random runs check the rules from what each phone is told, and check that lines are accepted and delivered as its notices say.
+- That each change gets its entry in the history, in order, and who may read it. The same runs compare every reader's latest line with the phones.
+- That a held caller can't tell a consultation from a plain hold by anything at all that they're sent, including `CALLS`, `LOT` and `WHO`. 35 scripts are each played on two servers, with times compared to the second. How long a reply takes isn't checked.
+- The way through an outbox to a socket, which keeps lines in order, slow readers, commands that race, parsing, sign-in and the limits.
+- Saving and fetching the history, the pages of `CALLS`, that the history survives crashes and disk faults, and that nothing said is saved.
 - test/office.py runs 601 extensions and the longest lines through the built server.
 
+One rule is checked at run time, at each save: the highest saved call number never goes down.
+
 ## The code
-stage.stet has the rules for one call, and notice.stet what each person is told. board.stet applies them to the whole office, and queues lines in outbox.stet. None of those waits or does I/O. live.stet shares the board and runs its timers, talk.stet and protocol.stet serve a connection, and history.stet and archive.stet keep the history.
+stage.stet has the rules for one call, and notice.stet what each person is told. board.stet applies them to the whole office, and queues lines in outbox.stet. None of those waits or does I/O. live.stet shares the board and runs its timers, talk.stet and protocol.stet serve a connection, and history.stet and archive.stet keep the history. terms.stet defines the words that the claims use.
