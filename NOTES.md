@@ -37,7 +37,7 @@
   - After a swap, a caller can tell that someone is on hold, but not who. They can't hold, consult, transfer or park, and they go to the fallback if the holder disconnects.
   - Once the caller has left, what remains is an ordinary call, which anyone else who had a part in it can read.
   - While the disk is failing, `ERR history_down` shows that some call has changed, though not which.
-  - The colleague is told nothing of the caller by a notice, but can read their name in `CALLS` and `HISTORY`.
+- The caller isn't hidden from the colleague, who can read their name in `CALLS` and `HISTORY`.
 - History is kept forever. It's saved just after it happens, so a crash can lose the last moments, and the number of a call that had nothing saved can be used again.
 - Calls go on while the disk is failing. `CALLS` and `HISTORY` then list what's saved and end in `ERR history_down`. With 100,000 entries unsaved, the six commands that have a limit are refused too.
 - A restart ends every call.

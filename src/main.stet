@@ -19,6 +19,7 @@ import ./talk
 claim never uses Board.tell except [Board.relay, Board.move_call]
 claim never uses Board.relay except [Board.say]
 claim never uses Outboxes.add except [Board.tell]
+claim never uses Outboxes.push except [Outboxes.add, Outboxes.close]
 
 data Options is cli.Cli {
   listen: net.Address,    // where extensions connect

@@ -120,6 +120,14 @@ pub proof fn talking_or_waiting_takes_up_my_line(call: Stage, person: Name, othe
   claim call.occupies(person)
 }
 
+// With the lemma above, this pins down `occupies`, which the claims on the board rely on.
+pub proof fn so_does_ringing_someone_and_nothing_else(call: Stage, person: Name) {
+  require call.is_valid() and waits_for(call, person) is none and call.listeners(person).is_empty()
+
+  claim call.occupies(person)
+    == (call is :dialing(ringer, _) | :asking(_, ringer, _) and person == ringer)
+}
+
 pub proof fn only_i_can_take_up_my_line(call: Stage, event: Event, fallback: Name?, person: Name) {
   require call.is_valid()
   require call.after(event, fallback) succeeds
