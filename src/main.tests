@@ -435,6 +435,18 @@ test "a parked call returns to its keeper, even during another call" {
   })
 }
 
+test "a call that rings back takes its turn behind one that was already ringing" {
+  with_office(["ann", "bob", "cy"], () => {
+    park_ann()
+    wait(110s)
+    _ = send("cy", "DIAL bob")
+    wait(10s)
+    expect receive("bob") == ["RING 2 cy", "RING 1 ann returned=park"]
+    expect send("bob", "REJECT") == ["ENDED 2 rejected", "OK"]
+    expect send("bob", "ANSWER") == ["CONNECTED 1 ann", "OK"]
+  })
+}
+
 test "the fallback takes over a parked call, which returns no later for that" {
   with_office(["ann", "bob", "desk"], () => {
     park_ann()
