@@ -5,8 +5,14 @@ import ./history { Reader }
 
 const staff: List<Name> = ["ann", "bob", "cy", "dee", "desk"]
 
-// `screen` has the words of the latest notice about each call, without the call's number.
-data Phone { session: Session, screen: Map<Int, List<Text>> = Map(), heard: List<Text> = [] }
+data Phone {
+  session: Session,
+  // The words of the latest notice about each call, without its number, and the oldest call first.
+  screen: Map<Int, List<Text>> = Map(),
+  heard: List<Text> = [],
+  rung_for: List<Int> = [],  // a call's number for each time that it began to ring
+  last_on_line: Int? = none,
+}
 
 // One person's copy of a call's history, and the words of its latest line, without the time.
 data Copybook { reader: Reader, latest: List<Text> = [] }
@@ -24,11 +30,40 @@ type Office {
 fn Phone.read_notice(edit self, line: Str) {
   words = line.words().map(word => "{word}")
   call_id = words[1].to_int() else panic("a notice has a call's number")
+  if words[0] == "RING" and not @is_ringing(call_id) { @rung_for.push(call_id) }
   match words[0] {
     "SAID" => @heard.push(line)
     "UNANSWERED" => {}
-    "ENDED" => expect @screen.swap_remove(call_id) is not none
+    "ENDED" => {
+      expect @screen.has(call_id)
+      @screen.retain((id, _) => id != call_id)
+    }
     else => @screen[call_id] = [words[0]] + words[2..]
+  }
+
+  if @calls_on_line().has(call_id) { @last_on_line = call_id }
+  if @screen.is_empty() { @rung_for.clear() }
+}
+
+fn Phone.is_ringing(self, call_id: Int) -> Bool {
+  @screen.get(call_id) is some(words) and words[0] == "RING"
+}
+
+fn Phone.is_holding(self, call_id: Int) -> Bool {
+  words = @screen.get(call_id) else return false
+  words[0] == "HOLDING" or words.any(word => word.starts_with("holding="))
+}
+
+// The call that someone who has read README.md means, if they give no number.
+fn Phone.call_meant(self, action: Action) -> Int? {
+  match action {
+    :answer | :reject => @screen.keys()
+      .filter(id => @is_ringing(id))
+      .min_by(id => @rung_for.find_last_where(rung => rung == id) else panic("it has rung"))
+    :resume if not (@last_on_line is some(id) and @is_holding(id)) =>
+      @screen.keys().first_where(id => @is_holding(id))
+    :pick_up => none
+    else => @last_on_line
   }
 }
 
@@ -160,7 +195,10 @@ fn Office.take_step(edit self, name: Name, edit rng: random.Rng) {
     3..=12 => @say(name, none)
     13..=16 => @say(name, other)
     17..=22 => @attempt(board => board.dial(session, other))
-    else => @attempt(board => board.act(session, action, call_id))
+    else => {
+      expect @board.default_call(session, action) == @phones[name].call_meant(action)
+      @attempt(board => board.act(session, action, call_id))
+    }
   }
 }
 
