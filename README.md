@@ -45,7 +45,7 @@ You're on one call at a time. Calls that you hold, have parked or are being rung
 | Command | What it does |
 |-|-|
 | `DIAL name` | Rings an extension, even one that's on a call |
-| `ANSWER [call]`, `REJECT [call]` | Takes or turns down a ringing call, by default the first to reach you |
+| `ANSWER [call]`, `REJECT [call]` | Takes or turns down a ringing call, by default the one that has been ringing you the longest |
 | `SAY text` | Sends a line to everyone you're connected to |
 | `PRIVATE name text` | The same, but it's refused unless only that person would get it. Use it if a swap, a merge or a handover might cross your line. |
 | `HANGUP [call]` | Leaves the call. If you have someone on hold in it, they ring you back. |

@@ -18,8 +18,9 @@ pub data Session { name: Name, id: Int }
 
 data Extension {
   session_id: Int,
-  call_ids: List<Int> = [],  // the calls that it has a part in, in the order that it joined them
-  latest_id: Int? = none,    // the last call to take up its line, which may since have ended
+  call_ids: List<Int> = [],     // the calls that it has a part in, in the order that it joined them
+  ringing_ids: List<Int> = [],  // those that are ringing it, in the order that they began to
+  latest_id: Int? = none,       // the last call to take up its line, which may since have ended
 }
 
 type Call { stage: Stage, deadline: MonotonicTime?, entry_count: Int }
@@ -380,8 +381,7 @@ fn Board.call_on_line(self, session: Session) -> Int? {
 fn Board.default_call(self, session: Session, action: Action) -> Int? {
   extension = @extension_of(session)
   match action {
-    :answer | :reject =>
-      extension.call_ids.first_where(id => @calls.at(id).stage.rung() == session.name)
+    :answer | :reject => extension.ringing_ids.first()
     :pick_up => none
     :resume => {
       held_ids = extension.call_ids.filter(id => @calls.at(id).stage.holder() == session.name)
@@ -566,6 +566,12 @@ fn Extension.track(edit self, call_id: Int, now: Stage, name: Name) {
     @call_ids.push_unique(call_id)
   } else {
     @call_ids.retain(id => id != call_id)
+  }
+
+  if now.rung() == name {
+    @ringing_ids.push_unique(call_id)
+  } else {
+    @ringing_ids.retain(id => id != call_id)
   }
 
   if now.occupies(name) { @latest_id = call_id }
