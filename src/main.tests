@@ -182,6 +182,19 @@ test "a reader who falls behind loses nothing, since further lines are refused" 
   })
 }
 
+test "a phone that stops partway through too long a line still hears, and can be replaced" {
+  with_office(["ann", "bob"], () => {
+    connect("ann", "bob")
+    _ = exchange("bob", "SAY {"x".repeat(5_000)}")
+    expect send("ann", "SAY are you there?") == ["OK"]
+    expect receive("bob") == ["SAID 1 ann are you there?"]
+
+    expect send("laptop", "HELLO {token("bob")}") == ["OK bob"]
+    reply = write_bytes("bob", "", 1s)
+    expect reply.bytes() == "BYE replaced\n" and reply.is_closed()
+  })
+}
+
 // ## Hold
 
 test "a holder can take another call, which the held caller doesn't hear" {
