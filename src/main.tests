@@ -195,6 +195,25 @@ test "a phone that stops partway through too long a line still hears, and can be
   })
 }
 
+test "wherever a phone stops in a line, it's sent everything, and the line gets one reply" {
+  with_office(["ann", "bob", "cy"], () => {
+    connect("ann", "bob")
+    size = each(10, 4_096, 4_097, 8_192, 8_193, 70_000)
+    pause_at = min(size, each(1, 4_096, 4_098, 8_194, 70_000))
+
+    // No part of a line that's too long may be taken for a command.
+    line = "HANGUP".pad_start(size)
+    expect exchange("bob", line[..pause_at]) == []
+    _ = send("ann", "SAY hello")
+    _ = send("cy", "DIAL bob")
+    expect receive("bob") == ["SAID 1 ann hello", "RING 2 cy"]
+
+    reply = if size <= 4_096 { "ENDED 1 hung_up,OK" } else { "ERR too_long" }
+    expect send("bob", line[pause_at..]).join(",") == reply
+    expect send("bob", "REJECT") == ["ENDED 2 rejected", "OK"]
+  })
+}
+
 // ## Hold
 
 test "a holder can take another call, which the held caller doesn't hear" {

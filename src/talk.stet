@@ -68,6 +68,11 @@ fn authenticate(edit connection: listener.Connection, tokens: config.Tokens) -> 
 }
 
 fn serve(edit connection: listener.Connection, session: Session) {
+  // The only way to wait for the client's input is one that also wakes for the session's output.
+  claim never uses network.io except [
+    listener.Connection.read_line_or, listener.Connection.send, listener.Connection.flush,
+  ]
+
   var reply = ""
   loop {
     // A command's notices go out before its reply.
