@@ -70,10 +70,12 @@ fn authenticate(edit connection: listener.Connection, tokens: config.Tokens) -> 
 fn serve(edit connection: listener.Connection, session: Session) {
   // The only way to wait for the client's input is one that also wakes for the session's output.
   claim never uses network.io except [
-    listener.Connection.read_line_or, listener.Connection.send, listener.Connection.flush,
+    listener.Connection.read_line_or,
+    listener.Connection.send,
+    listener.Connection.flush,
   ]
 
-  var reply = ""
+  var reply = "", is_too_long = false
   loop {
     // A command's notices go out before its reply.
     output = live.change(board => board.take_output(session))
@@ -83,7 +85,7 @@ fn serve(edit connection: listener.Connection, session: Session) {
 
     connection.mark_idle()
     reply = {
-      line = next_line(edit connection, session)
+      line = next_line(edit connection, session, edit is_too_long)
       if line is some(bytes) { run(edit connection, session, protocol.parse(bytes)) } else { "" }
     } catch Refusal(refusal) {
       "ERR {refusal.name}\n"
@@ -91,16 +93,25 @@ fn serve(edit connection: listener.Connection, session: Session) {
   }
 }
 
-// Returns none if there's output to send first.
-fn next_line(edit connection: listener.Connection, session: Session) -> List<u8>? {
-  connection.read_line_or(
+// Returns none if there may be output to send first. A line that's too long is dropped a piece at a
+// time, and `is_too_long` stays set until it ends.
+fn next_line(
+  edit connection: listener.Connection,
+  session: Session,
+  edit is_too_long: Bool,
+) -> List<u8>? {
+  line = connection.read_line_or(
     max_line_size,
     live.output_signal(session),
     () => live.read(board => board.has_output(session)),
   ) catch :too_long {
-    connection.skip_line()
-    fail Refusal.too_long
+    connection.skip(max_line_size)
+    is_too_long = true
+    none
   }
+
+  if line is not none and replace(edit is_too_long, false) { fail Refusal.too_long }
+  line
 }
 
 // Returns the reply, or the end of one that has been sent in parts.
