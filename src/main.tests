@@ -571,6 +571,17 @@ test "a history that's behind says so, and doesn't deny a call that it hasn't sa
   })
 }
 
+test "a phone that asks for many histories while the disk is full still rings in time" {
+  with_office(["ann", "bob", "cy"], () => {
+    set_disk_fault(:full)
+    connect("ann", "bob")
+    _ = exchange("bob", "HISTORY 1\n".repeat(20))
+    _ = send("cy", "DIAL bob")
+    wait(3s)
+    expect receive("bob").has("RING 2 cy")
+  })
+}
+
 test "an older call that's saved last doesn't free a later call's number" {
   with_office(["ann", "bob", "cy"], () => {
     connect("ann", "bob")
