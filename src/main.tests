@@ -582,6 +582,22 @@ test "a phone that asks for many histories while the disk is full still rings in
   })
 }
 
+test "whatever a phone has asked for, and whatever the disk does, it waits at most 2 seconds to hear" {
+  with_office(["ann", "bob", "cy"], () => {
+    set_disk_fault(each(:full, :error, :slow(1m)))
+    connect("ann", "bob")
+    request = each("CALLS", "CALLS 9", "HISTORY 1", "HISTORY 9", "STATUS", "LOT", "WHO", "SWAP")
+
+    // The reply to the first doesn't wait for the others.
+    expect send("bob", "SAY hello\n" + "{request}\n".repeat(20) + "CALLS").first() == "OK"
+    _ = send("ann", "SAY goodbye")
+    _ = send("cy", "DIAL bob")
+    wait(2s)
+    heard = receive("bob")
+    expect heard.has("SAID 1 ann goodbye") and heard.has("RING 2 cy")
+  })
+}
+
 test "an older call that's saved last doesn't free a later call's number" {
   with_office(["ann", "bob", "cy"], () => {
     connect("ann", "bob")
