@@ -117,6 +117,10 @@ fn next_line(
 // Returns the reply, or the end of one that has been sent in parts.
 fn run(edit connection: listener.Connection, session: Session, command: Command) -> Text {
   if command.starts_a_wait() and not rate.spend(pace, session.name, 1) { fail Refusal.slow_down }
+
+  // These wait for the disk, and `send` holds output back while more commands are waiting.
+  if command is :calls(_) | :history(_) { connection.flush() }
+
   match command {
     :dial(callee) => live.change(board => board.dial(session, callee))
     :act(action, call_id) => live.change(board => board.act(session, action, call_id))
