@@ -119,6 +119,8 @@ pub fn Board.visit_tables(edit self, edit visitor: Visitor) {
 
 // This replaces any earlier session, so that a dead connection can't lock its owner out.
 pub fn Board.sign_in(edit self, name: Name) -> Session {
+  claim before Board.leave(_, leaver) { leaver == name }
+
   if @extensions.has(name) { @dismiss(name, "replaced") }
   @session_count += 1
   @extensions.put(name, Extension { session_id: @session_count })
@@ -129,6 +131,7 @@ pub fn Board.sign_in(edit self, name: Name) -> Session {
 // Returns the lines that the session hadn't been sent yet. It's safe to repeat this, and it does
 // nothing to a later session of the same extension.
 pub fn Board.sign_out(edit self, session: Session) -> Text {
+  claim before Board.leave(_, leaver) { leaver == session.name }
   claim if is_signed_in(old @extensions, session) {
     not @extensions.has(session.name)
   } else {
@@ -142,6 +145,7 @@ pub fn Board.sign_out(edit self, session: Session) -> Text {
 pub fn Board.quit(edit self, session: Session) {
   claim succeeds == is_signed_in(old @extensions, session)
   claim if succeeds { not @extensions.has(session.name) }
+  claim before Board.leave(_, leaver) { leaver == session.name }
 
   _ = @extension_of(session)
   @dismiss(session.name, "quit")
@@ -155,6 +159,7 @@ fn Board.dismiss(edit self, name: Name, reason: Str) {
 
 fn Board.leave(edit self, name: Name) {
   claim not @extensions.has(name) and takes_no_line(old @calls, @calls, none)
+  claim before Board.impose(_, _, event) { event == :sign_out(name) }
 
   call_ids = copy @extensions.at(name).call_ids
   for done, call_id in call_ids {
@@ -213,6 +218,16 @@ pub fn Board.parking_lot(self, session: Session) -> List<Text> {
 pub fn Board.dial(edit self, session: Session, callee: Name) {
   claim if succeeds { is_signed_in(old @extensions, session) }
   claim takes_no_line(old @calls, @calls, session.name)
+
+  // It rings the person that it names, in a new call, and leaves every other call alone.
+  claim if succeeds {
+    stage_of(old @calls, @last_call_id) is :ended
+      and stage_of(@calls, @last_call_id) == :dialing(session.name, callee)
+  }
+
+  claim every id: Int {
+    (succeeds and id == @last_call_id) or stage_of(@calls, id) == stage_of(old @calls, id)
+  }
 
   if @call_on_line(session) is not none { fail Refusal.line_in_use }
   if not @extensions.has(callee) { fail Refusal.away }
@@ -399,6 +414,8 @@ fn Board.default_call(self, session: Session, action: Action) -> Int? {
 pub fn Board.next_alarm(self) -> MonotonicTime? { @alarms.first()?.0 }
 
 pub fn Board.sound_due_alarms(edit self) {
+  claim before Board.impose(_, _, event) { event is :timeout }
+
   while @alarms.first() is some((deadline, call_id)) and deadline <= @now {
     _ = @alarms.pop()
     if @calls.get(call_id)?.deadline == deadline { @impose(call_id, :timeout) }

@@ -21,6 +21,11 @@ claim never uses Board.relay except [Board.say]
 claim never uses Outboxes.add except [Board.tell]
 claim never uses Outboxes.push except [Outboxes.add, Outboxes.close]
 
+// A call is only changed by a command, a sign-out or a timeout.
+claim never uses Board.move_call except [Board.dial, Board.act, Board.impose]
+claim never uses Board.impose except [Board.leave, Board.sound_due_alarms]
+claim never uses Board.leave except [Board.sign_in, Board.sign_out, Board.quit]
+
 data Options is cli.Cli {
   listen: net.Address,    // where extensions connect
   fallback: Name,         // who gets a returning call if its sender has gone or doesn't answer
