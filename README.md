@@ -8,7 +8,7 @@ A switchboard for an office's text calls, over TCP. Extensions call each other, 
 
 | Setting | Meaning |
 |-|-|
-| `TOKENS` | Each extension's name and secret. A name is 1 to 32 of `a-z 0-9 - _`. Make each real token from 16 random bytes. |
+| `TOKENS` | Each extension's name and secret. A name is 1 to 32 of `a-z 0-9 - _`. Make each real token from 16 random bytes, written with no spaces. |
 | `--fallback NAME` | Who gets a returning call if its sender has gone or doesn't answer |
 | `--ring-time 30s` | How long a phone rings, from 1s to 24h |
 | `--park-time 2m` | How long a call stays parked before it returns, from 1s to 24h |
@@ -38,7 +38,7 @@ Ann receives this, and nothing of the consultation:
     SAID 1 bob Hello, Ann.
 
 ## The protocol
-A line is UTF-8, of up to 4,096 bytes, and ends in LF or CR LF. The first has to be `HELLO token`, within 30 seconds. After that, each command gets `OK` or `ERR reason`, following any notices that it caused. A refused command changes nothing, and src/refusal.stet explains each reason. `BYE reason` comes before the server closes a connection, and is the only reply to `QUIT`.
+A line is UTF-8, and ends in LF or CR LF. Yours can have up to 4,096 bytes, and a `SAID` notice is longer by its call's number and its speaker. The first has to be `HELLO token`, within 30 seconds. After that, each command gets `OK` or `ERR reason`, following any notices that it caused. A refused command changes no call, and src/refusal.stet explains each reason. `BYE reason` comes before the server closes a connection, and is the only reply to `QUIT`.
 
 You're on one call at a time. Calls that you hold, have parked or are being rung for don't take up your line, so you can hold one caller and answer the next.
 
@@ -85,6 +85,7 @@ The proofs are about the board and the history's wording. They start from a pars
 **What a call does** (moves.stet, promises.stet, `Board.act` and `Board.impose`)
 - At each stage, a command is allowed to just the people that the tables in moves.stet give, and leads to the stage that they give. So does each sign-out and timeout.
 - An allowed command that names its call is carried out on that call and no other, unless the person whom it invites is away, your line is in use, or 100,000 entries of history are unsaved. The limit on pace comes before this, and is only tested.
+- An accepted `DIAL` rings the person that it names in a new call, and changes no other. Nothing changes a call but a command, its own timeout, or the sign-out or replacement of someone in it.
 - A handover connects the caller to the colleague, on either side of a swap. Short of hanging up or rejecting, no command drops a caller, and nobody else can part two people who are connected.
 - You're on one call at a time, and only your own command can put you on one. Everyone in a call is signed in, so whoever signs out leaves all of theirs.
 
@@ -95,22 +96,22 @@ The proofs are about the board and the history's wording. They start from a pars
 - Nothing else is put in an outbox but a goodbye, or that person's own notice of a change.
 
 **A held caller** (promises.stet and history_proofs.stet)
-- While you stay on hold, the call sends you no notice, `STATUS` shows only your holder, and every action of yours but hanging up gets the same refusal. Only your holder can connect you again, and nobody is ever connected by a hang-up, a sign-out or a timeout.
+- While you stay on hold, the call sends you no notice, `STATUS` shows only your holder, and the call gives the same refusal to every action of yours but hanging up. Only your holder can connect you again, and nobody is ever connected by a hang-up, a sign-out or a timeout.
 - Whatever entries are saved for a call, you get the same `EVENT` lines from them as you would with every consultation behind your back cut out, even if you left during one. NOTES.md says where this privacy stops, as it does at `LOT`.
 
 **Nobody is stranded** (promises.stet)
 - Whoever is waiting has someone else in the call who is responsible for them. Whoever is dropped from a call is due an `ENDED` notice.
 - A caller who is waiting isn't cut off by anyone else while the fallback is signed in and is neither the caller nor the one being waited for. That leaves out a colleague who's on hold after a swap.
-- A failed transfer or an expired park rings its sender, or the fallback if the sender has signed out. Every wait but a hold has a deadline, none times out before it, and none outlasts three timeouts.
+- A failed transfer or an expired park rings its sender, or if the sender has signed out, a fallback who is signed in and isn't the caller or the one who didn't answer. Every wait but a hold has a deadline, none times out before it, and none outlasts three timeouts.
 
 **The history** (history_proofs.stet and `Reader.read`)
 - A `connected` line names everyone who is connected in its entry, and nobody else but whoever is on hold, after `holding=`. Hiding a consultation never makes up a connection, or hides one that you were in.
 
 ## What's only tested
-- That each notice that's due is sent, that timers are set to the right times and fire, and which call a command is about if it gives no number. Long random runs check the rules from what each phone is told, and check that lines are accepted and delivered as its notices say.
+- That each notice that's due is sent, that timers are set to the right times and fire, and which call a command is about if it gives no number. Long random runs check the rules from what each phone is told, and check that lines are accepted and delivered, and default calls chosen, as its notices say.
 - That each change gets its entry in the history, in order, and who may read it. The same runs compare every reader's latest line with the phones.
 - That a held caller can't tell a consultation from a plain hold by anything at all that they're sent, including `CALLS`, `LOT` and `WHO`. 35 scripts are each played on two servers, with times compared to the second. How long a reply takes isn't checked.
-- The way through an outbox to a socket, which keeps lines in order, slow readers, commands that race, parsing, sign-in and the limits.
+- The way through an outbox to a socket, which keeps lines in order, slow readers, commands that race, parsing, sign-in and the limits. That includes hearing while a line of your own is unfinished, or while your requests wait for the disk.
 - Saving and fetching the history, the pages of `CALLS`, that the history survives crashes and disk faults, and that nothing said is saved.
 - test/office.py runs 601 extensions and the longest lines through the built server.
 
