@@ -85,7 +85,7 @@ The proofs are about the board and the history's wording. They start from a pars
 **What a call does** (moves.stet, promises.stet, `Board.act` and `Board.impose`)
 - At each stage, a command is allowed to just the people that the tables in moves.stet give, and leads to the stage that they give. So does each sign-out and timeout.
 - An allowed command that names its call is carried out on that call and no other, unless the person whom it invites is away, your line is in use, or 100,000 entries of history are unsaved. The limit on pace comes before this, and is only tested.
-- An accepted `DIAL` rings the person that it names in a new call, and changes no other. Nothing changes a call but a command, its own timeout, or the sign-out or replacement of someone in it.
+- An accepted `DIAL` rings the person that it names in a new call, and changes no other.
 - A handover connects the caller to the colleague, on either side of a swap. Short of hanging up or rejecting, no command drops a caller, and nobody else can part two people who are connected.
 - You're on one call at a time, and only your own command can put you on one. Everyone in a call is signed in, so whoever signs out leaves all of theirs.
 
@@ -109,6 +109,7 @@ The proofs are about the board and the history's wording. They start from a pars
 
 ## What's only tested
 - That each notice that's due is sent, that timers are set to the right times and fire, and which call a command is about if it gives no number. Long random runs check the rules from what each phone is told, and check that lines are accepted and delivered, and default calls chosen, as its notices say.
+- That the board loses no waiting call by some way around those rules. The random runs would show it on the phones.
 - That each change gets its entry in the history, in order, and who may read it. The same runs compare every reader's latest line with the phones.
 - That a held caller can't tell a consultation from a plain hold by anything at all that they're sent, including `CALLS`, `LOT` and `WHO`. 35 scripts are each played on two servers, with times compared to the second. How long a reply takes isn't checked.
 - The way through an outbox to a socket, which keeps lines in order, slow readers, commands that race, parsing, sign-in and the limits. That includes hearing while a line of your own is unfinished, or while your requests wait for the disk.

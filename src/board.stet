@@ -8,7 +8,7 @@ import ./outbox { Outboxes, Output }
 import ./promises
 import ./refusal { Refusal }
 import ./stage { Action, Cause, Event, Stage, Timer }
-import ./terms { are_connected, is_kept_out, takes_part }
+import ./terms { are_connected, is_done_by, is_kept_out, takes_part }
 
 // With this many records waiting for the disk, no new waits begin, so that none has to be dropped.
 const max_unsaved = 100_000
@@ -76,6 +76,11 @@ pub type Board {
   // Nothing but these two commands puts anyone on a call, and they only put their own sender on.
   claim every pub method except [dial, act] { takes_no_line(old @calls, @calls, none) }
 
+  // Only these can part two people, and only if one of the two is behind it.
+  claim every pub method except [act, sign_in, sign_out, quit] {
+    parts_nobody(old @calls, @calls, none)
+  }
+
 spec fn stage_of(calls: Table<Int, Call>, call_id: Int) -> Stage {
   if calls.get(call_id) is some(call) { call.stage } else { :ended }
 }
@@ -92,6 +97,15 @@ spec fn fallback_in(extensions: Table<Name, Extension>, policy: Policy) -> Name?
 spec fn takes_no_line(before: Table<Int, Call>, now: Table<Int, Call>, actor: Name?) -> Bool {
   every id: Int, name: Name {
     if stage_of(now, id).occupies(name) { actor == name or stage_of(before, id).occupies(name) }
+  }
+}
+
+// Whether every two people who were connected still are, unless `actor` is one of them.
+spec fn parts_nobody(before: Table<Int, Call>, now: Table<Int, Call>, actor: Name?) -> Bool {
+  every id: Int, a: Name, b: Name {
+    if are_connected(stage_of(before, id), a, b) {
+      actor == a or actor == b or are_connected(stage_of(now, id), a, b)
+    }
   }
 }
 
@@ -120,6 +134,7 @@ pub fn Board.visit_tables(edit self, edit visitor: Visitor) {
 // This replaces any earlier session, so that a dead connection can't lock its owner out.
 pub fn Board.sign_in(edit self, name: Name) -> Session {
   claim before Board.leave(_, leaver) { leaver == name }
+  claim parts_nobody(old @calls, @calls, name)
 
   if @extensions.has(name) { @dismiss(name, "replaced") }
   @session_count += 1
@@ -132,6 +147,7 @@ pub fn Board.sign_in(edit self, name: Name) -> Session {
 // nothing to a later session of the same extension.
 pub fn Board.sign_out(edit self, session: Session) -> Text {
   claim before Board.leave(_, leaver) { leaver == session.name }
+  claim parts_nobody(old @calls, @calls, session.name)
   claim if is_signed_in(old @extensions, session) {
     not @extensions.has(session.name)
   } else {
@@ -146,6 +162,7 @@ pub fn Board.quit(edit self, session: Session) {
   claim succeeds == is_signed_in(old @extensions, session)
   claim if succeeds { not @extensions.has(session.name) }
   claim before Board.leave(_, leaver) { leaver == session.name }
+  claim parts_nobody(old @calls, @calls, session.name)
 
   _ = @extension_of(session)
   @dismiss(session.name, "quit")
@@ -160,9 +177,11 @@ fn Board.dismiss(edit self, name: Name, reason: Str) {
 fn Board.leave(edit self, name: Name) {
   claim not @extensions.has(name) and takes_no_line(old @calls, @calls, none)
   claim before Board.impose(_, _, event) { event == :sign_out(name) }
+  claim parts_nobody(old @calls, @calls, name)
 
   call_ids = copy @extensions.at(name).call_ids
   for done, call_id in call_ids {
+    invariant parts_nobody(old @calls, @calls, name)
     invariant every id: Int {
       if takes_part(stage_of(@calls, id), name) { call_ids[done..].has(id) }
     }
@@ -240,6 +259,7 @@ pub fn Board.dial(edit self, session: Session, callee: Name) {
 pub fn Board.act(edit self, session: Session, action: Action, chosen_id: Int?) {
   claim if succeeds { is_signed_in(old @extensions, session) }
   claim takes_no_line(old @calls, @calls, session.name)
+  claim parts_nobody(old @calls, @calls, session.name)
 
   // An accepted command moves one call, which is the one that it names, as moves.stet says.
   claim Board.move_call.calls.size == if succeeds { 1 } else { 0 }
@@ -288,7 +308,7 @@ pub fn Board.act(edit self, session: Session, action: Action, chosen_id: Int?) {
   }
 
   if action.starts_a_wait() { @check_room_for_history() }
-  proof only_the_expected_come_in(call.stage, event, @fallback(), after)
+  proof only_the_expected_come_or_go(call.stage, event, @fallback(), after)
   @move_call(call_id, after, event.cause())
 }
 
@@ -453,17 +473,18 @@ fn Board.impose(edit self, call_id: Int, event: Event) {
   }
 
   claim if event is :sign_out(name) { not takes_part(stage_of(@calls, call_id), name) }
+  claim parts_nobody(old @calls, @calls, if event is :sign_out(name) { name } else { none })
   claim takes_no_line(old @calls, @calls, none)
 
   after = @calls.at(call_id).stage.after(event, @fallback()) catch _ {
     panic("only a command can be refused")
   }
 
-  proof only_the_expected_come_in(@calls.at(call_id).stage, event, @fallback(), after)
+  proof only_the_expected_come_or_go(@calls.at(call_id).stage, event, @fallback(), after)
   @move_call(call_id, after, event.cause())
 }
 
-proof fn only_the_expected_come_in(call: Stage, event: Event, fallback: Name?, after: Stage) {
+proof fn only_the_expected_come_or_go(call: Stage, event: Event, fallback: Name?, after: Stage) {
   require call.is_valid() and call.after(event, fallback) returns next and next == after
 
   claim every name: Name {
@@ -477,6 +498,12 @@ proof fn only_the_expected_come_in(call: Stage, event: Event, fallback: Name?, a
   claim every name: Name {
     if after.occupies(name) {
       call.occupies(name) or (event is :command(actor, _) and actor == name)
+    }
+  }
+
+  claim every a: Name, b: Name {
+    if are_connected(call, a, b) {
+      is_done_by(event, a) or is_done_by(event, b) or are_connected(after, a, b)
     }
   }
 }

@@ -21,7 +21,7 @@ claim never uses Board.relay except [Board.say]
 claim never uses Outboxes.add except [Board.tell]
 claim never uses Outboxes.push except [Outboxes.add, Outboxes.close]
 
-// A call is only changed by a command, a sign-out or a timeout.
+// Only a command, a sign-out or a timeout moves a call to a new stage.
 claim never uses Board.move_call except [Board.dial, Board.act, Board.impose]
 claim never uses Board.impose except [Board.leave, Board.sound_due_alarms]
 claim never uses Board.leave except [Board.sign_in, Board.sign_out, Board.quit]
