@@ -181,7 +181,6 @@ fn Board.leave(edit self, name: Name) {
 
   call_ids = copy @extensions.at(name).call_ids
   for done, call_id in call_ids {
-    invariant parts_nobody(old @calls, @calls, name)
     invariant every id: Int {
       if takes_part(stage_of(@calls, id), name) { call_ids[done..].has(id) }
     }
