@@ -7,7 +7,7 @@ import ./notice
 import ./outbox { Outboxes, Output }
 import ./promises
 import ./refusal { Refusal }
-import ./stage { Action, Cause, Event, Stage, Timer }
+import ./stage { Action, Cause, Cover, Event, Stage, Timer }
 import ./terms { are_connected, is_done_by, is_kept_out, takes_part }
 
 // With this many records waiting for the disk, no new waits begin, so that none has to be dropped.
@@ -28,12 +28,13 @@ type Call { stage: Stage, deadline: MonotonicTime?, entry_count: Int }
   claim @stage.is_valid()
   claim (@deadline is none) == (@stage.timer() is none)
 
-pub data Policy { fallback: Name, ring_time: Duration, park_time: Duration }
+pub data Policy { fallback: Name, ring_time: Duration, park_time: Duration, queue_time: Duration }
 
 fn Policy.time_for(self, timer: Timer) -> Duration {
   match timer {
     :ring(_) | :ring_back(_) => @ring_time
     :park => @park_time
+    :queue => @queue_time
   }
 }
 
@@ -89,8 +90,11 @@ spec fn is_signed_in(extensions: Table<Name, Extension>, session: Session) -> Bo
   extensions.get(session.name) is some(extension) and extension.session_id == session.id
 }
 
-spec fn fallback_in(extensions: Table<Name, Extension>, policy: Policy) -> Name? {
-  if extensions.get(policy.fallback) is none { none } else { policy.fallback }
+spec fn cover_in(extensions: Table<Name, Extension>, policy: Policy) -> Cover {
+  Cover {
+    fallback: if extensions.get(policy.fallback) is none { none } else { policy.fallback },
+    attendant: none,
+  }
 }
 
 // Whether everyone who is on a call now was on it before, apart from `actor`.
@@ -266,7 +270,7 @@ pub fn Board.act(edit self, session: Session, action: Action, chosen_id: Int?) {
     (chosen_id is none or chosen_id == id)
       and stage_of(old @calls, id).after(
         :command(session.name, action),
-        fallback_in(old @extensions, old @policy),
+        cover_in(old @extensions, old @policy),
       ) returns allowed
       and next == allowed
   }
@@ -275,10 +279,8 @@ pub fn Board.act(edit self, session: Session, action: Action, chosen_id: Int?) {
   // behind.
   claim if is_signed_in(old @extensions, session)
       and chosen_id is some(id)
-      and stage_of(old @calls, id).after(
-        :command(session.name, action),
-        fallback_in(old @extensions, old @policy),
-      ) returns next
+      and stage_of(old @calls, id)
+        .after(:command(session.name, action), cover_in(old @extensions, old @policy)) returns next
       and (action.invitee() is not some(name) or (old @extensions).has(name))
       and (not next.occupies(session.name) or every other: Int {
         other == id or not stage_of(old @calls, other).occupies(session.name)
@@ -299,15 +301,15 @@ pub fn Board.act(edit self, session: Session, action: Action, chosen_id: Int?) {
   call_id = chosen_id else @default_call(session, action) else fail Refusal.no_call
   call = @calls.get(call_id) else fail Refusal.no_call
   event = Event.command(session.name, action)
-  proof promises.no_refusal_tells_who_is_consulted(call.stage, action, @fallback(), session.name)
-  after = call.stage.after(event, @fallback())
+  proof promises.no_refusal_tells_who_is_consulted(call.stage, action, @cover(), session.name)
+  after = call.stage.after(event, @cover())
   if action.invitee() is some(name) and not @extensions.has(name) { fail Refusal.away }
   if after.occupies(session.name) and on_line is some(id) and id != call_id {
     fail Refusal.line_in_use
   }
 
   if action.starts_a_wait() { @check_room_for_history() }
-  proof only_the_expected_come_or_go(call.stage, event, @fallback(), after)
+  proof only_the_expected_come_or_go(call.stage, event, @cover(), after)
   @move_call(call_id, after, event.cause())
 }
 
@@ -452,8 +454,11 @@ fn Board.arm_timer(edit self, call_id: Int, before: Call, after: Stage) -> Monot
 
 // ## Changing a call
 
-fn Board.fallback(self) -> Name? {
-  if @extensions.has(@policy.fallback) { @policy.fallback } else { none }
+fn Board.cover(self) -> Cover {
+  Cover {
+    fallback: if @extensions.has(@policy.fallback) { @policy.fallback } else { none },
+    attendant: none,
+  }
 }
 
 // Applies an event that isn't a command.
@@ -466,7 +471,7 @@ fn Board.impose(edit self, call_id: Int, event: Event) {
   }
 
   claim stage_of(@calls, call_id)
-    == stage_of(old @calls, call_id).after(event, fallback_in(old @extensions, old @policy))
+    == stage_of(old @calls, call_id).after(event, cover_in(old @extensions, old @policy))
   claim every id: Int {
     id == call_id or stage_of(@calls, id) == stage_of(old @calls, id)
   }
@@ -475,21 +480,23 @@ fn Board.impose(edit self, call_id: Int, event: Event) {
   claim parts_nobody(old @calls, @calls, if event is :sign_out(name) { name } else { none })
   claim takes_no_line(old @calls, @calls, none)
 
-  after = @calls.at(call_id).stage.after(event, @fallback()) catch _ {
+  after = @calls.at(call_id).stage.after(event, @cover()) catch _ {
     panic("only a command can be refused")
   }
 
-  proof only_the_expected_come_or_go(@calls.at(call_id).stage, event, @fallback(), after)
+  proof only_the_expected_come_or_go(@calls.at(call_id).stage, event, @cover(), after)
   @move_call(call_id, after, event.cause())
 }
 
-proof fn only_the_expected_come_or_go(call: Stage, event: Event, fallback: Name?, after: Stage) {
-  require call.is_valid() and call.after(event, fallback) returns next and next == after
+proof fn only_the_expected_come_or_go(call: Stage, event: Event, cover: Cover, after: Stage) {
+  require call.is_valid() and call.after(event, cover) returns next and next == after
 
   claim every name: Name {
     if takes_part(after, name) {
       takes_part(call, name)
-        or fallback == name
+        or cover.fallback == name
+        or cover.attendant == name
+        or event == :offer(name)
         or (event is :command(actor, action) and (actor == name or action.invitee() == name))
     }
   }

@@ -21,7 +21,8 @@ data Copybook { reader: Reader, latest: List<Text> = [] }
 data History { copies: Map<Name, Copybook>, readers: Set<Name> = Set(), size: Int = 0 }
 
 type Office {
-  board: Board = Board(Policy { fallback: "desk", ring_time: 30s, park_time: 2m }, 0),
+  board: Board =
+    Board(Policy { fallback: "desk", ring_time: 30s, park_time: 2m, queue_time: 10m }, 0),
   phones: Map<Name, Phone> = Map(),
   histories: Map<Int, History> = Map(),  // for the calls that haven't ended
   kinds_seen: Set<Text> = Set(),

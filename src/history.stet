@@ -82,6 +82,8 @@ fn describe(stage: Stage, cause: Cause) -> Text {
     :transferring(caller, target, none) => "transferring {caller} to={target}"
     :parked(caller, keeper) => "parked {caller} keeper={keeper}"
     :returning(caller, to, origin) => "returning {caller} to={to} from={origin.name}"
+    :queued(caller, keeper) => "queued {caller} keeper={keeper}"
+    :offering(caller, to, keeper) => "offering {caller} to={to} keeper={keeper}"
     :ended => "ended {cause.name}"
   }
 }

@@ -48,3 +48,8 @@ test "the end of a call says why it ended" {
   expect reader.read(Entry { at: Moment.epoch(), stage: :ended, cause })
     == "{Moment.epoch()} ended {cause.name}"
 }
+
+test "a queued call's lines name its keeper, and whom it rang" {
+  expect shown_to("ann", [:queued("ann", "desk"), :offering("ann", "eve", "desk")])
+    == ["queued ann keeper=desk", "offering ann to=eve keeper=desk"]
+}

@@ -27,10 +27,11 @@ claim never uses Board.impose except [Board.leave, Board.sound_due_alarms]
 claim never uses Board.leave except [Board.sign_in, Board.sign_out, Board.quit]
 
 data Options is cli.Cli {
-  listen: net.Address,    // where extensions connect
-  fallback: Name,         // who gets a returning call if its sender has gone or doesn't answer
-  ring_time: Wait = 30s,  // how long a phone rings
-  park_time: Wait = 2m,   // how long a call stays parked before it returns
+  listen: net.Address,     // where extensions connect
+  fallback: Name,          // who gets a returning call if its sender has gone or doesn't answer
+  ring_time: Wait = 30s,   // how long a phone rings
+  park_time: Wait = 2m,    // how long a call stays parked before it returns
+  queue_time: Wait = 10m,  // how long a call stays in the queue before it ends
 }
 
 type Wait = Duration where 1s <= it <= 24h
@@ -51,6 +52,7 @@ fn main() {
     fallback: options.fallback,
     ring_time: options.ring_time,
     park_time: options.park_time,
+    queue_time: options.queue_time,
   }
 
   with saved_state.Store = saved_state_disk.open(database) {

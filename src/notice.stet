@@ -13,10 +13,12 @@ pub type Notice =
   | transferring(caller: Name, target: Name)
   | parked(keeper: Name)
   | keeping(caller: Name)
+  | queued(keeper: Name)
+  | queuing(caller: Name)
   | unanswered(name: Name, cause: Cause)
   | ended(cause: Cause)
 
-pub type Purpose = direct | consultation | transfer(sender: Name?) | returned(Origin)
+pub type Purpose = direct | consultation | transfer(sender: Name?) | returned(Origin) | queue
 
 // How the call looks to one person, or none if they have no part in it.
 pub fn view(stage: Stage, person: Name) -> Notice? {
@@ -37,6 +39,10 @@ pub fn view(stage: Stage, person: Name) -> Notice? {
     :transferring(caller, target, _) => :transferring(caller, target)
     :parked(caller, keeper) => if person == caller { :parked(keeper) } else { :keeping(caller) }
     :returning(caller, _, origin) => :ring(caller, :returned(origin))
+    :queued(caller, keeper) if person == caller => :queued(keeper)
+    :offering(caller, to, _) if person == caller => :waiting(to)
+    :offering(caller, to, _) if person == to => :ring(caller, :queue)
+    :queued(caller, _) | :offering(caller, _, _) => :queuing(caller)
     :ended => none
   }
 }
@@ -71,6 +77,7 @@ pub fn Notice.line(self, call_id: Int) -> Text {
     :ring(from, :consultation) => "RING {call_id} {from} for=consultation"
     :ring(from, :transfer(sender)) => "RING {call_id} {from} for=transfer{option("by", sender)}"
     :ring(from, :returned(origin)) => "RING {call_id} {from} returned={origin.name}"
+    :ring(from, :queue) => "RING {call_id} {from} for=queue"
     :connected(others, holding) =>
       "CONNECTED {call_id} {others.join(" ")}{option("holding", holding)}"
     :holding(caller) => "HOLDING {call_id} {caller}"
@@ -79,6 +86,8 @@ pub fn Notice.line(self, call_id: Int) -> Text {
     :transferring(caller, target) => "TRANSFERRING {call_id} {caller} to={target}"
     :parked(keeper) => "PARKED {call_id} {keeper}"
     :keeping(caller) => "KEEPING {call_id} {caller}"
+    :queued(keeper) => "QUEUED {call_id} {keeper}"
+    :queuing(caller) => "QUEUING {call_id} {caller}"
     :unanswered(name, cause) => "UNANSWERED {call_id} {name} {cause.name}"
     :ended(cause) => "ENDED {call_id} {cause.name}"
   }

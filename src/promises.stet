@@ -2,7 +2,7 @@
 // each event does, and this says what must never come of it.
 import ./name { Name }
 import ./notice
-import ./stage { Event, Stage }
+import ./stage { Cover, Event, Stage }
 import ./terms { are_connected, held_by, is_done_by, is_kept_out, takes_part, waits_for }
 
 // ## Privacy
@@ -37,12 +37,12 @@ pub proof fn nobody_on_hold_is_told_anything(
 pub proof fn someone_on_hold_can_only_hang_up(
   call: Stage,
   action: stage.Action,
-  fallback: Name?,
+  cover: Cover,
   person: Name,
 ) {
   require call.is_valid() and held_by(call, person) is not none and action is not :hang_up
 
-  claim call.after(:command(person, action), fallback) fails :not_now
+  claim call.after(:command(person, action), cover) fails :not_now
 }
 
 // This is what `STATUS` repeats. After a swap, it's just what an ordinary call would show.
@@ -76,42 +76,42 @@ pub proof fn a_caller_is_never_told_who_did_not_come(
 pub proof fn no_refusal_tells_who_is_consulted(
   call: Stage,
   action: stage.Action,
-  fallback: Name?,
+  cover: Cover,
   person: Name,
 ) {
   require call.is_valid()
 
   claim if is_kept_out(call, person) and action is not :hang_up {
-    call.after(:command(person, action), fallback) fails :not_now
+    call.after(:command(person, action), cover) fails :not_now
   }
 
   claim if not takes_part(call, person) and not (action is :pick_up and call is :parked(_, _)) {
-    call.after(:command(person, action), fallback) fails :no_call
+    call.after(:command(person, action), cover) fails :no_call
   }
 }
 
 pub proof fn only_the_holder_connects_someone_on_hold(
   call: Stage,
   event: Event,
-  fallback: Name?,
+  cover: Cover,
   person: Name,
   other: Name,
 ) {
   require call.is_valid()
-  require call.after(event, fallback) succeeds
+  require call.after(event, cover) succeeds
 
   claim if held_by(call, person) is some(holder)
-      and are_connected(call.after(event, fallback), person, other) {
+      and are_connected(call.after(event, cover), person, other) {
     event is :command(actor, :resume | :swap | :cancel | :merge | :hand_over) and actor == holder
   }
 }
 
-pub proof fn leaving_connects_nobody(call: Stage, event: Event, fallback: Name?, a: Name, b: Name) {
+pub proof fn leaving_connects_nobody(call: Stage, event: Event, cover: Cover, a: Name, b: Name) {
   require call.is_valid()
-  require event is :timeout | :sign_out(_) | :command(_, :hang_up | :reject)
-  require call.after(event, fallback) succeeds
+  require event is :timeout | :sign_out(_) | :offer(_) | :command(_, :hang_up | :reject)
+  require call.after(event, cover) succeeds
 
-  claim if are_connected(call.after(event, fallback), a, b) { are_connected(call, a, b) }
+  claim if are_connected(call.after(event, cover), a, b) { are_connected(call, a, b) }
 }
 
 pub proof fn talking_or_waiting_takes_up_my_line(call: Stage, person: Name, other: Name) {
@@ -128,11 +128,11 @@ pub proof fn so_does_ringing_someone_and_nothing_else(call: Stage, person: Name)
     == (call is :dialing(ringer, _) | :asking(_, ringer, _) and person == ringer)
 }
 
-pub proof fn only_i_can_take_up_my_line(call: Stage, event: Event, fallback: Name?, person: Name) {
+pub proof fn only_i_can_take_up_my_line(call: Stage, event: Event, cover: Cover, person: Name) {
   require call.is_valid()
-  require call.after(event, fallback) succeeds
+  require call.after(event, cover) succeeds
 
-  claim if call.after(event, fallback).occupies(person) {
+  claim if call.after(event, cover).occupies(person) {
     call.occupies(person) or (event is :command(actor, _) and actor == person)
   }
 }
@@ -151,20 +151,21 @@ pub proof fn someone_is_responsible(call: Stage, person: Name) {
   claim held_by(call, person) is not none or call.timer() is not none
 }
 
-pub proof fn whoever_signs_out_is_gone(call: Stage, leaver: Name, fallback: Name?) {
-  require call.is_valid()
+pub proof fn whoever_signs_out_is_gone(call: Stage, leaver: Name, cover: Cover) {
+  require call.is_valid() and cover.attendant != leaver
 
-  claim not takes_part(call.after(:sign_out(leaver), fallback), leaver)
+  claim not takes_part(call.after(:sign_out(leaver), cover), leaver)
 }
 
-pub proof fn nobody_joins_unasked(call: Stage, event: Event, fallback: Name?, person: Name) {
+pub proof fn nobody_joins_unasked(call: Stage, event: Event, cover: Cover, person: Name) {
   require call.is_valid() and not takes_part(call, person)
-  require call.after(event, fallback) succeeds
+  require call.after(event, cover) succeeds
 
-  claim if takes_part(call.after(event, fallback), person) {
-    fallback == person or match event {
+  claim if takes_part(call.after(event, cover), person) {
+    cover.fallback == person or cover.attendant == person or match event {
       :command(actor, :pick_up) => actor == person
       :command(_, action) => action.invitee() == person
+      :offer(attendant) => attendant == person
       else => false
     }
   }
@@ -174,15 +175,15 @@ pub proof fn nobody_joins_unasked(call: Stage, event: Event, fallback: Name?, pe
 pub proof fn a_waiting_caller_is_never_cut_off(
   call: Stage,
   event: Event,
-  fallback: Name,
+  cover: Cover,
   caller: Name,
 ) {
   require call.is_valid() and call is not :swapped(_, _, _)
-  require waits_for(call, caller) is some(other) and other != fallback
-  require caller != fallback and not is_done_by(event, caller)
-  require call.after(event, fallback) succeeds
+  require waits_for(call, caller) is some(other) and cover.fallback != other
+  require cover.fallback is not none and cover.fallback != caller and not is_done_by(event, caller)
+  require call.after(event, cover) succeeds
 
-  claim takes_part(call.after(event, fallback), caller)
+  claim takes_part(call.after(event, cover), caller)
 }
 
 // Whoever arranges a call can't lose anyone by it. Only they can go, or whoever they relieve, or
@@ -191,13 +192,13 @@ pub proof fn arranging_a_call_drops_nobody(
   call: Stage,
   actor: Name,
   action: stage.Action,
-  fallback: Name?,
+  cover: Cover,
   person: Name,
 ) {
   require call.is_valid() and takes_part(call, person) and action is not :hang_up | :reject
-  require call.after(:command(actor, action), fallback) succeeds
+  require call.after(:command(actor, action), cover) succeeds
 
-  claim takes_part(call.after(:command(actor, action), fallback), person) or match (action, call) {
+  claim takes_part(call.after(:command(actor, action), cover), person) or match (action, call) {
     (:hand_over, _) => person == actor
     (:answer, :transferring(_, _, sender)) => sender == person
     (:pick_up, :parked(_, keeper)) => person == keeper
@@ -212,23 +213,23 @@ pub proof fn arranging_a_call_drops_nobody(
 pub proof fn a_handover_connects_the_other_two(
   call: Stage,
   actor: Name,
-  fallback: Name?,
+  cover: Cover,
   a: Name,
   b: Name,
 ) {
   require call.is_valid() and call is :consulting(_, _, _) | :swapped(_, _, _)
-  require call.after(:command(actor, :hand_over), fallback) succeeds
+  require call.after(:command(actor, :hand_over), cover) succeeds
 
-  claim are_connected(call.after(:command(actor, :hand_over), fallback), a, b)
+  claim are_connected(call.after(:command(actor, :hand_over), cover), a, b)
     == (a != b and a != actor and b != actor and takes_part(call, a) and takes_part(call, b))
 }
 
-pub proof fn only_we_can_part_us(call: Stage, event: Event, fallback: Name?, a: Name, b: Name) {
+pub proof fn only_we_can_part_us(call: Stage, event: Event, cover: Cover, a: Name, b: Name) {
   require call.is_valid() and are_connected(call, a, b)
   require not is_done_by(event, a) and not is_done_by(event, b)
-  require call.after(event, fallback) succeeds
+  require call.after(event, cover) succeeds
 
-  claim are_connected(call.after(event, fallback), a, b)
+  claim are_connected(call.after(event, cover), a, b)
 }
 
 pub proof fn whoever_is_dropped_is_told(
@@ -249,35 +250,34 @@ pub proof fn a_failed_transfer_returns(
   target: Name,
   sender: Name,
   failure: Event,
-  fallback: Name?,
+  cover: Cover,
 ) {
   require Stage.transferring(caller, target, sender).is_valid()
   require failure == :timeout
     or failure == :command(target, :reject)
     or failure == :sign_out(target)
 
-  claim Stage.transferring(caller, target, sender).after(failure, fallback)
+  claim Stage.transferring(caller, target, sender).after(failure, cover)
     == :returning(caller, sender, :transfer)
 
-  claim if fallback is some(name) and name != caller and name != target {
-    Stage.transferring(caller, target, sender)
-        .after(:sign_out(sender), fallback)
-        .after(failure, fallback)
+  claim if cover.fallback is some(name) and name != caller and name != target {
+    Stage.transferring(caller, target, sender).after(:sign_out(sender), cover).after(failure, cover)
       == :returning(caller, name, :transfer)
   }
 }
 
-pub proof fn a_parked_call_returns(caller: Name, keeper: Name, fallback: Name?) {
+pub proof fn a_parked_call_returns(caller: Name, keeper: Name, cover: Cover) {
   require caller != keeper
 
-  claim Stage.parked(caller, keeper).after(:timeout, fallback) == :returning(caller, keeper, :park)
-  claim if fallback is some(name) and name != caller and name != keeper {
-    Stage.parked(caller, keeper).after(:sign_out(keeper), fallback).after(:timeout, fallback)
+  claim Stage.parked(caller, keeper).after(:timeout, cover) == :returning(caller, keeper, :park)
+  claim if cover.fallback is some(name) and name != caller and name != keeper {
+    Stage.parked(caller, keeper).after(:sign_out(keeper), cover).after(:timeout, cover)
       == :returning(caller, name, :park)
   }
 }
 
-pub proof fn no_call_bounces_forever(call: Stage, fallback: Name?) {
-  claim call.after(:timeout, fallback).after(:timeout, fallback).after(:timeout, fallback).timer()
-    is none
+pub proof fn no_call_bounces_forever(call: Stage, cover: Cover) {
+  spec third = call.after(:timeout, cover).after(:timeout, cover).after(:timeout, cover)
+  claim third.timer() is none or (third is :queued(_, _) and cover.attendant is not none)
+  claim third.after(:timeout, cover).timer() is none
 }

@@ -17,6 +17,8 @@ pub type Stage =
   | parked(caller: Name, keeper: Name)  // The keeper is whoever parked it, or else the fallback.
   | returning(caller: Name, to: Name, origin: Origin)  // ringing its sender, or the fallback
   | ended
+  | queued(caller: Name, keeper: Name)              // in the queue, and ringing nobody
+  | offering(caller: Name, to: Name, keeper: Name)  // ringing an attendant, who may be the keeper
 
 // Where a returning call has come back from.
 pub type Origin = hold | transfer | park
@@ -50,7 +52,17 @@ pub fn Action.starts_a_wait(self) -> Bool {
   }
 }
 
-pub type Event = command(actor: Name, action: Action) | sign_out(name: Name) | timeout
+pub type Event =
+  | command(actor: Name, action: Action)
+  | sign_out(name: Name)
+  | timeout
+  | offer(attendant: Name)  // The queue rings them.
+
+// Who can take over a caller whom nobody else will. Each is none if no such person is signed in.
+pub data Cover {
+  fallback: Name?,
+  attendant: Name?,  // who would keep the call in the queue
+}
 
 // Why a call changed. It's `moved` for a command that just does what it says.
 pub type Cause = moved | answered | transferred | picked_up | rejected | hung_up | gone | no_answer
@@ -65,6 +77,7 @@ pub fn Event.cause(self) -> Cause {
     :command(_, :pick_up) => :picked_up
     :sign_out(_) => :gone
     :timeout => :no_answer
+    :offer(_) => :moved
   }
 }
 
@@ -77,7 +90,25 @@ pub fn Stage.people(self) -> List<Name> {
     :asking(a, b, c) | :consulting(a, b, c) | :swapped(a, b, c) | :conference(a, b, c) => [a, b, c]
     :transferring(a, b, some(c)) => [a, b, c]
     :transferring(a, b, none) => [a, b]
+    :queued(a, b) => [a, b]
+    :offering(a, b, c) => if b == c { [a, b] } else { [a, b, c] }
     :ended => []
+  }
+}
+
+// Who would need someone to take them over, if the others left.
+pub fn Stage.caller(self) -> Name? {
+  match self {
+    :held(caller, _)
+      | :asking(caller, _, _)
+      | :consulting(caller, _, _)
+      | :swapped(caller, _, _)
+      | :transferring(caller, _, _)
+      | :parked(caller, _)
+      | :returning(caller, _, _)
+      | :queued(caller, _)
+      | :offering(caller, _, _) => caller
+    :dialing(_, _) | :talking(_, _) | :conference(_, _, _) | :ended => none
   }
 }
 
@@ -109,6 +140,7 @@ pub fn Stage.rung(self) -> Name? {
   match self {
     :dialing(_, name) | :asking(_, _, name) | :transferring(_, name, _) | :returning(_, name, _) =>
       name
+    :offering(_, name, _) => name
     else => none
   }
 }
@@ -129,7 +161,9 @@ pub fn Stage.occupies(self, person: Name) -> Bool {
       | :held(caller, _)
       | :transferring(caller, _, _)
       | :parked(caller, _)
-      | :returning(caller, _, _) => person == caller
+      | :returning(caller, _, _)
+      | :queued(caller, _)
+      | :offering(caller, _, _) => person == caller
     :asking(caller, holder, _) => person == caller or person == holder
     :talking(_, _) | :consulting(_, _, _) | :swapped(_, _, _) | :conference(_, _, _) =>
       @people().has(person)
@@ -138,13 +172,15 @@ pub fn Stage.occupies(self, person: Name) -> Bool {
 }
 
 // A wait that has a time limit. Its clock keeps running as long as the call has the same Timer.
-pub type Timer = ring(Name) | ring_back(Name) | park
+pub type Timer = ring(Name) | ring_back(Name) | park | queue
 
 pub fn Stage.timer(self) -> Timer? {
   match self {
-    :dialing(_, name) | :asking(_, _, name) | :transferring(_, name, _) => :ring(name)
+    :dialing(_, name) | :asking(_, _, name) | :transferring(_, name, _) | :offering(_, name, _) =>
+      :ring(name)
     :returning(_, name, _) => :ring_back(name)
     :parked(_, _) => :park
+    :queued(_, _) => :queue
     :talking(_, _)
       | :held(_, _)
       | :consulting(_, _, _)
@@ -163,8 +199,7 @@ pub fn dial(caller: Name, callee: Name) -> Stage {
   :dialing(caller, callee)
 }
 
-// `fallback` is none while the fallback extension isn't signed in.
-pub fn Stage.after(self, event: Event, fallback: Name?) -> Stage {
+pub fn Stage.after(self, event: Event, cover: Cover) -> Stage {
   claim if succeeds and @is_valid() { result.is_valid() }
 
   // Nothing can stop someone from leaving, or time from running out.
@@ -172,13 +207,17 @@ pub fn Stage.after(self, event: Event, fallback: Name?) -> Stage {
   claim if event is :command(actor, :hang_up) and @is_valid() and @occupies(actor) { succeeds }
 
   match event {
-    :command(actor, action) => @after_command(actor, action, fallback)
-    :sign_out(name) => if @people().has(name) { @without(name, fallback) } else { self }
-    :timeout => @unanswered(fallback)
+    :command(actor, action) => @after_command(actor, action, cover)
+    :sign_out(name) => if @people().has(name) { @without(name, cover) } else { self }
+    :timeout => @unanswered(cover)
+    :offer(to) => match self {
+      :queued(caller, keeper) if to != caller => :offering(caller, to, keeper)
+      else => self
+    }
   }
 }
 
-fn Stage.after_command(self, actor: Name, action: Action, fallback: Name?) -> Stage {
+fn Stage.after_command(self, actor: Name, action: Action, cover: Cover) -> Stage {
   // This is the one thing that someone outside a call can do to it.
   if action is :pick_up and self is :parked(caller, _) and actor != caller {
     return :talking(caller, actor)
@@ -186,11 +225,11 @@ fn Stage.after_command(self, actor: Name, action: Action, fallback: Name?) -> St
 
   if not @people().has(actor) { fail Refusal.no_call }
   next = if @rung() == actor {
-    @after_rung_person(action, fallback)
+    @after_rung_person(action, cover)
   } else if @holder() == actor {
     @after_holder(action)
   } else if action is :hang_up and @occupies(actor) {
-    @without(actor, fallback)
+    @without(actor, cover)
   } else if self is :talking(a, b) {
     after_talker(actor, if actor == a { b } else { a }, action)
   } else {
@@ -206,12 +245,13 @@ fn Stage.after_command(self, actor: Name, action: Action, fallback: Name?) -> St
 
 // Each of the next three says what one role may do, and returns none for anything else.
 
-fn Stage.after_rung_person(self, action: Action, fallback: Name?) -> Stage? {
+fn Stage.after_rung_person(self, action: Action, cover: Cover) -> Stage? {
   match (action, self) {
     (:answer, :dialing(caller, rung) | :returning(caller, rung, _)) => :talking(caller, rung)
     (:answer, :asking(caller, holder, colleague)) => :consulting(caller, holder, colleague)
     (:answer, :transferring(caller, target, _)) => :talking(caller, target)
-    (:reject, _) => @unanswered(fallback)
+    (:answer, :offering(caller, attendant, _)) => :talking(caller, attendant)
+    (:reject, _) => @unanswered(cover)
     else => none
   }
 }
@@ -264,46 +304,65 @@ fn Stage.after_holder(self, action: Action) -> Stage? {
 
 // Where the call goes when one of its people has left it. This never connects anyone: a holder may
 // be halfway through a private line when their colleague leaves.
-fn Stage.without(self, leaver: Name, fallback: Name?) -> Stage {
+fn Stage.without(self, leaver: Name, cover: Cover) -> Stage {
   match self {
     :dialing(_, _) | :talking(_, _) | :ended => :ended
     :held(caller, _) | :transferring(caller, _, _) | :parked(caller, _) | :returning(caller, _, _)
       if leaver == caller => :ended
-    :held(caller, _) => to_fallback(caller, leaver, :hold, fallback)
-    :parked(caller, _) => :parked(caller, stand_in(caller, leaver, fallback) else return :ended)
+    :held(caller, _) => to_fallback(caller, leaver, :hold, cover)
+    :parked(caller, _) =>
+      :parked(caller, stand_in(caller, leaver, cover) else return to_queue(caller, cover))
     :transferring(caller, target, _) if leaver != target => :transferring(caller, target, none)
-    :transferring(_, _, _) | :returning(_, _, _) => @unanswered(fallback)
+    :transferring(_, _, _) | :returning(_, _, _) => @unanswered(cover)
     :conference(a, b, c) if leaver == a => :talking(b, c)
     :conference(a, b, c) => :talking(a, if leaver == b { c } else { b })
 
     :asking(caller, holder, _) | :consulting(caller, holder, _) | :swapped(caller, holder, _)
-      if leaver == holder => to_fallback(caller, leaver, :hold, fallback)
+      if leaver == holder => to_fallback(caller, leaver, :hold, cover)
     :asking(caller, holder, colleague) if leaver == caller => :dialing(holder, colleague)
     :consulting(caller, holder, colleague) if leaver == caller => :talking(holder, colleague)
     :swapped(caller, holder, colleague) if leaver == caller => :held(colleague, holder)
     :asking(caller, holder, _) | :consulting(caller, holder, _) => :held(caller, holder)
     :swapped(caller, holder, _) => :talking(caller, holder)
+
+    :queued(caller, _) | :offering(caller, _, _) if leaver == caller => :ended
+    :offering(caller, _, keeper) if leaver != keeper => :queued(caller, keeper)
+    :offering(caller, to, _) if leaver != to =>
+      :offering(caller, to, keeper_for(caller, cover) else return :ended)
+    :queued(caller, _) | :offering(caller, _, _) => to_queue(caller, cover)
   }
 }
 
 // Where the call goes when nobody takes it.
-fn Stage.unanswered(self, fallback: Name?) -> Stage {
+fn Stage.unanswered(self, cover: Cover) -> Stage {
   match self {
     :dialing(_, _) => :ended
     :asking(caller, holder, _) => :held(caller, holder)
     :transferring(caller, _, some(sender)) => :returning(caller, sender, :transfer)
-    :transferring(caller, target, none) => to_fallback(caller, target, :transfer, fallback)
+    :transferring(caller, target, none) => to_fallback(caller, target, :transfer, cover)
     :parked(caller, keeper) => :returning(caller, keeper, :park)
-    :returning(caller, to, origin) => to_fallback(caller, to, origin, fallback)
+    :returning(caller, to, origin) => to_fallback(caller, to, origin, cover)
+    :offering(caller, _, keeper) => :queued(caller, keeper)
+    :queued(_, _) => :ended
     else => self
   }
 }
 
-fn to_fallback(caller: Name, in_place_of: Name, origin: Origin, fallback: Name?) -> Stage {
-  :returning(caller, stand_in(caller, in_place_of, fallback) else return :ended, origin)
+fn to_fallback(caller: Name, in_place_of: Name, origin: Origin, cover: Cover) -> Stage {
+  fallback = stand_in(caller, in_place_of, cover) else return to_queue(caller, cover)
+  :returning(caller, fallback, origin)
 }
 
 // The fallback can't stand in for itself, or look after its own call.
-fn stand_in(caller: Name, in_place_of: Name, fallback: Name?) -> Name? {
-  if fallback == caller or fallback == in_place_of { none } else { fallback }
+fn stand_in(caller: Name, in_place_of: Name, cover: Cover) -> Name? {
+  if cover.fallback == caller or cover.fallback == in_place_of { none } else { cover.fallback }
+}
+
+fn to_queue(caller: Name, cover: Cover) -> Stage {
+  :queued(caller, keeper_for(caller, cover) else return :ended)
+}
+
+// Nor can an attendant keep their own call.
+fn keeper_for(caller: Name, cover: Cover) -> Name? {
+  if cover.attendant == caller { none } else { cover.attendant }
 }

@@ -1,4 +1,9 @@
-fn Stage.then(self, event: Event) -> Stage { @after(event, "desk") }
+const nobody = Cover { fallback: none, attendant: none }
+const only_eve = Cover { fallback: none, attendant: "eve" }
+
+fn Stage.then(self, event: Event) -> Stage {
+  @after(event, Cover { fallback: "desk", attendant: none })
+}
 
 test "only the person who is rung can answer or reject" {
   ringing = dial("ann", "bob")
@@ -40,7 +45,7 @@ test "a held caller rings the holder who hangs up, and then the fallback" {
 }
 
 test "a held call ends if its holder goes and nobody can stand in" {
-  expect Stage.held("ann", "bob").after(:sign_out("bob"), none) == :ended
+  expect Stage.held("ann", "bob").after(:sign_out("bob"), nobody) == :ended
   expect Stage.held("desk", "bob").then(:sign_out("bob")) == :ended
   expect Stage.held("ann", "desk").then(:sign_out("desk")) == :ended
 }
@@ -87,7 +92,7 @@ test "a transfer that fails returns to its sender, or to the fallback if they've
   failure: Event = each(:timeout, :command("cy", :reject), :sign_out("cy"))
   expect sent.then(failure) == :returning("ann", "bob", :transfer)
   expect sent.then(:sign_out("bob")).then(failure) == :returning("ann", "desk", :transfer)
-  expect sent.then(:sign_out("bob")).after(failure, none) == :ended
+  expect sent.then(:sign_out("bob")).after(failure, nobody) == :ended
 }
 
 test "handing over before the colleague answers is a transfer, and their ring goes on" {
@@ -106,5 +111,34 @@ test "anyone but the caller can pick up a parked call, and no other kind" {
 }
 
 test "a parked call ends if its keeper goes and nobody can stand in" {
-  expect Stage.parked("ann", "bob").after(:sign_out("bob"), none) == :ended
+  expect Stage.parked("ann", "bob").after(:sign_out("bob"), nobody) == :ended
+}
+
+test "a call that no fallback takes joins the queue, unless it was only dialed" {
+  waiting: Stage = each(
+    :held("ann", "bob"),
+    :swapped("ann", "bob", "cy"),
+    :transferring("ann", "bob", none),
+    :parked("ann", "bob"),
+    :returning("ann", "bob", :park),
+  )
+  expect waiting.after(:sign_out("bob"), only_eve) == :queued("ann", "eve")
+  expect waiting.after(:sign_out("bob"), Cover { ..only_eve, fallback: "desk" })
+    == waiting.then(:sign_out("bob"))
+  expect dial("ann", "bob").after(:timeout, only_eve) == :ended
+}
+
+test "a keeper can't act on a queued call unless it rings them" {
+  queued = Stage.queued("ann", "desk")
+  call = each(queued, queued.then(:offer("eve")))
+  action: Action = each(:answer, :reject, :hang_up, :pick_up, :resume, :park, :transfer("cy"))
+  expect call.then(:command("desk", action)) fails :not_now
+  expect queued.then(:offer("desk")).then(:command("desk", :answer)) == :talking("ann", "desk")
+}
+
+test "a ring that fails leaves the keeper, and a keeper who goes leaves the ring" {
+  ringing = Stage.offering("ann", "cy", "desk")
+  failure: Event = each(:timeout, :command("cy", :reject), :sign_out("cy"))
+  expect ringing.after(failure, only_eve) == :queued("ann", "desk")
+  expect ringing.after(:sign_out("desk"), only_eve) == :offering("ann", "cy", "eve")
 }

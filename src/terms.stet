@@ -19,6 +19,7 @@ pub spec fn waits_for(call: Stage, person: Name) -> Name? {
   match call {
     :transferring(caller, other, _) | :parked(caller, other) | :returning(caller, other, _)
       if person == caller => other
+    :queued(caller, other) | :offering(caller, other, _) if person == caller => other
     else => held_by(call, person)
   }
 }
@@ -41,6 +42,8 @@ pub spec fn takes_part(call: Stage, person: Name) -> Bool {
     :asking(a, b, c) | :consulting(a, b, c) | :swapped(a, b, c) | :conference(a, b, c) =>
       person == a or person == b or person == c
     :transferring(a, b, sender) => person == a or person == b or sender == person
+    :queued(a, b) => person == a or person == b
+    :offering(a, b, c) => person == a or person == b or person == c
     :ended => false
   }
 }
