@@ -1,6 +1,7 @@
 // The switchboard's live state: who is signed in, the calls in progress, and the lines waiting to
 // go out. It applies the rules in stage.stet to each call, and has the rules that span calls.
 import shared_state { PriorityQueue, Queue, Table, Visitor }
+import ./call_queue { CallQueue }
 import ./history { Entry, Record }
 import ./name { Name }
 import ./notice
@@ -28,7 +29,13 @@ type Call { stage: Stage, deadline: MonotonicTime?, entry_count: Int }
   claim @stage.is_valid()
   claim (@deadline is none) == (@stage.timer() is none)
 
-pub data Policy { fallback: Name, ring_time: Duration, park_time: Duration, queue_time: Duration }
+pub data Policy {
+  fallback: Name,
+  attendants: Frozen<List<Name>>,
+  ring_time: Duration,
+  park_time: Duration,
+  queue_time: Duration,
+}
 
 fn Policy.time_for(self, timer: Timer) -> Duration {
   match timer {
@@ -47,6 +54,7 @@ pub type Board {
   calls: Table<Int, Call> = Table(),             // only those that haven't ended
   // Each deadline and its call. An entry stays until it's due, even if the call has moved on.
   alarms: PriorityQueue<(MonotonicTime, Int)> = PriorityQueue(),
+  queue: CallQueue = CallQueue(),
   outboxes: Outboxes = Outboxes(),
   session_count: Int = 0,
   last_call_id: Int,
@@ -74,8 +82,10 @@ pub type Board {
     if id > @last_call_id { not @calls.has(id) }
   }
 
-  // Nothing but these two commands puts anyone on a call, and they only put their own sender on.
-  claim every pub method except [dial, act] { takes_no_line(old @calls, @calls, none) }
+  // Nothing but these three commands puts anyone on a call, and they only put their own sender on.
+  claim every pub method except [dial, call_operator, act] {
+    takes_no_line(old @calls, @calls, none)
+  }
 
   // Only these can part two people, and only if one of the two is behind it.
   claim every pub method except [act, sign_in, sign_out, quit] {
@@ -129,6 +139,7 @@ pub fn Board.visit_tables(edit self, edit visitor: Visitor) {
   @extensions.visit(edit visitor)
   @calls.visit(edit visitor)
   @alarms.visit(edit visitor)
+  @queue.visit(edit visitor)
   @outboxes.visit(edit visitor)
   @unsaved.visit(edit visitor)
 }
@@ -237,6 +248,15 @@ pub fn Board.parking_lot(self, session: Session) -> List<Text> {
   })
 }
 
+pub fn Board.queued_calls(self, session: Session) -> List<Text> {
+  _ = @extension_of(session)
+  call_ids = @queue.call_ids()
+  List.filled_by(call_ids.size, at => {
+    caller = @calls.at(call_ids[at]).stage.caller() else panic("a queued call has a caller")
+    "PLACE {at + 1} {call_ids[at]} {caller}"
+  })
+}
+
 pub fn Board.dial(edit self, session: Session, callee: Name) {
   claim if succeeds { is_signed_in(old @extensions, session) }
   claim takes_no_line(old @calls, @calls, session.name)
@@ -257,6 +277,14 @@ pub fn Board.dial(edit self, session: Session, callee: Name) {
   @check_room_for_history()
   @last_call_id += 1
   @move_call(@last_call_id, ringing, :moved)
+}
+
+pub fn Board.call_operator(edit self, session: Session) {
+  if @call_on_line(session) is not none { fail Refusal.line_in_use }
+  keeper = @choose_keeper(session.name, none) else fail Refusal.away
+  @check_room_for_history()
+  @last_call_id += 1
+  @move_call(@last_call_id, :queued(session.name, keeper), :moved)
 }
 
 pub fn Board.act(edit self, session: Session, action: Action, chosen_id: Int?) {
@@ -301,16 +329,17 @@ pub fn Board.act(edit self, session: Session, action: Action, chosen_id: Int?) {
   call_id = chosen_id else @default_call(session, action) else fail Refusal.no_call
   call = @calls.get(call_id) else fail Refusal.no_call
   event = Event.command(session.name, action)
-  proof promises.no_refusal_tells_who_is_consulted(call.stage, action, @cover(), session.name)
-  after = call.stage.after(event, @cover())
+  cover = @cover(call.stage, event)
+  proof promises.no_refusal_tells_who_is_consulted(call.stage, action, cover, session.name)
+  after = call.stage.after(event, cover)
   if action.invitee() is some(name) and not @extensions.has(name) { fail Refusal.away }
   if after.occupies(session.name) and on_line is some(id) and id != call_id {
     fail Refusal.line_in_use
   }
 
   if action.starts_a_wait() { @check_room_for_history() }
-  proof only_the_expected_come_or_go(call.stage, event, @cover(), after)
-  @move_call(call_id, after, event.cause())
+  proof only_the_expected_come_or_go(call.stage, event, cover, after)
+  @apply(call_id, event, after)
 }
 
 // A line goes to all of its listeners or to none of them. With `only_to`, it's refused unless that
@@ -447,6 +476,10 @@ pub fn Board.sound_due_alarms(edit self) {
 fn Board.arm_timer(edit self, call_id: Int, before: Call, after: Stage) -> MonotonicTime? {
   timer = try after.timer()
   if timer == before.stage.timer() { return before.deadline }
+
+  // The alarm that was set when it joined the queue still stands.
+  if timer is :queue and @queue.deadline(call_id) is some(time) { return time }
+
   deadline = @now + @policy.time_for(timer)
   @alarms.push((deadline, call_id))
   deadline
@@ -454,11 +487,19 @@ fn Board.arm_timer(edit self, call_id: Int, before: Call, after: Stage) -> Monot
 
 // ## Changing a call
 
-fn Board.cover(self) -> Cover {
+fn Board.cover(self, call: Stage, event: Event) -> Cover {
+  leaver: Name? = if event is :sign_out(name) { name } else { none }
   Cover {
     fallback: if @extensions.has(@policy.fallback) { @policy.fallback } else { none },
-    attendant: none,
+    attendant: if call.caller() is some(caller) { @choose_keeper(caller, leaver) } else { none },
   }
+}
+
+// The leaver is still signed in, until they've left each of their calls.
+fn Board.choose_keeper(self, caller: Name, leaver: Name?) -> Name? {
+  @policy.attendants.first_where(
+    name => @extensions.has(name) and name != caller and leaver != name
+  )
 }
 
 // Applies an event that isn't a command.
@@ -480,12 +521,21 @@ fn Board.impose(edit self, call_id: Int, event: Event) {
   claim parts_nobody(old @calls, @calls, if event is :sign_out(name) { name } else { none })
   claim takes_no_line(old @calls, @calls, none)
 
-  after = @calls.at(call_id).stage.after(event, @cover()) catch _ {
-    panic("only a command can be refused")
-  }
+  call = @calls.at(call_id).stage
+  cover = @cover(call, event)
+  after = call.after(event, cover) catch _ { panic("only a command can be refused") }
 
-  proof only_the_expected_come_or_go(@calls.at(call_id).stage, event, @cover(), after)
-  @move_call(call_id, after, event.cause())
+  proof only_the_expected_come_or_go(call, event, cover, after)
+  @apply(call_id, event, after)
+}
+
+// Takes a call where an event has sent it, unless that's back to the queue with its time used up.
+fn Board.apply(edit self, call_id: Int, event: Event, after: Stage) {
+  if after is :queued(_, _) and @queue.deadline(call_id) is some(time) and time <= @now {
+    @move_call(call_id, :ended, :no_answer)
+  } else {
+    @move_call(call_id, after, event.cause())
+  }
 }
 
 proof fn only_the_expected_come_or_go(call: Stage, event: Event, cover: Cover, after: Stage) {
@@ -547,6 +597,12 @@ fn Board.move_call(edit self, call_id: Int, after: Stage, cause: Cause) {
     @calls.remove(call_id)
   } else {
     @calls.put(call_id, Call { stage: after, deadline, entry_count: call.entry_count + 1 })
+  }
+
+  if after is :queued(_, _) | :offering(_, _, _) {
+    @queue.join(call_id, @now + @policy.queue_time)
+  } else {
+    @queue.remove(call_id)
   }
 
   newcomers = after.people().filter(person => not before.people().has(person))

@@ -21,8 +21,16 @@ data Copybook { reader: Reader, latest: List<Text> = [] }
 data History { copies: Map<Name, Copybook>, readers: Set<Name> = Set(), size: Int = 0 }
 
 type Office {
-  board: Board =
-    Board(Policy { fallback: "desk", ring_time: 30s, park_time: 2m, queue_time: 10m }, 0),
+  board: Board = Board(
+    Policy {
+      fallback: "desk",
+      attendants: Frozen.of([]),
+      ring_time: 30s,
+      park_time: 2m,
+      queue_time: 10m,
+    },
+    0,
+  ),
   phones: Map<Name, Phone> = Map(),
   histories: Map<Int, History> = Map(),  // for the calls that haven't ended
   kinds_seen: Set<Text> = Set(),
@@ -340,6 +348,8 @@ test "a session that has been replaced can do nothing, and can't sign its succes
   expect board.dial(stale, "bob") fails :signed_out
   expect board.status(stale) fails :signed_out
   expect board.parking_lot(stale) fails :signed_out
+  expect board.call_operator(stale) fails :signed_out
+  expect board.queued_calls(stale) fails :signed_out
   expect board.signed_in(stale) fails :signed_out
   expect board.record_count(stale) fails :signed_out
   expect board.quit(stale) fails :signed_out

@@ -22,13 +22,14 @@ claim never uses Outboxes.add except [Board.tell]
 claim never uses Outboxes.push except [Outboxes.add, Outboxes.close]
 
 // Only a command, a sign-out or a timeout moves a call to a new stage.
-claim never uses Board.move_call except [Board.dial, Board.act, Board.impose]
+claim never uses Board.move_call except [Board.dial, Board.call_operator, Board.act, Board.impose]
 claim never uses Board.impose except [Board.leave, Board.sound_due_alarms]
 claim never uses Board.leave except [Board.sign_in, Board.sign_out, Board.quit]
 
 data Options is cli.Cli {
   listen: net.Address,     // where extensions connect
   fallback: Name,          // who gets a returning call if its sender has gone or doesn't answer
+  attendants: Text?,       // who answers the queue, as in desk,eve
   ring_time: Wait = 30s,   // how long a phone rings
   park_time: Wait = 2m,    // how long a call stays parked before it returns
   queue_time: Wait = 10m,  // how long a call stays in the queue before it ends
@@ -48,8 +49,15 @@ fn main() {
 
   if not tokens.has(options.fallback) { fail config.exit_error(2, "--fallback isn't in TOKENS") }
 
+  attendants: List<Name> = if options.attendants is some(list) {
+    parse_attendants(list, tokens)
+  } else {
+    []
+  }
+
   policy = Policy {
     fallback: options.fallback,
+    attendants: Frozen.of(attendants),
     ring_time: options.ring_time,
     park_time: options.park_time,
     queue_time: options.queue_time,
@@ -65,6 +73,20 @@ fn main() {
       })
     }
   }
+}
+
+fn parse_attendants(list: Str, tokens: config.Tokens) -> List<Name> {
+  var attendants = List<Name>()
+  for name in list.split(',') {
+    if not tokens.has(name) {
+      fail config.exit_error(2, "--attendants has to list names in TOKENS")
+    }
+
+    if attendants.has(Name(name)) { fail config.exit_error(2, "--attendants repeats a name") }
+    attendants.push(Name(name))
+  }
+
+  attendants
 }
 
 fn listen(address: net.Address, tokens: config.Tokens) {

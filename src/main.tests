@@ -8,7 +8,7 @@ import server/scenarios {
 
 with scenarios
 
-const staff: List<Text> = ["ann", "bob", "cy", "dee", "desk"]
+const staff: List<Text> = ["ann", "bob", "cy", "dee", "desk", "eve"]
 
 fn token(name: Str) -> Text { "the-secret-token-of-{name}" }
 
@@ -508,6 +508,66 @@ test "the times to ring and to stay parked can be set" {
   })
 }
 
+// ## The queue
+
+// Starts the server with Desk and Eve as its attendants, and any other options. Ann, Bob and Cy
+// sign in, and then `others` do.
+fn with_reception(others: [Str], options: Str, scenario: fn()) {
+  with_office([], () => {
+    line = "--listen 127.0.0.1:8090 --fallback desk --attendants desk,eve {options}"
+    start(line.words().map(word => "{word}"))
+    for name in ["ann", "bob", "cy"] { sign_in(name) }
+    for name in others { sign_in(name) }
+    scenario()
+  })
+}
+
+test "OPERATOR is refused as DIAL is" {
+  with_reception(["desk"], "", () => {
+    expect send("desk", "OPERATOR") == ["ERR away"]
+    expect send("ann", "OPERATOR now") == ["ERR bad_arguments"]
+    expect send("ann", "DIAL bob\nOPERATOR") == ["CALLING 1 bob", "OK", "ERR line_in_use"]
+  })
+}
+
+test "without attendants, there's no queue" {
+  with_office(["ann", "desk", "eve"], () => {
+    expect send("ann", "OPERATOR") == ["ERR away"]
+    expect send("ann", "QUEUE") == ["OK"]
+  })
+}
+
+test "a caller waits 10 minutes for a busy desk, whoever keeps the call" {
+  with_reception(["desk", "eve"], "", () => {
+    connect("desk", "eve")
+    expect send("ann", "OPERATOR") == ["QUEUED 2 desk", "OK"]
+    expect send("desk", "QUEUE") == ["QUEUING 2 ann", "PLACE 1 2 ann", "OK"]
+    _ = send("eve", "CONSULT cy")
+    _ = send("cy", "ANSWER")
+    wait(5m)
+    close("desk")
+    wait(298s)
+    expect receive("ann") == ["QUEUED 2 eve"]
+    wait(2s)
+    expect send("ann", "QUEUE") == ["ENDED 2 no_answer", "OK"]
+  })
+}
+
+test "the calls from one sign-out join at the back, in the order of that person's STATUS" {
+  with_reception(["desk", "eve", "dee"], "", () => {
+    connect("dee", "eve")
+    connect("ann", "bob")
+    connect("cy", "desk")
+    _ = send("bob", "PARK")
+    _ = send("desk", "PARK\nPICKUP 2\nHOLD")
+    _ = send("bob", "OPERATOR")
+    expect send("desk", "STATUS")[1..] == ["KEEPING 3 cy", "HOLDING 2 ann", "QUEUING 4 bob", "OK"]
+    close("desk")
+    expect receive("eve") == ["QUEUING 3 cy", "QUEUING 2 ann", "QUEUING 4 bob"]
+    expect send("eve", "QUEUE") == ["PLACE 1 4 bob", "PLACE 2 3 cy", "PLACE 3 2 ann", "OK"]
+  })
+}
+
 // ## History
 
 // Sends a command that lists the history, and leaves the times out of its reply.
@@ -741,7 +801,9 @@ test "a flood of holds is cut short, and its long history is all there" {
 
 test "an extension that has used up its pace can begin no wait, but can still end any" {
   with_office(["ann", "bob"], () => {
-    limited: List<Text> = ["DIAL cy", "HOLD", "CONSULT cy", "SWAP", "TRANSFER cy", "PARK"]
+    limited: List<Text> = [
+      "DIAL cy", "OPERATOR", "HOLD", "CONSULT cy", "SWAP", "TRANSFER cy", "PARK",
+    ]
     free: List<Text> = [
       "ANSWER", "REJECT", "HANGUP", "RESUME", "CANCEL", "MERGE", "HANDOVER", "PICKUP 1",
     ]

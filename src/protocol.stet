@@ -5,17 +5,19 @@ import ./stage { Action }
 
 pub type Command =
   | dial(callee: Name)
+  | operator
   | act(action: Action, call_id: Int?)
   | say(text: Text, only_to: Name?)
   | calls(before_id: Int?)
   | history(call_id: Int)
   | status
   | lot
+  | queue
   | who
   | quit
 
 pub fn Command.starts_a_wait(self) -> Bool {
-  self is :dial(_) or (self is :act(action, _) and action.starts_a_wait())
+  self is :dial(_) | :operator or (self is :act(action, _) and action.starts_a_wait())
 }
 
 // Returns the token in a connection's first line.
@@ -28,6 +30,7 @@ pub fn parse(line: [u8]) -> Command {
   (verb, rest) = first_word(line.utf8() else fail Refusal.bad_arguments)
   match verb.upper_ascii() {
     "DIAL" => :dial(name_in(rest))
+    "OPERATOR" => bare(:operator, rest)
     "ANSWER" => :act(:answer, optional_call_id(rest))
     "REJECT" => :act(:reject, optional_call_id(rest))
     "HANGUP" => :act(:hang_up, optional_call_id(rest))
@@ -56,6 +59,7 @@ pub fn parse(line: [u8]) -> Command {
     "HISTORY" => :history(call_id_in(rest))
     "STATUS" => bare(:status, rest)
     "LOT" => bare(:lot, rest)
+    "QUEUE" => bare(:queue, rest)
     "WHO" => bare(:who, rest)
     "QUIT" => bare(:quit, rest)
     else => fail Refusal.unknown_command

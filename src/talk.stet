@@ -123,6 +123,7 @@ fn run(edit connection: listener.Connection, session: Session, command: Command)
 
   match command {
     :dial(callee) => live.change(board => board.dial(session, callee))
+    :operator => live.change(board => board.call_operator(session))
     :act(action, call_id) => live.change(board => board.act(session, action, call_id))
     :say(text, only_to) => live.change(board => board.say(session, text, only_to))
     :quit => live.change(board => board.quit(session))
@@ -130,6 +131,7 @@ fn run(edit connection: listener.Connection, session: Session, command: Command)
     :history(call_id) => archive.tell_history(session, call_id, line => connection.send("{line}\n"))
     :status => return listing(live.read(board => board.status(session)))
     :lot => return listing(live.read(board => board.parking_lot(session)))
+    :queue => return listing(live.read(board => board.queued_calls(session)))
     :who => return listing(live.read(board => board.signed_in(session)).map(name => "HERE {name}"))
   }
 

@@ -127,4 +127,10 @@ def with_server(scenario, *args):
 for fallback, names in [("nobody", ["desk"]), ("desk", ["desk", "Ann"])]:
     assert subprocess.run(command_line(fallback), env=environment(names), timeout=20).returncode == 2
 
+for option, values in [("--attendants", ["", "desk,", "desk,desk", "nobody", "Desk"]),
+                       ("--queue-time", ["0s", "999ms", "25h"])]:
+    for value in values:
+        run = subprocess.run(command_line() + [option, value], env=environment(), timeout=20)
+        assert run.returncode == 2, (option, value)
+
 with_server(next_day, with_server(busy_day))
