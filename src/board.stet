@@ -11,6 +11,8 @@ import ./refusal { Refusal }
 import ./stage { Action, Cause, Cover, Event, Stage, Timer }
 import ./terms { are_connected, is_done_by, is_kept_out, takes_part }
 
+part board_queue
+
 // With this many records waiting for the disk, no new waits begin, so that none has to be dropped.
 const max_unsaved = 100_000
 
@@ -22,6 +24,8 @@ data Extension {
   call_ids: List<Int> = [],     // the calls that it has a part in, in the order that it joined them
   ringing_ids: List<Int> = [],  // those that are ringing it, in the order that they began to
   latest_id: Int? = none,       // the last call to take up its line, which may since have ended
+  last_offer: Int = 0,          // the number of the queue's latest ring here, or 0 before the first
+  rests_until: MonotonicTime = MonotonicTime.distant_past(),
 }
 
 type Call { stage: Stage, deadline: MonotonicTime?, entry_count: Int }
@@ -52,11 +56,13 @@ pub type Board {
   pub date: Moment = Moment.epoch(),
   extensions: Table<Name, Extension> = Table(),  // only those that are signed in
   calls: Table<Int, Call> = Table(),             // only those that haven't ended
-  // Each deadline and its call. An entry stays until it's due, even if the call has moved on.
+  // Each deadline or end of a rest, and the call that it came from. An entry stays until it's due,
+  // even if the call has moved on.
   alarms: PriorityQueue<(MonotonicTime, Int)> = PriorityQueue(),
   queue: CallQueue = CallQueue(),
   outboxes: Outboxes = Outboxes(),
   session_count: Int = 0,
+  offer_count: Int = 0,
   last_call_id: Int,
   unsaved: Queue<Record> = Queue(),
   pub readonly saved_count: Int = 0,
@@ -155,6 +161,7 @@ pub fn Board.sign_in(edit self, name: Name) -> Session {
   @session_count += 1
   @extensions.put(name, Extension { session_id: @session_count })
   @outboxes.open(@session_count)
+  @ring_attendants()
   Session { name, id: @session_count }
 }
 
@@ -169,7 +176,11 @@ pub fn Board.sign_out(edit self, session: Session) -> Text {
     identical(@extensions, old @extensions) and identical(@calls, old @calls)
   }
 
-  if @is_live(session) { @leave(session.name) }
+  if @is_live(session) {
+    @leave(session.name)
+    @ring_attendants()
+  }
+
   @outboxes.remove(session.id)
 }
 
@@ -181,6 +192,7 @@ pub fn Board.quit(edit self, session: Session) {
 
   _ = @extension_of(session)
   @dismiss(session.name, "quit")
+  @ring_attendants()
 }
 
 // Signs an extension out, and has its connection end once the lines that are waiting have gone.
@@ -285,9 +297,21 @@ pub fn Board.call_operator(edit self, session: Session) {
   @check_room_for_history()
   @last_call_id += 1
   @move_call(@last_call_id, :queued(session.name, keeper), :moved)
+  @ring_attendants()
+}
+
+pub fn Board.end_rest(edit self, session: Session) {
+  _ = @extension_of(session)
+  @extensions.at_to_edit(session.name).rests_until = @now
+  @ring_attendants()
 }
 
 pub fn Board.act(edit self, session: Session, action: Action, chosen_id: Int?) {
+  @carry_out(session, action, chosen_id)
+  @ring_attendants()
+}
+
+fn Board.carry_out(edit self, session: Session, action: Action, chosen_id: Int?) {
   claim if succeeds { is_signed_in(old @extensions, session) }
   claim takes_no_line(old @calls, @calls, session.name)
   claim parts_nobody(old @calls, @calls, session.name)
@@ -438,8 +462,13 @@ fn Board.call_on_line(self, session: Session) -> Int? {
     }
   }
 
-  call_id = try @extension_of(session).latest_id
-  if (try @calls.get(call_id)).stage.occupies(session.name) { call_id } else { none }
+  _ = @extension_of(session)
+  @line_of(session.name)
+}
+
+fn Board.line_of(self, name: Name) -> Int? {
+  call_id = try @extensions.at(name).latest_id
+  if (try @calls.get(call_id)).stage.occupies(name) { call_id } else { none }
 }
 
 // The call that a command is about, if it doesn't give a number.
@@ -469,6 +498,7 @@ pub fn Board.sound_due_alarms(edit self) {
   while @alarms.first() is some((deadline, call_id)) and deadline <= @now {
     _ = @alarms.pop()
     if @calls.get(call_id)?.deadline == deadline { @impose(call_id, :timeout) }
+    @ring_attendants()
   }
 }
 
@@ -495,16 +525,9 @@ fn Board.cover(self, call: Stage, event: Event) -> Cover {
   }
 }
 
-// The leaver is still signed in, until they've left each of their calls.
-fn Board.choose_keeper(self, caller: Name, leaver: Name?) -> Name? {
-  @policy.attendants.first_where(
-    name => @extensions.has(name) and name != caller and leaver != name
-  )
-}
-
 // Applies an event that isn't a command.
 fn Board.impose(edit self, call_id: Int, event: Event) {
-  proved require event is :sign_out(_) | :timeout
+  proved require event is not :command(_, _)
 
   // No call times out early.
   proved require if event is :timeout {
@@ -531,6 +554,7 @@ fn Board.impose(edit self, call_id: Int, event: Event) {
 
 // Takes a call where an event has sent it, unless that's back to the queue with its time used up.
 fn Board.apply(edit self, call_id: Int, event: Event, after: Stage) {
+  @track_turns(call_id, event)
   if after is :queued(_, _) and @queue.deadline(call_id) is some(time) and time <= @now {
     @move_call(call_id, :ended, :no_answer)
   } else {

@@ -21,6 +21,8 @@ pub fn CallQueue.join(edit self, call_id: Int, deadline: MonotonicTime) {
 
 pub fn CallQueue.remove(edit self, call_id: Int) { @places.remove(call_id) }
 
+pub fn CallQueue.is_empty(self) -> Bool { @places.is_empty() }
+
 pub fn CallQueue.deadline(self, call_id: Int) -> MonotonicTime? { @places.get(call_id)?.deadline }
 
 // From the front to the back.

@@ -21,9 +21,9 @@ claim never uses Board.relay except [Board.say]
 claim never uses Outboxes.add except [Board.tell]
 claim never uses Outboxes.push except [Outboxes.add, Outboxes.close]
 
-// Only a command, a sign-out or a timeout moves a call to a new stage.
+// Only a command, a sign-out, a timeout or a ring from the queue moves a call to a new stage.
 claim never uses Board.move_call except [Board.dial, Board.call_operator, Board.act, Board.impose]
-claim never uses Board.impose except [Board.leave, Board.sound_due_alarms]
+claim never uses Board.impose except [Board.leave, Board.sound_due_alarms, Board.ring_attendants]
 claim never uses Board.leave except [Board.sign_in, Board.sign_out, Board.quit]
 
 data Options is cli.Cli {

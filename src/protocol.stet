@@ -6,6 +6,7 @@ import ./stage { Action }
 pub type Command =
   | dial(callee: Name)
   | operator
+  | ready
   | act(action: Action, call_id: Int?)
   | say(text: Text, only_to: Name?)
   | calls(before_id: Int?)
@@ -31,6 +32,7 @@ pub fn parse(line: [u8]) -> Command {
   match verb.upper_ascii() {
     "DIAL" => :dial(name_in(rest))
     "OPERATOR" => bare(:operator, rest)
+    "READY" => bare(:ready, rest)
     "ANSWER" => :act(:answer, optional_call_id(rest))
     "REJECT" => :act(:reject, optional_call_id(rest))
     "HANGUP" => :act(:hang_up, optional_call_id(rest))

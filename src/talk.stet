@@ -124,6 +124,7 @@ fn run(edit connection: listener.Connection, session: Session, command: Command)
   match command {
     :dial(callee) => live.change(board => board.dial(session, callee))
     :operator => live.change(board => board.call_operator(session))
+    :ready => live.change(board => board.end_rest(session))
     :act(action, call_id) => live.change(board => board.act(session, action, call_id))
     :say(text, only_to) => live.change(board => board.say(session, text, only_to))
     :quit => live.change(board => board.quit(session))
