@@ -154,15 +154,33 @@ pub fn Board.visit_tables(edit self, edit visitor: Visitor) {
 
 // This replaces any earlier session, so that a dead connection can't lock its owner out.
 pub fn Board.sign_in(edit self, name: Name) -> Session {
-  claim before Board.leave(_, leaver) { leaver == name }
+  claim before Board.leave_calls(_, leaver, _) { leaver == name }
   claim parts_nobody(old @calls, @calls, name)
 
-  if @extensions.has(name) { @dismiss(name, "replaced") }
-  @session_count += 1
-  @extensions.put(name, Extension { session_id: @session_count })
-  @outboxes.open(@session_count)
+  if @extensions.has(name) {
+    @outboxes.close(@extensions.at(name).session_id, "replaced")
+    @leave_calls(name, :reconnect(name))
+  }
+
+  @open_session(name)
   @ring_attendants()
   Session { name, id: @session_count }
+}
+
+// All that a session takes over from the one that it replaces is the queued calls left for it to
+// keep.
+fn Board.open_session(edit self, name: Name) {
+  claim before Board.tell(_, told, line) {
+    told == name and any id: Int {
+      notice.view(stage_of(old @calls, id), name) is some(view) and line == view.line(id)
+    }
+  }
+
+  call_ids: List<Int> = if @extensions.get(name) is some(earlier) { earlier.call_ids } else { [] }
+  @session_count += 1
+  @extensions.put(name, Extension { session_id: @session_count, call_ids })
+  @outboxes.open(@session_count)
+  for line in @latest_notices(name) { @tell(name, line) }
 }
 
 // Returns the lines that the session hadn't been sent yet. It's safe to repeat this, and it does
@@ -191,31 +209,45 @@ pub fn Board.quit(edit self, session: Session) {
   claim parts_nobody(old @calls, @calls, session.name)
 
   _ = @extension_of(session)
-  @dismiss(session.name, "quit")
+  @outboxes.close(session.id, "quit")
+  @leave(session.name)
   @ring_attendants()
-}
-
-// Signs an extension out, and has its connection end once the lines that are waiting have gone.
-fn Board.dismiss(edit self, name: Name, reason: Str) {
-  @outboxes.close(@extensions.at(name).session_id, reason)
-  @leave(name)
 }
 
 fn Board.leave(edit self, name: Name) {
   claim not @extensions.has(name) and takes_no_line(old @calls, @calls, none)
-  claim before Board.impose(_, _, event) { event == :sign_out(name) }
+  claim before Board.leave_calls(_, leaver, event) { leaver == name and event == :sign_out(name) }
   claim parts_nobody(old @calls, @calls, name)
+
+  @leave_calls(name, :sign_out(name))
+  @extensions.remove(name)
+}
+
+fn Board.leave_calls(edit self, name: Name, event: Event) {
+  proved require event == :sign_out(name) or event == :reconnect(name)
+
+  claim before Board.impose(_, _, imposed) { imposed == event }
+  claim takes_no_line(old @calls, @calls, none) and parts_nobody(old @calls, @calls, name)
+  claim every id: Int { has_left(stage_of(@calls, id), event) }
 
   call_ids = copy @extensions.at(name).call_ids
   for done, call_id in call_ids {
     invariant every id: Int {
-      if takes_part(stage_of(@calls, id), name) { call_ids[done..].has(id) }
+      has_left(stage_of(@calls, id), event) or call_ids[done..].has(id)
     }
 
-    @impose(call_id, :sign_out(name))
+    @impose(call_id, event)
   }
+}
 
-  @extensions.remove(name)
+// Whoever has gone has no part in the call, unless their second session keeps it in the queue.
+spec fn has_left(call: Stage, event: Event) -> Bool {
+  match (event, call) {
+    (:reconnect(name), :queued(caller, _)) => name != caller
+    (:reconnect(name), :offering(caller, to, _)) => name != caller and name != to
+    (:sign_out(name) | :reconnect(name), _) => not takes_part(call, name)
+    else => true
+  }
 }
 
 fn Board.is_live(self, session: Session) -> Bool {
@@ -245,8 +277,13 @@ pub fn Board.status(self, session: Session) -> List<Text> {
     }
   }
 
-  @extension_of(session).call_ids.map(call_id => {
-    view = notice.view(@calls.at(call_id).stage, session.name) else panic("they have a part in it")
+  _ = @extension_of(session)
+  @latest_notices(session.name)
+}
+
+fn Board.latest_notices(self, name: Name) -> List<Text> {
+  @extensions.at(name).call_ids.map(call_id => {
+    view = notice.view(@calls.at(call_id).stage, name) else panic("they have a part in it")
     view.line(call_id)
   })
 }
@@ -540,8 +577,12 @@ fn Board.impose(edit self, call_id: Int, event: Event) {
     id == call_id or stage_of(@calls, id) == stage_of(old @calls, id)
   }
 
-  claim if event is :sign_out(name) { not takes_part(stage_of(@calls, call_id), name) }
-  claim parts_nobody(old @calls, @calls, if event is :sign_out(name) { name } else { none })
+  claim has_left(stage_of(@calls, call_id), event)
+  claim parts_nobody(
+    old @calls,
+    @calls,
+    if event is :sign_out(name) | :reconnect(name) { name } else { none },
+  )
   claim takes_no_line(old @calls, @calls, none)
 
   call = @calls.at(call_id).stage
@@ -557,7 +598,7 @@ fn Board.apply(edit self, call_id: Int, event: Event, after: Stage) {
   @track_turns(call_id, event)
   if after is :queued(_, _) and @queue.deadline(call_id) is some(time) and time <= @now {
     @move_call(call_id, :ended, :no_answer)
-  } else {
+  } else if after != @calls.at(call_id).stage {  // A keeper may reconnect and still keep it.
     @move_call(call_id, after, event.cause())
   }
 }

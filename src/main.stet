@@ -15,16 +15,23 @@ import ./name { Name }
 import ./outbox { Outboxes }
 import ./talk
 
-// An outbox only gets a line that was said, a notice about a change to a call, or a goodbye.
-claim never uses Board.tell except [Board.relay, Board.move_call]
+// An outbox only gets a line that was said, a notice about a call, or a goodbye.
+claim never uses Board.tell except [Board.relay, Board.move_call, Board.open_session]
 claim never uses Board.relay except [Board.say]
 claim never uses Outboxes.add except [Board.tell]
 claim never uses Outboxes.push except [Outboxes.add, Outboxes.close]
 
 // Only a command, a sign-out, a timeout or a ring from the queue moves a call to a new stage.
 claim never uses Board.move_call except [Board.dial, Board.call_operator, Board.act, Board.impose]
-claim never uses Board.impose except [Board.leave, Board.sound_due_alarms, Board.ring_attendants]
-claim never uses Board.leave except [Board.sign_in, Board.sign_out, Board.quit]
+
+claim never uses Board.impose except [
+  Board.leave_calls,
+  Board.sound_due_alarms,
+  Board.ring_attendants,
+]
+
+claim never uses Board.leave_calls except [Board.sign_in, Board.leave]
+claim never uses Board.leave except [Board.sign_out, Board.quit]
 
 data Options is cli.Cli {
   listen: net.Address,     // where extensions connect

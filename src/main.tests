@@ -705,6 +705,42 @@ test "an answer that crosses the keeper's sign-out connects the caller" {
   })
 }
 
+test "a lone attendant who reconnects keeps her callers, until she quits" {
+  with_reception(["desk"], "", () => {
+    for (caller, command) in [("ann", "HOLD"), ("bob", "PARK")] {
+      connect(caller, "desk")
+      _ = send("desk", command)
+      _ = receive(caller)
+    }
+
+    greeting: List<Text> = ["OK desk", "QUEUING 1 ann", "QUEUING 2 bob", "RING 1 ann for=queue"]
+    expect send("laptop", "HELLO {token("desk")}") == greeting
+    expect receive("desk") == ["BYE replaced"]
+    expect receive("ann") == ["QUEUED 1 desk", "WAITING 1 desk"]
+    expect receive("bob") == ["QUEUED 2 desk"]
+
+    // Callers who are already queued keep their places.
+    expect send("tablet", "HELLO {token("desk")}") == greeting
+    expect receive("ann") == ["QUEUED 1 desk", "WAITING 1 desk"]
+    expect receive("bob") == []
+
+    expect send("tablet", "QUIT") == ["BYE quit"]
+    expect receive("ann") == ["ENDED 1 gone"]
+    expect receive("bob") == ["ENDED 2 gone"]
+    expect ask("bob", "HISTORY 2")[3..]
+      == ["EVENT queued bob keeper=desk", "EVENT ended gone", "OK"]
+  })
+}
+
+test "a second sign-in ends an attendant's rest, and puts her first in turn" {
+  with_reception(["desk", "eve"], "", () => {
+    _ = send("ann", "OPERATOR\nHANGUP\nDIAL desk")
+    _ = send("desk", "REJECT")
+    expect send("laptop", "HELLO {token("desk")}") == ["OK desk"]
+    expect send("bob", "OPERATOR") == ["QUEUED 3 desk", "WAITING 3 desk", "OK"]
+  })
+}
+
 // ## History
 
 // Sends a command that lists the history, and leaves the times out of its reply.

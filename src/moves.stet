@@ -187,6 +187,7 @@ pub proof fn a_sign_out_does_what_the_table_says(call: Stage, me: Name, cover: C
   require call.is_valid()
 
   claim call.after(:sign_out(me), cover) == left_by(call, me, cover)
+  claim call.after(:reconnect(me), cover) == left_by(call, me, cover)
 }
 
 pub proof fn a_timeout_does_what_the_table_says(call: Stage, cover: Cover) {

@@ -108,7 +108,11 @@ pub proof fn only_the_holder_connects_someone_on_hold(
 
 pub proof fn leaving_connects_nobody(call: Stage, event: Event, cover: Cover, a: Name, b: Name) {
   require call.is_valid()
-  require event is :timeout | :sign_out(_) | :offer(_) | :command(_, :hang_up | :reject)
+  require event is :timeout
+    | :sign_out(_)
+    | :reconnect(_)
+    | :offer(_)
+    | :command(_, :hang_up | :reject)
   require call.after(event, cover) succeeds
 
   claim if are_connected(call.after(event, cover), a, b) { are_connected(call, a, b) }

@@ -55,6 +55,7 @@ pub fn Action.starts_a_wait(self) -> Bool {
 pub type Event =
   | command(actor: Name, action: Action)
   | sign_out(name: Name)
+  | reconnect(name: Name)  // This is a sign-out, with a second session already there for the queue.
   | timeout
   | offer(attendant: Name)  // The queue rings them.
 
@@ -75,7 +76,7 @@ pub fn Event.cause(self) -> Cause {
     :command(_, :hold | :resume | :consult(_) | :swap | :merge | :park) => :moved
     :command(_, :hand_over | :transfer(_)) => :transferred
     :command(_, :pick_up) => :picked_up
-    :sign_out(_) => :gone
+    :sign_out(_) | :reconnect(_) => :gone
     :timeout => :no_answer
     :offer(_) => :moved
   }
@@ -208,7 +209,11 @@ pub fn Stage.after(self, event: Event, cover: Cover) -> Stage {
 
   match event {
     :command(actor, action) => @after_command(actor, action, cover)
-    :sign_out(name) => if @people().has(name) { @without(name, cover) } else { self }
+    :sign_out(name) | :reconnect(name) => if @people().has(name) {
+      @without(name, cover)
+    } else {
+      self
+    }
     :timeout => @unanswered(cover)
     :offer(to) => match self {
       :queued(caller, keeper) if to != caller => :offering(caller, to, keeper)

@@ -49,7 +49,7 @@ pub spec fn takes_part(call: Stage, person: Name) -> Bool {
 }
 
 pub spec fn is_done_by(event: Event, person: Name) -> Bool {
-  event is :command(actor, _) | :sign_out(actor) and actor == person
+  event is :command(actor, _) | :sign_out(actor) | :reconnect(actor) and actor == person
 }
 
 // The caller, while a colleague is being rung or consulted behind their back.
