@@ -20,19 +20,24 @@ data Copybook { reader: Reader, latest: List<Text> = [] }
 // `readers` are the people whom the records let read it.
 data History { copies: Map<Name, Copybook>, readers: Set<Name> = Set(), size: Int = 0 }
 
-type Office {
-  board: Board = Board(
+fn new_board(take attendants: List<Name>) -> Board {
+  Board(
     Policy {
       fallback: "desk",
-      attendants: Frozen.of([]),
+      attendants: Frozen.of(attendants),
       ring_time: 30s,
       park_time: 2m,
-      queue_time: 10m,
+      queue_time: 1m,
     },
     0,
-  ),
+  )
+}
+
+type Office {
+  board: Board = new_board([]),
   phones: Map<Name, Phone> = Map(),
   histories: Map<Int, History> = Map(),  // for the calls that haven't ended
+  new_records: List<Record> = [],
   kinds_seen: Set<Text> = Set(),
 }
 
@@ -77,8 +82,9 @@ fn Phone.call_meant(self, action: Action) -> Int? {
 }
 
 fn Phone.calls_on_line(self) -> List<Int> {
-  @screen.keys()
-    .filter(id => @screen[id][0] is "CALLING" | "CONNECTED" | "HELD" | "WAITING" | "PARKED")
+  @screen.keys().filter(
+    id => @screen[id][0] is "CALLING" | "CONNECTED" | "HELD" | "WAITING" | "PARKED" | "QUEUED"
+  )
 }
 
 // The people whom the screen shows as connected in this call.
@@ -111,6 +117,7 @@ fn Office.read_record(edit self, record: Record) {
 
   expect record.index == log.size
   log.size += 1
+  @new_records.push(record)
 
   // Nobody becomes a reader unless the call is on their phone.
   for name in record.newcomers {
@@ -221,9 +228,10 @@ fn Office.check_phone(self, name: Name) {
     }
 
     // Whoever I'm waiting for is here, and their own phone shows them that I am.
-    if words[0] is "HELD" | "WAITING" | "PARKED" {
+    if words[0] is "HELD" | "WAITING" | "PARKED" | "QUEUED" {
       their_words = @phones[Name(words[1])].screen[call_id]
-      is_about_me = their_words[0] is "HOLDING" | "KEEPING" | "RING" and their_words[1] == name
+      is_about_me =
+        their_words[0] is "HOLDING" | "KEEPING" | "QUEUING" | "RING" and their_words[1] == name
       expect is_about_me or their_words.has("holding={name}")
     }
   }
@@ -264,6 +272,12 @@ fn Office.check_line(self, call_id: Int, reader: Name, line: [Text]) {
     ["parked", caller, keeper] => expect @screen(caller, call_id) == "PARKED {value_of(keeper)}"
     ["returning", caller, to, from] =>
       expect @screen(value_of(to), call_id) == "RING {caller} returned={value_of(from)}"
+    ["queued", caller, keeper] => expect @screen(caller, call_id) == "QUEUED {value_of(keeper)}"
+    ["offering", caller, to, keeper] => {
+      expect @screen(value_of(to), call_id) == "RING {caller} for=queue"
+      expect value_of(keeper) == value_of(to)
+        or @screen(value_of(keeper), call_id) == "QUEUING {caller}"
+    }
     else => expect line[0] == "ended" and @screen(reader, call_id) == ""
   }
 
@@ -287,6 +301,19 @@ fn Office.check_histories(edit self) {
   @histories.retain((_, log) => log.copies.any((_, book) => not book.reader.has_ended()))
 }
 
+fn Office.check_step(edit self, actor: Name, before: Map<Name, Phone>) {
+  @read_output()
+  @check_histories()
+  for name, phone in @phones {
+    @check_phone(name)
+
+    // Nobody else can put me on a call.
+    if name != actor {
+      expect phone.calls_on_line().all(id => before[name].calls_on_line().has(id))
+    }
+  }
+}
+
 test "whatever anyone does, lines reach just those connected, nobody is stranded, and the history is true" {
   set_time_limit(120s)
   var office = Office {}, rng = random.new(each(0..4))
@@ -294,17 +321,10 @@ test "whatever anyone does, lines reach just those connected, nobody is stranded
     actor = staff[rng.below(staff.size)]
     before = copy office.phones
     office.take_step(actor, edit rng)
-    office.read_output()
-    office.check_histories()
-    for name, phone in office.phones {
-      office.check_phone(name)
-
-      // Nobody else can put me on a call.
-      if name != actor {
-        expect phone.calls_on_line().all(id => before[name].calls_on_line().has(id))
-      }
-    }
+    office.check_step(actor, before)
   }
+
+  expect not office.kinds_seen.has("QUEUED 3")
 
   // The run was long enough to reach a consultation or a conference, and a failed transfer.
   expect ["CONNECTED 4", "UNANSWERED 4", "KEEPING 3"].all(kind => office.kinds_seen.has(kind))
@@ -321,7 +341,7 @@ test "whatever anyone does, lines reach just those connected, nobody is stranded
 }
 
 test "when too much history is unsaved, no wait can begin, but a held caller can be resumed" {
-  var board = Office {}.board
+  var board = new_board(["bob"])
   (ann, bob, cy) = (board.sign_in("ann"), board.sign_in("bob"), board.sign_in("cy"))
   board.dial(ann, "bob")
   board.act(bob, :answer, none)
@@ -330,6 +350,7 @@ test "when too much history is unsaved, no wait can begin, but a held caller can
   while board.unsaved.size() < 100_000 { board.unsaved.push_back(record) }
 
   expect board.dial(cy, "bob") fails :history_down
+  expect board.call_operator(cy) fails :history_down
   expect board.act(bob, :park, none) fails :history_down
   board.act(bob, :resume, none)
   board.mark_saved(2)
@@ -356,4 +377,161 @@ test "a session that has been replaced can do nothing, and can't sign its succes
   expect board.quit(stale) fails :signed_out
   expect board.sign_out(stale) == "BYE replaced\n"
   expect board.status(ann) == ["CONNECTED 1 bob"]
+}
+
+// ## The queue
+
+data Waiter { call_id: Int, caller: Name, keeper: Name, gives_up_at: MonotonicTime }
+
+// A slow model of the queue, which checks each change to a call as the history records it.
+type Reception {
+  attendants: List<Name>,
+  now: MonotonicTime = MonotonicTime.distant_past(),
+  here: List<Name> = [],  // the attendants who are signed in, in listed order
+  leaver: Name? = none,   // whose session ended in this step
+  stages: Map<Int, Stage> = Map(),
+  line: List<Waiter> = [],
+  rung: List<Name> = [],  // those rung since they signed in, the latest last
+  resting: Map<Name, MonotonicTime> = Map(),
+  events_seen: Set<Text> = Set(),
+}
+
+fn Reception.is_resting(self, name: Name) -> Bool { @resting.get(name) is some(end) and @now < end }
+
+fn Reception.is_free(self, name: Name) -> Bool {
+  not @is_resting(name) and not @stages.any((_, call) => call.occupies(name) or call.rung() == name)
+}
+
+fn Reception.check_ring(edit self, call_id: Int, attendant: Name) {
+  first = @line.first_where(waiter => @stages[waiter.call_id] is :queued(_, _))
+  expect first is some(waiter) and waiter.call_id == call_id and @now < waiter.gives_up_at
+
+  turns = @here.filter(name => not @rung.has(name)) + @rung
+  expect turns.first_where(name => @is_free(name)) == attendant
+  @rung = @rung.filter(name => name != attendant) + [attendant]
+}
+
+fn Reception.check_keeper(edit self, call_id: Int, caller: Name, keeper: Name) {
+  chosen = @here.first_where(name => name != caller)
+  at = @line.find_where(waiter => waiter.call_id == call_id) else {
+    expect chosen == keeper
+    @line.push(Waiter { call_id, caller, keeper, gives_up_at: @now + 1m })
+    if @leaver == keeper { @events_seen.add("joined at a second sign-in") }
+    return
+  }
+
+  if @leaver == @line[at].keeper {
+    expect chosen == keeper
+    @line[at].keeper = keeper
+    @events_seen.add("keeper went")
+  } else {
+    expect keeper == @line[at].keeper
+  }
+}
+
+fn Reception.check_end(edit self, call_id: Int, was: Stage, cause: Cause) {
+  is_late = @line.any(waiter => waiter.call_id == call_id and waiter.gives_up_at <= @now)
+  is_waiting = was is not :dialing(_, _) | :talking(_, _)
+  caller = was.people()[0]
+  if is_waiting and cause != :hung_up and @leaver != caller and @here.any(name => name != caller) {
+    expect is_late and cause == :no_answer
+    @events_seen.add(if was.rung() is none { "gave up" } else { "gave up after a ring" })
+  }
+}
+
+fn Reception.follow(edit self, record: Record) {
+  (call_id, next, cause) = (record.call_id, record.entry.stage, record.entry.cause)
+  was = @stages.get(call_id) else Stage.ended
+  if was.rung() is some(name) and cause is :rejected | :no_answer and @leaver != name {
+    @resting[name] = @now + 30s
+  }
+
+  if next is :offering(_, to, _) and was.rung() != to { @check_ring(call_id, to) }
+  if next is :ended {
+    @check_end(call_id, was, cause)
+    @stages.swap_remove(call_id)
+  } else {
+    @stages[call_id] = next
+  }
+
+  if next is :queued(caller, keeper) | :offering(caller, _, keeper) {
+    @check_keeper(call_id, caller, keeper)
+  } else {
+    @line.retain(waiter => waiter.call_id != call_id)
+  }
+}
+
+fn Reception.check_step(edit self, edit office: Office, actor: Name, before: Map<Name, Phone>) {
+  office.check_step(actor, before)
+  @now = office.board.now
+  @here = @attendants.filter(name => office.phones.has(name))
+  @leaver = none
+  if before.get(actor)?.session != office.phones.get(actor)?.session {
+    @leaver = actor
+    @rung.retain(name => name != actor)
+    @resting.swap_remove(actor)
+  }
+
+  for record in replace(edit office.new_records, []) { @follow(record) }
+
+  // Nobody waits past their time, or while an attendant's phone is idle.
+  is_anyone_free = @here.any(name => {
+    phone = office.phones[name]
+    phone.calls_on_line().is_empty()
+      and not phone.screen.any((id, _) => phone.is_ringing(id))
+      and not @is_resting(name)
+  })
+
+  for waiter in @line {
+    if office.screen(waiter.caller, waiter.call_id).starts_with("QUEUED") {
+      expect @now < waiter.gives_up_at and not is_anyone_free
+    }
+  }
+
+  if office.phones.get(actor) is some(phone) {
+    expect office.board.queued_calls(phone.session)
+      == List.filled_by(@line.size, at => "PLACE {at + 1} {@line[at].call_id} {@line[at].caller}")
+  }
+}
+
+test "whatever anyone does, the queue is fair, wastes no attendant, and cuts nobody off early" {
+  set_time_limit(120s)
+  attendants: List<Name> = each(["desk"], ["dee"], ["desk", "dee"], ["dee", "cy", "desk"])
+  var office = Office { board: new_board(attendants) }, reception = Reception { attendants }
+  var rng = random.new(each(0..2))
+  for _ in 0..15_000 {
+    actor = staff[rng.below(staff.size)]
+    before = copy office.phones
+    match (rng.below(100), before.get(actor)?.session) {
+      (0..=5, some(session)) => office.attempt(board => board.call_operator(session))
+      (6..=8, some(session)) => {
+        office.board.end_rest(session)
+        reception.resting.swap_remove(actor)
+      }
+      (9..=13, _) => office.pass_time(10s)  // Many deadlines then fall together.
+      (14..=15, _) => office.phones[actor] = Phone { session: office.board.sign_in(actor) }
+      else => office.take_step(actor, edit rng)
+    }
+
+    reception.check_step(edit office, actor, before)
+  }
+
+  expect reception.events_seen.keys().sorted()
+    == ["gave up", "gave up after a ring", "joined at a second sign-in", "keeper went"]
+}
+
+test "of two rings that run out together, the earlier caller's gets the free attendant" {
+  var board = new_board(["cy", "dee", "eve"])
+  (ann, bob, desk) = (board.sign_in("ann"), board.sign_in("bob"), board.sign_in("desk"))
+  _ = (board.sign_in("cy"), board.sign_in("dee"))
+  board.dial(ann, "desk")
+  board.act(desk, :answer, none)
+  board.act(desk, :hold, none)
+  board.call_operator(bob)
+  board.quit(desk)
+  eve = board.sign_in("eve")
+
+  board.now = board.now + 30s
+  board.sound_due_alarms()
+  expect board.take_output(eve).text == "RING 2 bob for=queue\n"
 }
