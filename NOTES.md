@@ -39,7 +39,7 @@
 - Anyone who was in a call, kept it or was rung for it can read all of its history but other people's consultations, even what happened after they left. For a caller who left during a consultation, it ends there.
 - Whom you consulted is as private as what was said. A consultation is hidden from its caller while they're on hold, and afterward in their history. That stops in these places:
   - A parked or queued call is public. If the caller hangs up and the colleague is then parked or queued, `LOT` or `QUEUE` shows everyone, that caller too, the colleague's name under the same call's number.
-  - The queue doesn't ring an attendant who's in a consultation, so someone who follows a queued call may tell that they're busy, though not with whom.
+  - The queue doesn't ring an attendant who's in a consultation or has just missed its ring, so someone who follows a queued call may tell that they aren't free, though not why.
   - A caller who is merged with the colleague, handed over to them, or later rung into the same call, sees who they are.
   - After a swap, a caller can tell that someone is on hold, but not who. They can't hold, consult, transfer or park, and they go to the fallback if the holder disconnects.
   - Once the caller has left, what remains is an ordinary call, which anyone else who had a part in it can read.

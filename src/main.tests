@@ -1019,6 +1019,8 @@ const questions = """
   HISTORY 1
   HISTORY 2
   LOT
+  QUEUE
+  READY
   WHO
   SAY hello?
   PRIVATE cy hello?
@@ -1035,16 +1037,23 @@ const questions = """
   """
 
 // Ann may only try these while she's waiting, since otherwise they'd be accepted.
-const questions_on_hold = "DIAL cy\nHOLD\nPARK\nCONSULT cy\nCONSULT dee\nTRANSFER cy\nTRANSFER desk"
+const questions_on_hold =
+  "DIAL cy\nOPERATOR\nHOLD\nPARK\nCONSULT cy\nCONSULT dee\nTRANSFER cy\nTRANSFER desk"
 
 fn wait_until(ms: Int) { wait(Duration.from_ms(ms - checkpoint().at)) }
 
 // Plays a script on a new server, and returns all that Ann is sent. She asks her questions after
 // each step. The network's delays differ by milliseconds from one server to the next, so each step
 // begins on a whole second of a fixed timetable, and times are cut to the second.
-fn seen_by_ann(while_held: Str, afterward: Str) -> List<Text> {
+fn seen_by_ann(while_held: Str, afterward: Str, attendant: Str? = none) -> List<Text> {
   var seen = List<Text>()
-  with_office(staff.map(name => name[..]), () => {
+  with_office([], () => {
+    if attendant is some(name) {
+      start(["--listen", "127.0.0.1:8090", "--fallback", "desk", "--attendants", name])
+    }
+
+    for name in staff { sign_in(name) }
+
     var next_at = checkpoint().at.round_up(10_000)
     wait_until(next_at)
     connect("ann", "bob")
@@ -1075,19 +1084,30 @@ fn seen_by_ann(while_held: Str, afterward: Str) -> List<Text> {
   )
 }
 
+fn as_plain_hold(consultation: Str) -> Text {
+  consultation.split_text(", ")
+    .map(step => if step.starts_with("bob CONSULT") { "bob HOLD" } else { "{step}" })
+    .join(", ")
+}
+
 test "nothing that a held caller can see tells a consultation from a plain hold" {
   set_time_limit(120s)
   (consultation, ending) = (each(consultations), each(ends_of_hold))
-  plain_hold = consultation.split_text(", ")
-    .map(step => if step.starts_with("bob CONSULT") { "bob HOLD" } else { "{step}" })
-    .join(", ")
-
   seen = seen_by_ann(consultation, ending)
-  expect seen == seen_by_ann(plain_hold, ending)
+  expect seen == seen_by_ann(as_plain_hold(consultation), ending)
   expect seen.has("HELD 1 bob") and seen.any(line => line.ends_with("held ann by=bob"))
 }
 
-// This is where that privacy stops. NOTES.md asks the owner about it.
+test "nor does it show once the caller has gone on to the queue" {
+  set_time_limit(120s)
+  consultation = each(consultations)
+  ending = "bob QUIT, desk REJECT, eve REJECT, eve READY, eve ANSWER"
+  seen = seen_by_ann(consultation, ending, "eve")
+  expect seen == seen_by_ann(as_plain_hold(consultation), ending, "eve")
+  expect seen.has("QUEUED 1 eve") and seen.has("CONNECTED 1 eve")
+}
+
+// This is one of the places where NOTES.md says that privacy stops.
 test "a parked call is public, even to a caller who left it during a consultation" {
   with_office(["ann", "bob", "cy"], () => {
     start_consultation()

@@ -1,6 +1,6 @@
 #!/usr/bin/env python3
 """Runs the built server with a large office, for what a simulation can't show: real sockets, the
-largest lines, a reader who stalls, and a restart on a real disk."""
+largest lines, a reader who stalls, a long queue, and a restart on a real disk."""
 import asyncio
 import os
 import subprocess
@@ -111,8 +111,24 @@ async def next_day(server, call):
     server.terminate()
 
 
-def with_server(scenario, *args):
-    server = subprocess.Popen(command_line(), env=environment(), stdout=subprocess.PIPE)
+async def long_queue(server):
+    """Everyone queues for the desk, which reconnects and then answers them in order."""
+    desk, *callers = [await Phone.sign_in(name) for name in NAMES]
+    waiting = [f"{(await phone.send('OPERATOR'))[0].split()[1]} {phone.name}" for phone in callers]
+
+    laptop = await Phone.sign_in(desk.name)
+    assert [await laptop.line() for _ in waiting] == [f"QUEUING {call}" for call in waiting]
+    places = [f"PLACE {n} {call}" for n, call in enumerate(waiting, 1)]
+    assert await callers[-1].send("QUEUE") == places + ["OK"]
+    for phone, call in zip(callers, waiting):
+        assert await laptop.send("ANSWER") == [f"RING {call} for=queue", f"CONNECTED {call}", "OK"]
+        await phone.send("HANGUP")
+        assert await laptop.line() == f"ENDED {call.split()[0]} hung_up"
+    server.terminate()
+
+
+def with_server(scenario, *args, options=()):
+    server = subprocess.Popen([*command_line(), *options], env=environment(), stdout=subprocess.PIPE)
     try:
         assert server.stdout.readline().startswith(b"listening")
         started = time.monotonic()
@@ -134,3 +150,4 @@ for option, values in [("--attendants", ["", "desk,", "desk,desk", "nobody", "De
         assert run.returncode == 2, (option, value)
 
 with_server(next_day, with_server(busy_day))
+with_server(long_queue, options=["--attendants", "desk"])
