@@ -10,7 +10,7 @@ fn Board.choose_keeper(self, caller: Name, leaver: Name?) -> Name? {
 
 // This has to follow anything that can queue a call or free an attendant.
 fn Board.ring_attendants(edit self) {
-  while not @queue.is_empty() {
+  while not @queue.call_ids().is_empty() {
     attendant = @next_attendant() else return
     call_id = @next_in_queue() else return
     @impose(call_id, if @is_due(call_id) { :timeout } else { :offer(attendant) })
