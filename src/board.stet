@@ -9,7 +9,7 @@ import ./outbox { Outboxes, Output }
 import ./promises
 import ./refusal { Refusal }
 import ./stage { Action, Cause, Cover, Event, Stage, Timer }
-import ./terms { are_connected, is_done_by, is_kept_out, takes_part }
+import ./terms { are_connected, is_done_by, is_in_queue, is_kept_out, takes_part }
 
 part board_queue
 
@@ -73,6 +73,11 @@ pub type Board {
     is_tracked(@extensions.get(name), name, id, stage_of(@calls, id))
   }
 
+  // The queue has just the calls that are at one of its stages.
+  claim every id: Int {
+    (@queue.deadline(id) is not none) == is_in_queue(stage_of(@calls, id))
+  }
+
   // No two extensions share an outbox.
   claim every name: Name {
     @extensions.get(name) is not some(mine) or mine.session_id <= @session_count
@@ -106,11 +111,17 @@ spec fn is_signed_in(extensions: Table<Name, Extension>, session: Session) -> Bo
   extensions.get(session.name) is some(extension) and extension.session_id == session.id
 }
 
-spec fn cover_in(extensions: Table<Name, Extension>, policy: Policy) -> Cover {
-  Cover {
-    fallback: if extensions.get(policy.fallback) is none { none } else { policy.fallback },
-    attendant: none,
-  }
+// Where a call ends up, if its own rules send it to `next`.
+spec fn outcome(board: Board, call_id: Int, next: Stage) -> Stage {
+  if next is :queued(_, _) and is_out_of_time(board, call_id) { :ended } else { next }
+}
+
+spec fn is_out_of_time(board: Board, call_id: Int) -> Bool {
+  board.queue.deadline(call_id) is some(time) and time <= board.now
+}
+
+spec fn has_same_sessions(before: Table<Name, Extension>, now: Table<Name, Extension>) -> Bool {
+  every name: Name { now.get(name)?.session_id == before.get(name)?.session_id }
 }
 
 // Whether everyone who is on a call now was on it before, apart from `actor`.
@@ -170,6 +181,8 @@ pub fn Board.sign_in(edit self, name: Name) -> Session {
 // All that a session takes over from the one that it replaces is the queued calls left for it to
 // keep.
 fn Board.open_session(edit self, name: Name) {
+  proved require every id: Int { has_left(stage_of(@calls, id), :reconnect(name)) }
+
   claim before Board.tell(_, told, line) {
     told == name and any id: Int {
       notice.view(stage_of(old @calls, id), name) is some(view) and line == view.line(id)
@@ -329,6 +342,8 @@ pub fn Board.dial(edit self, session: Session, callee: Name) {
 }
 
 pub fn Board.call_operator(edit self, session: Session) {
+  claim takes_no_line(old @calls, @calls, session.name)
+
   if @call_on_line(session) is not none { fail Refusal.line_in_use }
   keeper = @choose_keeper(session.name, none) else fail Refusal.away
   @check_room_for_history()
@@ -344,6 +359,16 @@ pub fn Board.end_rest(edit self, session: Session) {
 }
 
 pub fn Board.act(edit self, session: Session, action: Action, chosen_id: Int?) {
+  claim if succeeds { is_signed_in(old @extensions, session) }
+  claim takes_no_line(old @calls, @calls, session.name)
+  claim parts_nobody(old @calls, @calls, session.name)
+
+  // It's carried out once, as it was given, and nothing else can refuse it.
+  claim Board.carry_out.calls.size == 1
+  claim Board.carry_out(session: session, action: action, chosen_id: chosen_id) called
+  claim succeeds == (Board.carry_out returned _)
+  claim never uses Board.move_call except [Board.carry_out, Board.ring_attendants]
+
   @carry_out(session, action, chosen_id)
   @ring_attendants()
 }
@@ -354,13 +379,13 @@ fn Board.carry_out(edit self, session: Session, action: Action, chosen_id: Int?)
   claim parts_nobody(old @calls, @calls, session.name)
 
   // An accepted command moves one call, which is the one that it names, as moves.stet says.
-  claim Board.move_call.calls.size == if succeeds { 1 } else { 0 }
-  claim before Board.move_call(_, id, next, _) {
+  spec command = Event.command(session.name, action)
+  claim Board.apply.calls.size == if succeeds { 1 } else { 0 }
+  claim before Board.apply(_, id, applied, next) {
     (chosen_id is none or chosen_id == id)
-      and stage_of(old @calls, id).after(
-        :command(session.name, action),
-        cover_in(old @extensions, old @policy),
-      ) returns allowed
+      and applied == command
+      and stage_of(old @calls, id)
+        .after(command, (old self).cover(stage_of(old @calls, id), command)) returns allowed
       and next == allowed
   }
 
@@ -369,7 +394,7 @@ fn Board.carry_out(edit self, session: Session, action: Action, chosen_id: Int?)
   claim if is_signed_in(old @extensions, session)
       and chosen_id is some(id)
       and stage_of(old @calls, id)
-        .after(:command(session.name, action), cover_in(old @extensions, old @policy)) returns next
+        .after(command, (old self).cover(stage_of(old @calls, id), command)) returns next
       and (action.invitee() is not some(name) or (old @extensions).has(name))
       and (not next.occupies(session.name) or every other: Int {
         other == id or not stage_of(old @calls, other).occupies(session.name)
@@ -530,7 +555,7 @@ fn Board.default_call(self, session: Session, action: Action) -> Int? {
 pub fn Board.next_alarm(self) -> MonotonicTime? { @alarms.first()?.0 }
 
 pub fn Board.sound_due_alarms(edit self) {
-  claim before Board.impose(_, _, event) { event is :timeout }
+  claim before Board.impose(_, _, event) { event is :timeout | :offer(_) }
 
   while @alarms.first() is some((deadline, call_id)) and deadline <= @now {
     _ = @alarms.pop()
@@ -555,6 +580,10 @@ fn Board.arm_timer(edit self, call_id: Int, before: Call, after: Stage) -> Monot
 // ## Changing a call
 
 fn Board.cover(self, call: Stage, event: Event) -> Cover {
+  claim result.fallback
+    == if @extensions.get(@policy.fallback) is none { none } else { @policy.fallback }
+  claim if result.attendant is some(name) { @extensions.has(name) and event != :sign_out(name) }
+
   leaver: Name? = if event is :sign_out(name) { name } else { none }
   Cover {
     fallback: if @extensions.has(@policy.fallback) { @policy.fallback } else { none },
@@ -566,13 +595,17 @@ fn Board.cover(self, call: Stage, event: Event) -> Cover {
 fn Board.impose(edit self, call_id: Int, event: Event) {
   proved require event is not :command(_, _)
 
+  proved require if event is :offer(attendant) { @extensions.has(attendant) }
+
   // No call times out early.
   proved require if event is :timeout {
     @calls.get(call_id)?.deadline is some(time) and time <= @now
   }
 
+  spec was = stage_of(old @calls, call_id)
   claim stage_of(@calls, call_id)
-    == stage_of(old @calls, call_id).after(event, cover_in(old @extensions, old @policy))
+    == outcome(old self, call_id, was.after(event, (old self).cover(was, event)))
+  claim has_same_sessions(old @extensions, @extensions)
   claim every id: Int {
     id == call_id or stage_of(@calls, id) == stage_of(old @calls, id)
   }
@@ -595,6 +628,23 @@ fn Board.impose(edit self, call_id: Int, event: Event) {
 
 // Takes a call where an event has sent it, unless that's back to the queue with its time used up.
 fn Board.apply(edit self, call_id: Int, event: Event, after: Stage) {
+  proved require after.is_valid() and @calls.has(call_id)
+  proved require every name: Name {
+    if takes_part(after, name) { @extensions.has(name) }
+  }
+
+  proved require every id: Int, name: Name {
+    if after.occupies(name) and stage_of(@calls, id).occupies(name) { id == call_id }
+  }
+
+  claim every id: Int {
+    stage_of(@calls, id)
+      == if id == call_id { outcome(old self, id, after) } else { stage_of(old @calls, id) }
+  }
+
+  claim has_same_sessions(old @extensions, @extensions)
+  claim Board.move_call.calls.size <= 1
+
   @track_turns(call_id, event)
   if after is :queued(_, _) and @queue.deadline(call_id) is some(time) and time <= @now {
     @move_call(call_id, :ended, :no_answer)
@@ -627,6 +677,8 @@ proof fn only_the_expected_come_or_go(call: Stage, event: Event, cover: Cover, a
       is_done_by(event, a) or is_done_by(event, b) or are_connected(after, a, b)
     }
   }
+
+  claim has_left(after, event) or (event is :sign_out(name) and cover.attendant == name)
 }
 
 // Every change to a call goes through here. A new call comes from `:ended`, which has nobody in it.
@@ -644,9 +696,7 @@ fn Board.move_call(edit self, call_id: Int, after: Stage, cause: Cause) {
     stage_of(@calls, id) == if id == call_id { after } else { stage_of(old @calls, id) }
   }
 
-  claim every name: Name {
-    @extensions.get(name)?.session_id == (old @extensions).get(name)?.session_id
-  }
+  claim has_same_sessions(old @extensions, @extensions)
 
   // Each person is only told their own side of this change.
   claim before Board.tell(_, name, line) {

@@ -10,6 +10,15 @@ fn Board.choose_keeper(self, caller: Name, leaver: Name?) -> Name? {
 
 // This has to follow anything that can queue a call or free an attendant.
 fn Board.ring_attendants(edit self) {
+  // It moves only calls that are in the queue.
+  claim every id: Int {
+    is_in_queue(stage_of(old @calls, id)) or stage_of(@calls, id) == stage_of(old @calls, id)
+  }
+
+  claim before Board.impose(_, _, event) { event is :timeout | :offer(_) }
+  claim takes_no_line(old @calls, @calls, none) and parts_nobody(old @calls, @calls, none)
+  claim has_same_sessions(old @extensions, @extensions)
+
   while not @queue.call_ids().is_empty() {
     attendant = @next_attendant() else return
     call_id = @next_in_queue() else return

@@ -7,6 +7,7 @@ pub type CallQueue {
   order: Frozen<List<Int>> = Frozen.of([]),
   deadlines: Table<Int, MonotonicTime> = Table(),
 }
+  claim every id: Int { @order.has(id) == @deadlines.has(id) }
 
 pub fn CallQueue.new() -> CallQueue { CallQueue {} }
 

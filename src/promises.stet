@@ -3,7 +3,9 @@
 import ./name { Name }
 import ./notice
 import ./stage { Cover, Event, Stage }
-import ./terms { are_connected, held_by, is_done_by, is_kept_out, takes_part, waits_for }
+import ./terms {
+  are_connected, held_by, is_done_by, is_in_queue, is_kept_out, takes_part, waits_for,
+}
 
 // ## Privacy
 
@@ -175,14 +177,15 @@ pub proof fn nobody_joins_unasked(call: Stage, event: Event, cover: Cover, perso
   }
 }
 
-// A colleague who's on hold after a swap is left out: they're let go with the consultation.
+// A colleague who's on hold after a swap is left out: they're let go with the consultation. The
+// fallback has no part in the queue.
 pub proof fn a_waiting_caller_is_never_cut_off(
   call: Stage,
   event: Event,
   cover: Cover,
   caller: Name,
 ) {
-  require call.is_valid() and call is not :swapped(_, _, _)
+  require call.is_valid() and call is not :swapped(_, _, _) and not is_in_queue(call)
   require waits_for(call, caller) is some(other) and cover.fallback != other
   require cover.fallback is not none and cover.fallback != caller and not is_done_by(event, caller)
   require call.after(event, cover) succeeds
@@ -205,7 +208,7 @@ pub proof fn arranging_a_call_drops_nobody(
   claim takes_part(call.after(:command(actor, action), cover), person) or match (action, call) {
     (:hand_over, _) => person == actor
     (:answer, :transferring(_, _, sender)) => sender == person
-    (:pick_up, :parked(_, keeper)) => person == keeper
+    (:pick_up, :parked(_, keeper)) | (:answer, :offering(_, _, keeper)) => person == keeper
     (
       :cancel,
       :asking(_, _, colleague) | :consulting(_, _, colleague) | :swapped(_, _, colleague),

@@ -57,3 +57,5 @@ pub spec fn is_kept_out(call: Stage, person: Name) -> Bool {
   call is :asking(caller, _, _) | :consulting(caller, _, _) | :swapped(caller, _, _)
     and person == caller
 }
+
+pub spec fn is_in_queue(call: Stage) -> Bool { call is :queued(_, _) | :offering(_, _, _) }
