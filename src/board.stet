@@ -9,7 +9,9 @@ import ./outbox { Outboxes, Output }
 import ./promises
 import ./refusal { Refusal }
 import ./stage { Action, Cause, Cover, Event, Stage, Timer }
-import ./terms { are_connected, is_done_by, is_in_queue, is_kept_out, takes_part }
+import ./terms {
+  are_connected, is_done_by, is_in_queue, is_kept_out, is_waiting_caller, takes_part,
+}
 
 part board_queue
 
@@ -76,6 +78,15 @@ pub type Board {
   // The queue has just the calls that are at one of its stages.
   claim every id: Int {
     (@queue.deadline(id) is not none) == is_in_queue(stage_of(@calls, id))
+  }
+
+  // A call that's ringing nobody in the queue only times out when its time there is up.
+  claim every id: Int {
+    if stage_of(@calls, id) is :queued(_, _) { @calls.get(id)?.deadline == @queue.deadline(id) }
+  }
+
+  claim every id: Int, name: Name {
+    knows_if_rung(@extensions.get(name), name, id, stage_of(@calls, id))
   }
 
   // No two extensions share an outbox.
@@ -150,6 +161,10 @@ spec fn is_tracked(extension: read Extension?, name: Name, call_id: Int, call: S
   }
 }
 
+spec fn knows_if_rung(extension: read Extension?, name: Name, call_id: Int, call: Stage) -> Bool {
+  extension is not some(mine) or mine.ringing_ids.has(call_id) == (call.rung() == name)
+}
+
 pub fn Board.new(policy: Policy, last_call_id: Int) -> Board { Board { policy, last_call_id } }
 
 pub fn Board.visit_tables(edit self, edit visitor: Visitor) {
@@ -165,6 +180,7 @@ pub fn Board.visit_tables(edit self, edit visitor: Visitor) {
 
 // This replaces any earlier session, so that a dead connection can't lock its owner out.
 pub fn Board.sign_in(edit self, name: Name) -> Session {
+  claim wastes_nobody(self)
   claim before Board.leave_calls(_, leaver, _) { leaver == name }
   claim parts_nobody(old @calls, @calls, name)
 
@@ -202,7 +218,7 @@ pub fn Board.sign_out(edit self, session: Session) -> Text {
   claim before Board.leave(_, leaver) { leaver == session.name }
   claim parts_nobody(old @calls, @calls, session.name)
   claim if is_signed_in(old @extensions, session) {
-    not @extensions.has(session.name)
+    not @extensions.has(session.name) and wastes_nobody(self)
   } else {
     identical(@extensions, old @extensions) and identical(@calls, old @calls)
   }
@@ -217,7 +233,7 @@ pub fn Board.sign_out(edit self, session: Session) -> Text {
 
 pub fn Board.quit(edit self, session: Session) {
   claim succeeds == is_signed_in(old @extensions, session)
-  claim if succeeds { not @extensions.has(session.name) }
+  claim if succeeds { not @extensions.has(session.name) and wastes_nobody(self) }
   claim before Board.leave(_, leaver) { leaver == session.name }
   claim parts_nobody(old @calls, @calls, session.name)
 
@@ -320,6 +336,7 @@ pub fn Board.queued_calls(self, session: Session) -> List<Text> {
 }
 
 pub fn Board.dial(edit self, session: Session, callee: Name) {
+  claim if wastes_nobody(old self) { wastes_nobody(self) }
   claim if succeeds { is_signed_in(old @extensions, session) }
   claim takes_no_line(old @calls, @calls, session.name)
 
@@ -342,7 +359,26 @@ pub fn Board.dial(edit self, session: Session, callee: Name) {
 }
 
 pub fn Board.call_operator(edit self, session: Session) {
+  claim if succeeds { wastes_nobody(self) }
   claim takes_no_line(old @calls, @calls, session.name)
+  claim succeeds
+    == (is_signed_in(old @extensions, session)
+      and (every id: Int { not stage_of(old @calls, id).occupies(session.name) })
+      and (any name: Name { can_keep(old self, name, session.name) })
+      and (old @unsaved).size() < 100_000)
+
+  // It queues a new call. Any other is only moved by the queue's rings and timeouts.
+  claim before Board.ring_attendants(board) {
+    stage_of(old @calls, board.last_call_id) is :ended
+      and stage_of(board.calls, board.last_call_id) is :queued(caller, keeper)
+      and caller == session.name
+      and can_keep(old self, keeper, caller)
+      and every id: Int {
+        id == board.last_call_id or stage_of(board.calls, id) == stage_of(old @calls, id)
+      }
+  }
+
+  claim Board.ring_attendants.calls.size == if succeeds { 1 } else { 0 }
 
   if @call_on_line(session) is not none { fail Refusal.line_in_use }
   keeper = @choose_keeper(session.name, none) else fail Refusal.away
@@ -353,12 +389,16 @@ pub fn Board.call_operator(edit self, session: Session) {
 }
 
 pub fn Board.end_rest(edit self, session: Session) {
+  claim succeeds == is_signed_in(old @extensions, session)
+  claim if succeeds { wastes_nobody(self) }
+
   _ = @extension_of(session)
   @extensions.at_to_edit(session.name).rests_until = @now
   @ring_attendants()
 }
 
 pub fn Board.act(edit self, session: Session, action: Action, chosen_id: Int?) {
+  claim if succeeds { wastes_nobody(self) }
   claim if succeeds { is_signed_in(old @extensions, session) }
   claim takes_no_line(old @calls, @calls, session.name)
   claim parts_nobody(old @calls, @calls, session.name)
@@ -378,8 +418,10 @@ fn Board.carry_out(edit self, session: Session, action: Action, chosen_id: Int?)
   claim takes_no_line(old @calls, @calls, session.name)
   claim parts_nobody(old @calls, @calls, session.name)
 
-  // An accepted command moves one call, which is the one that it names, as moves.stet says.
   spec command = Event.command(session.name, action)
+  claim cuts_nobody_off(old self, @calls, command)
+
+  // An accepted command moves one call, which is the one that it names, as moves.stet says.
   claim Board.apply.calls.size == if succeeds { 1 } else { 0 }
   claim before Board.apply(_, id, applied, next) {
     (chosen_id is none or chosen_id == id)
@@ -557,6 +599,9 @@ pub fn Board.next_alarm(self) -> MonotonicTime? { @alarms.first()?.0 }
 pub fn Board.sound_due_alarms(edit self) {
   claim before Board.impose(_, _, event) { event is :timeout | :offer(_) }
 
+  // An attendant whose rest has just ended is rung too.
+  claim if (old self).next_alarm() is some(time) and time <= @now { wastes_nobody(self) }
+
   while @alarms.first() is some((deadline, call_id)) and deadline <= @now {
     _ = @alarms.pop()
     if @calls.get(call_id)?.deadline == deadline { @impose(call_id, :timeout) }
@@ -583,6 +628,13 @@ fn Board.cover(self, call: Stage, event: Event) -> Cover {
   claim result.fallback
     == if @extensions.get(@policy.fallback) is none { none } else { @policy.fallback }
   claim if result.attendant is some(name) { @extensions.has(name) and event != :sign_out(name) }
+  claim every caller: Name, name: Name {
+    if is_waiting_caller(call, caller)
+        and can_keep(self, name, caller)
+        and event != :sign_out(name) {
+      result.attendant is some(keeper) and keeper != caller
+    }
+  }
 
   leaver: Name? = if event is :sign_out(name) { name } else { none }
   Cover {
@@ -595,7 +647,10 @@ fn Board.cover(self, call: Stage, event: Event) -> Cover {
 fn Board.impose(edit self, call_id: Int, event: Event) {
   proved require event is not :command(_, _)
 
-  proved require if event is :offer(attendant) { @extensions.has(attendant) }
+  // The queue only rings a free attendant, and only for the earliest call that's ringing nobody.
+  proved require if event is :offer(attendant) {
+    is_idle(self, attendant) and is_next(self, call_id)
+  }
 
   // No call times out early.
   proved require if event is :timeout {
@@ -611,6 +666,7 @@ fn Board.impose(edit self, call_id: Int, event: Event) {
   }
 
   claim has_left(stage_of(@calls, call_id), event)
+  claim cuts_nobody_off(old self, @calls, event)
   claim parts_nobody(
     old @calls,
     @calls,
@@ -679,6 +735,14 @@ proof fn only_the_expected_come_or_go(call: Stage, event: Event, cover: Cover, a
   }
 
   claim has_left(after, event) or (event is :sign_out(name) and cover.attendant == name)
+
+  claim every caller: Name {
+    if is_waiting_caller(call, caller) and cover.attendant is some(keeper) and keeper != caller {
+      takes_part(after, caller)
+        or is_done_by(event, caller)
+        or (call is :queued(_, _) and event is :timeout)
+    }
+  }
 }
 
 // Every change to a call goes through here. A new call comes from `:ended`, which has nobody in it.
@@ -697,6 +761,23 @@ fn Board.move_call(edit self, call_id: Int, after: Stage, cause: Cause) {
   }
 
   claim has_same_sessions(old @extensions, @extensions)
+  claim every name: Name {
+    @extensions.get(name)?.rests_until == (old @extensions).get(name)?.rests_until
+  }
+
+  // A call joins the queue at the back, and keeps its place and its deadline until it leaves.
+  spec order = (old @queue).call_ids()
+  claim @queue.call_ids() == match (order.has(call_id), is_in_queue(after)) {
+    (false, true) => order + [call_id]
+    (true, false) => order.filter(id => id != call_id)
+    else => order
+  }
+
+  claim every id: Int {
+    if @queue.deadline(id) is some(time) {
+      time == ((old @queue).deadline(id) else (@now + @policy.queue_time))
+    }
+  }
 
   // Each person is only told their own side of this change.
   claim before Board.tell(_, name, line) {
@@ -753,6 +834,7 @@ fn track_call(edit extensions: Table<Name, Extension>, people: [Name], call_id: 
   }
 
   claim every name in people { is_tracked(extensions.get(name), name, call_id, now) }
+  claim every name in people { knows_if_rung(extensions.get(name), name, call_id, now) }
 
   for done, person in people {
     invariant every name: Name {
@@ -760,6 +842,9 @@ fn track_call(edit extensions: Table<Name, Extension>, people: [Name], call_id: 
     }
 
     invariant every name in people[..done] { is_tracked(extensions.get(name), name, call_id, now) }
+    invariant every name in people[..done] {
+      knows_if_rung(extensions.get(name), name, call_id, now)
+    }
 
     extensions.at_to_edit(person).track(call_id, now, person)
   }
@@ -776,12 +861,18 @@ spec fn follows(
   was = before else return after is none
   mine = after else return false
   mine.session_id == was.session_id
+    and mine.rests_until == was.rests_until
     and (now.occupies(name) or mine.latest_id == was.latest_id)
     and every id in was.call_ids { id == call_id or mine.call_ids.has(id) }
+    and every id: Int {
+      id == call_id or mine.ringing_ids.has(id) == was.ringing_ids.has(id)
+    }
+    and (knows_if_rung(after, name, call_id, now) or not knows_if_rung(before, name, call_id, now))
 }
 
 fn Extension.track(edit self, call_id: Int, now: Stage, name: Name) {
   claim follows(old self, self, name, call_id, now) and is_tracked(self, name, call_id, now)
+  claim knows_if_rung(self, name, call_id, now)
 
   if now.people().has(name) {
     @call_ids.push_unique(call_id)

@@ -9,6 +9,7 @@ import server/saved_state
 import server/saved_state_disk
 import ./archive { database }
 import ./board { Board, Policy }
+import ./call_queue { CallQueue }
 import ./live
 import ./moves
 import ./name { Name }
@@ -34,6 +35,10 @@ claim never uses Board.impose except [
 
 claim never uses Board.leave_calls except [Board.sign_in, Board.leave]
 claim never uses Board.leave except [Board.sign_out, Board.quit]
+
+// Nothing else changes a place in the queue.
+claim never uses CallQueue.join except [Board.move_call]
+claim never uses CallQueue.remove except [Board.move_call]
 
 data Options is cli.Cli {
   listen: net.Address,     // where extensions connect

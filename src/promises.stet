@@ -4,7 +4,8 @@ import ./name { Name }
 import ./notice
 import ./stage { Cover, Event, Stage }
 import ./terms {
-  are_connected, held_by, is_done_by, is_in_queue, is_kept_out, takes_part, waits_for,
+  are_connected, held_by, is_done_by, is_in_queue, is_kept_out, is_waiting_caller, takes_part,
+  waits_for,
 }
 
 // ## Privacy
@@ -287,4 +288,44 @@ pub proof fn no_call_bounces_forever(call: Stage, cover: Cover) {
   spec third = call.after(:timeout, cover).after(:timeout, cover).after(:timeout, cover)
   claim third.timer() is none or (third is :queued(_, _) and cover.attendant is not none)
   claim third.after(:timeout, cover).timer() is none
+}
+
+// ## The queue
+
+pub proof fn only_an_offer_rings_from_the_queue(call: Stage, event: Event, cover: Cover) {
+  require call.is_valid()
+  require call.after(event, cover) succeeds
+
+  claim if call.after(event, cover) is :offering(_, rung, _) {
+    event == :offer(rung) or (call is :offering(_, already, _) and already == rung)
+  }
+}
+
+// Attendants change nothing for a call outside the queue, unless it would have ended without them.
+pub proof fn the_queue_comes_last(call: Stage, event: Event, cover: Cover) {
+  require call.is_valid() and not is_in_queue(call)
+  require call.after(event, cover) succeeds
+
+  spec plain = call.after(event, Cover { ..cover, attendant: none })
+  claim not is_in_queue(plain)
+  claim call.after(event, cover) == plain
+    or (plain is :ended
+      and call.after(event, cover) is :queued(caller, _)
+      and (is_waiting_caller(call, caller) or is_kept_out(call, caller)))
+}
+
+pub proof fn a_queued_call_is_left_alone(
+  call: Stage,
+  actor: Name,
+  action: stage.Action,
+  cover: Cover,
+) {
+  require call.is_valid() and is_in_queue(call)
+
+  claim (call.after(:command(actor, action), cover) succeeds)
+    == if is_waiting_caller(call, actor) {
+      action is :hang_up
+    } else {
+      call is :offering(_, rung, _) and rung == actor and action is :answer | :reject
+    }
 }

@@ -59,3 +59,8 @@ pub spec fn is_kept_out(call: Stage, person: Name) -> Bool {
 }
 
 pub spec fn is_in_queue(call: Stage) -> Bool { call is :queued(_, _) | :offering(_, _, _) }
+
+// A held, parked, transferred or queued caller. That leaves out a colleague on hold after a swap.
+pub spec fn is_waiting_caller(call: Stage, person: Name) -> Bool {
+  call is not :swapped(_, _, _) and waits_for(call, person) is not none
+}
