@@ -48,9 +48,7 @@
 - History is kept forever, with no quota. It's saved just after it happens, so a crash can lose the last moments, and the number of a call that had nothing saved can be used again.
 - Calls go on while the disk is failing. `CALLS` and `HISTORY` then list what's saved and end in `ERR history_down`. With 100,000 entries unsaved, the seven commands that have a limit are refused too.
 - A restart ends every call.
-- A caller joins the queue at the back, by `OPERATOR` or when no fallback takes their held, transferred or parked call, and only while an attendant other than themselves is signed in.
-- Calls that join at a sign-out do so in the order of that person's `STATUS`. Those that join by ringing out at the same instant do so in the order of their numbers.
-- A queued call's keeper is the first listed attendant who's signed in and isn't its caller, and changes only when they go. If that's while another attendant is being rung, the ring goes on, and the caller isn't told until it fails.
-- The queue rings the free attendant whom it rang longest ago. An attendant who only holds, keeps or is transferring calls is free.
-- An attendant who rejects any ring, or lets one ring out, rests from the queue's rings for one ring time, or until `READY` or a sign-in.
-- A call ends one queue time after it last joined the queue. A ring under way runs its course, but none begins at or after that time.
+- Calls that join the queue at a sign-out do so in the order of that person's `STATUS`. Those that join by ringing out at the same instant do so in the order of their numbers.
+- If a keeper goes while the call is ringing another attendant, the ring goes on, and the caller isn't told of the new keeper until it fails.
+- An attendant who only holds, keeps or is transferring calls is free for the queue.
+- No ring begins once a call's queue time is up. A call that joins again has a new place and a new queue time.

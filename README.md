@@ -1,5 +1,5 @@
 # Hold, Transfer and Park
-A switchboard for an office's text calls, over TCP. Extensions call each other, hold, consult, swap, merge, transfer and park. A call that nobody takes returns to whoever sent it, or else to a fallback extension, and each call leaves a history on disk.
+A switchboard for an office's text calls, over TCP. Extensions call each other, hold, consult, swap, merge, transfer and park. A call that nobody takes returns to whoever sent it, or else to a fallback extension, or else joins a queue for the attendants. Each call leaves a history on disk.
 
 ## Running it
     stet build
@@ -10,9 +10,11 @@ A switchboard for an office's text calls, over TCP. Extensions call each other, 
 |-|-|
 | `TOKENS` | Each extension's name and secret. A name is 1 to 32 of `a-z 0-9 - _`. Make each real token from 16 random bytes, written with no spaces. |
 | `--fallback NAME` | Who gets a returning call if its sender has gone or doesn't answer |
+| `--attendants desk,eve` | Who answers the queue, which may include the fallback. Each has to be in `TOKENS`, and listed once. Without it, nothing is queued. |
 | `--ring-time 30s` | How long a phone rings, from 1s to 24h |
 | `--park-time 2m` | How long a call stays parked before it returns, from 1s to 24h |
-| `DATA` | The folder for the history, which is `data` by default |
+| `--queue-time 10m` | How long a call stays in the queue before it ends, from 1s to 24h |
+| `DATA` | The folder for the history, which is `data` by default. A build from before the queue can't read a queued call's history. |
 
 There's no TLS, so listen on a trusted network or behind a tunnel. Any line-based client will do, such as `nc 127.0.0.1 7000`. Here Ann calls the desk, which asks Bob and then puts her through:
 
@@ -40,11 +42,12 @@ Ann receives this, and nothing of the consultation:
 ## The protocol
 A line is UTF-8, and ends in LF or CR LF. Yours can have up to 4,096 bytes, and a `SAID` notice is longer by its call's number and its speaker. The first has to be `HELLO token`, within 30 seconds. After that, each command gets `OK` or `ERR reason`, following any notices that it caused. A refused command changes no call, and src/refusal.stet explains each reason. `BYE reason` comes before the server closes a connection, and is the only reply to `QUIT`.
 
-You're on one call at a time. Calls that you hold, have parked or are being rung for don't take up your line, so you can hold one caller and answer the next.
+You're on one call at a time. Calls that you hold, have parked, keep in the queue or are being rung for don't take up your line, so you can hold one caller and answer the next.
 
 | Command | What it does |
 |-|-|
 | `DIAL name` | Rings an extension, even one that's on a call |
+| `OPERATOR` | Starts a call in the queue, if an attendant other than you is signed in |
 | `ANSWER [call]`, `REJECT [call]` | Takes or turns down a ringing call, by default the one that has been ringing you the longest |
 | `SAY text` | Sends a line to everyone you're connected to |
 | `PRIVATE name text` | The same, but it's refused unless only that person would get it. Use it if a swap, a merge or a handover might cross your line. |
@@ -58,6 +61,8 @@ You're on one call at a time. Calls that you hold, have parked or are being rung
 | `TRANSFER name [call]` | Sends the caller on without consulting. If that fails, they ring you back. |
 | `PARK [call]`, `PICKUP call` | Leaves the caller for anyone to pick up. If nobody does, they ring you back. |
 | `LOT` | Lists the parked calls, as `SPOT call caller keeper=name` |
+| `QUEUE` | Lists the queued calls in order, ringing or not, as `PLACE n call caller` |
+| `READY` | Ends your rest from the queue's rings, if you're resting |
 | `WHO` | Lists who is signed in, as `HERE name` |
 | `STATUS` | Repeats where you stand in each of your calls |
 | `CALLS [before]` | Lists your last 100 calls, or those before that number, as `CALL call time name` |
@@ -71,29 +76,37 @@ Notices can arrive at any time. Each but the last three replaces the one before 
 | Notice | Meaning |
 |-|-|
 | `CALLING call name [holding=name]` | You're ringing them |
-| `RING call name` | They're ringing you. It may add `for=consultation`, `for=transfer [by=name]`, or `returned=` and `hold`, `transfer` or `park`. |
+| `RING call name` | They're ringing you. It may add `for=consultation`, `for=transfer [by=name]`, `for=queue`, or `returned=` and `hold`, `transfer` or `park`. |
 | `CONNECTED call name… [holding=name]` | These people get your lines, and you get theirs |
 | `HELD call name`, `PARKED call name`, `WAITING call name` | You're on hold, parked or ringing through, and this person is responsible for you |
 | `HOLDING call name`, `KEEPING call name`, `TRANSFERRING call name to=name` | You have this person on hold, parked or on their way |
+| `QUEUED call name`, `QUEUING call name` | You're in the queue and this person keeps your call, or you keep theirs |
 | `UNANSWERED call name why` | The person whom you consulted or transferred to didn't come |
 | `SAID call name text` | A line from someone you're connected to |
 | `ENDED call why` | You have no more part in the call: `hung_up`, `gone`, `rejected`, `no_answer`, `answered`, `transferred` or `picked_up` |
 
+### The queue
+A call joins at the back, by `OPERATOR` or when it was held, transferred or parked and no fallback takes it. Its keeper is the first listed attendant who's signed in and isn't the caller. When the keeper goes, another is chosen the same way, and with nobody left the call ends with `gone`. A second sign-in counts as already there, so a lone attendant who reconnects keeps her callers, and gets a `QUEUING` for each after her `OK`. The caller can only hang up, and the keeper can't act on the call unless it rings them.
+
+The earliest call that's ringing nobody rings the free attendant whom the queue rang longest ago. Those it hasn't rung since they signed in come first, in listed order. You're free if your line is unused, nothing is ringing you and you aren't resting. You rest for one ring time after you reject any ring or let one ring out, or until you send `READY` or sign in again.
+
+If a ring fails, the caller keeps their place. One queue time after joining, the call ends with `no_answer`, though a ring that's under way runs its course first. The history shows `queued caller keeper=name` and `offering caller to=name keeper=name`.
+
 ## What's proved
 The proofs are about the board and the history's wording. They start from a parsed command and its session, and end where a line is handed to an outbox. They don't rule out a panic, which leaves the board as it was.
 
-**What a call does** (moves.stet, promises.stet, `Board.act` and `Board.impose`)
-- At each stage, a command is allowed to just the people that the tables in moves.stet give, and leads to the stage that they give. So does each sign-out and timeout.
-- An allowed command that names its call is carried out on that call and no other, unless the person whom it invites is away, your line is in use, or 100,000 entries of history are unsaved. The limit on pace comes before this, and is only tested.
-- An accepted `DIAL` rings the person that it names in a new call, and changes no other.
+**What a call does** (moves.stet, promises.stet, `Board.act`, `Board.carry_out` and `Board.impose`)
+- At each stage, a command is allowed to just the people that the tables in moves.stet give, and leads to the stage that they give. So does each sign-out and timeout. The one exception is that a call whose queue time is up ends, where it would have waited in the queue again.
+- An allowed command that names its call is carried out on that call and no other, unless the person whom it invites is away, your line is in use, or 100,000 entries of history are unsaved. Only queued calls can then move with it. The limit on pace comes before this, and is only tested.
+- An accepted `DIAL` rings the person that it names in a new call, and changes no other. `OPERATOR` queues a new call, and is accepted just when your line is unused, another attendant is signed in and the history has room.
 - A handover connects the caller to the colleague, on either side of a swap. Short of hanging up or rejecting, no command drops a caller, and nobody else can part two people who are connected.
 - You're on one call at a time, and only your own command can put you on one. Everyone in a call is signed in, so whoever signs out leaves all of theirs.
 
 **Lines** (`Board.say`, `Board.relay`, `Board.tell` and the top of main.stet)
 - An accepted line is handed, once and with its call, speaker and text, to the outbox of each person who is connected to the speaker, and to no other. A refused line is handed to nobody.
 - A line is accepted just when you're connected to someone, no listener is behind or being disconnected, and a `PRIVATE` line would reach only the person that it names.
-- Someone who is on hold, parked or being transferred is never among a line's listeners.
-- Nothing else is put in an outbox but a goodbye, or that person's own notice of a change.
+- Someone who is on hold, parked, queued or being transferred is never among a line's listeners.
+- Nothing else is put in an outbox but a goodbye, that person's own notice of a change, or at a sign-in their own view of a call.
 
 **A held caller** (promises.stet and history_proofs.stet)
 - While you stay on hold, the call sends you no notice, `STATUS` shows only your holder, and the call gives the same refusal to every action of yours but hanging up. Only your holder can connect you again, and nobody is ever connected by a hang-up, a sign-out or a timeout.
@@ -101,8 +114,16 @@ The proofs are about the board and the history's wording. They start from a pars
 
 **Nobody is stranded** (promises.stet)
 - Whoever is waiting has someone else in the call who is responsible for them. Whoever is dropped from a call is due an `ENDED` notice.
-- A caller who is waiting isn't cut off by anyone else while the fallback is signed in and is neither the caller nor the one being waited for. That leaves out a colleague who's on hold after a swap.
-- A failed transfer or an expired park rings its sender, or if the sender has signed out, a fallback who is signed in and isn't the caller or the one who didn't answer. Every wait but a hold has a deadline, none times out before it, and none outlasts three timeouts.
+- A caller who is waiting outside the queue isn't cut off by anyone else while the fallback is signed in and is neither the caller nor the one being waited for. That leaves out a colleague who's on hold after a swap.
+- While an attendant other than the caller stays signed in, nobody else's command or sign-out, and no timeout, cuts off a held, parked, transferred or queued caller, until one queue time after they joined the queue. That leaves out the same colleague.
+- A failed transfer or an expired park rings its sender, or if the sender has signed out, a fallback who is signed in and isn't the caller or the one who didn't answer. Every wait but a hold has a deadline, and none times out before it. Within three timeouts, such a wait is over or has joined the queue.
+
+**The queue** (board_queue.stet, promises.stet, `Board.impose` and `Board.move_call`)
+- A call joins at the back, and keeps its place and its deadline until it leaves.
+- The queue only rings a free attendant, and only for the earliest call that's ringing nobody.
+- After a sign-in, a sign-out, an alarm, or an accepted `OPERATOR`, `READY` or action on a call, no such call is waiting while an attendant is free. `DIAL` keeps that so. When a rest begins and ends is only tested.
+- A queued caller can only hang up, whoever is rung can only answer or reject, and nobody else can do anything to the call.
+- Attendants make no difference to where a call outside the queue goes, except that its caller may be queued where it would have ended.
 
 **The history** (history_proofs.stet and `Reader.read`)
 - A `connected` line names everyone who is connected in its entry, and nobody else but whoever is on hold, after `holding=`. Hiding a consultation never makes up a connection, or hides one that you were in.
@@ -110,13 +131,14 @@ The proofs are about the board and the history's wording. They start from a pars
 ## What's only tested
 - That each notice that's due is sent, that timers are set to the right times and fire, and which call a command is about if it gives no number. Long random runs check the rules from what each phone is told, and check that lines are accepted and delivered, and default calls chosen, as its notices say.
 - That the board loses no waiting call by some way around those rules. The random runs would show it on the phones.
+- Which attendant keeps a call and which is rung, rests, that a call does end when its queue time is up, the order of calls from one sign-out, and `QUEUE`. Examples check each, and random runs check all but that order against a slow model.
 - That each change gets its entry in the history, in order, and who may read it. The same runs compare every reader's latest line with the phones.
-- That a held caller can't tell a consultation from a plain hold by anything at all that they're sent, including `CALLS`, `LOT` and `WHO`. 35 scripts are each played on two servers, with times compared to the second. How long a reply takes isn't checked.
+- That a held caller can't tell a consultation from a plain hold by anything at all that they're sent, including `CALLS`, `LOT`, `QUEUE` and `WHO`, where the colleague isn't an attendant. 42 scripts are each played on two servers, with times compared to the second. How long a reply takes isn't checked.
 - The way through an outbox to a socket, which keeps lines in order, slow readers, commands that race, parsing, sign-in and the limits. That includes hearing while a line of your own is unfinished, or while your requests wait for the disk.
 - Saving and fetching the history, the pages of `CALLS`, that the history survives crashes and disk faults, and that nothing said is saved.
-- test/office.py runs 601 extensions and the longest lines through the built server.
+- test/office.py runs 601 extensions, a queue of 600 and the longest lines through the built server.
 
 One rule is checked at run time, at each save: the highest saved call number never goes down.
 
 ## The code
-stage.stet has the rules for one call, and notice.stet what each person is told. board.stet applies them to the whole office, and queues lines in outbox.stet. None of those waits or does I/O. live.stet shares the board and runs its timers, talk.stet and protocol.stet serve a connection, and history.stet and archive.stet keep the history. terms.stet defines the words that the claims use.
+stage.stet has the rules for one call, and notice.stet what each person is told. board.stet applies them to the whole office, and queues lines in outbox.stet. Its part board_queue.stet chooses keepers and rings attendants, in the order that call_queue.stet keeps. None of those waits or does I/O. live.stet shares the board and runs its timers, talk.stet and protocol.stet serve a connection, and history.stet and archive.stet keep the history. terms.stet defines the words that the claims use.

@@ -44,7 +44,7 @@ pub fn Action.invitee(self) -> Name? {
 }
 
 // Limits apply to these actions alone. The others only get a call out of a wait or end it, so they
-// can't be repeated for long, and refusing one could strand a caller.
+// can't be repeated for long by themselves, and refusing one could strand a caller.
 pub fn Action.starts_a_wait(self) -> Bool {
   match self {
     :hold | :consult(_) | :swap | :transfer(_) | :park => true
