@@ -408,6 +408,12 @@ pub fn Board.act(edit self, session: Session, action: Action, chosen_id: Int?) {
   claim Board.carry_out(session: session, action: action, chosen_id: chosen_id) called
   claim succeeds == (Board.carry_out returned _)
   claim never uses Board.move_call except [Board.carry_out, Board.ring_attendants]
+  claim if is_signed_in(old @extensions, session)
+      and chosen_id is some(id)
+      and action is not :hang_up
+      and is_kept_out(stage_of(old @calls, id), session.name) {
+    fails :not_now
+  }
 
   @carry_out(session, action, chosen_id)
   @ring_attendants()
@@ -810,10 +816,19 @@ fn Board.move_call(edit self, call_id: Int, after: Stage, cause: Cause) {
     if takes_part(after, name) { people.has(name) }
   }
 
+  prove every name: Name {
+    if before.rung() == name or after.rung() == name { people.has(name) }
+  }
+
   track_call(edit @extensions, people, call_id, after)
   prove every name: Name { is_tracked(@extensions.get(name), name, call_id, after) }
   prove every id: Int, name: Name {
     id == call_id or is_tracked(@extensions.get(name), name, id, stage_of(old @calls, id))
+  }
+
+  prove every name: Name { knows_if_rung(@extensions.get(name), name, call_id, after) }
+  prove every id: Int, name: Name {
+    id == call_id or knows_if_rung(@extensions.get(name), name, id, stage_of(old @calls, id))
   }
 
   prove every id: Int {
