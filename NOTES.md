@@ -1,9 +1,8 @@
 # Notes
 
 ## Open questions about the spec
-- **Should `READY` have a limit?** The ticket says that it's `OK` from anyone, so it has none. An attendant who repeats `REJECT` and `READY` adds two entries of history and sends the caller two notices each time, at any pace, and even with 100,000 entries unsaved.
-- **Does a keeper who signs in a second time stay the keeper?** Only if she's the first listed who's signed in. Her first session has gone, so the keeper is chosen again. If it's still her, a caller who wasn't ringing her is told nothing.
-- **How does a call end if its last ring is cut short after the queue time?** With `no_answer` for everyone, even an attendant who rejected it. It's `gone` only if no attendant is left.
+- **May `WHO` show a caller the consultation behind their back?** The ticket's words would show them the colleague go `ringing` and then `busy`, which breaks rule 1. So for that one asker, the call counts as a plain hold, or after a swap as a plain call of two. The colleague, and a holder who's consulting, can then be `free` to the caller while everyone else sees `busy`.
+- **Should that go on after the caller has left?** It doesn't, since rule 1 ends with the hold. A caller who hangs up and asks `WHO` sees the holder and the colleague both `busy`, and may guess who was consulted.
 
 ## What must always hold
 1. While I'm on hold, I receive nothing of the private consultation.
@@ -15,6 +14,8 @@
 7. Nobody is rung through from the queue ahead of an earlier caller who's ringing nobody, and no such caller waits while an attendant is free.
 8. While an attendant other than me is signed in, and I'm a held, parked, transferred or queued caller, someone is responsible for me, and only the queue time cuts me off.
 9. Without attendants, nothing is queued, and the queue changes no other command.
+10. `WHO` lists each signed-in extension once, in order of name.
+11. Asking `WHO` changes no call, and nobody else is told of it.
 
 ## Other rules
 - A direct call that isn't answered just ends. Only a caller who was held, transferred or parked goes to the fallback.
@@ -35,20 +36,23 @@
 - A line is refused for everyone while one of its listeners has 64 KB waiting. A reader with 1 MB of notices waiting, or who reads nothing for a minute while data waits, is disconnected.
 - Lines and notices wait while your own `CALLS` or `HISTORY` is answered. That takes up to 2 seconds for the disk, and then as long as the list takes to send.
 - A line that was accepted is lost if its listener's connection breaks before they read it. Lines are never saved.
-- An extension may dial, call the operator, hold, consult, swap, transfer or park 600 times a minute, and tries that are refused count too. No other command has such a limit.
+- An extension may dial, call the operator, hold, consult, swap, transfer, park or send `READY` 600 times a minute in all, and tries that are refused count too. No other command has such a limit. A refused `READY` leaves a rest to run its course.
 - Anyone who was in a call, kept it or was rung for it can read all of its history but other people's consultations, even what happened after they left. For a caller who left during a consultation, it ends there.
 - Whom you consulted is as private as what was said. A consultation is hidden from its caller while they're on hold, and afterward in their history. That stops in these places:
   - A parked or queued call is public. If the caller hangs up and the colleague is then parked or queued, `LOT` or `QUEUE` shows everyone, that caller too, the colleague's name under the same call's number.
-  - The queue doesn't ring an attendant who's in a consultation or has just missed its ring, so someone who follows a queued call may tell that they aren't free, though not why.
+  - The queue doesn't ring an attendant who's in a consultation or has just missed its ring, so someone who follows a queued call, or sees it wait while `WHO` calls them `free`, may tell that the queue is passing them over, though not why.
   - A caller who is merged with the colleague, handed over to them, or later rung into the same call, sees who they are.
   - After a swap, a caller can tell that someone is on hold, but not who. They can't hold, consult, transfer or park, and they go to the fallback if the holder disconnects.
-  - Once the caller has left, what remains is an ordinary call, which anyone else who had a part in it can read.
+  - Once the caller has left, what remains is an ordinary call, which anyone else who had a part in it can read, and which counts in `WHO` for everyone, that caller too.
   - While the disk is failing, `ERR history_down` shows that some call has changed, though not which.
 - The caller isn't hidden from the colleague, who can read their name in `CALLS` and `HISTORY`.
 - History is kept forever, with no quota. It's saved just after it happens, so a crash can lose the last moments, and the number of a call that had nothing saved can be used again.
-- Calls go on while the disk is failing. `CALLS` and `HISTORY` then list what's saved and end in `ERR history_down`. With 100,000 entries unsaved, the seven commands that have a limit are refused too.
+- Calls go on while the disk is failing. `CALLS` and `HISTORY` then list what's saved and end in `ERR history_down`. With 100,000 entries unsaved, the eight commands that have a limit are refused too.
 - A restart ends every call.
 - Calls that join the queue at a sign-out do so in the order of that person's `STATUS`. Those that join by ringing out at the same instant do so in the order of their numbers.
 - If a keeper goes while the call is ringing another attendant, the ring goes on, and the caller isn't told of the new keeper until it fails.
+- A keeper who signs in a second time stays the keeper only if she's the first listed who's signed in. If she does, a caller who wasn't ringing her is told nothing.
+- If a call's last ring is cut short after the queue time, it ends with `no_answer` for everyone, even an attendant who rejected it. It's `gone` only if no attendant is left.
 - An attendant who only holds, keeps or is transferring calls is free for the queue.
 - No ring begins once a call's queue time is up. A call that joins again has a new place and a new queue time.
+- `WHO` calls an extension `busy` if its line is in use, or else `ringing` if a call is ringing it, or else `free`. Calls that it only holds, keeps or is transferring don't count, and nor does a rest. A colleague on hold after a swap is `busy`.
