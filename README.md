@@ -62,7 +62,7 @@ You're on one call at a time. Calls that you hold, have parked, keep in the queu
 | `PARK [call]`, `PICKUP call` | Leaves the caller for anyone to pick up. If nobody does, they ring you back. |
 | `LOT` | Lists the parked calls, as `SPOT call caller keeper=name` |
 | `QUEUE` | Lists the queued calls in order, ringing or not, as `PLACE n call caller` |
-| `READY` | Ends your rest from the queue's rings, if you're resting |
+| `READY` | Ends your rest from the queue's rings, if you're resting. Like `DIAL`, it counts toward your 600 commands a minute, and can be refused with `slow_down` or `history_down`. |
 | `WHO` | Lists who is signed in, as `HERE name` |
 | `STATUS` | Repeats where you stand in each of your calls |
 | `CALLS [before]` | Lists your last 100 calls, or those before that number, as `CALL call time name` |

@@ -389,10 +389,11 @@ pub fn Board.call_operator(edit self, session: Session) {
 }
 
 pub fn Board.end_rest(edit self, session: Session) {
-  claim succeeds == is_signed_in(old @extensions, session)
-  claim if succeeds { wastes_nobody(self) }
+  claim succeeds == (is_signed_in(old @extensions, session) and (old @unsaved).size() < 100_000)
+  claim if succeeds { wastes_nobody(self) } else { identical(self, old self) }
 
   _ = @extension_of(session)
+  @check_room_for_history()
   @extensions.at_to_edit(session.name).rests_until = @now
   @ring_attendants()
 }

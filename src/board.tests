@@ -357,6 +357,24 @@ test "when too much history is unsaved, no wait can begin, but a held caller can
   board.act(bob, :park, none)
 }
 
+test "when too much history is unsaved, READY is refused, and a rest runs its course" {
+  var board = new_board(["desk"])
+  (ann, desk) = (board.sign_in("ann"), board.sign_in("desk"))
+  board.call_operator(ann)
+  board.act(desk, :reject, none)
+  record = board.oldest_unsaved(1)[0]
+  while board.unsaved.size() < 99_999 { board.unsaved.push_back(record) }
+
+  board.end_rest(desk)
+  board.act(desk, :reject, none)
+  expect board.end_rest(each(desk, ann)) fails :history_down
+  for (time, notice) in [(29s, "QUEUING 1 ann"), (1s, "RING 1 ann for=queue")] {
+    board.now = board.now + time
+    board.sound_due_alarms()
+    expect board.status(desk) == [notice]
+  }
+}
+
 test "a session that has been replaced can do nothing, and can't sign its successor out" {
   var board = Office {}.board
   (stale, bob) = (board.sign_in("ann"), board.sign_in("bob"))

@@ -634,6 +634,27 @@ test "a rejected caller keeps their place, while the attendant rests" {
   })
 }
 
+test "READY counts toward the pace, and one that's refused leaves a rest to run its course" {
+  with_office([], () => {
+    start(["--listen", "127.0.0.1:8090", "--fallback", "desk", "--attendants", "desk"])
+    for name in ["ann", "bob", "cy", "desk"] { sign_in(name) }
+
+    _ = send("ann", "OPERATOR")
+    _ = receive("desk")
+    sent_at = checkpoint().at
+    replies = send("desk", "READY\n".repeat(600) + "REJECT\nREADY\nDIAL bob")
+    expect replies[..600].all(line => line == "OK")
+    expect replies[600..] == ["QUEUING 1 ann", "OK", "ERR slow_down", "ERR slow_down"]
+    wait_until(sent_at + 29_700)
+    expect receive("desk") == []
+    wait_until(sent_at + 30_000)
+    expect receive("desk") == ["RING 1 ann for=queue"]
+
+    wait(31s)
+    expect send("desk", "READY") == ["QUEUING 1 ann", "RING 1 ann for=queue", "OK"]
+  })
+}
+
 test "missing any ring starts a rest, which stops only the queue's rings" {
   with_reception(["desk"], "", () => {
     _ = send("cy", "DIAL desk")
@@ -975,7 +996,7 @@ test "a flood of holds is cut short, and its long history is all there" {
 test "an extension that has used up its pace can begin no wait, but can still end any" {
   with_office(["ann", "bob"], () => {
     limited: List<Text> = [
-      "DIAL cy", "OPERATOR", "HOLD", "CONSULT cy", "SWAP", "TRANSFER cy", "PARK",
+      "DIAL cy", "OPERATOR", "HOLD", "CONSULT cy", "SWAP", "TRANSFER cy", "PARK", "READY",
     ]
     free: List<Text> = [
       "ANSWER", "REJECT", "HANGUP", "RESUME", "CANCEL", "MERGE", "HANDOVER", "PICKUP 1",
@@ -983,7 +1004,7 @@ test "an extension that has used up its pace can begin no wait, but can still en
     replies = send("bob", "HOLD\n".repeat(600) + (limited + free).join("\n"))
     expect replies[600..].join(",")
       == (limited.map(_ => "ERR slow_down") + free.map(_ => "ERR no_call")).join(",")
-    expect send("bob", "READY\nQUEUE") == ["OK", "OK"]
+    expect send("bob", "QUEUE") == ["OK"]
     expect send("ann", "HOLD") == ["ERR no_call"]
   })
 }

@@ -17,8 +17,9 @@ pub type Command =
   | who
   | quit
 
-pub fn Command.starts_a_wait(self) -> Bool {
-  self is :dial(_) | :operator or (self is :act(action, _) and action.starts_a_wait())
+// `READY` is limited since it can start the queue's next ring, however often the last was rejected.
+pub fn Command.is_limited(self) -> Bool {
+  self is :dial(_) | :operator | :ready or (self is :act(action, _) and action.starts_a_wait())
 }
 
 // Returns the token in a connection's first line.

@@ -13,4 +13,4 @@ pub type Refusal =
   | not_private    // Someone other than the person you named would receive the line.
   | backlog        // Someone who would receive the line is too far behind with their reading.
   | history_down   // The disk is failing, so the history is incomplete for now.
-  | slow_down      // You've started too many calls, holds and transfers in the last minute.
+  | slow_down      // You've sent too many calls, holds, transfers and READYs in the last minute.

@@ -116,7 +116,7 @@ fn next_line(
 
 // Returns the reply, or the end of one that has been sent in parts.
 fn run(edit connection: listener.Connection, session: Session, command: Command) -> Text {
-  if command.starts_a_wait() and not rate.spend(pace, session.name, 1) { fail Refusal.slow_down }
+  if command.is_limited() and not rate.spend(pace, session.name, 1) { fail Refusal.slow_down }
 
   // These wait for the disk, and `send` holds output back while more commands are waiting.
   if command is :calls(_) | :history(_) { connection.flush() }
