@@ -63,7 +63,7 @@ You're on one call at a time. Calls that you hold, have parked, keep in the queu
 | `LOT` | Lists the parked calls, as `SPOT call caller keeper=name` |
 | `QUEUE` | Lists the queued calls in order, ringing or not, as `PLACE n call caller` |
 | `READY` | Ends your rest from the queue's rings, if you're resting. Like `DIAL`, it counts toward your 600 commands a minute, and can be refused with `slow_down` or `history_down`. |
-| `WHO` | Lists who is signed in, as `HERE name` |
+| `WHO` | Lists who is signed in, in order of name, as `HERE name busy`, `ringing` or `free` |
 | `STATUS` | Repeats where you stand in each of your calls |
 | `CALLS [before]` | Lists your last 100 calls, or those before that number, as `CALL call time name` |
 | `HISTORY call` | Lists one of your calls' stages, as in `EVENT time connected ann bob`. It ends with `INTERRUPTED` if the server crashed before it saved the call's end. |
@@ -84,6 +84,11 @@ Notices can arrive at any time. Each but the last three replaces the one before 
 | `UNANSWERED call name why` | The person whom you consulted or transferred to didn't come |
 | `SAID call name text` | A line from someone you're connected to |
 | `ENDED call why` | You have no more part in the call: `hung_up`, `gone`, `rejected`, `no_answer`, `answered`, `transferred` or `picked_up` |
+
+### Who is free
+In `WHO`, an extension is `busy` if its line is in use: they're talking, ringing someone or waiting as a caller. It's `ringing` if its line is unused and a call is ringing it, and otherwise it's `free`, even during an attendant's rest. The word is only advice, and a busy extension can still be rung.
+
+A consultation doesn't count for the caller who is kept out of it. They get the words that they'd get from a plain hold, or after a swap from a plain call with the holder.
 
 ### The queue
 A call joins at the back, by `OPERATOR` or when it was held, transferred or parked and no fallback takes it. Its keeper is the first listed attendant who's signed in and isn't the caller. When the keeper goes, another is chosen the same way, and with nobody left the call ends with `gone`. A second sign-in counts as already there, so a lone attendant who reconnects keeps her callers, and gets a `QUEUING` for each after her `OK`. The caller can only hang up, and the keeper can't act on the call unless it rings them.

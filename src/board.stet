@@ -13,7 +13,7 @@ import ./terms {
   are_connected, is_done_by, is_in_queue, is_kept_out, is_waiting_caller, takes_part,
 }
 
-part board_queue
+part board_queue, board_who
 
 // With this many records waiting for the disk, no new waits begin, so that none has to be dropped.
 const max_unsaved = 100_000
@@ -290,11 +290,6 @@ fn Board.extension_of(self, session: Session) -> read Extension fails Refusal {
 }
 
 // ## Commands
-
-pub fn Board.signed_in(self, session: Session) -> List<Name> {
-  _ = @extension_of(session)
-  @extensions.keys().sorted()
-}
 
 // Repeats the latest notice about each of the session's calls.
 pub fn Board.status(self, session: Session) -> List<Text> {

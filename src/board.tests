@@ -390,7 +390,7 @@ test "a session that has been replaced can do nothing, and can't sign its succes
   expect board.call_operator(stale) fails :signed_out
   expect board.queued_calls(stale) fails :signed_out
   expect board.end_rest(stale) fails :signed_out
-  expect board.signed_in(stale) fails :signed_out
+  expect board.lamps(stale) fails :signed_out
   expect board.record_count(stale) fails :signed_out
   expect board.quit(stale) fails :signed_out
   expect board.sign_out(stale) == "BYE replaced\n"

@@ -38,10 +38,10 @@ fn exchange(connection: Str, bytes: [u8]) -> List<Text> {
 test "an extension is listed until it quits or disconnects" {
   with_office(["bob", "ann", "cy"], () => {
     wait(5m)
-    expect send("ann", "who") == ["HERE ann", "HERE bob", "HERE cy", "OK"]
+    expect send("ann", "who") == ["HERE ann free", "HERE bob free", "HERE cy free", "OK"]
     expect send("bob", "QUIT") == ["BYE quit"]
     close("cy")
-    expect send("ann", "WHO") == ["HERE ann", "OK"]
+    expect send("ann", "WHO") == ["HERE ann free", "OK"]
   })
 }
 
@@ -59,7 +59,7 @@ test "a bad line is refused, and the session goes on" {
     expect send("ann", "WHOM") == ["ERR unknown_command"]
     expect send("ann", "WHO else") == ["ERR bad_arguments"]
     expect send("ann", "x".repeat(5_000)) == ["ERR too_long"]
-    expect send("ann", "WHO\r") == ["HERE ann", "OK"]
+    expect send("ann", "WHO\r") == ["HERE ann free", "OK"]
   })
 }
 
@@ -77,13 +77,13 @@ test "once signed in, an extension can take as long as it likes over a line" {
   with_office(["ann"], () => {
     expect exchange("ann", "WH") == []
     wait(5m)
-    expect send("ann", "O") == ["HERE ann", "OK"]
+    expect send("ann", "O") == ["HERE ann free", "OK"]
   })
 }
 
 test "a line can have 4,096 bytes, and no more" {
   with_office(["ann"], () => {
-    expect send("ann", "WHO".pad_end(4_096)) == ["HERE ann", "OK"]
+    expect send("ann", "WHO".pad_end(4_096)) == ["HERE ann free", "OK"]
     expect send("ann", "WHO".pad_end(4_097)) == ["ERR too_long"]
   })
 }
@@ -93,7 +93,7 @@ test "a second sign-in replaces the first" {
     expect send("laptop", "HELLO {token("ann")}") == ["OK ann"]
     reply = write_bytes("ann", "", 1s)
     expect reply.bytes() == "BYE replaced\n" and reply.is_closed()
-    expect send("laptop", "WHO") == ["HERE ann", "OK"]
+    expect send("laptop", "WHO") == ["HERE ann free", "OK"]
   })
 }
 
@@ -522,6 +522,11 @@ fn with_reception(others: [Str], options: Str, scenario: fn()) {
   })
 }
 
+fn start_with_one_attendant() {
+  start(["--listen", "127.0.0.1:8090", "--fallback", "desk", "--attendants", "desk"])
+  for name in ["ann", "bob", "cy", "desk"] { sign_in(name) }
+}
+
 test "OPERATOR is refused as DIAL is" {
   with_reception(["desk"], "", () => {
     expect send("desk", "OPERATOR") == ["ERR away"]
@@ -636,9 +641,7 @@ test "a rejected caller keeps their place, while the attendant rests" {
 
 test "READY counts toward the pace, and one that's refused leaves a rest to run its course" {
   with_office([], () => {
-    start(["--listen", "127.0.0.1:8090", "--fallback", "desk", "--attendants", "desk"])
-    for name in ["ann", "bob", "cy", "desk"] { sign_in(name) }
-
+    start_with_one_attendant()
     _ = send("ann", "OPERATOR")
     _ = receive("desk")
     sent_at = checkpoint().at
@@ -759,6 +762,113 @@ test "a second sign-in ends an attendant's rest, and puts her first in turn" {
     _ = send("desk", "REJECT")
     expect send("laptop", "HELLO {token("desk")}") == ["OK desk"]
     expect send("bob", "OPERATOR") == ["QUEUED 3 desk", "WAITING 3 desk", "OK"]
+  })
+}
+
+// ## Who is free
+
+// Asks WHO, and returns each line that doesn't say `free`, as in "ann busy, bob ringing".
+fn not_free(asker: Str) -> Text {
+  _ = receive(asker)
+  reply = send(asker, "WHO")
+  expect reply.last() == "OK"
+  reply[..reply.size - 1]
+    .filter(line => not line.ends_with(" free"))
+    .map(line => "{line.trim_prefix("HERE ")}")
+    .join(", ")
+}
+
+test "in a quiet office, everyone is free" {
+  with_office(["ann", "bob", "cy", "desk"], () => {
+    expect send("cy", "WHO")
+      == ["HERE ann free", "HERE bob free", "HERE cy free", "HERE desk free", "OK"]
+    _ = send("bob", "QUIT")
+    expect send("cy", "WHO") == ["HERE ann free", "HERE cy free", "HERE desk free", "OK"]
+    expect send("cy", "WHO ann") == ["ERR bad_arguments"]
+  })
+}
+
+test "someone who is on a call is busy, even while a second one rings them" {
+  with_office(["ann", "bob", "cy", "desk"], () => {
+    _ = send("ann", "DIAL bob")
+    expect not_free("cy") == "ann busy, bob ringing"
+    _ = send("bob", "ANSWER")
+    expect not_free("cy") == "ann busy, bob busy"
+    expect send("desk", "DIAL bob") == ["CALLING 2 bob", "OK"]
+    expect not_free("cy") == "ann busy, bob busy, desk busy"
+    _ = send("ann", "HANGUP")
+    expect not_free("cy") == "bob ringing, desk busy"
+  })
+}
+
+test "holding, transferring or keeping a call leaves you free" {
+  with_office(["ann", "bob", "cy", "desk"], () => {
+    connect("ann", "desk")
+    for (name, commands, lamps) in [
+      ("desk", "HOLD", "ann busy"),
+      ("desk", "TRANSFER bob", "ann busy, bob ringing"),
+      ("bob", "REJECT", "ann busy, desk ringing"),
+      ("desk", "ANSWER\nPARK", "ann busy"),
+      ("bob", "PICKUP 1", "ann busy, bob busy"),
+    ] {
+      expect send(name, commands).last() == "OK"
+      expect not_free("cy") == lamps
+    }
+  })
+}
+
+test "an attendant who is resting is free" {
+  with_office([], () => {
+    start_with_one_attendant()
+    _ = send("ann", "OPERATOR")
+    expect not_free("cy") == "ann busy, desk ringing"
+    _ = send("desk", "REJECT")
+    expect not_free("cy") == "ann busy"
+    _ = send("desk", "READY")
+    expect not_free("cy") == "ann busy, desk ringing"
+  })
+}
+
+test "asking WHO changes no call, and nobody else is told" {
+  with_office(["ann", "bob", "cy", "desk"], () => {
+    start_consultation()
+    _ = send("desk", "DIAL cy")
+    _ = receive("cy")
+    names = ["ann", "bob", "cy", "desk"]
+    before = names.map(name => ask(name, "STATUS\nHISTORY 1\nHISTORY 2"))
+    expect send(each("ann", "bob", "cy", "desk"), "WHO").size == 5
+    expect names.map(name => ask(name, "STATUS\nHISTORY 1\nHISTORY 2")) == before
+  })
+}
+
+test "a WHO that crosses a hang-up shows the office at one moment" {
+  with_office(["ann", "bob", "cy"], () => {
+    connect("ann", "bob")
+    (lamps, _) =
+      simulate(only: [], () => tasks.all(() => send("cy", "WHO"), () => send("ann", "HANGUP")))
+    word = if lamps.has("HERE ann busy") { "busy" } else { "free" }
+    expect lamps == ["HERE ann {word}", "HERE bob {word}", "HERE cy free", "OK"]
+  })
+}
+
+test "WHO shows a consultation to everyone but its caller" {
+  with_office(["ann", "bob", "cy", "dee", "desk"], () => {
+    connect("ann", "bob")
+    for (name, command, for_ann, for_others) in [
+      ("bob", "CONSULT cy", "ann busy", "ann busy, bob busy, cy ringing"),
+      ("cy", "ANSWER", "ann busy", "ann busy, bob busy, cy busy"),
+      ("bob", "SWAP", "ann busy, bob busy", "ann busy, bob busy, cy busy"),
+      ("bob", "SWAP", "ann busy", "ann busy, bob busy, cy busy"),
+
+      // She still sees what other calls are doing, even to the colleague.
+      ("dee", "DIAL cy", "ann busy, cy ringing, dee busy", "ann busy, bob busy, cy busy, dee busy"),
+      ("dee", "HANGUP", "ann busy", "ann busy, bob busy, cy busy"),
+      ("bob", "MERGE", "ann busy, bob busy, cy busy", "ann busy, bob busy, cy busy"),
+    ] {
+      expect send(name, command).last() == "OK"
+      expect not_free("ann") == for_ann
+      for other in ["bob", "cy", "desk"] { expect not_free(other) == for_others }
+    }
   })
 }
 
@@ -1065,9 +1175,10 @@ fn wait_until(ms: Int) { wait(Duration.from_ms(ms - checkpoint().at)) }
 
 // Plays a script on a new server, and returns all that Ann is sent. She asks her questions after
 // each step. The network's delays differ by milliseconds from one server to the next, so each step
-// begins on a whole second of a fixed timetable, and times are cut to the second.
+// begins on a whole second of a fixed timetable, and times are cut to the second. Once she has left
+// the call, it counts in WHO as any other does, so the words for other people are then left out.
 fn seen_by_ann(while_held: Str, afterward: Str, attendant: Str? = none) -> List<Text> {
-  var seen = List<Text>()
+  var seen = List<Text>(), has_left = false
   with_office([], () => {
     if attendant is some(name) {
       start(["--listen", "127.0.0.1:8090", "--fallback", "desk", "--attendants", name])
@@ -1095,7 +1206,11 @@ fn seen_by_ann(while_held: Str, afterward: Str, attendant: Str? = none) -> List<
 
         if step == "wait" { next_at += 30_000 }
         wait_until(next_at + 1_000)
-        seen.append(send("ann", "{questions}\n{extra}"))
+        if step is "ann HANGUP" | "ann QUIT" { has_left = true }
+        for line in send("ann", "{questions}\n{extra}") {
+          is_public = has_left and line.starts_with("HERE ") and not line.starts_with("HERE ann ")
+          seen.push(if is_public { line.cut_last(' ').0 } else { line })
+        }
       }
     }
   })
@@ -1128,7 +1243,31 @@ test "nor does it show once the caller has gone on to the queue" {
   expect seen.has("QUEUED 1 eve") and seen.has("CONNECTED 1 eve")
 }
 
-// This is one of the places where NOTES.md says that privacy stops.
+// These are places where NOTES.md says that privacy stops.
+test "once a caller has left a consultation, WHO shows them the call that remains" {
+  with_office(["ann", "bob", "cy"], () => {
+    start_consultation()
+    _ = send("ann", "HANGUP")
+    expect not_free("ann") == "bob busy, cy busy"
+  })
+}
+
+test "a held caller can see the queue pass over an attendant whom WHO calls free" {
+  with_office([], () => {
+    start_with_one_attendant()
+    connect("ann", "desk")
+    _ = send("desk", "HOLD")
+    _ = send("bob", "OPERATOR")
+    expect not_free("ann") == "ann busy, bob busy, desk ringing"
+    _ = send("desk", "REJECT")
+    expect not_free("ann") == "ann busy, bob busy"
+
+    // It looks as that rest did.
+    _ = send("desk", "CONSULT cy\nREADY")
+    expect not_free("ann") == "ann busy, bob busy"
+  })
+}
+
 test "a parked call is public, even to a caller who left it during a consultation" {
   with_office(["ann", "bob", "cy"], () => {
     start_consultation()

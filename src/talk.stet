@@ -133,7 +133,9 @@ fn run(edit connection: listener.Connection, session: Session, command: Command)
     :status => return listing(live.read(board => board.status(session)))
     :lot => return listing(live.read(board => board.parking_lot(session)))
     :queue => return listing(live.read(board => board.queued_calls(session)))
-    :who => return listing(live.read(board => board.signed_in(session)).map(name => "HERE {name}"))
+    :who => return listing(
+      live.read(board => board.lamps(session)).map(((name, lamp)) => "HERE {name} {lamp.name}")
+    )
   }
 
   "OK\n"
