@@ -301,11 +301,34 @@ fn Office.check_histories(edit self) {
   @histories.retain((_, log) => log.copies.any((_, book) => not book.reader.has_ended()))
 }
 
+// The call in which this person's holder has someone else, whom their own history leaves out.
+fn Office.call_kept_from(self, name: Name) -> Int? {
+  call_id = try @phones[name].calls_on_line().first()
+  is_consultation = staff.any(other => @screen(other, call_id).contains("holding="))
+  is_shown = @histories[call_id].copies[name].latest.any(word => word.starts_with("holding="))
+  if is_consultation and not is_shown { call_id } else { none }
+}
+
+// WHO says what each phone shows, but for a consultation that's kept from the asker.
+fn Office.check_lamps(self, asker: Name) {
+  hidden_id = @call_kept_from(asker)
+  expected = @phones.keys().sorted().map(name => {
+    phone = @phones[name]
+    shown_ids = phone.screen.keys()
+      .filter(id => id != hidden_id or name == asker or phone.partners(id).has(asker))
+    if shown_ids.any(id => phone.calls_on_line().has(id)) { return (name, Lamp.busy) }
+    (name, if shown_ids.any(id => phone.is_ringing(id)) { Lamp.ringing } else { Lamp.free })
+  })
+
+  expect @board.lamps(@phones[asker].session) == expected
+}
+
 fn Office.check_step(edit self, actor: Name, before: Map<Name, Phone>) {
   @read_output()
   @check_histories()
   for name, phone in @phones {
     @check_phone(name)
+    @check_lamps(name)
 
     // Nobody else can put me on a call.
     if name != actor {

@@ -80,6 +80,14 @@ async def busy_day(server):
     groups = [[phones[f"{role}{n}"] for role in "abc"] for n in range(GROUPS)]
     calls = await asyncio.gather(*(consult(*group) for group in groups))
 
+    # Everyone asks WHO at once, and each caller sees every consultation but their own.
+    async def check_who(name):
+        free = {"desk", f"b{name[1:]}", f"c{name[1:]}"} if name.startswith("a") else {"desk"}
+        lines = [f"HERE {other} {'free' if other in free else 'busy'}" for other in sorted(NAMES)]
+        assert await phones[name].send("WHO") == lines + ["OK"], name
+
+    await asyncio.gather(*map(check_who, NAMES))
+
     # Every holder's connection drops at once, and every caller rings the fallback.
     for _, holder, _ in groups:
         holder.writer.transport.abort()
@@ -127,6 +135,15 @@ async def long_queue(server):
     server.terminate()
 
 
+async def restless_desk(server):
+    """An attendant who repeats REJECT and READY is stopped at 600."""
+    desk, caller = [await Phone.sign_in(name) for name in NAMES[:2]]
+    await caller.send("OPERATOR")
+    replies = [(await desk.send(command))[-1] for command in ["REJECT", "READY"] * 602]
+    assert replies == ["OK"] * 1201 + ["ERR slow_down", "ERR no_call", "ERR slow_down"], replies[-5:]
+    server.terminate()
+
+
 def with_server(scenario, *args, options=()):
     server = subprocess.Popen([*command_line(), *options], env=environment(), stdout=subprocess.PIPE)
     try:
@@ -151,3 +168,4 @@ for option, values in [("--attendants", ["", "desk,", "desk,desk", "nobody", "De
 
 with_server(next_day, with_server(busy_day))
 with_server(long_queue, options=["--attendants", "desk"])
+with_server(restless_desk, options=["--attendants", "desk"])
