@@ -130,6 +130,11 @@ The proofs are about the board and the history's wording. They start from a pars
 - A queued caller can only hang up, whoever is rung can only answer or reject, and nobody else can do anything to the call.
 - Attendants make no difference to where a call outside the queue goes, except that its caller may be queued where it would have ended.
 
+**Who is free** (board_who.stet and `Board.end_rest`)
+- `WHO` is answered for anyone who's signed in, and lists each signed-in extension once, in order of name, with the word that the calls in progress give it. It only reads the board.
+- While you're on hold as a caller, or swapped back to, you get the same words as you would if that call had no consultation and every other call stood as it does. NOTES.md says what the queue can still give away.
+- The board accepts `READY` from anyone who's signed in just when fewer than 100,000 entries of history are unsaved, and one that it refuses changes nothing. Its limit on pace is only tested.
+
 **The history** (history_proofs.stet and `Reader.read`)
 - A `connected` line names everyone who is connected in its entry, and nobody else but whoever is on hold, after `holding=`. Hiding a consultation never makes up a connection, or hides one that you were in.
 
@@ -138,12 +143,13 @@ The proofs are about the board and the history's wording. They start from a pars
 - That the board loses no waiting call by some way around those rules. The random runs would show it on the phones.
 - Which attendant keeps a call and which is rung, rests, that a call does end when its queue time is up, the order of calls from one sign-out, and `QUEUE`. Examples check each, and random runs check all but that order against a slow model.
 - That each change gets its entry in the history, in order, and who may read it. The same runs compare every reader's latest line with the phones.
-- That a held caller can't tell a consultation from a plain hold by anything at all that they're sent, including `CALLS`, `LOT`, `QUEUE` and `WHO`, where the colleague isn't an attendant. 42 scripts are each played on two servers, with times compared to the second. How long a reply takes isn't checked.
+- That a held caller can't tell a consultation from a plain hold by anything at all that they're sent, including `CALLS`, `LOT`, `QUEUE` and `WHO`, where neither the holder nor the colleague is an attendant. That leaves out `WHO`'s words for other people once the caller has left the call. 42 scripts are each played on two servers, with times compared to the second. How long a reply takes isn't checked.
+- How `WHO`'s lines are written. The random runs also check its words, for every asker, against the phones.
 - The way through an outbox to a socket, which keeps lines in order, slow readers, commands that race, parsing, sign-in and the limits. That includes hearing while a line of your own is unfinished, or while your requests wait for the disk.
 - Saving and fetching the history, the pages of `CALLS`, that the history survives crashes and disk faults, and that nothing said is saved.
-- test/office.py runs 601 extensions, a queue of 600 and the longest lines through the built server.
+- test/office.py runs 601 extensions who all ask `WHO` at once, a queue of 600, a flood of `READY` and the longest lines through the built server.
 
 One rule is checked at run time, at each save: the highest saved call number never goes down.
 
 ## The code
-stage.stet has the rules for one call, and notice.stet what each person is told. board.stet applies them to the whole office, and queues lines in outbox.stet. Its part board_queue.stet chooses keepers and rings attendants, in the order that call_queue.stet keeps. None of those waits or does I/O. live.stet shares the board and runs its timers, talk.stet and protocol.stet serve a connection, and history.stet and archive.stet keep the history. terms.stet defines the words that the claims use.
+stage.stet has the rules for one call, and notice.stet what each person is told. board.stet applies them to the whole office, and queues lines in outbox.stet. Its part board_queue.stet chooses keepers and rings attendants, in the order that call_queue.stet keeps, and board_who.stet says who is free. None of those waits or does I/O. live.stet shares the board and runs its timers, talk.stet and protocol.stet serve a connection, and history.stet and archive.stet keep the history. terms.stet defines the words that the claims use.

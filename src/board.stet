@@ -10,7 +10,7 @@ import ./promises
 import ./refusal { Refusal }
 import ./stage { Action, Cause, Cover, Event, Stage, Timer }
 import ./terms {
-  are_connected, is_done_by, is_in_queue, is_kept_out, is_waiting_caller, takes_part,
+  are_connected, held_by, is_done_by, is_in_queue, is_kept_out, is_waiting_caller, takes_part,
 }
 
 part board_queue, board_who
