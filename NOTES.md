@@ -2,7 +2,8 @@
 
 ## Open questions about the spec
 - **May `WHO` show a caller the consultation behind their back?** The ticket's words would show them the colleague go `ringing` and then `busy`, which breaks rule 1. So for that one asker, the call counts as a plain hold, or after a swap as a plain call of two. The colleague, and a holder who's consulting, can then be `free` to the caller while everyone else sees `busy`.
-- **Should that go on after the caller has left?** It doesn't, since rule 1 ends with the hold. A caller who hangs up and asks `WHO` sees the holder and the colleague both `busy`, and may guess who was consulted.
+- **May a held caller see the queue's rings in `WHO`?** The queue passes over an attendant who's in a consultation, so its rings would give that away too. An attendant whom only the queue is ringing is therefore `free` to a caller who's on hold or swapped back to, even in a plain hold.
+- **Should a consultation stay out of `WHO` after its caller has left?** It doesn't, since rule 1 ends with the hold. A caller who hangs up and asks `WHO` sees the holder and the colleague both `busy`, and may guess who was consulted.
 
 ## What must always hold
 1. While I'm on hold, I receive nothing of the private consultation.
@@ -40,7 +41,7 @@
 - Anyone who was in a call, kept it or was rung for it can read all of its history but other people's consultations, even what happened after they left. For a caller who left during a consultation, it ends there.
 - Whom you consulted is as private as what was said. A consultation is hidden from its caller while they're on hold, and afterward in their history. That stops in these places:
   - A parked or queued call is public. If the caller hangs up and the colleague is then parked or queued, `LOT` or `QUEUE` shows everyone, that caller too, the colleague's name under the same call's number.
-  - The queue doesn't ring an attendant who's in a consultation or has just missed its ring, so someone who follows a queued call, or sees it wait while `WHO` calls them `free`, may tell that the queue is passing them over, though not why.
+  - The queue doesn't ring an attendant who's in a consultation or has just missed its ring, so someone who follows a queued call may tell that they aren't free, though not why.
   - A caller who is merged with the colleague, handed over to them, or later rung into the same call, sees who they are.
   - After a swap, a caller can tell that someone is on hold, but not who. They can't hold, consult, transfer or park, and they go to the fallback if the holder disconnects.
   - Once the caller has left, what remains is an ordinary call, which anyone else who had a part in it can read, and which counts in `WHO` for everyone, that caller too.

@@ -88,7 +88,7 @@ Notices can arrive at any time. Each but the last three replaces the one before 
 ### Who is free
 In `WHO`, an extension is `busy` if its line is in use: they're talking, ringing someone or waiting as a caller. It's `ringing` if its line is unused and a call is ringing it, and otherwise it's `free`, even during an attendant's rest. The word is only advice, and a busy extension can still be rung.
 
-A consultation doesn't count for the caller who is kept out of it. They get the words that they'd get from a plain hold, or after a swap from a plain call with the holder.
+A caller who's on hold, or has been swapped back to, is shown less, so that `WHO` can't give a consultation away. To them, their own call counts as a plain hold, or after a swap as a plain call with the holder, and the queue's rings don't count at all.
 
 ### The queue
 A call joins at the back, by `OPERATOR` or when it was held, transferred or parked and no fallback takes it. Its keeper is the first listed attendant who's signed in and isn't the caller. When the keeper goes, another is chosen the same way, and with nobody left the call ends with `gone`. A second sign-in counts as already there, so a lone attendant who reconnects keeps her callers, and gets a `QUEUING` for each after her `OK`. The caller can only hang up, and the keeper can't act on the call unless it rings them.
@@ -131,8 +131,8 @@ The proofs are about the board and the history's wording. They start from a pars
 - Attendants make no difference to where a call outside the queue goes, except that its caller may be queued where it would have ended.
 
 **Who is free** (board_who.stet and `Board.end_rest`)
-- `WHO` is answered for anyone who's signed in, and lists each signed-in extension once, in order of name, with the word that the calls in progress give it. It only reads the board.
-- While you're on hold as a caller, or swapped back to, you get the same words as you would if that call had no consultation and every other call stood as it does. NOTES.md says what the queue can still give away.
+- `WHO` is answered for anyone who's signed in, and lists each signed-in extension once, in order of name, with the word that "Who is free" gives it above. It only reads the board.
+- While you're on hold as a caller, the words that you get don't depend on whom, if anyone, your holder is consulting in that call, or on whom the queue is ringing. After a swap, they don't depend on who the colleague is. They still show what anyone does in other calls.
 - The board accepts `READY` from anyone who's signed in just when fewer than 100,000 entries of history are unsaved, and one that it refuses changes nothing. Its limit on pace is only tested.
 
 **The history** (history_proofs.stet and `Reader.read`)
@@ -143,7 +143,7 @@ The proofs are about the board and the history's wording. They start from a pars
 - That the board loses no waiting call by some way around those rules. The random runs would show it on the phones.
 - Which attendant keeps a call and which is rung, rests, that a call does end when its queue time is up, the order of calls from one sign-out, and `QUEUE`. Examples check each, and random runs check all but that order against a slow model.
 - That each change gets its entry in the history, in order, and who may read it. The same runs compare every reader's latest line with the phones.
-- That a held caller can't tell a consultation from a plain hold by anything at all that they're sent, including `CALLS`, `LOT`, `QUEUE` and `WHO`, where neither the holder nor the colleague is an attendant. That leaves out `WHO`'s words for other people once the caller has left the call. 42 scripts are each played on two servers, with times compared to the second. How long a reply takes isn't checked.
+- That a held caller can't tell a consultation from a plain hold by anything at all that they're sent, including `CALLS`, `LOT`, `QUEUE` and `WHO`, where the colleague isn't an attendant, and in two scripts where the holder or the colleague is. That leaves out `WHO`'s words for other people once the caller has left the call. 44 scripts are each played on two servers, with times compared to the second. How long a reply takes isn't checked.
 - How `WHO`'s lines are written. The random runs also check its words, for every asker, against the phones.
 - The way through an outbox to a socket, which keeps lines in order, slow readers, commands that race, parsing, sign-in and the limits. That includes hearing while a line of your own is unfinished, or while your requests wait for the disk.
 - Saving and fetching the history, the pages of `CALLS`, that the history survives crashes and disk faults, and that nothing said is saved.

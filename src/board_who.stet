@@ -50,28 +50,41 @@ fn Board.lamp(self, name: Name, asker: Name) -> Lamp {
   }
 }
 
-// The lamps would tell a caller who is being consulted behind their back. So to them, the call
-// looks as it does in their history. Everyone else sees it as it is.
+// The lamps mustn't tell a held caller who is being consulted. So their own call looks as it does
+// in their history. Nor do they see the queue's rings, which pass over anyone in a consultation.
+// That goes for a plain hold too, or the difference would show.
 fn Board.shown_to(self, asker: Name, call_id: Int) -> Stage {
   call = @calls.at(call_id).stage
-  if history.kept_out_of(call) == asker { history.seen_by(call, asker) } else { call }
+  match call {
+    :offering(caller, _, keeper) if @is_held_caller(asker) => :queued(caller, keeper)
+    _ if history.kept_out_of(call) == asker => history.seen_by(call, asker)
+    else => call
+  }
+}
+
+// Whether they're on hold as a caller, or have been swapped back to.
+fn Board.is_held_caller(self, name: Name) -> Bool {
+  claim result == has_holder(@calls, name)
+
+  call = @calls.at(@line_of(name) else return false).stage
+  call.holder() is not none and call.caller() == name
 }
 
 // ## What the claims say of the lamps
 
 // It goes by the calls themselves, and not by what the extension knows of them.
 spec fn lamp_for(calls: Table<Int, Call>, name: Name, asker: Name) -> Lamp {
-  if any id: Int {
-    counts(stage_of(calls, id), name, asker) and stage_of(calls, id).occupies(name)
-  } {
-    :busy
-  } else if any id: Int {
-    counts(stage_of(calls, id), name, asker) and stage_of(calls, id).rung() == name
-  } {
-    :ringing
-  } else {
-    :free
+  spec is_busy = any id: Int {
+    stage_of(calls, id).occupies(name) and counts(stage_of(calls, id), name, asker)
   }
+
+  spec is_rung = any id: Int {
+    stage_of(calls, id).rung() == name
+      and counts(stage_of(calls, id), name, asker)
+      and not (is_in_queue(stage_of(calls, id)) and has_holder(calls, asker))
+  }
+
+  if is_busy { :busy } else if is_rung { :ringing } else { :free }
 }
 
 // If the asker is kept out of a call, it only counts for them and for whoever they're connected to.
@@ -79,25 +92,33 @@ spec fn counts(call: Stage, name: Name, asker: Name) -> Bool {
   not is_kept_out(call, asker) or name == asker or are_connected(call, asker, name)
 }
 
-// Take two offices that differ only in what goes on behind my back in one call, while I'm on hold
-// or after a swap. I'm shown the same lamps in both, so I can't tell whom, if anyone, was
-// consulted.
-pub proof fn no_lamp_shows_a_consultation(real: Board, plain: Board, call_id: Int, me: Name) {
-  require match stage_of(plain.calls, call_id) {
-    :held(caller, holder) => caller == me
-      and held_by(stage_of(real.calls, call_id), me) == holder
-      and is_kept_out(stage_of(real.calls, call_id), me)
-    :talking(caller, holder) => caller == me
-      and are_connected(stage_of(real.calls, call_id), me, holder)
-      and is_kept_out(stage_of(real.calls, call_id), me)
-    else => false
+spec fn has_holder(calls: Table<Int, Call>, name: Name) -> Bool {
+  any id: Int {
+    (stage_of(calls, id) is :held(caller, _) and caller == name)
+      or is_kept_out(stage_of(calls, id), name)
   }
+}
 
+// Take two offices that differ only in whom, if anyone, my holder is consulting, and in whom the
+// queue is ringing. I'm shown the same lamps in both.
+pub proof fn no_lamp_shows_a_consultation(a: Board, b: Board, call_id: Int, me: Name) {
+  require is_same_hold(stage_of(a.calls, call_id), stage_of(b.calls, call_id), me)
   require every id: Int {
-    id == call_id or stage_of(real.calls, id) == stage_of(plain.calls, id)
+    id == call_id or unrung(stage_of(a.calls, id)) == unrung(stage_of(b.calls, id))
   }
 
-  claim every name: Name {
-    lamp_for(real.calls, name, me) == lamp_for(plain.calls, name, me)
+  claim every name: Name { lamp_for(a.calls, name, me) == lamp_for(b.calls, name, me) }
+}
+
+spec fn is_same_hold(a: Stage, b: Stage, me: Name) -> Bool {
+  match (a, b) {
+    (:swapped(caller, holder, _), _) =>
+      caller == me and b is :swapped(same, other, _) and same == me and other == holder
+    (_, :swapped(_, _, _)) => false
+    else => held_by(a, me) is not none and held_by(a, me) == held_by(b, me)
   }
+}
+
+spec fn unrung(call: Stage) -> Stage {
+  if call is :offering(caller, _, keeper) { :queued(caller, keeper) } else { call }
 }

@@ -872,6 +872,21 @@ test "WHO shows a consultation to everyone but its caller" {
   })
 }
 
+test "a held caller isn't shown the queue's rings, which would pass over a consultation" {
+  with_office([], () => {
+    start_with_one_attendant()
+    connect("ann", "desk")
+    (command, for_others) = each(
+      ("HOLD", "ann busy, bob busy, desk ringing"),
+      ("CONSULT cy", "ann busy, bob busy, cy ringing, desk busy"),
+    )
+    _ = send("desk", command)
+    _ = send("bob", "OPERATOR")
+    expect not_free("ann") == "ann busy, bob busy"
+    expect not_free("bob") == for_others
+  })
+}
+
 // ## History
 
 // Sends a command that lists the history, and leaves the times out of its reply.
@@ -1243,28 +1258,21 @@ test "nor does it show once the caller has gone on to the queue" {
   expect seen.has("QUEUED 1 eve") and seen.has("CONNECTED 1 eve")
 }
 
+test "nor does it show while a call is queued for the holder or the colleague" {
+  set_time_limit(120s)
+  attendant = each("bob", "cy")
+  consultation = "bob CONSULT cy, eve OPERATOR, cy ANSWER 1, wait, wait"
+  seen = seen_by_ann(consultation, "bob CANCEL 1\nRESUME 1", attendant)
+  expect seen == seen_by_ann(as_plain_hold(consultation), "bob CANCEL 1\nRESUME 1", attendant)
+  expect seen.has("PLACE 1 2 eve")
+}
+
 // These are places where NOTES.md says that privacy stops.
 test "once a caller has left a consultation, WHO shows them the call that remains" {
   with_office(["ann", "bob", "cy"], () => {
     start_consultation()
     _ = send("ann", "HANGUP")
     expect not_free("ann") == "bob busy, cy busy"
-  })
-}
-
-test "a held caller can see the queue pass over an attendant whom WHO calls free" {
-  with_office([], () => {
-    start_with_one_attendant()
-    connect("ann", "desk")
-    _ = send("desk", "HOLD")
-    _ = send("bob", "OPERATOR")
-    expect not_free("ann") == "ann busy, bob busy, desk ringing"
-    _ = send("desk", "REJECT")
-    expect not_free("ann") == "ann busy, bob busy"
-
-    // It looks as that rest did.
-    _ = send("desk", "CONSULT cy\nREADY")
-    expect not_free("ann") == "ann busy, bob busy"
   })
 }
 
