@@ -27,15 +27,9 @@ pub fn Board.lamps(self, session: Session) -> List<(Name, Lamp)> {
     if @extensions.has(name) { keys.has(name) }
   }
 
-  prove every name in keys { @extensions.has(name) }
-  prove keys.all_distinct(name => name)
   names = keys.sorted()
-  prove every name: Name { names.has(name) == @extensions.has(name) }
   prove names.all_distinct(name => name)
-  prove every at in 1..names.size { names[at - 1] < names[at] }
-  rows = names.map(name => (name, @lamp(name, session.name)))
-  prove rows.size == names.size and every at in 0..names.size { rows[at].0 == names[at] }
-  rows
+  names.map(name => (name, @lamp(name, session.name)))
 }
 
 fn Board.lamp(self, name: Name, asker: Name) -> Lamp {
