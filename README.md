@@ -98,52 +98,61 @@ The earliest call that's ringing nobody rings the free attendant whom the queue 
 If a ring fails, the caller keeps their place. One queue time after joining, the call ends with `no_answer`, though a ring that's under way runs its course first. The history shows `queued caller keeper=name` and `offering caller to=name keeper=name`.
 
 ## What's proved
-The proofs are about the board and the history's wording. They start from a parsed command and its session, and end where a line is handed to an outbox. They don't rule out a panic, which leaves the board as it was.
+The proofs are about the board, which holds the calls in progress, and about the history's wording. They start once a command has been parsed and has passed the limit of 600 a minute. They end where a line is handed to an outbox, which holds what a phone has yet to be sent. They don't rule out a panic. A command that panics has no effect except to disconnect its sender, and a panic in a timeout stops the server.
+
+Below, the history is "full" when 100,000 entries are waiting for the disk.
 
 **What a call does** (moves.stet, promises.stet, `Board.act`, `Board.carry_out` and `Board.impose`)
-- At each stage, a command is allowed to just the people that the tables in moves.stet give, and leads to the stage that they give. So does each sign-out and timeout. The one exception is that a call whose queue time is up ends, where it would have waited in the queue again.
-- An allowed command that names its call is carried out on that call and no other, unless the person whom it invites is away, your line is in use, or 100,000 entries of history are unsaved. Only queued calls can then move with it. The limit on pace comes before this, and is only tested.
-- An accepted `DIAL` rings the person that it names in a new call, and changes no other. `OPERATOR` queues a new call, and is accepted just when your line is unused, another attendant is signed in and the history has room.
-- A handover connects the caller to the colleague, on either side of a swap. Short of hanging up or rejecting, no command drops a caller, and nobody else can part two people who are connected.
+- The tables in moves.stet say who may do what to a call, and where each command, sign-out and timeout takes it. Calls follow those tables, except that a call whose queue time is up ends instead of waiting in the queue again.
+- An allowed command that names its call is carried out, unless the person whom it invites is away, your line is in use or the history is full. It changes no other call, though the queue may then move on.
+- An accepted `DIAL` rings the person that it names in a new call, and changes no other. When it's accepted is only tested.
+- `OPERATOR` queues a new call. It's accepted just when your line is unused, another attendant is signed in and the history isn't full.
+- Once the colleague has answered, a handover connects them to the caller, on either side of a swap.
+- No command but `HANGUP`, `REJECT` or `QUIT` can drop a caller. Two people who are connected stay so until one of them acts or goes.
 - You're on one call at a time, and only your own command can put you on one. Everyone in a call is signed in, so whoever signs out leaves all of theirs.
 
 **Lines** (`Board.say`, `Board.relay`, `Board.tell` and the top of main.stet)
 - An accepted line is handed, once and with its call, speaker and text, to the outbox of each person who is connected to the speaker, and to no other. A refused line is handed to nobody.
-- A line is accepted just when you're connected to someone, no listener is behind or being disconnected, and a `PRIVATE` line would reach only the person that it names.
+- While you're connected to someone, your line is accepted just when no listener is behind or being disconnected, and a `PRIVATE` line would reach only the person that it names. If you're connected to nobody, it reaches nobody, but that you get an `ERR` for it is only tested.
 - Someone who is on hold, parked, queued or being transferred is never among a line's listeners.
 - Nothing else is put in an outbox but a goodbye, that person's own notice of a change, or at a sign-in their own view of a call.
 
 **A held caller** (promises.stet and history_proofs.stet)
-- While you stay on hold, the call sends you no notice, `STATUS` shows only your holder, and the call gives the same refusal to every action of yours but hanging up. Only your holder can connect you again, and nobody is ever connected by a hang-up, a sign-out or a timeout.
-- Whatever entries are saved for a call, you get the same `EVENT` lines from them as you would with every consultation behind your back cut out, even if you left during one. NOTES.md says where this privacy stops, as it does at `LOT`.
+- While you stay on hold, the call sends you no notice, `STATUS` shows only your holder, and the call gives the same refusal to every action of yours but hanging up.
+- Only your holder can connect you straight from a hold. Nobody is ever connected by a hang-up, a sign-out or a timeout.
+- The call's `EVENT` lines read as if there had been no consultation behind your back, even if you left during one.
+- This doesn't prove that you can never find out who was consulted. `WHO`, `LOT` and the queue can give it away, in the cases that NOTES.md lists.
 
 **Nobody is stranded** (promises.stet)
 - Whoever is waiting has someone else in the call who is responsible for them. Whoever is dropped from a call is due an `ENDED` notice.
-- A caller who is waiting outside the queue isn't cut off by anyone else while the fallback is signed in and is neither the caller nor the one being waited for. That leaves out a colleague who's on hold after a swap.
-- While an attendant other than the caller stays signed in, nobody else's command or sign-out, and no timeout, cuts off a held, parked, transferred or queued caller, until one queue time after they joined the queue. That leaves out the same colleague.
-- A failed transfer or an expired park rings its sender, or if the sender has signed out, a fallback who is signed in and isn't the caller or the one who didn't answer. Every wait but a hold has a deadline, and none times out before it. Within three timeouts, such a wait is over or has joined the queue.
+- A held, parked, transferred or queued caller isn't cut off in either of these cases. Neither covers a colleague who's on hold after a swap.
+  - An attendant other than the caller stays signed in, and the call's queue time isn't up.
+  - The call isn't in the queue, and the fallback is signed in and is neither the caller nor the one being waited for.
+- A failed transfer or an expired park rings its sender. If the sender has signed out, it rings the fallback, as long as the fallback is signed in and isn't the caller or the one who didn't answer.
+- Every wait but a hold has a deadline, and none times out before it. Within three timeouts, such a wait is over or has joined the queue.
 
 **The queue** (board_queue.stet, promises.stet, `Board.impose` and `Board.move_call`)
 - A call joins at the back, and keeps its place and its deadline until it leaves.
 - The queue only rings a free attendant, and only for the earliest call that's ringing nobody.
-- After a sign-in, a sign-out, an alarm, or an accepted `OPERATOR`, `READY` or action on a call, no such call is waiting while an attendant is free. `DIAL` keeps that so. When a rest begins and ends is only tested.
+- No sign-in, sign-out, timeout or change to a call leaves a queued call ringing nobody while an attendant is free. Nor does an accepted `READY`. When a rest begins and ends is only tested.
 - A queued caller can only hang up, whoever is rung can only answer or reject, and nobody else can do anything to the call.
 - Attendants make no difference to where a call outside the queue goes, except that its caller may be queued where it would have ended.
 
 **Who is free** (board_who.stet and `Board.end_rest`)
 - `WHO` is answered for anyone who's signed in, and lists each signed-in extension once, in order of name, with the word that "Who is free" gives it above. It only reads the board.
-- While you're on hold as a caller, the words that you get don't depend on whom, if anyone, your holder is consulting in that call, or on whom the queue is ringing. After a swap, they don't depend on who the colleague is. They still show what anyone does in other calls.
-- The board accepts `READY` from anyone who's signed in just when fewer than 100,000 entries of history are unsaved, and one that it refuses changes nothing. Its limit on pace is only tested.
+- While you're on hold as a caller, the words that you get don't depend on whom, if anyone, your holder is consulting in that call, or on whom the queue is ringing. After a swap, they don't depend on who the colleague is. They still show what anyone does in other calls, so you can see whom your holder rings with `DIAL`.
+- `READY` is accepted from anyone who's signed in, just when the history isn't full. One that's refused changes nothing.
 
 **The history** (history_proofs.stet and `Reader.read`)
-- A `connected` line names everyone who is connected in its entry, and nobody else but whoever is on hold, after `holding=`. Hiding a consultation never makes up a connection, or hides one that you were in.
+- A `connected` line names everyone who is connected in its entry, and nobody else but whoever is on hold, after `holding=`.
+- For the time that you had a part in a call, hiding a consultation never makes up a connection, or hides one that you were in. What you're shown of the time before you came or after you left is only tested. That includes hiding other people's consultations there.
 
 ## What's only tested
 - That each notice that's due is sent, that timers are set to the right times and fire, and which call a command is about if it gives no number. Long random runs check the rules from what each phone is told, and check that lines are accepted and delivered, and default calls chosen, as its notices say.
 - That the board loses no waiting call by some way around those rules. The random runs would show it on the phones.
 - Which attendant keeps a call and which is rung, rests, that a call does end when its queue time is up, the order of calls from one sign-out, and `QUEUE`. Examples check each, and random runs check all but that order against a slow model.
 - That each change gets its entry in the history, in order, and who may read it. The same runs compare every reader's latest line with the phones.
-- That a held caller can't tell a consultation from a plain hold by anything at all that they're sent, including `CALLS`, `LOT`, `QUEUE` and `WHO`, where the colleague isn't an attendant, and in two scripts where the holder or the colleague is. That leaves out `WHO`'s words for other people once the caller has left the call. 44 scripts are each played on two servers, with times compared to the second. How long a reply takes isn't checked.
+- That a held caller can't tell a consultation from a plain hold by anything at all that they're sent, including `CALLS`, `LOT`, `QUEUE` and `WHO`, where the caller, the holder and the colleague aren't attendants, and in two scripts where the holder or the colleague is. That leaves out `WHO`'s words for other people once the caller has left the call. 44 scripts are each played on two servers, with times compared to the second. How long a reply takes isn't checked.
 - How `WHO`'s lines are written. The random runs also check its words, for every asker, against the phones.
 - The way through an outbox to a socket, which keeps lines in order, slow readers, commands that race, parsing, sign-in and the limits. That includes hearing while a line of your own is unfinished, or while your requests wait for the disk.
 - Saving and fetching the history, the pages of `CALLS`, that the history survives crashes and disk faults, and that nothing said is saved.
