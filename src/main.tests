@@ -765,6 +765,68 @@ test "a second sign-in ends an attendant's rest, and puts her first in turn" {
   })
 }
 
+// ## The fallback's second sign-in
+
+// Starts the server with these options, and signs in Ann, Bob, Cy and Desk.
+fn with_four(options: Str, scenario: fn()) {
+  with_office([], () => {
+    start("--listen 127.0.0.1:8090 --fallback desk {options}".words().map(word => "{word}"))
+    for name in ["ann", "bob", "cy", "desk"] { sign_in(name) }
+    scenario()
+  })
+}
+
+test "the fallback keeps her held and parked callers when she reconnects" {
+  with_four(each("", "--attendants desk"), () => {
+    began = checkpoint().at
+    for (caller, command) in [("ann", "HOLD"), ("bob", "PARK")] {
+      connect(caller, "desk")
+      _ = send("desk", command)
+      _ = receive(caller)
+    }
+
+    wait_until(began + 10_000)
+    expect send("laptop", "HELLO {token("desk")}")
+      == ["OK desk", "RING 1 ann returned=hold", "KEEPING 2 bob"]
+    expect receive("desk") == ["BYE replaced"]
+    expect receive("ann") == ["WAITING 1 desk"]
+    expect receive("bob") == []
+    expect send("cy", "LOT") == ["SPOT 2 bob keeper=desk", "OK"]
+    expect send("laptop", "ANSWER") == ["CONNECTED 1 ann", "OK"]
+    wait_until(began + 119_000)
+    expect receive_after(3s, "laptop") == ["RING 2 bob returned=park"]
+  })
+}
+
+test "a caller who's ringing the fallback when she reconnects rings her for a whole ring time" {
+  with_four("", () => {
+    connect("ann", "bob")
+    _ = send("bob", "HOLD\nQUIT")
+    began = checkpoint().at
+    _ = send("cy", "DIAL desk")
+    _ = receive("ann")
+    wait_until(began + 20_000)
+    ending = each("ANSWER", "nothing", "QUIT")
+    if ending == "QUIT" {
+      _ = send("desk", "QUIT")
+      expect receive("ann") == ["ENDED 1 gone"]
+      return
+    }
+
+    expect send("laptop", "HELLO {token("desk")}") == ["OK desk", "RING 1 ann returned=hold"]
+    expect receive("cy") == ["ENDED 2 gone"]
+    if ending == "ANSWER" {
+      wait_until(began + 45_000)
+      expect send("laptop", "ANSWER") == ["CONNECTED 1 ann", "OK"]
+      expect receive("ann") == ["CONNECTED 1 desk"]
+    } else {
+      wait_until(began + 49_500)
+      expect receive_after(3s, "ann") == ["ENDED 1 no_answer"]
+      expect receive("laptop") == ["ENDED 1 no_answer"]
+    }
+  })
+}
+
 // ## Who is free
 
 // Asks WHO, and returns each line that doesn't say `free`, as in "ann busy, bob ringing".
