@@ -151,6 +151,16 @@ spec fn parts_nobody(before: Table<Int, Call>, now: Table<Int, Call>, actor: Nam
   }
 }
 
+// Whether each held, parked or transferred caller but `actor` still is one, and hasn't been queued.
+spec fn keeps_callers(before: Table<Int, Call>, now: Table<Int, Call>, actor: Name) -> Bool {
+  every id: Int, caller: Name {
+    if is_waiting_caller(stage_of(before, id), caller) and not is_in_queue(stage_of(before, id)) {
+      caller == actor
+        or (is_waiting_caller(stage_of(now, id), caller) and not is_in_queue(stage_of(now, id)))
+    }
+  }
+}
+
 spec fn is_tracked(extension: read Extension?, name: Name, call_id: Int, call: Stage) -> Bool {
   if takes_part(call, name) {
     extension is some(mine)
@@ -183,6 +193,7 @@ pub fn Board.sign_in(edit self, name: Name) -> Session {
   claim wastes_nobody(self)
   claim before Board.leave_calls(_, leaver, _) { leaver == name }
   claim parts_nobody(old @calls, @calls, name)
+  claim if name == @policy.fallback { keeps_callers(old @calls, @calls, name) }
 
   if @extensions.has(name) {
     @outboxes.close(@extensions.at(name).session_id, "replaced")

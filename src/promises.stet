@@ -194,6 +194,20 @@ pub proof fn a_waiting_caller_is_never_cut_off(
   claim takes_part(call.after(event, cover), caller)
 }
 
+// That goes for a caller who has been swapped back to as well.
+pub proof fn the_fallback_loses_no_caller_by_reconnecting(
+  call: Stage,
+  fallback: Name,
+  cover: Cover,
+  caller: Name,
+) {
+  require call.is_valid() and not is_in_queue(call)
+  require is_waiting_caller(call, caller) or is_kept_out(call, caller)
+  require cover.fallback == fallback and caller != fallback
+
+  claim takes_part(call.after(:reconnect(fallback), cover), caller)
+}
+
 // Whoever arranges a call can't lose anyone by it. Only they can go, or whoever they relieve, or
 // the colleague in a consultation that they cancel.
 pub proof fn arranging_a_call_drops_nobody(
