@@ -17,13 +17,15 @@
 9. Without attendants, nothing is queued, and the queue changes no other command.
 10. `WHO` lists each signed-in extension once, in order of name.
 11. Asking `WHO` changes no call, and nobody else is told of it.
+12. The fallback's second sign-in never cuts off anyone else who's a held, parked or transferred caller.
 
 ## Other rules
 - A direct call that isn't answered just ends. Only a caller who was held, transferred or parked goes to the fallback.
-- A returning call rings its sender, and then the fallback if they don't take it. The fallback doesn't stand in for itself or for its own call.
+- A returning call rings its sender, and then the fallback if they don't take it. The fallback doesn't stand in for its own call, or for itself except at a second sign-in.
 - If the fallback has gone too, or doesn't answer, and the queue can't take the caller, the call ends and the caller is told why.
 - Someone who signs out has gone for the calls that they had, even if they sign in again before those return.
-- A second sign-in replaces the first, which leaves its calls as if it had disconnected. Only the queue counts the second as already there. The old connection is closed once it has been sent what it's owed.
+- A second sign-in replaces the first, which leaves its calls as if it had disconnected. The second counts as already there only as the fallback or an attendant. The old connection is closed once it has been sent what it's owed.
+- When the fallback signs in a second time, a transfer that was ringing her and whose sender has gone rings her as `returned=transfer`. A caller who was already ringing her is told nothing of the new ring, and the history shows none. All her rings begin together, in the order of her notices.
 - When whoever parked a call goes, the fallback keeps it for the rest of its time. With no fallback, it joins the queue at once, or else ends.
 - A parked call can't be picked up once it has begun to ring back.
 - A hold has no time limit.

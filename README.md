@@ -85,13 +85,16 @@ Notices can arrive at any time. Each but the last three replaces the one before 
 | `SAID call name text` | A line from someone you're connected to |
 | `ENDED call why` | You have no more part in the call: `hung_up`, `gone`, `rejected`, `no_answer`, `answered`, `transferred` or `picked_up` |
 
+### Signing in again
+A second sign-in replaces the first, which leaves its calls as if it had disconnected. But the fallback's second sign-in counts as the fallback, already there, and comes before the queue. A caller whom she held rings her back, and one whom she parked stays parked with her for the rest of its time. A held, parked or transferred caller who was ringing her, and has no other sender to go back to, rings her again for a whole ring time. She gets these notices after her `OK`.
+
 ### Who is free
 In `WHO`, an extension is `busy` if its line is in use: they're talking, ringing someone or waiting as a caller. It's `ringing` if its line is unused and a call is ringing it, and otherwise it's `free`, even during an attendant's rest. The word is only advice, and a busy extension can still be rung.
 
 A caller who's on hold, or has been swapped back to, is shown less, so that `WHO` can't give a consultation away. To them, their own call counts as a plain hold, or after a swap as a plain call with the holder, and the queue's rings don't count at all.
 
 ### The queue
-A call joins at the back, by `OPERATOR` or when it was held, transferred or parked and no fallback takes it. Its keeper is the first listed attendant who's signed in and isn't the caller. When the keeper goes, another is chosen the same way, and with nobody left the call ends with `gone`. A second sign-in counts as already there, so a lone attendant who reconnects keeps her callers, and gets a `QUEUING` for each after her `OK`. The caller can only hang up, and the keeper can't act on the call unless it rings them.
+A call joins at the back, by `OPERATOR` or when it was held, transferred or parked and no fallback takes it. Its keeper is the first listed attendant who's signed in and isn't the caller. When the keeper goes, another is chosen the same way, and with nobody left the call ends with `gone`. A second sign-in counts as already there, so a lone attendant who reconnects keeps her queued callers, and gets a `QUEUING` for each after her `OK`. The caller can only hang up, and the keeper can't act on the call unless it rings them.
 
 The earliest call that's ringing nobody rings the free attendant whom the queue rang longest ago. Those it hasn't rung since they signed in come first, in listed order. You're free if your line is unused, nothing is ringing you and you aren't resting. You rest for one ring time after you reject any ring or let one ring out, or until you send `READY` or sign in again.
 
@@ -128,6 +131,7 @@ Below, the history is "full" when 100,000 entries are waiting for the disk.
 - A held, parked, transferred or queued caller isn't cut off in either of these cases. Neither covers a colleague who's on hold after a swap.
   - An attendant other than the caller stays signed in, and the call's queue time isn't up.
   - The call isn't in the queue, and the fallback is signed in and is neither the caller nor the one being waited for.
+- After the fallback's second sign-in, everyone else who was a held, parked or transferred caller outside the queue still is one. How long they then ring or stay parked is only tested.
 - A failed transfer or an expired park rings its sender. If the sender has signed out, it rings the fallback, as long as the fallback is signed in and isn't the caller or the one who didn't answer.
 - Every wait but a hold has a deadline, and none times out before it. Within three timeouts, such a wait is over or has joined the queue.
 

@@ -205,10 +205,12 @@ pub fn Board.sign_in(edit self, name: Name) -> Session {
   Session { name, id: @session_count }
 }
 
-// All that a session takes over from the one that it replaces is the queued calls left for it to
-// keep.
+// A session only takes over the calls that the one it replaces has left for it, as an attendant or
+// the fallback. Those that ring it all begin now, in the order of its notices.
 fn Board.open_session(edit self, name: Name) {
-  proved require every id: Int { has_left(stage_of(@calls, id), :reconnect(name)) }
+  proved require every id: Int {
+    has_left(stage_of(@calls, id), :reconnect(name), @policy.fallback)
+  }
 
   claim before Board.tell(_, told, line) {
     told == name and any id: Int {
@@ -217,8 +219,9 @@ fn Board.open_session(edit self, name: Name) {
   }
 
   call_ids: List<Int> = if @extensions.get(name) is some(earlier) { earlier.call_ids } else { [] }
+  ringing_ids = call_ids.filter(id => @calls.at(id).stage.rung() == name)
   @session_count += 1
-  @extensions.put(name, Extension { session_id: @session_count, call_ids })
+  @extensions.put(name, Extension { session_id: @session_count, call_ids, ringing_ids })
   @outboxes.open(@session_count)
   for line in @latest_notices(name) { @tell(name, line) }
 }
@@ -268,21 +271,24 @@ fn Board.leave_calls(edit self, name: Name, event: Event) {
 
   claim before Board.impose(_, _, imposed) { imposed == event }
   claim takes_no_line(old @calls, @calls, none) and parts_nobody(old @calls, @calls, name)
-  claim every id: Int { has_left(stage_of(@calls, id), event) }
+  claim every id: Int { has_left(stage_of(@calls, id), event, @policy.fallback) }
 
   call_ids = copy @extensions.at(name).call_ids
   for done, call_id in call_ids {
     invariant every id: Int {
-      has_left(stage_of(@calls, id), event) or call_ids[done..].has(id)
+      has_left(stage_of(@calls, id), event, @policy.fallback) or call_ids[done..].has(id)
     }
 
     @impose(call_id, event)
   }
 }
 
-// Whoever has gone has no part in the call, unless their second session keeps it in the queue.
-spec fn has_left(call: Stage, event: Event) -> Bool {
+// Whoever has gone has no part in the call, unless their second session has it as the fallback, or
+// keeps it in the queue.
+spec fn has_left(call: Stage, event: Event, fallback: Name?) -> Bool {
   match (event, call) {
+    (:reconnect(name), :parked(caller, _) | :returning(caller, _, _)) if fallback == name =>
+      name != caller
     (:reconnect(name), :queued(caller, _)) => name != caller
     (:reconnect(name), :offering(caller, to, _)) => name != caller and name != to
     (:sign_out(name) | :reconnect(name), _) => not takes_part(call, name)
@@ -630,6 +636,10 @@ fn Board.arm_timer(edit self, call_id: Int, before: Call, after: Stage) -> Monot
   // The alarm that was set when it joined the queue still stands.
   if timer is :queue and @queue.deadline(call_id) is some(time) { return time }
 
+  @set_alarm(call_id, timer)
+}
+
+fn Board.set_alarm(edit self, call_id: Int, timer: Timer) -> MonotonicTime {
   deadline = @now + @policy.time_for(timer)
   @alarms.push((deadline, call_id))
   deadline
@@ -678,7 +688,7 @@ fn Board.impose(edit self, call_id: Int, event: Event) {
     id == call_id or stage_of(@calls, id) == stage_of(old @calls, id)
   }
 
-  claim has_left(stage_of(@calls, call_id), event)
+  claim has_left(stage_of(@calls, call_id), event, @policy.fallback)
   claim cuts_nobody_off(old self, @calls, event)
   claim parts_nobody(
     old @calls,
@@ -719,6 +729,10 @@ fn Board.apply(edit self, call_id: Int, event: Event, after: Stage) {
     @move_call(call_id, :ended, :no_answer)
   } else if after != @calls.at(call_id).stage {  // A keeper may reconnect and still keep it.
     @move_call(call_id, after, event.cause())
+  } else if after is :returning(_, to, _) and event == :reconnect(to) {
+    // The fallback's new phone gets a whole ring.
+    deadline = @set_alarm(call_id, :ring_back(to))
+    @calls.at_to_edit(call_id).deadline = deadline
   }
 }
 
@@ -747,7 +761,8 @@ proof fn only_the_expected_come_or_go(call: Stage, event: Event, cover: Cover, a
     }
   }
 
-  claim has_left(after, event) or (event is :sign_out(name) and cover.attendant == name)
+  claim has_left(after, event, cover.fallback)
+    or (event is :sign_out(name) and cover.attendant == name)
 
   claim every caller: Name {
     if is_waiting_caller(call, caller) and cover.attendant is some(keeper) and keeper != caller {

@@ -563,8 +563,11 @@ test "whatever anyone does, the queue is fair, wastes no attendant, and cuts nob
     reception.check_step(edit office, actor, before)
   }
 
-  expect reception.events_seen.keys().sorted()
-    == ["gave up", "gave up after a ring", "joined at a second sign-in", "keeper went"]
+  // The fallback's second sign-in queues nobody, so only another attendant's can.
+  expect reception.events_seen.has("joined at a second sign-in") == (attendants != ["desk"])
+  expect ["gave up", "gave up after a ring", "keeper went"].all(
+    event => reception.events_seen.has(event)
+  )
 }
 
 test "of two rings that run out together, the earlier caller's gets the free attendant" {

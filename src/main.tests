@@ -730,29 +730,28 @@ test "an answer that crosses the keeper's sign-out connects the caller" {
 }
 
 test "a lone attendant who reconnects keeps her callers, until she quits" {
-  with_reception(["desk"], "", () => {
+  with_reception(["eve"], "", () => {
     for (caller, command) in [("ann", "HOLD"), ("bob", "PARK")] {
-      connect(caller, "desk")
-      _ = send("desk", command)
+      connect(caller, "eve")
+      _ = send("eve", command)
       _ = receive(caller)
     }
 
-    greeting: List<Text> = ["OK desk", "QUEUING 1 ann", "QUEUING 2 bob", "RING 1 ann for=queue"]
-    expect send("laptop", "HELLO {token("desk")}") == greeting
-    expect receive("desk") == ["BYE replaced"]
-    expect receive("ann") == ["QUEUED 1 desk", "WAITING 1 desk"]
-    expect receive("bob") == ["QUEUED 2 desk"]
+    greeting: List<Text> = ["OK eve", "QUEUING 1 ann", "QUEUING 2 bob", "RING 1 ann for=queue"]
+    expect send("laptop", "HELLO {token("eve")}") == greeting
+    expect receive("eve") == ["BYE replaced"]
+    expect receive("ann") == ["QUEUED 1 eve", "WAITING 1 eve"]
+    expect receive("bob") == ["QUEUED 2 eve"]
 
     // Callers who are already queued keep their places.
-    expect send("tablet", "HELLO {token("desk")}") == greeting
-    expect receive("ann") == ["QUEUED 1 desk", "WAITING 1 desk"]
+    expect send("tablet", "HELLO {token("eve")}") == greeting
+    expect receive("ann") == ["QUEUED 1 eve", "WAITING 1 eve"]
     expect receive("bob") == []
 
     expect send("tablet", "QUIT") == ["BYE quit"]
     expect receive("ann") == ["ENDED 1 gone"]
     expect receive("bob") == ["ENDED 2 gone"]
-    expect ask("bob", "HISTORY 2")[3..]
-      == ["EVENT queued bob keeper=desk", "EVENT ended gone", "OK"]
+    expect ask("bob", "HISTORY 2")[3..] == ["EVENT queued bob keeper=eve", "EVENT ended gone", "OK"]
   })
 }
 
@@ -824,6 +823,41 @@ test "a caller who's ringing the fallback when she reconnects rings her for a wh
       expect receive_after(3s, "ann") == ["ENDED 1 no_answer"]
       expect receive("laptop") == ["ENDED 1 no_answer"]
     }
+  })
+}
+
+test "the fallback's second sign-in takes back only the callers who have nobody else" {
+  with_four("--attendants desk", () => {
+    connect("ann", "bob")
+    (script, greeting, for_ann) = each(
+      ("bob TRANSFER desk, bob QUIT", "RING 1 ann returned=transfer", "WAITING 1 desk"),
+      ("bob TRANSFER desk", "", "WAITING 1 bob"),
+      ("bob CONSULT desk, desk ANSWER", "", "HELD 1 bob"),
+      ("bob PARK, desk PICKUP 1", "", ""),
+      ("bob PARK, desk PICKUP 1, desk TRANSFER cy", "", "WAITING 1 cy"),
+      ("bob PARK, desk PICKUP 1, desk CONSULT cy", "RING 1 ann returned=hold", "WAITING 1 desk"),
+      ("bob HANGUP, ann OPERATOR", "QUEUING 2 ann,RING 2 ann for=queue", "WAITING 2 desk"),
+    )
+    play(script)
+    expect send("laptop", "HELLO {token("desk")}")[1..].join(",") == greeting
+    _ = receive("ann")
+    expect send("ann", "STATUS").filter(line => line != "OK").join(",") == for_ann
+  })
+}
+
+// Each step of a script is a name and a command, which has to be accepted.
+fn play(script: Str) {
+  for step in script.split_text(", ") {
+    (name, command) = step.cut(' ')
+    expect send(name, command else "").last() is some("OK" | "BYE quit")
+  }
+}
+
+test "the rings that the fallback takes back are answered in the order of her notices" {
+  with_four("", () => {
+    play("ann DIAL desk, desk ANSWER, desk HOLD, cy DIAL bob, bob ANSWER, bob HOLD, bob QUIT")
+    expect send("laptop", "HELLO {token("desk")}\nANSWER")
+      == ["OK desk", "RING 1 ann returned=hold", "RING 2 cy returned=hold", "CONNECTED 1 ann", "OK"]
   })
 }
 

@@ -156,6 +156,22 @@ spec fn left_by(call: Stage, me: Name, cover: Cover) -> Stage {
   }
 }
 
+// A second sign-in is a sign-out, except that the fallback is there for the callers whom she
+// leaves.
+spec fn replaced(call: Stage, me: Name, cover: Cover) -> Stage {
+  if cover.fallback != me { return left_by(call, me, cover) }
+  match call {
+    :held(caller, holder)
+        | :asking(caller, holder, _)
+        | :consulting(caller, holder, _)
+        | :swapped(caller, holder, _) if me == holder => :returning(caller, me, :hold)
+    :parked(caller, keeper) if me == keeper => :parked(caller, me)
+    :returning(caller, rung, origin) if me == rung => :returning(caller, me, origin)
+    :transferring(caller, rung, none) if me == rung => :returning(caller, me, :transfer)
+    else => left_by(call, me, cover)
+  }
+}
+
 spec fn last_resort(caller: Name, missing: Name, origin: Origin, cover: Cover) -> Stage {
   if cover.fallback is some(name) and name != caller and name != missing {
     :returning(caller, name, origin)
@@ -187,7 +203,7 @@ pub proof fn a_sign_out_does_what_the_table_says(call: Stage, me: Name, cover: C
   require call.is_valid()
 
   claim call.after(:sign_out(me), cover) == left_by(call, me, cover)
-  claim call.after(:reconnect(me), cover) == left_by(call, me, cover)
+  claim call.after(:reconnect(me), cover) == replaced(call, me, cover)
 }
 
 pub proof fn a_timeout_does_what_the_table_says(call: Stage, cover: Cover) {

@@ -55,7 +55,8 @@ pub fn Action.starts_a_wait(self) -> Bool {
 pub type Event =
   | command(actor: Name, action: Action)
   | sign_out(name: Name)
-  | reconnect(name: Name)  // This is a sign-out, with a second session already there for the queue.
+  // This is a sign-out, with a second session already there as an attendant or the fallback.
+  | reconnect(name: Name)
   | timeout
   | offer(attendant: Name)  // The queue rings them.
 
@@ -209,6 +210,7 @@ pub fn Stage.after(self, event: Event, cover: Cover) -> Stage {
 
   match event {
     :command(actor, action) => @after_command(actor, action, cover)
+    :reconnect(name) if cover.fallback == name and @taken_back_by(name) is some(next) => next
     :sign_out(name) | :reconnect(name) => if @people().has(name) {
       @without(name, cover)
     } else {
@@ -335,6 +337,16 @@ fn Stage.without(self, leaver: Name, cover: Cover) -> Stage {
     :offering(caller, to, _) if leaver != to =>
       :offering(caller, to, keeper_for(caller, cover) else return :ended)
     :queued(caller, _) | :offering(caller, _, _) => to_queue(caller, cover)
+  }
+}
+
+// The fallback's second session stands in for her first, in each call that would go to a fallback.
+fn Stage.taken_back_by(self, fallback: Name) -> Stage? {
+  match self {
+    :parked(_, name) | :returning(_, name, _) if name == fallback => self
+    :transferring(caller, name, none) if name == fallback => :returning(caller, name, :transfer)
+    _ if @holder() == fallback => :returning(try @caller(), fallback, :hold)
+    else => none
   }
 }
 
