@@ -861,6 +861,50 @@ test "the rings that the fallback takes back are answered in the order of her no
   })
 }
 
+// ## The limit on sign-ins
+
+test "a 61st sign-in within a minute is refused, and changes nothing" {
+  with_four("--attendants desk", () => {
+    began = checkpoint().at
+    _ = send("ann", "OPERATOR")
+    replies = tasks.map_index(58, n => send("desk {n + 2}", "HELLO {token("desk")}"))
+    expect replies.all(lines => lines.first() == "OK desk")
+    expect send("desk 60", "HELLO {token("desk")}").first() == "OK desk"
+    expect checkpoint().at - began < 5_000
+    _ = (receive("ann"), receive("desk 60"))
+    events = ask("ann", "HISTORY 1")
+    refusal = write_bytes("desk 61", "HELLO {token("desk")}\nWHO\n", 1s)
+    expect refusal.bytes() == "BYE slow_down\n" and refusal.is_closed()
+    expect ask("ann", "HISTORY 1") == events
+    expect send("laptop", "HELLO {token("bob")}") == ["OK bob"]
+    expect send("desk 60", "ANSWER\nHOLD") == ["CONNECTED 1 ann", "OK", "HOLDING 1 ann", "OK"]
+    wait_until(began + 70_000)
+    expect send("desk 62", "HELLO {token("desk")}").first() == "OK desk"
+  })
+}
+
+test "each accepted sign-in counts for a minute, however it ended, and a refused one doesn't" {
+  with_office([], () => {
+    (hello, ending) = ("HELLO {token("desk")}", each("QUIT", "close"))
+    began = checkpoint().at
+    for n in 0..60 {
+      if n == 1 { wait(20s) }
+      expect send("desk", hello) == ["OK desk"]
+      if ending == "QUIT" { expect send("desk", "QUIT") == ["BYE quit"] }
+      close("desk")
+    }
+
+    wait_until(began + 59_000)
+    expect tasks.map_index(60, n => send("try {n}", hello)).all(lines => lines == ["BYE slow_down"])
+
+    // Only the first is a minute old.
+    wait_until(began + 61_000)
+    expect send("desk", hello) == ["OK desk"]
+    expect send("laptop", hello) == ["BYE slow_down"]
+    expect send("desk", "READY\n".repeat(600) + "WHO").count(line => line == "OK") == 601
+  })
+}
+
 // ## Who is free
 
 // Asks WHO, and returns each line that doesn't say `free`, as in "ann busy, bob ringing".
