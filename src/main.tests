@@ -905,6 +905,52 @@ test "each accepted sign-in counts for a minute, however it ended, and a refused
   })
 }
 
+// Desk comes back to her phone in one of these ways, and returns the connection that she then has.
+fn come_back(way: Str, current: Str?, fresh: Str) -> Text? {
+  if current is some(connection) {
+    if way == "stays" { return connection }
+    if way == "quits" { _ = send(connection, "QUIT") }
+    if way != "signs in again" { close(connection) }
+  }
+
+  if send(fresh, "HELLO {token("desk")}").first() == "OK desk" { return fresh }
+  if way == "signs in again" { try current } else { none }
+}
+
+test "whatever an extension keeps doing, it soon adds nothing to anyone's notices or history" {
+  set_time_limit(120s)
+  way = each("stays", "signs in again", "quits", "disconnects")
+  cycle = each(
+    "STATUS",
+    "REJECT\nREADY",
+    "ANSWER\nHOLD\nRESUME",
+    "ANSWER\nHOLD\nHANGUP",
+    "ANSWER\nPARK\nPICKUP 2",
+    "ANSWER\nCONSULT bob\nCANCEL",
+    "DIAL bob\nHANGUP",
+    "OPERATOR\nHANGUP",
+  )
+
+  // Cy is busy, so Ann stays in the queue while Desk is away. No ring runs out.
+  with_four("--attendants desk,cy --ring-time 5m", () => {
+    play("bob DIAL cy, cy ANSWER, ann OPERATOR")
+    others = ["ann", "bob", "cy"]
+    var connection: Text? = "desk", settled = List<List<Text>>()
+    for round in 0..70 {
+      if round == 65 {
+        for name in others { _ = receive(name) }
+        settled = others.map(name => ask(name, "CALLS\nHISTORY 2"))
+      }
+
+      connection = come_back(way, connection, "desk {round}")
+      if connection is some(name) { _ = exchange(name, "{cycle}\n".repeat(10)) }
+    }
+
+    expect others.all(name => receive(name).is_empty())
+    expect others.map(name => ask(name, "CALLS\nHISTORY 2")) == settled
+  })
+}
+
 // ## Who is free
 
 // Asks WHO, and returns each line that doesn't say `free`, as in "ann busy, bob ringing".
