@@ -40,6 +40,7 @@
 - Lines and notices wait while your own `CALLS` or `HISTORY` is answered. That takes up to 2 seconds for the disk, and then as long as the list takes to send.
 - A line that was accepted is lost if its listener's connection breaks before they read it. Lines are never saved.
 - An extension may dial, call the operator, hold, consult, swap, transfer, park or send `READY` 600 times a minute in all, and tries that are refused count too. No other command has such a limit. A refused `READY` leaves a rest to run its course.
+- A restart forgets how many commands and sign-ins each extension has used.
 - Anyone who was in a call, kept it or was rung for it can read all of its history but other people's consultations, even what happened after they left. For a caller who left during a consultation, it ends there.
 - Whom you consulted is as private as what was said. A consultation is hidden from its caller while they're on hold, and afterward in their history. That stops in these places:
   - A parked or queued call is public. If the caller hangs up and the colleague is then parked or queued, `LOT` or `QUEUE` shows everyone, that caller too, the colleague's name under the same call's number.

@@ -88,6 +88,8 @@ Notices can arrive at any time. Each but the last three replaces the one before 
 ### Signing in again
 A second sign-in replaces the first, which leaves its calls as if it had disconnected. But the fallback's second sign-in counts as the fallback, already there, and comes before the queue. A caller whom she held rings her back, and one whom she parked stays parked with her for the rest of its time. A held, parked or transferred caller who was ringing her, and has no other sender to go back to, rings her again for a whole ring time. She gets these notices after her `OK`.
 
+An extension may sign in 60 times in any minute, however its earlier connections ended. One more gets only `BYE slow_down`, and changes nothing: an earlier connection stays, with its calls. Only accepted sign-ins count, and they're apart from the 600 commands.
+
 ### Who is free
 In `WHO`, an extension is `busy` if its line is in use: they're talking, ringing someone or waiting as a caller. It's `ringing` if its line is unused and a call is ringing it, and otherwise it's `free`, even during an attendant's rest. The word is only advice, and a busy extension can still be rung.
 
@@ -101,7 +103,7 @@ The earliest call that's ringing nobody rings the free attendant whom the queue 
 If a ring fails, the caller keeps their place. One queue time after joining, the call ends with `no_answer`, though a ring that's under way runs its course first. The history shows `queued caller keeper=name` and `offering caller to=name keeper=name`.
 
 ## What's proved
-The proofs are about the board, which holds the calls in progress, and about the history's wording. They start once a command has been parsed and has passed the limit of 600 a minute. They end where a line is handed to an outbox, which holds what a phone has yet to be sent. They don't rule out a panic. A command that panics has no effect except to disconnect its sender, and a panic in a timeout stops the server.
+The proofs are about the board, which holds the calls in progress, and about the history's wording. They start once a command or a sign-in has been parsed and has passed its limit for the minute. They end where a line is handed to an outbox, which holds what a phone has yet to be sent. They don't rule out a panic. A command that panics has no effect except to disconnect its sender, and a panic in a timeout stops the server.
 
 Below, the history is "full" when 100,000 entries are waiting for the disk.
 
@@ -160,7 +162,7 @@ Below, the history is "full" when 100,000 entries are waiting for the disk.
 - How `WHO`'s lines are written. The random runs also check its words, for every asker, against the phones.
 - The way through an outbox to a socket, which keeps lines in order, slow readers, commands that race, parsing, sign-in and the limits. That includes hearing while a line of your own is unfinished, or while your requests wait for the disk.
 - Saving and fetching the history, the pages of `CALLS`, that the history survives crashes and disk faults, and that nothing said is saved.
-- test/office.py runs 601 extensions who all ask `WHO` at once, a queue of 600, a flood of `READY` and the longest lines through the built server.
+- test/office.py runs 601 extensions who all ask `WHO` at once, a queue of 600, floods of `READY` and of sign-ins, and the longest lines through the built server.
 
 One rule is checked at run time, at each save: the highest saved call number never goes down.
 

@@ -15,8 +15,9 @@ import ./refusal { Refusal }
 const max_line_size = 4_096
 const sign_in_time = 30s
 
-// This keeps one extension from filling the disk with history, or another's outbox with notices.
+// These keep one extension from filling the disk with history, or another's outbox with notices.
 const pace = rate.Rate { name: "call changes", n: 600, per: 1m }
+const sign_in_pace = rate.Rate { name: "sign-ins", n: 60, per: 1m }
 
 pub const options: listener.Options = listener.Options {
   idle_timeout: sign_in_time,  // This only applies until the client has signed in.
@@ -30,6 +31,8 @@ fn sign_out(session: Session) -> Text { live.change(board => board.sign_out(sess
 
 pub fn handle_connection(edit connection: listener.Connection, tokens: config.Tokens) {
   name = authenticate(edit connection, tokens) else return
+  if not rate.spend(sign_in_pace, name, 1) { return connection.send("BYE slow_down\n") }
+
   signed_in = SignedIn { session: live.change(board => board.sign_in(name)) }
   connection.send("OK {name}\n")
 

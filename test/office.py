@@ -26,10 +26,15 @@ def environment(names=NAMES):
 
 class Phone:
     @classmethod
-    async def sign_in(cls, name):
+    async def connect(cls, name):
         phone = cls()
         phone.name = name
         phone.reader, phone.writer = await asyncio.open_connection("127.0.0.1", PORT)
+        return phone
+
+    @classmethod
+    async def sign_in(cls, name):
+        phone = await cls.connect(name)
         assert await phone.send(f"HELLO {token(name)}") == [f"OK {name}"]
         return phone
 
@@ -144,6 +149,20 @@ async def restless_desk(server):
     server.terminate()
 
 
+async def shared_token(server):
+    """Of 500 sign-ins for the desk, 60 are accepted, and only those reach a queued caller."""
+    async def first_line():
+        phone = await Phone.connect("desk")
+        return (await phone.send(f"HELLO {token('desk')}"))[0], phone
+
+    desk, caller = [await Phone.sign_in(name) for name in NAMES[:2]]
+    *notices, _ = await caller.send("OPERATOR")
+    tries = [await first_line() for _ in range(499)]
+    assert [line for line, _ in tries] == ["OK desk"] * 59 + ["BYE slow_down"] * 440
+    assert await caller.send("READY") == notices * 59 + ["OK"]
+    server.terminate()
+
+
 def with_server(scenario, *args, options=()):
     server = subprocess.Popen([*command_line(), *options], env=environment(), stdout=subprocess.PIPE)
     try:
@@ -169,3 +188,4 @@ for option, values in [("--attendants", ["", "desk,", "desk,desk", "nobody", "De
 with_server(next_day, with_server(busy_day))
 with_server(long_queue, options=["--attendants", "desk"])
 with_server(restless_desk, options=["--attendants", "desk"])
+with_server(shared_token, options=["--attendants", "desk"])
