@@ -1037,6 +1037,34 @@ test "a WHO that crosses a hang-up shows the office at one moment" {
   })
 }
 
+const all_hidden = "ann hidden, bob hidden, cy hidden, desk hidden"
+
+test "a held caller can't watch in WHO whom her holder dials" {
+  with_four("", () => {
+    play("ann DIAL desk, desk ANSWER, desk HOLD, desk DIAL bob")
+    _ = receive("ann")
+    expect send("ann", "WHO")
+      == ["HERE ann hidden", "HERE bob hidden", "HERE cy hidden", "HERE desk hidden", "OK"]
+    expect not_free("cy") == "ann busy, bob ringing, desk busy"
+    play("desk HANGUP 2, desk RESUME 1")
+    expect not_free("ann") == "ann busy, desk busy"
+    play("desk PARK")
+    expect not_free("ann") == "ann busy"
+  })
+}
+
+test "WHO is hidden from the caller on both sides of a swap, until a merge" {
+  with_four("", () => {
+    start_consultation()
+    expect not_free("ann") == all_hidden
+    play("bob SWAP")
+    expect not_free("ann") == all_hidden
+    expect not_free("cy") == "ann busy, bob busy, cy busy"
+    play("bob MERGE")
+    expect not_free(each("ann", "cy")) == "ann busy, bob busy, cy busy"
+  })
+}
+
 test "WHO shows a consultation to everyone but its caller" {
   with_office(["ann", "bob", "cy", "dee", "desk"], () => {
     connect("ann", "bob")
