@@ -93,26 +93,10 @@ spec fn has_holder(calls: Table<Int, Call>, name: Name) -> Bool {
   }
 }
 
-// Take two offices that differ only in whom, if anyone, my holder is consulting, and in whom the
-// queue is ringing. I'm shown the same lamps in both.
-pub proof fn no_lamp_shows_a_consultation(a: Board, b: Board, call_id: Int, me: Name) {
-  require is_same_hold(stage_of(a.calls, call_id), stage_of(b.calls, call_id), me)
-  require every id: Int {
-    id == call_id or unrung(stage_of(a.calls, id)) == unrung(stage_of(b.calls, id))
-  }
+// Take any two offices in which I'm a held caller. Whatever else goes on in them, I'm shown the
+// same lamps in both. `Board.lamps` adds only who is signed in.
+pub proof fn a_held_caller_sees_no_call(a: Board, b: Board, me: Name) {
+  require has_holder(a.calls, me) and has_holder(b.calls, me)
 
   claim every name: Name { lamp_for(a.calls, name, me) == lamp_for(b.calls, name, me) }
-}
-
-spec fn is_same_hold(a: Stage, b: Stage, me: Name) -> Bool {
-  match (a, b) {
-    (:swapped(caller, holder, _), _) =>
-      caller == me and b is :swapped(same, other, _) and same == me and other == holder
-    (_, :swapped(_, _, _)) => false
-    else => held_by(a, me) is not none and held_by(a, me) == held_by(b, me)
-  }
-}
-
-spec fn unrung(call: Stage) -> Stage {
-  if call is :offering(caller, _, keeper) { :queued(caller, keeper) } else { call }
 }
