@@ -1,9 +1,7 @@
 # Notes
 
 ## Open questions about the spec
-- **May `WHO` show a caller the consultation behind their back?** The ticket's words would show them the colleague go `ringing` and then `busy`, which breaks rule 1. So for that one asker, the call counts as a plain hold, or after a swap as a plain call of two. The colleague, and a holder who's consulting, can then be `free` to the caller while everyone else sees `busy`.
-- **May a held caller see the queue's rings in `WHO`?** The queue passes over an attendant who's in a consultation, so its rings would give that away too. An attendant whom only the queue is ringing is therefore `free` to a caller who's on hold or swapped back to, even in a plain hold.
-- **Should a consultation stay out of `WHO` after its caller has left?** It doesn't, since rule 1 ends with the hold. A caller who hangs up and asks `WHO` sees the holder and the colleague both `busy`, and may guess who was consulted.
+None.
 
 ## What must always hold
 1. While I'm on hold, I receive nothing of the private consultation.
@@ -18,6 +16,7 @@
 10. `WHO` lists each signed-in extension once, in order of name.
 11. Asking `WHO` changes no call, and nobody else is told of it.
 12. The fallback's second sign-in never cuts off anyone else who's a held, parked or transferred caller.
+13. While I'm on hold as a caller, my `WHO` depends only on who is signed in.
 
 ## Other rules
 - A direct call that isn't answered just ends. Only a caller who was held, transferred or parked goes to the fallback.
@@ -47,7 +46,7 @@
   - The queue doesn't ring an attendant who's in a consultation or has just missed its ring, so someone who follows a queued call may tell that they aren't free, though not why.
   - A caller who is merged with the colleague, handed over to them, or later rung into the same call, sees who they are.
   - After a swap, a caller can tell that someone is on hold, but not who. They can't hold, consult, transfer or park, and they go to the fallback if the holder disconnects.
-  - Once the caller has left, what remains is an ordinary call, which anyone else who had a part in it can read, and which counts in `WHO` for everyone, that caller too.
+  - Once the caller has left, what remains is an ordinary call, which anyone else who had a part in it can read, and which counts in `WHO` for everyone. The hiding ends when the caller leaves, so one who hangs up and asks `WHO` sees the holder and the colleague both `busy`, and may guess who was consulted.
   - While the disk is failing, `ERR history_down` shows that some call has changed, though not which.
 - The caller isn't hidden from the colleague, who can read their name in `CALLS` and `HISTORY`.
 - History is kept forever, with no quota. It's saved just after it happens, so a crash can lose the last moments, and the number of a call that had nothing saved can be used again.
@@ -60,3 +59,4 @@
 - An attendant who only holds, keeps or is transferring calls is free for the queue.
 - No ring begins once a call's queue time is up. A call that joins again has a new place and a new queue time.
 - `WHO` calls an extension `busy` if its line is in use, or else `ringing` if a call is ringing it, or else `free`. Calls that it only holds, keeps or is transferring don't count, and nor does a rest. A colleague on hold after a swap is `busy`.
+- If the caller leaves after a swap, the colleague becomes an ordinary held caller, whose `WHO` is `hidden` from then on.

@@ -63,7 +63,7 @@ You're on one call at a time. Calls that you hold, have parked, keep in the queu
 | `LOT` | Lists the parked calls, as `SPOT call caller keeper=name` |
 | `QUEUE` | Lists the queued calls in order, ringing or not, as `PLACE n call caller` |
 | `READY` | Ends your rest from the queue's rings, if you're resting. Like `DIAL`, it counts toward your 600 commands a minute, and can be refused with `slow_down` or `history_down`. |
-| `WHO` | Lists who is signed in, in order of name, as `HERE name busy`, `ringing` or `free` |
+| `WHO` | Lists who is signed in, in order of name, as `HERE name busy`, `ringing`, `free` or `hidden` |
 | `STATUS` | Repeats where you stand in each of your calls |
 | `CALLS [before]` | Lists your last 100 calls, or those before that number, as `CALL call time name` |
 | `HISTORY call` | Lists one of your calls' stages, as in `EVENT time connected ann bob`. It ends with `INTERRUPTED` if the server crashed before it saved the call's end. |
@@ -93,7 +93,7 @@ An extension may sign in 60 times in any minute, however its earlier connections
 ### Who is free
 In `WHO`, an extension is `busy` if its line is in use: they're talking, ringing someone or waiting as a caller. It's `ringing` if its line is unused and a call is ringing it, and otherwise it's `free`, even during an attendant's rest. The word is only advice, and a busy extension can still be rung.
 
-A caller who's on hold, or has been swapped back to, is shown less, so that `WHO` can't give a consultation away. To them, their own call counts as a plain hold, or after a swap as a plain call with the holder, and the queue's rings don't count at all.
+A caller who's on hold, or has been swapped back to while a colleague is on hold, gets the word `hidden` on every line, her own too, so that `WHO` can't give a consultation away. Everyone else gets the true words, including a parked caller, and a colleague on hold after a swap.
 
 ### The queue
 A call joins at the back, by `OPERATOR` or when it was held, transferred or parked and no fallback takes it. Its keeper is the first listed attendant who's signed in and isn't the caller. When the keeper goes, another is chosen the same way, and with nobody left the call ends with `gone`. A second sign-in counts as already there, so a lone attendant who reconnects keeps her queued callers, and gets a `QUEUING` for each after her `OK`. The caller can only hang up, and the keeper can't act on the call unless it rings them.
@@ -126,7 +126,7 @@ Below, the history is "full" when 100,000 entries are waiting for the disk.
 - While you stay on hold, the call sends you no notice, `STATUS` shows only your holder, and the call gives the same refusal to every action of yours but hanging up.
 - Only your holder can connect you straight from a hold. Nobody is ever connected by a hang-up, a sign-out or a timeout.
 - The call's `EVENT` lines read as if there had been no consultation behind your back, even if you left during one.
-- This doesn't prove that you can never find out who was consulted. `WHO`, `LOT` and the queue can give it away, in the cases that NOTES.md lists.
+- This doesn't prove that you can never find out who was consulted. `LOT`, the queue, and `WHO` once you've left can give it away, in the cases that NOTES.md lists.
 
 **Nobody is stranded** (promises.stet)
 - Whoever is waiting has someone else in the call who is responsible for them. Whoever is dropped from a call is due an `ENDED` notice.
@@ -146,7 +146,7 @@ Below, the history is "full" when 100,000 entries are waiting for the disk.
 
 **Who is free** (board_who.stet and `Board.end_rest`)
 - `WHO` is answered for anyone who's signed in, and lists each signed-in extension once, in order of name, with the word that "Who is free" gives it above. It only reads the board.
-- While you're on hold as a caller, the words that you get don't depend on whom, if anyone, your holder is consulting in that call, or on whom the queue is ringing. After a swap, they don't depend on who the colleague is. They still show what anyone does in other calls, so you can see whom your holder rings with `DIAL`.
+- While you're on hold as a caller, or have been swapped back to, your `WHO` depends only on who is signed in.
 - `READY` is accepted from anyone who's signed in, just when the history isn't full. One that's refused changes nothing.
 
 **The history** (history_proofs.stet and `Reader.read`)
@@ -158,7 +158,7 @@ Below, the history is "full" when 100,000 entries are waiting for the disk.
 - That the board loses no waiting call by some way around those rules. The random runs would show it on the phones.
 - Which attendant keeps a call and which is rung, rests, that a call does end when its queue time is up, the order of calls from one sign-out, and `QUEUE`. Examples check each, and random runs check all but that order against a slow model.
 - That each change gets its entry in the history, in order, and who may read it. The same runs compare every reader's latest line with the phones.
-- That a held caller can't tell a consultation from a plain hold by anything at all that they're sent, including `CALLS`, `LOT`, `QUEUE` and `WHO`, where the caller, the holder and the colleague aren't attendants, and in two scripts where the holder or the colleague is. That leaves out `WHO`'s words for other people once the caller has left the call. 44 scripts are each played on two servers, with times compared to the second. How long a reply takes isn't checked.
+- That a held caller can't tell a consultation from a plain hold by anything at all that they're sent, including `CALLS`, `LOT`, `QUEUE` and `WHO`, where the caller, the holder and the colleague aren't attendants, and in two scripts where the holder or the colleague is. In one more, the holder asks with `DIAL`. That leaves out `WHO`'s words for other people once the caller has left the call. 45 scripts are each played on two servers, with times compared to the second. How long a reply takes isn't checked.
 - How `WHO`'s lines are written. The random runs also check its words, for every asker, against the phones.
 - The way through an outbox to a socket, which keeps lines in order, slow readers, commands that race, parsing, sign-in and the limits. That includes hearing while a line of your own is unfinished, or while your requests wait for the disk.
 - Saving and fetching the history, the pages of `CALLS`, that the history survives crashes and disk faults, and that nothing said is saved.

@@ -309,21 +309,17 @@ fn Office.call_kept_from(self, name: Name) -> Int? {
   if is_consultation and not is_shown { call_id } else { none }
 }
 
-// WHO says what each phone shows, but for a consultation that's kept from the asker, and the
-// queue's rings while they're held.
+// WHO says what each phone shows, unless the asker is a held caller.
 fn Office.check_lamps(self, asker: Name) {
-  hidden_id = @call_kept_from(asker)
-  is_held = hidden_id is not none
+  is_held = @call_kept_from(asker) is not none
     or @phones[asker].screen.any(
       (id, words) => words[0] == "HELD" and @screen(words[1], id) == "HOLDING {asker}"
     )
   expected = @phones.keys().sorted().map(name => {
     phone = @phones[name]
-    shown_ids = phone.screen.keys()
-      .filter(id => id != hidden_id or name == asker or phone.partners(id).has(asker))
-      .filter(id => not (is_held and phone.screen[id].has("for=queue")))
-    if shown_ids.any(id => phone.calls_on_line().has(id)) { return (name, Lamp.busy) }
-    (name, if shown_ids.any(id => phone.is_ringing(id)) { Lamp.ringing } else { Lamp.free })
+    if is_held { return (name, Lamp.hidden) }
+    if not phone.calls_on_line().is_empty() { return (name, Lamp.busy) }
+    (name, if phone.screen.any((id, _) => phone.is_ringing(id)) { Lamp.ringing } else { Lamp.free })
   })
 
   expect @board.lamps(@phones[asker].session) == expected

@@ -1,7 +1,7 @@
 // What `WHO` shows of each extension, as the lamps on a desk phone would.
 part of board
 
-pub type Lamp = busy | ringing | free
+pub type Lamp = busy | ringing | free | hidden
 
 pub fn Board.lamps(self, session: Session) -> List<(Name, Lamp)> {
   claim succeeds == is_signed_in(@extensions, session)
@@ -35,24 +35,15 @@ pub fn Board.lamps(self, session: Session) -> List<(Name, Lamp)> {
 fn Board.lamp(self, name: Name, asker: Name) -> Lamp {
   claim result == lamp_for(@calls, name, asker)
 
-  if @line_of(name) is some(id) and @shown_to(asker, id).occupies(name) {
+  // Any lamp could tell a held caller whom their holder is asking, in this call or another.
+  if @is_held_caller(asker) {
+    :hidden
+  } else if @line_of(name) is not none {
     :busy
-  } else if @extensions.at(name).ringing_ids.any(id => @shown_to(asker, id).rung() == name) {
+  } else if not @extensions.at(name).ringing_ids.is_empty() {
     :ringing
   } else {
     :free
-  }
-}
-
-// The lamps mustn't tell a held caller who is being consulted. So their own call looks as it does
-// in their history. Nor do they see the queue's rings, which pass over anyone in a consultation.
-// That goes for a plain hold too, or the difference would show.
-fn Board.shown_to(self, asker: Name, call_id: Int) -> Stage {
-  call = @calls.at(call_id).stage
-  match call {
-    :offering(caller, _, keeper) if @is_held_caller(asker) => :queued(caller, keeper)
-    _ if history.kept_out_of(call) == asker => history.seen_by(call, asker)
-    else => call
   }
 }
 
@@ -68,22 +59,10 @@ fn Board.is_held_caller(self, name: Name) -> Bool {
 
 // It goes by the calls themselves, and not by what the extension knows of them.
 spec fn lamp_for(calls: Table<Int, Call>, name: Name, asker: Name) -> Lamp {
-  spec is_busy = any id: Int {
-    stage_of(calls, id).occupies(name) and counts(stage_of(calls, id), name, asker)
-  }
-
-  spec is_rung = any id: Int {
-    stage_of(calls, id).rung() == name
-      and counts(stage_of(calls, id), name, asker)
-      and not (is_in_queue(stage_of(calls, id)) and has_holder(calls, asker))
-  }
-
+  spec is_busy = any id: Int { stage_of(calls, id).occupies(name) }
+  spec is_rung = any id: Int { stage_of(calls, id).rung() == name }
+  if has_holder(calls, asker) { return :hidden }
   if is_busy { :busy } else if is_rung { :ringing } else { :free }
-}
-
-// If the asker is kept out of a call, it only counts for them and for whoever they're connected to.
-spec fn counts(call: Stage, name: Name, asker: Name) -> Bool {
-  not is_kept_out(call, asker) or name == asker or are_connected(call, asker, name)
 }
 
 spec fn has_holder(calls: Table<Int, Call>, name: Name) -> Bool {

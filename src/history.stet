@@ -50,7 +50,7 @@ pub fn Reader.read(edit self, entry: Entry) -> Text? {
 pub fn Reader.has_ended(self) -> Bool { @last_shown == Stage.ended }
 
 // The caller, if there's a consultation behind their back.
-pub fn kept_out_of(stage: Stage) -> Name? {
+fn kept_out_of(stage: Stage) -> Name? {
   match stage {
     :asking(caller, _, _) | :consulting(caller, _, _) | :swapped(caller, _, _) => caller
     else => none
@@ -58,7 +58,7 @@ pub fn kept_out_of(stage: Stage) -> Name? {
 }
 
 // To anyone but its two sides, a consultation looks just as it did to the caller.
-pub fn seen_by(stage: Stage, person: Name) -> Stage {
+fn seen_by(stage: Stage, person: Name) -> Stage {
   match stage {
     :asking(_, holder, colleague)
         | :consulting(_, holder, colleague)

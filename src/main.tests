@@ -1068,19 +1068,18 @@ test "WHO is hidden from the caller on both sides of a swap, until a merge" {
 test "WHO shows a consultation to everyone but its caller" {
   with_office(["ann", "bob", "cy", "dee", "desk"], () => {
     connect("ann", "bob")
-    for (name, command, for_ann, for_others) in [
-      ("bob", "CONSULT cy", "ann busy", "ann busy, bob busy, cy ringing"),
-      ("cy", "ANSWER", "ann busy", "ann busy, bob busy, cy busy"),
-      ("bob", "SWAP", "ann busy, bob busy", "ann busy, bob busy, cy busy"),
-      ("bob", "SWAP", "ann busy", "ann busy, bob busy, cy busy"),
-
-      // She still sees what other calls are doing, even to the colleague.
-      ("dee", "DIAL cy", "ann busy, cy ringing, dee busy", "ann busy, bob busy, cy busy, dee busy"),
-      ("dee", "HANGUP", "ann busy", "ann busy, bob busy, cy busy"),
-      ("bob", "MERGE", "ann busy, bob busy, cy busy", "ann busy, bob busy, cy busy"),
+    hidden = "ann hidden, bob hidden, cy hidden, dee hidden, desk hidden"
+    for (name, command, is_hidden, for_others) in [
+      ("bob", "CONSULT cy", true, "ann busy, bob busy, cy ringing"),
+      ("cy", "ANSWER", true, "ann busy, bob busy, cy busy"),
+      ("bob", "SWAP", true, "ann busy, bob busy, cy busy"),
+      ("bob", "SWAP", true, "ann busy, bob busy, cy busy"),
+      ("dee", "DIAL cy", true, "ann busy, bob busy, cy busy, dee busy"),
+      ("dee", "HANGUP", true, "ann busy, bob busy, cy busy"),
+      ("bob", "MERGE", false, "ann busy, bob busy, cy busy"),
     ] {
       expect send(name, command).last() == "OK"
-      expect not_free("ann") == for_ann
+      expect not_free("ann") == if is_hidden { hidden } else { for_others }
       for other in ["bob", "cy", "desk"] { expect not_free(other) == for_others }
     }
   })
@@ -1096,7 +1095,7 @@ test "a held caller isn't shown the queue's rings, which would pass over a consu
     )
     _ = send("desk", command)
     _ = send("bob", "OPERATOR")
-    expect not_free("ann") == "ann busy, bob busy"
+    expect not_free("ann") == all_hidden
     expect not_free("bob") == for_others
   })
 }
@@ -1479,6 +1478,12 @@ test "nor does it show while a call is queued for the holder or the colleague" {
   seen = seen_by_ann(consultation, "bob CANCEL 1\nRESUME 1", attendant)
   expect seen == seen_by_ann(as_plain_hold(consultation), "bob CANCEL 1\nRESUME 1", attendant)
   expect seen.has("PLACE 1 2 eve")
+}
+
+test "nor does it show when the holder asks in a second call" {
+  seen = seen_by_ann("bob HOLD, bob DIAL cy, cy ANSWER, bob SAY secret, cy HANGUP", "bob RESUME")
+  expect seen == seen_by_ann("bob HOLD, bob STATUS, cy STATUS, bob STATUS, cy STATUS", "bob RESUME")
+  expect seen.has("HELD 1 bob") and seen.has("CONNECTED 1 bob")
 }
 
 // These are places where NOTES.md says that privacy stops.

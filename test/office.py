@@ -85,10 +85,10 @@ async def busy_day(server):
     groups = [[phones[f"{role}{n}"] for role in "abc"] for n in range(GROUPS)]
     calls = await asyncio.gather(*(consult(*group) for group in groups))
 
-    # Everyone asks WHO at once, and each caller sees every consultation but their own.
+    # Everyone asks WHO at once, and all but the callers see every consultation.
     async def check_who(name):
-        free = {"desk", f"b{name[1:]}", f"c{name[1:]}"} if name.startswith("a") else {"desk"}
-        lines = [f"HERE {other} {'free' if other in free else 'busy'}" for other in sorted(NAMES)]
+        desk_word, word = ("hidden", "hidden") if name.startswith("a") else ("free", "busy")
+        lines = [f"HERE {other} {desk_word if other == 'desk' else word}" for other in sorted(NAMES)]
         assert await phones[name].send("WHO") == lines + ["OK"], name
 
     await asyncio.gather(*map(check_who, NAMES))
