@@ -1104,8 +1104,19 @@ test "a held caller isn't shown the queue's rings, which would pass over a consu
 
 // Sends a command that lists the history, and leaves the times out of its reply.
 fn ask(name: Str, command: Str) -> List<Text> {
-  reply = write_bytes(name, "{command}\n", 5s).bytes().utf8_lossy()
-  reply.lines().map(line => line.words().filter(word => not word.ends_with("Z")).join(" "))
+  without_times(write_bytes(name, "{command}\n", 5s).bytes())
+}
+
+fn without_times(reply: [u8]) -> List<Text> {
+  reply.utf8_lossy()
+    .lines()
+    .map(line => line.words().filter(word => not word.ends_with("Z")).join(" "))
+}
+
+// Sends lines, and reads on through pauses until `last` has arrived or the time is up.
+fn ask_until(name: Str, lines: Str, last: Str, time: Duration) -> List<Text> {
+  reply = scenarios.write_bytes_until(name, lines, time, so_far => so_far.bytes().contains(last))
+  without_times(reply.bytes())
 }
 
 // Starts a server that has stopped, and signs these extensions in again.
@@ -1187,6 +1198,31 @@ test "whatever a phone has asked for, and whatever the disk does, it waits at mo
     wait(2s)
     heard = receive("bob")
     expect heard.has("SAID 1 ann goodbye") and heard.has("RING 2 cy")
+  })
+}
+
+test "a phone that asks for 20 histories while the disk is full can still answer" {
+  with_four("", () => {
+    _ = exchange("bob", "DIAL desk\nHANGUP\n".repeat(20))
+    _ = receive("desk")
+    expect ask("desk", "CALLS").last() == "OK"
+    set_disk_fault(:full)
+    connect("ann", "bob")
+
+    asked_at = checkpoint().at
+    expect exchange("desk", List.filled_by(20, n => "HISTORY {n + 1}\n").join("")) == []
+    play("bob HOLD, bob QUIT")
+    ring = "RING 21 ann returned=hold"
+    lines = ask_until("desk", "", ring, 3s) + ask_until("desk", "ANSWER 21\n", "OK", 1s)
+    expect checkpoint().at - asked_at < 3_000
+    history = "EVENT dialing bob to=desk,EVENT ended hung_up,ERR history_down,"
+    expect lines.filter(line => line != ring).join(",")
+      == history.repeat(20) + "CONNECTED 21 ann,OK"
+    expect lines.has(ring)
+
+    set_disk_fault(:ok)
+    wait(10s)
+    expect ask("desk", "HISTORY 21").last() == "OK"
   })
 }
 
