@@ -1226,6 +1226,63 @@ test "a phone that asks for 20 histories while the disk is full can still answer
   })
 }
 
+test "whatever a phone has sent, a failing disk holds up its next command for 2 seconds at most" {
+  set_time_limit(120s)
+  with_office(["ann", "bob", "cy"], () => {
+    set_disk_fault(each(:full, :error, :slow(1m)))
+    connect("ann", "bob")
+    (request, count) = each(
+      ("CALLS", 20),
+      ("HISTORY 9", 2_000),
+      ("HISTORY 1\nSTATUS", 20),
+      ("CALLS 9\nWHOM\nSAY hello", 20),
+      ("HOLD\nHISTORY 1\nRESUME\nCALLS", 20),
+    )
+
+    // The first may arrive by itself, and the rest while it waits.
+    sent_at = checkpoint().at
+    early = if each(true, false) { send("bob", request) } else { [] }
+    rest = "{request}\n".repeat(count)
+    lines = early + ask_until("bob", "{rest}HANGUP\n", "ENDED 1 hung_up\nOK", 5s)
+    expect checkpoint().at - sent_at < 2_500
+    expect lines.last_items(2) == ["ENDED 1 hung_up", "OK"]
+    expect lines.count(line => line == "ERR history_down") >= count
+  })
+}
+
+test "the 2 seconds don't start again if the disk recovers and then fails again" {
+  with_office(["ann", "bob"], () => {
+    connect("ann", "bob")
+    set_disk_fault(:full)
+    sent_at = checkpoint().at
+    _ = send("bob", "HOLD\nCALLS\nRESUME\n".repeat(100) + "HANGUP")
+    set_disk_fault(:slow(50ms))
+    wait_until(sent_at + 1_500)
+    set_disk_fault(:full)
+    lines = ask_until("bob", "", "ENDED 1 hung_up\nOK", 5s)
+    expect checkpoint().at - sent_at < 3_000
+    expect lines[..2] == ["CALL 1 ann", "OK"] and lines.has("ERR history_down")
+    expect lines.last_items(2) == ["ENDED 1 hung_up", "OK"]
+  })
+}
+
+test "on a sound disk, each request includes all before it, however long they take together" {
+  with_office(["ann", "bob"], () => {
+    connect("ann", "bob")
+    set_disk_fault(each(:ok, :full))
+    play("bob HOLD, bob RESUME")
+
+    // That goes for a phone that the disk has only just kept waiting, too.
+    _ = ask("bob", "CALLS")
+    set_disk_fault(:slow(200ms))
+    requests = "HOLD\nRESUME\nHISTORY 1\n".repeat(20)
+    lines = ask_until("bob", "{requests}HANGUP\n", "ENDED 1 hung_up\nOK", 30s)
+    expect lines.count(line => line == "OK") == 61
+    expect lines.count(line => line == "EVENT held ann by=bob")
+      == List.filled_by(20, n => n + 2).sum()
+  })
+}
+
 test "an older call that's saved last doesn't free a later call's number" {
   with_office(["ann", "bob", "cy"], () => {
     connect("ann", "bob")

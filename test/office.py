@@ -3,6 +3,7 @@
 largest lines, a reader who stalls, a long queue, and a restart on a real disk."""
 import asyncio
 import os
+import resource
 import subprocess
 import time
 
@@ -163,6 +164,36 @@ async def shared_token(server):
     server.terminate()
 
 
+async def failing_disk(server):
+    """The desk's requests share one wait, however many reads of the socket they take."""
+    desk, caller = [await Phone.sign_in(name) for name in NAMES[:2]]
+    limits = resource.prlimit(server.pid, resource.RLIMIT_FSIZE)
+    resource.prlimit(server.pid, resource.RLIMIT_FSIZE, (0, limits[1]))
+    call = (await caller.send("DIAL desk"))[0].split()[1]
+    await desk.line()
+
+    # One arrives by itself, and the rest while it waits.
+    started, count = time.monotonic(), 20_000
+    desk.writer.write(b"CALLS 0\n")
+    await asyncio.sleep(0.2)
+    desk.writer.write(b"CALLS 0\n" * count + b"ANSWER\n")
+    assert await desk.line() == "ERR history_down"
+    assert time.monotonic() - started >= 1.9
+    longest_pause = 0
+    for expected in ["ERR history_down"] * count + [f"CONNECTED {call} {caller.name}", "OK"]:
+        started = time.monotonic()
+        assert await desk.line() == expected
+        longest_pause = max(longest_pause, time.monotonic() - started)
+    assert longest_pause < 1.9, longest_pause
+
+    resource.prlimit(server.pid, resource.RLIMIT_FSIZE, limits)
+    for _ in range(10):
+        if (reply := await desk.send(f"HISTORY {call}"))[-1] == "OK":
+            break
+    assert len(reply) == 3 and reply[-1] == "OK", reply
+    server.terminate()
+
+
 def with_server(scenario, *args, options=()):
     server = subprocess.Popen([*command_line(), *options], env=environment(), stdout=subprocess.PIPE)
     try:
@@ -189,3 +220,4 @@ with_server(next_day, with_server(busy_day))
 with_server(long_queue, options=["--attendants", "desk"])
 with_server(restless_desk, options=["--attendants", "desk"])
 with_server(shared_token, options=["--attendants", "desk"])
+with_server(failing_disk)
