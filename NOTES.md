@@ -1,7 +1,7 @@
 # Notes
 
 ## Open questions about the spec
-None.
+- **Is a disk that's slow, but saves everything within 2 seconds, failing?** It counts as sound, so `CALLS` and `HISTORY` stay complete. In a busy office, each of a phone's requests can then wait for a save of its own, and the phone's next command waits for them all.
 
 ## What must always hold
 1. While I'm on hold, I receive nothing of the private consultation.
@@ -37,6 +37,7 @@ None.
 - A line can't be empty, or hold a tab, any other control character, or a mark that changes the direction of text.
 - A line is refused for everyone while one of its listeners has 64 KB waiting. A reader with 1 MB of notices waiting, or who reads nothing for a minute while data waits, is disconnected.
 - Lines and notices wait while your own `CALLS` or `HISTORY` is answered. That takes up to 2 seconds for the disk, and then as long as the list takes to send.
+- The `CALLS` and `HISTORY` requests that a phone sends at once wait 2 seconds in all for a failing disk, even with other commands between them. A line was sent at once with the one before if it arrived before that one's reply went out. A wait counts if it runs out or a save fails during it, so on a sound disk each request includes all that happened before it.
 - A line that was accepted is lost if its listener's connection breaks before they read it. Lines are never saved.
 - An extension may dial, call the operator, hold, consult, swap, transfer, park or send `READY` 600 times a minute in all, and tries that are refused count too. No other command has such a limit. A refused `READY` leaves a rest to run its course.
 - A restart forgets how many commands and sign-ins each extension has used.

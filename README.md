@@ -160,9 +160,9 @@ Below, the history is "full" when 100,000 entries are waiting for the disk.
 - That each change gets its entry in the history, in order, and who may read it. The same runs compare every reader's latest line with the phones.
 - That a held caller can't tell a consultation from a plain hold by anything at all that they're sent, including `CALLS`, `LOT`, `QUEUE` and `WHO`, where the caller, the holder and the colleague aren't attendants, and in two scripts where the holder or the colleague is. In one more, the holder asks with `DIAL`. That leaves out `WHO`'s words for other people once the caller has left the call. 45 scripts are each played on two servers, with times compared to the second. How long a reply takes isn't checked.
 - How `WHO`'s lines are written. The random runs also check its words, for every asker, against the phones.
-- The way through an outbox to a socket, which keeps lines in order, slow readers, commands that race, parsing, sign-in and the limits. That includes hearing while a line of your own is unfinished, or while your requests wait for the disk.
+- The way through an outbox to a socket, which keeps lines in order, slow readers, commands that race, parsing, sign-in and the limits. That includes hearing while a line of your own is unfinished, or while your requests wait for the disk, and that requests sent at once wait 2 seconds in all for a failing one.
 - Saving and fetching the history, the pages of `CALLS`, that the history survives crashes and disk faults, and that nothing said is saved.
-- test/office.py runs 601 extensions who all ask `WHO` at once, a queue of 600, floods of `READY` and of sign-ins, and the longest lines through the built server.
+- test/office.py runs 601 extensions who all ask `WHO` at once, a queue of 600, floods of `READY` and of sign-ins, 20,000 requests on a failing disk and the longest lines through the built server.
 
 One rule is checked at run time, at each save: the highest saved call number never goes down.
 

@@ -14,7 +14,6 @@ import ./refusal { Refusal }
 const batch_size = 1_000
 const calls_per_page = 100
 const retry_delay = 1s
-const catch_up_time = 2s  // How long a reader waits for the latest records to be saved.
 
 // When someone last came into a call, and whom they found there.
 data Part { at: Moment, other: Name }
@@ -73,6 +72,7 @@ pub fn keep_saving() {
 
     save_waiting() catch e {
       if tasks.is_canceled() { return }
+      live.change(board => board.mark_save_failed())
       Log.line("can't save the history, and will try again: {e}")
       _ = tasks.sleep(retry_delay)
     }
@@ -81,13 +81,27 @@ pub fn keep_saving() {
 
 // ## Reading
 
+// How long a reader will still wait for the latest records to be saved. The requests that a phone
+// sends at once share one, since its next command has to wait for them all.
+pub type Patience { left: Duration = 2s }
+
+pub fn Patience.new() -> Patience { Patience {} }
+
 // Waits for what has happened so far to be saved, and returns false if it hasn't been in time.
-fn catch_up(session: Session) -> Bool {
-  target = live.read(board => board.record_count(session))
-  live.history_changed.wait_until(
-    catch_up_time,
+fn catch_up(session: Session, edit patience: Patience) -> Bool {
+  (saved_count, target) = live.read(board => (board.saved_count, board.record_count(session)))
+  began = Clock.monotonic()
+  is_complete = live.history_changed.wait_until(
+    patience.left,
     () => live.read(board => board.saved_count >= target),
   )
+
+  // A sound disk uses none up, or a long run of requests would be cut short there too.
+  if not is_complete or live.read(board => board.has_save_failed_since(saved_count)) {
+    patience.left -= min(Clock.monotonic() - began, patience.left)
+  }
+
+  is_complete
 }
 
 fn read<T: Copy + Owned>(look: pure fn(State) -> T allowing marks.Rows) -> T fails Refusal {
@@ -98,8 +112,13 @@ fn read<T: Copy + Owned>(look: pure fn(State) -> T allowing marks.Rows) -> T fai
 }
 
 // Sends a line for each of the latest calls that the session's extension had a part in.
-pub fn list_calls<E>(session: Session, before_id: Int?, send: fn(Str) fails E) {
-  is_complete = catch_up(session)
+pub fn list_calls<E>(
+  session: Session,
+  before_id: Int?,
+  edit patience: Patience,
+  send: fn(Str) fails E,
+) {
+  is_complete = catch_up(session, edit patience)
   end = before_id else Int.max_value()
   parts = read(state => {
     state.parts.all()
@@ -116,9 +135,14 @@ pub fn list_calls<E>(session: Session, before_id: Int?, send: fn(Str) fails E) {
 }
 
 // Sends a call's history, a batch at a time, since a long call can have any number of entries.
-pub fn tell_history<E>(session: Session, call_id: Int, send: fn(Str) fails E) {
+pub fn tell_history<E>(
+  session: Session,
+  call_id: Int,
+  edit patience: Patience,
+  send: fn(Str) fails E,
+) {
   is_over = live.read(board => board.is_over(call_id))
-  is_complete = catch_up(session)
+  is_complete = catch_up(session, edit patience)
   if not read(state => state.parts.has((session.name, call_id))) {
     fail if is_complete { Refusal.no_call } else { Refusal.history_down }
   }

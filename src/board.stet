@@ -68,6 +68,7 @@ pub type Board {
   last_call_id: Int,
   unsaved: Queue<Record> = Queue(),
   pub readonly saved_count: Int = 0,
+  last_failure: Int? = none,  // what `saved_count` was when a save last failed
 }
   // Everyone in a call is signed in, and their extension knows of it. It can only name one call as
   // the one on its line, so nobody is on two.
@@ -946,6 +947,12 @@ pub fn Board.oldest_unsaved(self, limit: Size) -> List<Record> {
 pub fn Board.mark_saved(edit self, count: Size) {
   for _ in 0..count { @unsaved.pop_front() }
   @saved_count += count
+}
+
+pub fn Board.mark_save_failed(edit self) { @last_failure = @saved_count }
+
+pub fn Board.has_save_failed_since(self, saved_count: Int) -> Bool {
+  @last_failure is some(count) and count >= saved_count
 }
 
 // What `saved_count` will be once everything so far has been saved.

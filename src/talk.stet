@@ -5,7 +5,7 @@ import server/auth_throttle
 import server/config
 import server/listener
 import server/rate
-import ./archive
+import ./archive { Patience }
 import ./board { Session }
 import ./live
 import ./name { Name }
@@ -76,20 +76,33 @@ fn serve(edit connection: listener.Connection, session: Session) {
     listener.Connection.read_line_or,
     listener.Connection.send,
     listener.Connection.flush,
+    listener.Connection.wait_for,
   ]
 
-  var reply = "", is_too_long = false
+  claim before listener.Connection.wait_for(_, _, timeout, _) { timeout == 0s }
+
+  var reply = "", is_too_long = false, patience = Patience()
   loop {
     // A command's notices go out before its reply.
     output = live.change(board => board.take_output(session))
     connection.send(output.text)
     if output.is_last { return }
+
+    // Requests were sent at once if each arrived before the reply to the one before it went out.
+    if patience != Patience() and not has_more_input(edit connection, session) {
+      patience = Patience()
+    }
+
     connection.send(reply)
 
     connection.mark_idle()
     reply = {
       line = next_line(edit connection, session, edit is_too_long)
-      if line is some(bytes) { run(edit connection, session, protocol.parse(bytes)) } else { "" }
+      if line is some(bytes) {
+        run(edit connection, session, protocol.parse(bytes), edit patience)
+      } else {
+        ""
+      }
     } catch Refusal(refusal) {
       "ERR {refusal.name}\n"
     }
@@ -117,8 +130,22 @@ fn next_line(
   line
 }
 
+// This doesn't wait. It looks at the socket too, since input isn't read while a request waits.
+fn has_more_input(edit connection: listener.Connection, session: Session) -> Bool {
+  if connection.buffered_size() == 0 {
+    _ = connection.wait_for(live.output_signal(session), 0s, () => false)
+  }
+
+  connection.buffered_size() > 0
+}
+
 // Returns the reply, or the end of one that has been sent in parts.
-fn run(edit connection: listener.Connection, session: Session, command: Command) -> Text {
+fn run(
+  edit connection: listener.Connection,
+  session: Session,
+  command: Command,
+  edit patience: Patience,
+) -> Text {
   if command.is_limited() and not rate.spend(pace, session.name, 1) { fail Refusal.slow_down }
 
   // These wait for the disk, and `send` holds output back while more commands are waiting.
@@ -131,8 +158,10 @@ fn run(edit connection: listener.Connection, session: Session, command: Command)
     :act(action, call_id) => live.change(board => board.act(session, action, call_id))
     :say(text, only_to) => live.change(board => board.say(session, text, only_to))
     :quit => live.change(board => board.quit(session))
-    :calls(before_id) => archive.list_calls(session, before_id, line => connection.send("{line}\n"))
-    :history(call_id) => archive.tell_history(session, call_id, line => connection.send("{line}\n"))
+    :calls(before_id) =>
+      archive.list_calls(session, before_id, edit patience, line => connection.send("{line}\n"))
+    :history(call_id) =>
+      archive.tell_history(session, call_id, edit patience, line => connection.send("{line}\n"))
     :status => return listing(live.read(board => board.status(session)))
     :lot => return listing(live.read(board => board.parking_lot(session)))
     :queue => return listing(live.read(board => board.queued_calls(session)))
