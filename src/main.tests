@@ -1440,6 +1440,61 @@ test "an extension that has used up its pace can begin no wait, but can still en
   })
 }
 
+// ## Stopping
+
+// Every name comes first once, and every two come in both orders.
+const sign_in_orders: List<Text> = [
+  "bob ann cy desk",
+  "ann bob desk cy",
+  "desk cy ann bob",
+  "cy desk bob ann",
+]
+
+fn with_four_in_order(order: Str, options: Str, scenario: fn()) {
+  with_office([], () => {
+    start("--listen 127.0.0.1:8090 --fallback desk {options}".words().map(word => "{word}"))
+    for name in order.words() { sign_in(name) }
+    scenario()
+  })
+}
+
+test "a stop during a hold doesn't ring the fallback, or let her read the call" {
+  with_four_in_order(each(sign_in_orders), "", () => {
+    play("ann DIAL bob, bob ANSWER, bob HOLD")
+    _ = receive("ann")
+    send_sigterm()
+    for name in ["ann", "bob"] { expect receive(name) == ["ENDED 1 gone", "BYE shutdown"] }
+    expect receive("desk") == ["BYE shutdown"]
+
+    restart(["ann", "desk"])
+    expect ask("desk", "CALLS\nHISTORY 1") == ["OK", "ERR no_call"]
+    expect ask("ann", "HISTORY 1") == [
+      "EVENT dialing ann to=bob",
+      "EVENT connected ann bob",
+      "EVENT held ann by=bob",
+      "EVENT ended gone",
+      "OK",
+    ]
+  })
+}
+
+test "a stop doesn't pass a queued call to another attendant" {
+  with_four_in_order(each(sign_in_orders), "--attendants desk,cy", () => {
+    play("bob DIAL cy, cy ANSWER, ann OPERATOR")
+    send_sigterm()
+    expect receive("cy") == ["ENDED 1 gone", "BYE shutdown"]
+
+    restart(["ann", "cy"])
+    expect ask("cy", "HISTORY 2") == ["ERR no_call"]
+    expect ask("ann", "HISTORY 2") == [
+      "EVENT queued ann keeper=desk",
+      "EVENT offering ann to=desk keeper=desk",
+      "EVENT ended gone",
+      "OK",
+    ]
+  })
+}
+
 // ## What a caller can find out
 
 // Each step of a script is a name and what they send. "wait" lets a phone ring out.
