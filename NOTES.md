@@ -11,12 +11,13 @@
 5. I'm on one call at a time, and nobody but me can put me on one.
 6. A call's history says who was connected to whom, in order, and only people who had a part in the call can read it.
 7. Nobody is rung through from the queue ahead of an earlier caller who's ringing nobody, and no such caller waits while an attendant is free.
-8. While an attendant other than me is signed in, and I'm a held, parked, transferred or queued caller, someone is responsible for me, and only the queue time cuts me off.
+8. While an attendant other than me is signed in, and I'm a held, parked, transferred or queued caller, someone is responsible for me, and only the queue time or a stop cuts me off.
 9. Without attendants, nothing is queued, and the queue changes no other command.
 10. `WHO` lists each signed-in extension once, in order of name.
 11. Asking `WHO` changes no call, and nobody else is told of it.
 12. The fallback's second sign-in never cuts off anyone else who's a held, parked or transferred caller.
 13. While I'm on hold as a caller, my `WHO` depends only on who is signed in.
+14. A stop gives nobody a part in a call.
 
 ## Other rules
 - A direct call that isn't answered just ends. Only a caller who was held, transferred or parked goes to the fallback.
@@ -52,7 +53,8 @@
 - The caller isn't hidden from the colleague, who can read their name in `CALLS` and `HISTORY`.
 - History is kept forever, with no quota. It's saved just after it happens, so a crash can lose the last moments, and the number of a call that had nothing saved can be used again.
 - Calls go on while the disk is failing. `CALLS` and `HISTORY` then list what's saved and end in `ERR history_down`. With 100,000 entries unsaved, the eight commands that have a limit are refused too.
-- A restart ends every call.
+- A restart ends every call. At a stop, each ends where it stands: its people get `ENDED call gone`, and its history gains only `ended gone`.
+- Commands that had arrived by a stop are still answered, but find no call. `DIAL` and `OPERATOR` get `ERR away`.
 - Calls that join the queue at a sign-out do so in the order of that person's `STATUS`. Those that join by ringing out at the same instant do so in the order of their numbers.
 - If a keeper goes while the call is ringing another attendant, the ring goes on, and the caller isn't told of the new keeper until it fails.
 - A keeper who signs in a second time stays the keeper only if she's the first listed who's signed in. If she does, a caller who wasn't ringing her is told nothing.

@@ -107,14 +107,15 @@ The proofs are about the board, which holds the calls in progress, and about the
 
 Below, the history is "full" when 100,000 entries are waiting for the disk.
 
-**What a call does** (moves.stet, promises.stet, `Board.act`, `Board.carry_out` and `Board.impose`)
+**What a call does** (moves.stet, promises.stet, `Board.act`, `Board.carry_out`, `Board.impose` and `Board.stop`)
 - The tables in moves.stet say who may do what to a call, and where each command, sign-out and timeout takes it. Calls follow those tables, except that a call whose queue time is up ends instead of waiting in the queue again.
 - An allowed command that names its call is carried out, unless the person whom it invites is away, your line is in use or the history is full. It changes no other call, though the queue may then move on.
 - An accepted `DIAL` rings the person that it names in a new call, and changes no other. When it's accepted is only tested.
-- `OPERATOR` queues a new call. It's accepted just when your line is unused, another attendant is signed in and the history isn't full.
+- `OPERATOR` queues a new call. It's accepted just when your line is unused, another attendant is signed in, the history isn't full and the server isn't stopping.
 - Once the colleague has answered, a handover connects them to the caller, on either side of a swap.
-- No command but `HANGUP`, `REJECT` or `QUIT` can drop a caller. Two people who are connected stay so until one of them acts or goes.
+- No command but `HANGUP`, `REJECT` or `QUIT` can drop a caller. Two people who are connected stay so until one of them acts or goes, or the server stops.
 - You're on one call at a time, and only your own command can put you on one. Everyone in a call is signed in, so whoever signs out leaves all of theirs.
+- A stop takes every call straight to its end, as `gone`, and there's never another call after it. That the board is stopped before anything else happens to it after the signal is only tested.
 
 **Lines** (`Board.say`, `Board.relay`, `Board.tell` and the top of main.stet)
 - An accepted line is handed, once and with its call, speaker and text, to the outbox of each person who is connected to the speaker, and to no other. A refused line is handed to nobody.
@@ -130,7 +131,7 @@ Below, the history is "full" when 100,000 entries are waiting for the disk.
 
 **Nobody is stranded** (promises.stet)
 - Whoever is waiting has someone else in the call who is responsible for them. Whoever is dropped from a call is due an `ENDED` notice.
-- A held, parked, transferred or queued caller isn't cut off in either of these cases. Neither covers a colleague who's on hold after a swap.
+- A held, parked, transferred or queued caller isn't cut off in either of these cases, unless the server stops. Neither covers a colleague who's on hold after a swap.
   - An attendant other than the caller stays signed in, and the call's queue time isn't up.
   - The call isn't in the queue, and the fallback is signed in and is neither the caller nor the one being waited for.
 - After the fallback's second sign-in, everyone else who was a held, parked or transferred caller outside the queue still is one. How long they then ring or stay parked is only tested.
@@ -162,7 +163,7 @@ Below, the history is "full" when 100,000 entries are waiting for the disk.
 - How `WHO`'s lines are written. The random runs also check its words, for every asker, against the phones.
 - The way through an outbox to a socket, which keeps lines in order, slow readers, commands that race, parsing, sign-in and the limits. That includes hearing while a line of your own is unfinished, or while your requests wait for the disk, and that requests sent at once wait 2 seconds in all for a failing one.
 - Saving and fetching the history, the pages of `CALLS`, that the history survives crashes and disk faults, and that nothing said is saved.
-- test/office.py runs 601 extensions who all ask `WHO` at once, a queue of 600, floods of `READY` and of sign-ins, 20,000 requests on a failing disk and the longest lines through the built server.
+- test/office.py runs 601 extensions who all ask `WHO` at once, a queue of 600, floods of `READY` and of sign-ins, 20,000 requests on a failing disk, a stop with 200 callers on hold and the longest lines through the built server.
 
 One rule is checked at run time, at each save: the highest saved call number never goes down.
 

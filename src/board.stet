@@ -63,6 +63,7 @@ pub type Board {
   alarms: PriorityQueue<(MonotonicTime, Int)> = PriorityQueue(),
   queue: CallQueue = CallQueue(),
   outboxes: Outboxes = Outboxes(),
+  is_stopped: Bool = false,
   session_count: Int = 0,
   offer_count: Int = 0,
   last_call_id: Int,
@@ -105,13 +106,19 @@ pub type Board {
     if id > @last_call_id { not @calls.has(id) }
   }
 
+  // After a stop, there's never another call for anyone to have a part in.
+  claim every id: Int {
+    if @is_stopped { not @calls.has(id) }
+  }
+  claim every pub method { @is_stopped or not old @is_stopped }
+
   // Nothing but these three commands puts anyone on a call, and they only put their own sender on.
   claim every pub method except [dial, call_operator, act] {
     takes_no_line(old @calls, @calls, none)
   }
 
-  // Only these can part two people, and only if one of the two is behind it.
-  claim every pub method except [act, sign_in, sign_out, quit] {
+  // Only these can part two people, and but for a stop, only if one of the two is behind it.
+  claim every pub method except [act, sign_in, sign_out, quit, stop] {
     parts_nobody(old @calls, @calls, none)
   }
 
@@ -297,6 +304,16 @@ spec fn has_left(call: Stage, event: Event, fallback: Name?) -> Bool {
   }
 }
 
+// Ends every call where it stands, so that the sign-outs that follow have none to pass on. It's
+// safe to repeat this.
+pub fn Board.stop(edit self) {
+  claim @is_stopped
+  claim before Board.move_call(_, _, after, cause) { after is :ended and cause is :gone }
+
+  for call_id in @calls.keys().sorted() { @move_call(call_id, :ended, :gone) }
+  @is_stopped = true
+}
+
 fn Board.is_live(self, session: Session) -> Bool {
   @extensions.get(session.name)?.session_id == session.id
 }
@@ -364,7 +381,7 @@ pub fn Board.dial(edit self, session: Session, callee: Name) {
   }
 
   if @call_on_line(session) is not none { fail Refusal.line_in_use }
-  if not @extensions.has(callee) { fail Refusal.away }
+  if @is_stopped or not @extensions.has(callee) { fail Refusal.away }
   ringing = stage.dial(session.name, callee)
   @check_room_for_history()
   @last_call_id += 1
@@ -378,6 +395,7 @@ pub fn Board.call_operator(edit self, session: Session) {
     == (is_signed_in(old @extensions, session)
       and (every id: Int { not stage_of(old @calls, id).occupies(session.name) })
       and (any name: Name { can_keep(old self, name, session.name) })
+      and not old @is_stopped
       and (old @unsaved).size() < 100_000)
 
   // It queues a new call. Any other is only moved by the queue's rings and timeouts.
@@ -394,6 +412,7 @@ pub fn Board.call_operator(edit self, session: Session) {
   claim Board.ring_attendants.calls.size == if succeeds { 1 } else { 0 }
 
   if @call_on_line(session) is not none { fail Refusal.line_in_use }
+  if @is_stopped { fail Refusal.away }
   keeper = @choose_keeper(session.name, none) else fail Refusal.away
   @check_room_for_history()
   @last_call_id += 1
@@ -776,7 +795,7 @@ proof fn only_the_expected_come_or_go(call: Stage, event: Event, cover: Cover, a
 
 // Every change to a call goes through here. A new call comes from `:ended`, which has nobody in it.
 fn Board.move_call(edit self, call_id: Int, after: Stage, cause: Cause) {
-  proved require after.is_valid() and call_id <= @last_call_id
+  proved require after.is_valid() and call_id <= @last_call_id and not @is_stopped
   proved require every name: Name {
     if takes_part(after, name) { @extensions.has(name) }
   }

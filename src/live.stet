@@ -2,6 +2,7 @@
 // on a draft, so a command that's refused, or that panics, leaves the board as it was.
 import shared_state { SharedState }
 import tasks
+import server/listener
 import ./board { Board, Session }
 
 pub shared port Switchboard = SharedState<Board>
@@ -24,11 +25,15 @@ pub fn read<R: Owned, E>(look: pure fn(Board) -> R fails E uses nothing) -> R fa
 }
 
 pub fn change<R: Owned, E>(apply: pure fn(edit Board) -> R fails E uses nothing) -> R fails E {
+  is_stopping = listener.is_stopping()
   shared_state.change(Switchboard, (board, tx) => {
     alarm = board.next_alarm()
     progress = (board.has_unsaved(), board.saved_count)
     board.now = Clock.monotonic()
     board.date = Clock.now()
+
+    // Any task may be the first to run after the signal, so each change looks for it.
+    if is_stopping { board.stop() }
     result = apply(edit board)
     if board.next_alarm() != alarm { tx.wake_all(alarm_changed) }
     if (board.has_unsaved(), board.saved_count) != progress { tx.wake_all(history_changed) }

@@ -22,8 +22,9 @@ claim never uses Board.relay except [Board.say]
 claim never uses Outboxes.add except [Board.tell]
 claim never uses Outboxes.push except [Outboxes.add, Outboxes.close]
 
-// Only a command, a sign-out, a timeout or a ring from the queue moves a call to a new stage.
-claim never uses Board.move_call except [Board.dial, Board.call_operator, Board.apply]
+// Only a command, a sign-out, a timeout, a ring from the queue or a stop moves a call to a new
+// stage.
+claim never uses Board.move_call except [Board.dial, Board.call_operator, Board.apply, Board.stop]
 claim never uses Board.apply except [Board.carry_out, Board.impose]
 claim never uses Board.carry_out except [Board.act]
 

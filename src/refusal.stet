@@ -7,7 +7,7 @@ pub type Refusal =
   | no_call        // There's no such call, or you have no part in it.
   | not_now        // The call isn't at a stage where you can do that.
   | same_call      // That person is you, or is already in this call.
-  | away           // That extension isn't signed in, or no attendant but you is.
+  | away           // They aren't signed in, or no attendant but you is, or the server is stopping.
   | line_in_use    // You're on another call.
   | not_connected  // Nobody would receive the line.
   | not_private    // Someone other than the person you named would receive the line.

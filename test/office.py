@@ -4,6 +4,7 @@ largest lines, a reader who stalls, a long queue, and a restart on a real disk."
 import asyncio
 import os
 import resource
+import signal
 import subprocess
 import time
 
@@ -194,6 +195,23 @@ async def failing_disk(server):
     server.terminate()
 
 
+async def stop_during_holds(server, stop_signal):
+    """Every holder signed in before their caller, and the desk last, but nobody is passed on."""
+    pairs = [[await Phone.sign_in(f"{role}{n}") for role in "ba"] for n in range(GROUPS)]
+    desk, calls = await Phone.sign_in("desk"), []
+    for holder, caller in pairs:
+        calls.append((await caller.send(f"DIAL {holder.name}"))[0].split()[1])
+        await holder.send("ANSWER")
+        await holder.send("HOLD")
+        await caller.send("STATUS")
+
+    server.send_signal(stop_signal)
+    assert await desk.reader.read() == b"BYE shutdown\n"
+    for call, pair in zip(calls, pairs):
+        for phone in pair:
+            assert await phone.reader.read() == f"ENDED {call} gone\nBYE shutdown\n".encode()
+
+
 def with_server(scenario, *args, options=()):
     server = subprocess.Popen([*command_line(), *options], env=environment(), stdout=subprocess.PIPE)
     try:
@@ -221,3 +239,5 @@ with_server(long_queue, options=["--attendants", "desk"])
 with_server(restless_desk, options=["--attendants", "desk"])
 with_server(shared_token, options=["--attendants", "desk"])
 with_server(failing_disk)
+for stop_signal in [signal.SIGTERM, signal.SIGINT]:
+    with_server(stop_during_holds, stop_signal, options=["--attendants", "desk"])
