@@ -227,7 +227,7 @@ fn Board.open_session(edit self, name: Name) {
   }
 
   call_ids: List<Int> = if @extensions.get(name) is some(earlier) { earlier.call_ids } else { [] }
-  ringing_ids = call_ids.filter(id => @calls.at(id).stage.rung() == name)
+  ringing_ids = call_ids.filter(id => @calls.get(id)?.stage.rung() == name)
   @session_count += 1
   @extensions.put(name, Extension { session_id: @session_count, call_ids, ringing_ids })
   @outboxes.open(@session_count)
@@ -280,12 +280,16 @@ fn Board.leave_calls(edit self, name: Name, event: Event) {
   claim before Board.impose(_, _, imposed) { imposed == event }
   claim takes_no_line(old @calls, @calls, none) and parts_nobody(old @calls, @calls, name)
   claim every id: Int { has_left(stage_of(@calls, id), event, @policy.fallback) }
+  claim if event == :reconnect(@policy.fallback) { keeps_callers(old @calls, @calls, name) }
 
   call_ids = copy @extensions.at(name).call_ids
   for done, call_id in call_ids {
     invariant every id: Int {
       has_left(stage_of(@calls, id), event, @policy.fallback) or call_ids[done..].has(id)
     }
+
+    invariant @extensions.has(name)
+    invariant if event == :reconnect(@policy.fallback) { keeps_callers(old @calls, @calls, name) }
 
     @impose(call_id, event)
   }
@@ -310,8 +314,24 @@ pub fn Board.stop(edit self) {
   claim @is_stopped
   claim before Board.move_call(_, _, after, cause) { after is :ended and cause is :gone }
 
-  for call_id in @calls.keys().sorted() { @move_call(call_id, :ended, :gone) }
+  if @is_stopped { return }
+  call_ids = @calls.keys().sorted()
+  prove every id in call_ids { @calls.has(id) and id <= @last_call_id }
+  for done, call_id in call_ids {
+    invariant every id: Int { not @calls.has(id) or call_ids[done..].has(id) }
+
+    @end_at_stop(call_id)
+  }
+
   @is_stopped = true
+}
+
+fn Board.end_at_stop(edit self, call_id: Int) {
+  proved require call_id <= @last_call_id and not @is_stopped
+
+  claim every id: Int { @calls.has(id) == (id != call_id and (old @calls).has(id)) }
+
+  @move_call(call_id, :ended, :gone)
 }
 
 fn Board.is_live(self, session: Session) -> Bool {
@@ -710,6 +730,10 @@ fn Board.impose(edit self, call_id: Int, event: Event) {
 
   claim has_left(stage_of(@calls, call_id), event, @policy.fallback)
   claim cuts_nobody_off(old self, @calls, event)
+  claim if event == :reconnect(@policy.fallback) and (old @extensions).has(@policy.fallback) {
+    keeps_callers(old @calls, @calls, @policy.fallback)
+  }
+
   claim parts_nobody(
     old @calls,
     @calls,
@@ -789,6 +813,14 @@ proof fn only_the_expected_come_or_go(call: Stage, event: Event, cover: Cover, a
       takes_part(after, caller)
         or is_done_by(event, caller)
         or (call is :queued(_, _) and event is :timeout)
+    }
+  }
+
+  claim every caller: Name {
+    if event is :reconnect(name) and cover.fallback == name and caller != name {
+      if is_waiting_caller(call, caller) and not is_in_queue(call) {
+        is_waiting_caller(after, caller) and not is_in_queue(after)
+      }
     }
   }
 }

@@ -29,6 +29,7 @@ pub fn Board.lamps(self, session: Session) -> List<(Name, Lamp)> {
 
   names = keys.sorted()
   prove names.all_distinct(name => name)
+  prove every name in names { @extensions.has(name) }
   names.map(name => (name, @lamp(name, session.name)))
 }
 
@@ -36,15 +37,11 @@ fn Board.lamp(self, name: Name, asker: Name) -> Lamp {
   claim result == lamp_for(@calls, name, asker)
 
   // Any lamp could tell a held caller whom their holder is asking, in this call or another.
-  if @is_held_caller(asker) {
-    :hidden
-  } else if @line_of(name) is not none {
-    :busy
-  } else if not @extensions.at(name).ringing_ids.is_empty() {
-    :ringing
-  } else {
-    :free
-  }
+  if @is_held_caller(asker) { return :hidden }
+  if @line_of(name) is not none { return :busy }
+  ringing_id = @extensions.at(name).ringing_ids.first() else return :free
+  prove stage_of(@calls, ringing_id).rung() == name
+  :ringing
 }
 
 // Whether they're on hold as a caller, or have been swapped back to.
