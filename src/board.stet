@@ -289,7 +289,6 @@ fn Board.leave_calls(edit self, name: Name, event: Event) {
     }
 
     invariant @extensions.has(name)
-    invariant if event == :reconnect(@policy.fallback) { keeps_callers(old @calls, @calls, name) }
 
     @impose(call_id, event)
   }

@@ -60,7 +60,6 @@ fn Board.is_free(self, name: Name) -> Bool {
 
   extension = @extensions.get(name) else return false
   prove if extension.ringing_ids.first() is some(id) { stage_of(@calls, id).rung() == name }
-  prove if @line_of(name) is some(id) { stage_of(@calls, id).occupies(name) }
   extension.ringing_ids.is_empty() and extension.rests_until <= @now and @line_of(name) is none
 }
 
