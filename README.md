@@ -108,14 +108,14 @@ The proofs are about the board, which holds the calls in progress, and about the
 Below, the history is "full" when 100,000 entries are waiting for the disk.
 
 **What a call does** (moves.stet, promises.stet, `Board.act`, `Board.carry_out`, `Board.impose` and `Board.stop`)
-- The tables in moves.stet say who may do what to a call, and where each command, sign-out and timeout takes it. Calls follow those tables, except that a call whose queue time is up ends instead of waiting in the queue again.
+- The tables in moves.stet say who may do what to a call, and where each command, sign-out, second sign-in and timeout takes it. Calls follow those tables, except that a call whose queue time is up ends instead of waiting in the queue again, and that a stop ends them all.
 - An allowed command that names its call is carried out, unless the person whom it invites is away, your line is in use or the history is full. It changes no other call, though the queue may then move on.
 - An accepted `DIAL` rings the person that it names in a new call, and changes no other. When it's accepted is only tested.
 - `OPERATOR` queues a new call. It's accepted just when your line is unused, another attendant is signed in, the history isn't full and the server isn't stopping.
 - Once the colleague has answered, a handover connects them to the caller, on either side of a swap.
 - No command but `HANGUP`, `REJECT` or `QUIT` can drop a caller. Two people who are connected stay so until one of them acts or goes, or the server stops.
 - You're on one call at a time, and only your own command can put you on one. Everyone in a call is signed in, so whoever signs out leaves all of theirs.
-- A stop takes every call straight to its end, as `gone`, and there's never another call after it. That the board is stopped before anything else happens to it after the signal is only tested.
+- A stop takes every call straight to its end, as `gone`, and there's never another call after it. That nothing moves a call between the signal and that stop is only tested.
 
 **Lines** (`Board.say`, `Board.relay`, `Board.tell` and the top of main.stet)
 - An accepted line is handed, once and with its call, speaker and text, to the outbox of each person who is connected to the speaker, and to no other. A refused line is handed to nobody.
@@ -134,7 +134,7 @@ Below, the history is "full" when 100,000 entries are waiting for the disk.
 - A held, parked, transferred or queued caller isn't cut off in either of these cases, unless the server stops. Neither covers a colleague who's on hold after a swap.
   - An attendant other than the caller stays signed in, and the call's queue time isn't up.
   - The call isn't in the queue, and the fallback is signed in and is neither the caller nor the one being waited for.
-- After the fallback's second sign-in, everyone else who was a held, parked or transferred caller outside the queue still is one. How long they then ring or stay parked is only tested.
+- After the fallback's second sign-in, everyone else who was a held, parked or transferred caller outside the queue still is one, and hasn't been queued. How long they then ring or stay parked is only tested.
 - A failed transfer or an expired park rings its sender. If the sender has signed out, it rings the fallback, as long as the fallback is signed in and isn't the caller or the one who didn't answer.
 - Every wait but a hold has a deadline, and none times out before it. Within three timeouts, such a wait is over or has joined the queue.
 

@@ -768,9 +768,13 @@ test "a second sign-in ends an attendant's rest, and puts her first in turn" {
 
 // Starts the server with these options, and signs in Ann, Bob, Cy and Desk.
 fn with_four(options: Str, scenario: fn()) {
+  with_four_in_order("ann bob cy desk", options, scenario)
+}
+
+fn with_four_in_order(order: Str, options: Str, scenario: fn()) {
   with_office([], () => {
     start("--listen 127.0.0.1:8090 --fallback desk {options}".words().map(word => "{word}"))
-    for name in ["ann", "bob", "cy", "desk"] { sign_in(name) }
+    for name in order.words() { sign_in(name) }
     scenario()
   })
 }
@@ -1449,14 +1453,6 @@ const sign_in_orders: List<Text> = [
   "desk cy ann bob",
   "cy desk bob ann",
 ]
-
-fn with_four_in_order(order: Str, options: Str, scenario: fn()) {
-  with_office([], () => {
-    start("--listen 127.0.0.1:8090 --fallback desk {options}".words().map(word => "{word}"))
-    for name in order.words() { sign_in(name) }
-    scenario()
-  })
-}
 
 test "a stop during a hold doesn't ring the fallback, or let her read the call" {
   with_four_in_order(each(sign_in_orders), "", () => {

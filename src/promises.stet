@@ -194,7 +194,7 @@ pub proof fn a_waiting_caller_is_never_cut_off(
   claim takes_part(call.after(event, cover), caller)
 }
 
-// That goes for a caller who has been swapped back to as well.
+// Unlike the promise above, this covers calls that wait for her, and a caller after a swap.
 pub proof fn the_fallback_loses_no_caller_by_reconnecting(
   call: Stage,
   fallback: Name,
