@@ -14,7 +14,20 @@ A switchboard for an office's text calls, over TCP. Extensions call each other, 
 | `--ring-time 30s` | How long a phone rings, from 1s to 24h |
 | `--park-time 2m` | How long a call stays parked before it returns, from 1s to 24h |
 | `--queue-time 10m` | How long a call stays in the queue before it ends, from 1s to 24h |
-| `DATA` | The folder for the history, which is `data` by default. A build from before the queue can't read a queued call's history. |
+| `DATA` | The folder for the history, which is `data` by default. |
+
+SIGTERM or Ctrl-C stops the server, which ends every call and saves the history. Its exit code says how it ended.
+
+| Exit code | Meaning |
+|-|-|
+| 0 | It was stopped, and all of the history is saved. |
+| 1 | It couldn't listen, it couldn't save the history as it stopped, or something else failed. |
+| 2 | A setting is missing or wrong, or `DATA` holds history that this build can't read. |
+| 3 | Another server is using `DATA`. |
+| 4 | The history in `DATA` is damaged. |
+| 101 | It panicked, which is a bug. |
+| 102 | It ran out of memory. |
+| 143 | The stop interrupted a write to the disk. |
 
 There's no TLS, so listen on a trusted network or behind a tunnel. Any line-based client will do, such as `nc 127.0.0.1 7000`. Here Ann calls the desk, which asks Bob and then puts her through:
 
@@ -40,7 +53,7 @@ Ann receives this, and nothing of the consultation:
     SAID 1 bob Hello, Ann.
 
 ## The protocol
-A line is UTF-8, and ends in LF or CR LF. Yours can have up to 4,096 bytes, and a `SAID` notice is longer by its call's number and its speaker. The first has to be `HELLO token`, within 30 seconds. After that, each command gets `OK` or `ERR reason`, following any notices that it caused. A refused command changes no call, and src/refusal.stet explains each reason. `BYE reason` comes before the server closes a connection, and is the only reply to `QUIT`.
+A line is UTF-8, and ends in LF or CR LF. Yours can have up to 4,096 bytes, and a `SAID` notice is longer by its call's number and its speaker. The first has to be `HELLO token`, within 30 seconds. After that, each command gets `OK` or `ERR reason`, following any notices that it caused. A refused command changes no call, and ends no rest. `BYE reason` comes before the server closes a connection, and is the only reply to `QUIT`.
 
 You're on one call at a time. Calls that you hold, have parked, keep in the queue or are being rung for don't take up your line, so you can hold one caller and answer the next.
 
@@ -49,7 +62,7 @@ You're on one call at a time. Calls that you hold, have parked, keep in the queu
 | `DIAL name` | Rings an extension, even one that's on a call |
 | `OPERATOR` | Starts a call in the queue, if an attendant other than you is signed in |
 | `ANSWER [call]`, `REJECT [call]` | Takes or turns down a ringing call, by default the one that has been ringing you the longest |
-| `SAY text` | Sends a line to everyone you're connected to |
+| `SAY text` | Sends a line to everyone you're connected to. It's never saved. |
 | `PRIVATE name text` | The same, but it's refused unless only that person would get it. Use it if a swap, a merge or a handover might cross your line. |
 | `HANGUP [call]` | Leaves the call. If you have someone on hold in it, they ring you back. |
 | `HOLD [call]`, `RESUME [call]` | Puts the other person on hold, and takes them off it |
@@ -62,7 +75,7 @@ You're on one call at a time. Calls that you hold, have parked, keep in the queu
 | `PARK [call]`, `PICKUP call` | Leaves the caller for anyone to pick up. If nobody does, they ring you back. |
 | `LOT` | Lists the parked calls, as `SPOT call caller keeper=name` |
 | `QUEUE` | Lists the queued calls in order, ringing or not, as `PLACE n call caller` |
-| `READY` | Ends your rest from the queue's rings, if you're resting. Like `DIAL`, it counts toward your 600 commands a minute, and can be refused with `slow_down` or `history_down`. |
+| `READY` | Ends your rest from the queue's rings, if you're resting |
 | `WHO` | Lists who is signed in, in order of name, as `HERE name busy`, `ringing`, `free` or `hidden` |
 | `STATUS` | Repeats where you stand in each of your calls |
 | `CALLS [before]` | Lists your last 100 calls, or those before that number, as `CALL call time name` |
@@ -85,13 +98,50 @@ Notices can arrive at any time. Each but the last three replaces the one before 
 | `SAID call name text` | A line from someone you're connected to |
 | `ENDED call why` | You have no more part in the call: `hung_up`, `gone`, `rejected`, `no_answer`, `answered`, `transferred` or `picked_up` |
 
+Eight commands are limited: `DIAL`, `OPERATOR`, `HOLD`, `CONSULT`, `SWAP`, `TRANSFER`, `PARK` and `READY`. An extension may send 600 of them in all in any minute.
+
+### Why a command is refused
+| After `ERR` | Meaning |
+|-|-|
+| `unknown_command` | The line's first word isn't a command. |
+| `bad_arguments` | A name or a number is missing, malformed or extra, or the line isn't UTF-8. What you say can't be empty, or hold a tab, any other control character, or a mark that changes the direction of text. |
+| `too_long` | The line has more than 4,096 bytes. |
+| `no_call` | There's no such call, or you have no part in it. |
+| `not_now` | You can't do that to the call as it stands. |
+| `same_call` | The person whom you named is you, or is already in the call. |
+| `away` | The person whom you named isn't signed in, or for `OPERATOR`, no attendant but you is. `DIAL` and `OPERATOR` also get this while the server is stopping. |
+| `line_in_use` | You're on another call. |
+| `not_connected` | Nobody would receive your line. |
+| `not_private` | Someone other than the person whom you named would receive your line. |
+| `backlog` | One of your listeners has 64 KB waiting to be sent, or is being disconnected, so nobody gets the line. |
+| `history_down` | The disk is failing. `CALLS` and `HISTORY` first list what's saved. With 100,000 entries of history unsaved, the eight limited commands get this too. |
+| `slow_down` | You've used up your 600 limited commands for the minute. |
+| `signed_out` | Another connection has signed in as your extension. You'll normally get `BYE replaced` instead. |
+
+### Why a connection is closed
+| After `BYE` | Meaning |
+|-|-|
+| `quit` | You sent `QUIT`. |
+| `replaced` | Another connection has signed in as your extension. |
+| `shutdown` | The server is stopping. |
+| `too_slow` | You had more than 1 MB of notices waiting to be sent. |
+| `hello_first` | Your first line wasn't `HELLO token`. |
+| `too_long` | Your first line had more than 4,096 bytes. |
+| `idle` | You didn't sign in within 30 seconds. |
+| `bad_token` | The token isn't in `TOKENS`. |
+| `try_later` | Your address has tried too many wrong tokens. This never happens to a local or private address, or to a token of 16 bytes or more. |
+| `slow_down` | Your extension has already signed in 60 times in the last minute. |
+| `full` | The server has no room for your connection. |
+
+There's no `BYE` if the server crashes, if your command makes it panic, if your first line looks like HTTP or TLS, or if you read too slowly for it to send you anything. NOTES.md gives that last limit.
+
 ### Signing in again
 A second sign-in replaces the first, which leaves its calls as if it had disconnected. But the fallback's second sign-in counts as the fallback, already there, and comes before the queue. A caller whom she held rings her back, and one whom she parked stays parked with her for the rest of its time. A held, parked or transferred caller who was ringing her, and has no other sender to go back to, rings her again for a whole ring time. She gets these notices after her `OK`.
 
 An extension may sign in 60 times in any minute, however its earlier connections ended. One more gets only `BYE slow_down`, and changes nothing: an earlier connection stays, with its calls. Only accepted sign-ins count, and they're apart from the 600 commands.
 
 ### Who is free
-In `WHO`, an extension is `busy` if its line is in use: they're talking, ringing someone or waiting as a caller. It's `ringing` if its line is unused and a call is ringing it, and otherwise it's `free`, even during an attendant's rest. The word is only advice, and a busy extension can still be rung.
+In `WHO`, an extension is `busy` if its line is in use: they're talking, ringing someone, on hold or otherwise waiting as a caller. It's `ringing` if its line is unused and a call is ringing it, and otherwise it's `free`, even during an attendant's rest. The word is only advice, and a busy extension can still be rung.
 
 A caller who's on hold, or has been swapped back to while a colleague is on hold, gets the word `hidden` on every line, her own too, so that `WHO` can't give a consultation away. Everyone else gets the true words, including a parked caller, and a colleague on hold after a swap.
 
