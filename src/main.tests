@@ -12,11 +12,12 @@ const staff: List<Text> = ["ann", "bob", "cy", "dee", "desk", "eve"]
 
 fn token(name: Str) -> Text { "the-secret-token-of-{name}" }
 
-// Starts the server, signs these extensions in, and runs `scenario`.
-fn with_office(names: [Str], scenario: fn()) {
+// Starts the server with Desk as its fallback and any further options, signs these extensions in
+// in this order, and runs `scenario`.
+fn with_office(names: [Text], options: Str = "", scenario: fn()) {
   tokens = staff.map(name => "{name}:{token(name)}").join(",")
-  settings: List<Text> = ["--listen", "127.0.0.1:8090", "--fallback", "desk", "TOKENS={tokens}"]
-  scenarios.run(main, settings: settings.map(word => word[..]), () => {
+  settings = "TOKENS={tokens} --listen 127.0.0.1:8090 --fallback desk {options}"
+  scenarios.run(main, settings: settings.words().list(), () => {
     for name in names { sign_in(name) }
     scenario()
   })
@@ -493,12 +494,7 @@ test "the fallback takes over a parked call, which returns no later for that" {
 }
 
 test "the times to ring and to stay parked can be set" {
-  with_office([], () => {
-    start([
-      "--listen", "127.0.0.1:8090", "--fallback", "desk", "--ring-time", "5s", "--park-time", "9s",
-    ])
-    for name in ["ann", "bob"] { sign_in(name) }
-
+  with_office(["ann", "bob"], "--ring-time 5s --park-time 9s", () => {
     park_ann()
     for (time, notice) in [(8s, "WAITING 1 bob"), (4s, "ENDED 1 no_answer")] {
       wait(time)
@@ -510,25 +506,8 @@ test "the times to ring and to stay parked can be set" {
 
 // ## The queue
 
-// Starts the server with Desk and Eve as its attendants, and any other options. Ann, Bob and Cy
-// sign in, and then `others` do.
-fn with_reception(others: [Str], options: Str, scenario: fn()) {
-  with_office([], () => {
-    line = "--listen 127.0.0.1:8090 --fallback desk --attendants desk,eve {options}"
-    start(line.words().map(word => "{word}"))
-    for name in ["ann", "bob", "cy"] { sign_in(name) }
-    for name in others { sign_in(name) }
-    scenario()
-  })
-}
-
-fn start_with_one_attendant() {
-  start(["--listen", "127.0.0.1:8090", "--fallback", "desk", "--attendants", "desk"])
-  for name in ["ann", "bob", "cy", "desk"] { sign_in(name) }
-}
-
 test "OPERATOR is refused as DIAL is" {
-  with_reception(["desk"], "", () => {
+  with_office(["ann", "bob", "cy", "desk"], "--attendants desk,eve", () => {
     expect send("desk", "OPERATOR") == ["ERR away"]
     expect send("ann", "OPERATOR now") == ["ERR bad_arguments"]
     expect send("ann", "DIAL bob\nOPERATOR") == ["CALLING 1 bob", "OK", "ERR line_in_use"]
@@ -543,7 +522,7 @@ test "without attendants, there's no queue" {
 }
 
 test "a caller waits 10 minutes for a busy desk, whoever keeps the call" {
-  with_reception(["desk", "eve"], "", () => {
+  with_office(["ann", "bob", "cy", "desk", "eve"], "--attendants desk,eve", () => {
     connect("desk", "eve")
     expect send("ann", "OPERATOR") == ["QUEUED 2 desk", "OK"]
     expect send("desk", "QUEUE") == ["QUEUING 2 ann", "PLACE 1 2 ann", "OK"]
@@ -559,7 +538,7 @@ test "a caller waits 10 minutes for a busy desk, whoever keeps the call" {
 }
 
 test "the calls from one sign-out join at the back, in the order of that person's STATUS" {
-  with_reception(["desk", "eve", "dee"], "", () => {
+  with_office(["ann", "bob", "cy", "desk", "eve", "dee"], "--attendants desk,eve", () => {
     connect("dee", "eve")
     connect("ann", "bob")
     connect("cy", "desk")
@@ -575,7 +554,7 @@ test "the calls from one sign-out join at the back, in the order of that person'
 }
 
 test "attendants take turns, and the history says whom the queue rang" {
-  with_reception(["desk", "eve"], "", () => {
+  with_office(["ann", "bob", "cy", "desk", "eve"], "--attendants desk,eve", () => {
     expect send("ann", "OPERATOR") == ["QUEUED 1 desk", "WAITING 1 desk", "OK"]
     expect receive("desk") == ["QUEUING 1 ann", "RING 1 ann for=queue"]
     expect send("desk", "ANSWER\nHANGUP") == ["CONNECTED 1 ann", "OK", "ENDED 1 hung_up", "OK"]
@@ -606,7 +585,7 @@ fn receive_after(time: Duration, name: Str) -> List<Text> {
 }
 
 test "a call that returns to a busy desk joins the queue" {
-  with_reception(["desk", "eve"], "", () => {
+  with_office(["ann", "bob", "cy", "desk", "eve"], "--attendants desk,eve", () => {
     connect("ann", "desk")
     _ = send("desk", "TRANSFER bob")
     connect("cy", "desk")
@@ -622,7 +601,7 @@ test "a call that returns to a busy desk joins the queue" {
 }
 
 test "a rejected caller keeps their place, while the attendant rests" {
-  with_reception(["desk"], "", () => {
+  with_office(["ann", "bob", "cy", "desk"], "--attendants desk,eve", () => {
     _ = send("ann", "OPERATOR")
     expect send("bob", "OPERATOR") == ["QUEUED 2 desk", "OK"]
     expect receive("desk") == ["QUEUING 1 ann", "RING 1 ann for=queue", "QUEUING 2 bob"]
@@ -640,8 +619,7 @@ test "a rejected caller keeps their place, while the attendant rests" {
 }
 
 test "READY counts toward the pace, and one that's refused leaves a rest to run its course" {
-  with_office([], () => {
-    start_with_one_attendant()
+  with_office(["ann", "bob", "cy", "desk"], "--attendants desk", () => {
     _ = send("ann", "OPERATOR")
     _ = receive("desk")
     sent_at = checkpoint().at
@@ -659,7 +637,7 @@ test "READY counts toward the pace, and one that's refused leaves a rest to run 
 }
 
 test "missing any ring starts a rest, which stops only the queue's rings" {
-  with_reception(["desk"], "", () => {
+  with_office(["ann", "bob", "cy", "desk"], "--attendants desk,eve", () => {
     _ = send("cy", "DIAL desk")
     if each(true, false) { _ = send("desk", "REJECT") } else { wait(30s) }
     expect send("ann", "OPERATOR") == ["QUEUED 2 desk", "OK"]
@@ -671,7 +649,7 @@ test "missing any ring starts a rest, which stops only the queue's rings" {
 }
 
 test "the keeper changes when they go, and not when they come back" {
-  with_reception(["desk", "eve"], "", () => {
+  with_office(["ann", "bob", "cy", "desk", "eve"], "--attendants desk,eve", () => {
     connect("bob", "desk")
     connect("cy", "eve")
     expect send("ann", "OPERATOR") == ["QUEUED 3 desk", "OK"]
@@ -686,7 +664,7 @@ test "the keeper changes when they go, and not when they come back" {
 }
 
 test "the queue time ends a call, once a ring that's under way is over" {
-  with_reception(["desk"], "--queue-time 70s", () => {
+  with_office(["ann", "bob", "cy", "desk"], "--attendants desk,eve --queue-time 70s", () => {
     for name in ["ann", "bob"] { _ = send(name, "OPERATOR") }
 
     _ = receive("desk")
@@ -712,7 +690,7 @@ test "the queue time ends a call, once a ring that's under way is over" {
 }
 
 test "when three call the operator at once, the first two ring an attendant each" {
-  with_reception(["desk", "eve"], "", () => {
+  with_office(["ann", "bob", "cy", "desk", "eve"], "--attendants desk,eve", () => {
     replies =
       simulate(only: [], () => tasks.map(["ann", "bob", "cy"], name => send(name, "OPERATOR")))
     expect replies.map(lines => lines.join(",")).sorted()
@@ -721,7 +699,7 @@ test "when three call the operator at once, the first two ring an attendant each
 }
 
 test "an answer that crosses the keeper's sign-out connects the caller" {
-  with_reception(["desk", "eve"], "", () => {
+  with_office(["ann", "bob", "cy", "desk", "eve"], "--attendants desk,eve", () => {
     connect("bob", "desk")
     _ = send("ann", "OPERATOR")
     _ = simulate(only: [], () => tasks.all(() => send("desk", "QUIT"), () => send("eve", "ANSWER")))
@@ -730,7 +708,7 @@ test "an answer that crosses the keeper's sign-out connects the caller" {
 }
 
 test "a lone attendant who reconnects keeps her callers, until she quits" {
-  with_reception(["eve"], "", () => {
+  with_office(["ann", "bob", "cy", "eve"], "--attendants desk,eve", () => {
     for (caller, command) in [("ann", "HOLD"), ("bob", "PARK")] {
       connect(caller, "eve")
       _ = send("eve", command)
@@ -756,7 +734,7 @@ test "a lone attendant who reconnects keeps her callers, until she quits" {
 }
 
 test "a second sign-in ends an attendant's rest, and puts her first in turn" {
-  with_reception(["desk", "eve"], "", () => {
+  with_office(["ann", "bob", "cy", "desk", "eve"], "--attendants desk,eve", () => {
     _ = send("ann", "OPERATOR\nHANGUP\nDIAL desk")
     _ = send("desk", "REJECT")
     expect send("laptop", "HELLO {token("desk")}") == ["OK desk"]
@@ -766,21 +744,8 @@ test "a second sign-in ends an attendant's rest, and puts her first in turn" {
 
 // ## The fallback's second sign-in
 
-// Starts the server with these options, and signs in Ann, Bob, Cy and Desk.
-fn with_four(options: Str, scenario: fn()) {
-  with_four_in_order("ann bob cy desk", options, scenario)
-}
-
-fn with_four_in_order(order: Str, options: Str, scenario: fn()) {
-  with_office([], () => {
-    start("--listen 127.0.0.1:8090 --fallback desk {options}".words().map(word => "{word}"))
-    for name in order.words() { sign_in(name) }
-    scenario()
-  })
-}
-
 test "the fallback keeps her held and parked callers when she reconnects" {
-  with_four(each("", "--attendants desk"), () => {
+  with_office(["ann", "bob", "cy", "desk"], each("", "--attendants desk"), () => {
     began = checkpoint().at
     for (caller, command) in [("ann", "HOLD"), ("bob", "PARK")] {
       connect(caller, "desk")
@@ -802,7 +767,7 @@ test "the fallback keeps her held and parked callers when she reconnects" {
 }
 
 test "a caller who's ringing the fallback when she reconnects rings her for a whole ring time" {
-  with_four("", () => {
+  with_office(["ann", "bob", "cy", "desk"], () => {
     connect("ann", "bob")
     _ = send("bob", "HOLD\nQUIT")
     began = checkpoint().at
@@ -831,7 +796,7 @@ test "a caller who's ringing the fallback when she reconnects rings her for a wh
 }
 
 test "the fallback's second sign-in takes back only the callers who have nobody else" {
-  with_four("--attendants desk", () => {
+  with_office(["ann", "bob", "cy", "desk"], "--attendants desk", () => {
     connect("ann", "bob")
     (script, greeting, for_ann) = each(
       ("bob TRANSFER desk, bob QUIT", "RING 1 ann returned=transfer", "WAITING 1 desk"),
@@ -858,7 +823,7 @@ fn play(script: Str) {
 }
 
 test "the rings that the fallback takes back are answered in the order of her notices" {
-  with_four("", () => {
+  with_office(["ann", "bob", "cy", "desk"], () => {
     play("ann DIAL desk, desk ANSWER, desk HOLD, cy DIAL bob, bob ANSWER, bob HOLD, bob QUIT")
     expect send("laptop", "HELLO {token("desk")}\nANSWER")
       == ["OK desk", "RING 1 ann returned=hold", "RING 2 cy returned=hold", "CONNECTED 1 ann", "OK"]
@@ -868,7 +833,7 @@ test "the rings that the fallback takes back are answered in the order of her no
 // ## The limit on sign-ins
 
 test "a 61st sign-in within a minute is refused, and changes nothing" {
-  with_four("--attendants desk", () => {
+  with_office(["ann", "bob", "cy", "desk"], "--attendants desk", () => {
     began = checkpoint().at
     _ = send("ann", "OPERATOR")
     replies = tasks.map_index(58, n => send("desk {n + 2}", "HELLO {token("desk")}"))
@@ -936,7 +901,7 @@ test "whatever an extension keeps doing, it soon adds nothing to anyone's notice
   )
 
   // Cy is busy, so Ann stays in the queue while Desk is away. No ring runs out.
-  with_four("--attendants desk,cy --ring-time 5m", () => {
+  with_office(["ann", "bob", "cy", "desk"], "--attendants desk,cy --ring-time 5m", () => {
     play("bob DIAL cy, cy ANSWER, ann OPERATOR")
     others = ["ann", "bob", "cy"]
     var connection: Text? = "desk", settled = List<List<Text>>()
@@ -1008,8 +973,7 @@ test "holding, transferring or keeping a call leaves you free" {
 }
 
 test "an attendant who is resting is free" {
-  with_office([], () => {
-    start_with_one_attendant()
+  with_office(["ann", "bob", "cy", "desk"], "--attendants desk", () => {
     _ = send("ann", "OPERATOR")
     expect not_free("cy") == "ann busy, desk ringing"
     _ = send("desk", "REJECT")
@@ -1044,7 +1008,7 @@ test "a WHO that crosses a hang-up shows the office at one moment" {
 const all_hidden = "ann hidden, bob hidden, cy hidden, desk hidden"
 
 test "a held caller can't watch in WHO whom her holder dials" {
-  with_four("", () => {
+  with_office(["ann", "bob", "cy", "desk"], () => {
     play("ann DIAL desk, desk ANSWER, desk HOLD, desk DIAL bob")
     _ = receive("ann")
     expect send("ann", "WHO")
@@ -1058,7 +1022,7 @@ test "a held caller can't watch in WHO whom her holder dials" {
 }
 
 test "WHO is hidden from the caller on both sides of a swap, until a merge" {
-  with_four("", () => {
+  with_office(["ann", "bob", "cy", "desk"], () => {
     start_consultation()
     expect not_free("ann") == all_hidden
     play("bob SWAP")
@@ -1090,8 +1054,7 @@ test "WHO shows a consultation to everyone but its caller" {
 }
 
 test "a held caller isn't shown the queue's rings, which would pass over a consultation" {
-  with_office([], () => {
-    start_with_one_attendant()
+  with_office(["ann", "bob", "cy", "desk"], "--attendants desk", () => {
     connect("ann", "desk")
     (command, for_others) = each(
       ("HOLD", "ann busy, bob busy, desk ringing"),
@@ -1206,7 +1169,7 @@ test "whatever a phone has asked for, and whatever the disk does, it waits at mo
 }
 
 test "a phone that asks for 20 histories while the disk is full can still answer" {
-  with_four("", () => {
+  with_office(["ann", "bob", "cy", "desk"], () => {
     _ = exchange("bob", "DIAL desk\nHANGUP\n".repeat(20))
     _ = receive("desk")
     expect ask("desk", "CALLS").last() == "OK"
@@ -1447,15 +1410,15 @@ test "an extension that has used up its pace can begin no wait, but can still en
 // ## Stopping
 
 // Every name comes first once, and every two come in both orders.
-const sign_in_orders: List<Text> = [
-  "bob ann cy desk",
-  "ann bob desk cy",
-  "desk cy ann bob",
-  "cy desk bob ann",
+const sign_in_orders: List<List<Text>> = [
+  ["bob", "ann", "cy", "desk"],
+  ["ann", "bob", "desk", "cy"],
+  ["desk", "cy", "ann", "bob"],
+  ["cy", "desk", "bob", "ann"],
 ]
 
 test "a stop during a hold doesn't ring the fallback, or let her read the call" {
-  with_four_in_order(each(sign_in_orders), "", () => {
+  with_office(each(sign_in_orders), () => {
     play("ann DIAL bob, bob ANSWER, bob HOLD")
     _ = receive("ann")
     send_sigterm()
@@ -1475,7 +1438,7 @@ test "a stop during a hold doesn't ring the fallback, or let her read the call" 
 }
 
 test "a stop doesn't pass a queued call to another attendant" {
-  with_four_in_order(each(sign_in_orders), "--attendants desk,cy", () => {
+  with_office(each(sign_in_orders), "--attendants desk,cy", () => {
     play("bob DIAL cy, cy ANSWER, ann OPERATOR")
     send_sigterm()
     expect receive("cy") == ["ENDED 1 gone", "BYE shutdown"]
@@ -1509,7 +1472,7 @@ const ways_to_stand: List<Text> = [
 
 test "wherever a call stands, a stop adds only its end to what anyone is told or can read" {
   set_time_limit(120s)
-  with_four_in_order(each(sign_in_orders), "--attendants desk,cy", () => {
+  with_office(each(sign_in_orders), "--attendants desk,cy", () => {
     play(each(ways_to_stand))
     names = ["ann", "bob", "cy", "desk"]
     for name in names { _ = receive(name) }
@@ -1533,7 +1496,7 @@ test "wherever a call stands, a stop adds only its end to what anyone is told or
 
 test "nor does a command that's still on its way at a stop give anyone a part in a call" {
   set_time_limit(120s)
-  with_four_in_order(each(sign_in_orders), "--attendants desk", () => {
+  with_office(each(sign_in_orders), "--attendants desk", () => {
     play("ann DIAL bob, bob ANSWER")
     set_disk_fault(:slow(1s))
     play("bob HOLD")
@@ -1615,15 +1578,9 @@ fn wait_until(ms: Int) { wait(Duration.from_ms(ms - checkpoint().at)) }
 // each step. The network's delays differ by milliseconds from one server to the next, so each step
 // begins on a whole second of a fixed timetable, and times are cut to the second. Once she has left
 // the call, it counts in WHO as any other does, so the words for other people are then left out.
-fn seen_by_ann(while_held: Str, afterward: Str, attendant: Str? = none) -> List<Text> {
+fn seen_by_ann(while_held: Str, afterward: Str, options: Str = "") -> List<Text> {
   var seen = List<Text>(), has_left = false
-  with_office([], () => {
-    if attendant is some(name) {
-      start(["--listen", "127.0.0.1:8090", "--fallback", "desk", "--attendants", name])
-    }
-
-    for name in staff { sign_in(name) }
-
+  with_office(staff, options, () => {
     var next_at = checkpoint().at.round_up(10_000)
     wait_until(next_at)
     connect("ann", "bob")
@@ -1676,17 +1633,17 @@ test "nor does it show once the caller has gone on to the queue" {
   set_time_limit(120s)
   consultation = each(consultations)
   ending = "bob QUIT, desk REJECT, eve REJECT, eve READY, eve ANSWER"
-  seen = seen_by_ann(consultation, ending, "eve")
-  expect seen == seen_by_ann(as_plain_hold(consultation), ending, "eve")
+  seen = seen_by_ann(consultation, ending, "--attendants eve")
+  expect seen == seen_by_ann(as_plain_hold(consultation), ending, "--attendants eve")
   expect seen.has("QUEUED 1 eve") and seen.has("CONNECTED 1 eve")
 }
 
 test "nor does it show while a call is queued for the holder or the colleague" {
   set_time_limit(120s)
-  attendant = each("bob", "cy")
+  options = "--attendants {each("bob", "cy")}"
   consultation = "bob CONSULT cy, eve OPERATOR, cy ANSWER 1, wait, wait"
-  seen = seen_by_ann(consultation, "bob CANCEL 1\nRESUME 1", attendant)
-  expect seen == seen_by_ann(as_plain_hold(consultation), "bob CANCEL 1\nRESUME 1", attendant)
+  seen = seen_by_ann(consultation, "bob CANCEL 1\nRESUME 1", options)
+  expect seen == seen_by_ann(as_plain_hold(consultation), "bob CANCEL 1\nRESUME 1", options)
   expect seen.has("PLACE 1 2 eve")
 }
 
