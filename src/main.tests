@@ -10,6 +10,8 @@ with scenarios
 
 const staff: List<Text> = ["ann", "bob", "cy", "dee", "desk", "eve"]
 
+// ## Starting the server
+
 fn token(name: Str) -> Text { "the-secret-token-of-{name}" }
 
 // Starts the server with Desk as its fallback and any further options, signs these extensions in
@@ -25,6 +27,17 @@ fn with_office(names: [Text], options: Str = "", scenario: fn()) {
 
 fn sign_in(name: Str) { expect send(name, "HELLO {token(name)}") == ["OK {name}"] }
 
+// Starts a server that has stopped, and signs these extensions in again.
+fn restart(names: [Str]) {
+  start([])
+  for name in names {
+    close(name)
+    sign_in(name)
+  }
+}
+
+// ## Using a phone
+
 // Sends a line, and returns the lines that arrive, including any that were already waiting.
 fn send(connection: Str, line: Str) -> List<Text> { exchange(connection, "{line}\n") }
 
@@ -32,6 +45,85 @@ fn receive(connection: Str) -> List<Text> { exchange(connection, "") }
 
 fn exchange(connection: Str, bytes: [u8]) -> List<Text> {
   write_bytes(connection, bytes, 200ms).bytes().utf8_lossy().lines().map(line => "{line}")
+}
+
+// Checks that a phone is sent nothing for about this long, and returns what it's sent then.
+fn receive_after(time: Duration, name: Str) -> List<Text> {
+  wait(time - 3s)
+  expect receive(name) == []
+  wait(3s)
+  receive(name)
+}
+
+// Waits until the server's date is this many milliseconds, as `checkpoint().at` gives it.
+fn wait_until(ms: Int) { wait(Duration.from_ms(ms - checkpoint().at)) }
+
+// Sends a command that lists the history, and leaves the times out of its reply.
+fn ask(name: Str, command: Str) -> List<Text> {
+  without_times(write_bytes(name, "{command}\n", 5s).bytes())
+}
+
+// Sends lines, and reads on through pauses until `last` has arrived or the time is up.
+fn ask_until(name: Str, lines: Str, last: Str, time: Duration) -> List<Text> {
+  reply = scenarios.write_bytes_until(name, lines, time, so_far => so_far.bytes().contains(last))
+  without_times(reply.bytes())
+}
+
+fn without_times(reply: [u8]) -> List<Text> {
+  reply.utf8_lossy()
+    .lines()
+    .map(line => line.words().filter(word => not word.ends_with("Z")).join(" "))
+}
+
+// Asks WHO, and returns each line that doesn't say `free`, as in "ann busy, bob ringing".
+fn not_free(asker: Str) -> Text {
+  _ = receive(asker)
+  reply = send(asker, "WHO")
+  expect reply.last() == "OK"
+  reply[..reply.size - 1]
+    .filter(line => not line.ends_with(" free"))
+    .map(line => "{line.trim_prefix("HERE ")}")
+    .join(", ")
+}
+
+// ## Setting a call up
+
+// Connects two extensions, and reads their notices.
+fn connect(caller: Str, callee: Str) {
+  expect send(caller, "DIAL {callee}").last() == "OK"
+  expect send(callee, "ANSWER").last() == "OK"
+  _ = receive(caller)
+}
+
+// Ann calls Bob, who puts her on hold and gets Cy on the line.
+fn start_consultation() {
+  connect("ann", "bob")
+  expect send("bob", "CONSULT cy") == ["CALLING 1 cy holding=ann", "OK"]
+  expect send("cy", "ANSWER") == ["RING 1 bob for=consultation", "CONNECTED 1 bob", "OK"]
+  expect receive("bob") == ["CONNECTED 1 cy holding=ann"]
+  expect receive("ann") == ["HELD 1 bob"]
+}
+
+type Step = send(name: Text, lines: Text) | ring_out
+
+// Reads a script, such as "bob CONSULT cy, wait". Each step is a name and what they send, or else
+// "wait", which lets a phone ring out.
+fn steps_in(script: Str) -> List<Step> {
+  script.split_text(", ").map(step => {
+    if step == "wait" { return Step.ring_out }
+    (name, lines) = step.cut(' ')
+    Step.send(name, lines else panic("a step has a name and a command"))
+  })
+}
+
+// Takes each step of a script. Its commands have to be accepted.
+fn play(script: Str) {
+  for step in steps_in(script) {
+    match step {
+      :send(name, lines) => expect send(name, lines).last() is some("OK" | "BYE quit")
+      :ring_out => wait(30s)
+    }
+  }
 }
 
 // ## Sessions
@@ -109,13 +201,6 @@ test "a shutdown doesn't wait for an idle extension" {
 }
 
 // ## Direct calls
-
-// Connects two extensions, and reads their notices.
-fn connect(caller: Str, callee: Str) {
-  expect send(caller, "DIAL {callee}").last() == "OK"
-  expect send(callee, "ANSWER").last() == "OK"
-  _ = receive(caller)
-}
 
 test "two extensions talk, and nobody else hears" {
   with_office(["ann", "bob", "cy"], () => {
@@ -266,15 +351,6 @@ test "when a holder disconnects, each of their held callers rings the fallback" 
 }
 
 // ## Consulting
-
-// Ann calls Bob, who puts her on hold and gets Cy on the line.
-fn start_consultation() {
-  connect("ann", "bob")
-  expect send("bob", "CONSULT cy") == ["CALLING 1 cy holding=ann", "OK"]
-  expect send("cy", "ANSWER") == ["RING 1 bob for=consultation", "CONNECTED 1 bob", "OK"]
-  expect receive("bob") == ["CONNECTED 1 cy holding=ann"]
-  expect receive("ann") == ["HELD 1 bob"]
-}
 
 test "whoever is on hold hears nothing, on either side of a swap" {
   with_office(["ann", "bob", "cy"], () => {
@@ -576,14 +652,6 @@ test "attendants take turns, and the history says whom the queue rang" {
   })
 }
 
-// Checks that a phone is sent nothing for about this long, and returns what it's sent then.
-fn receive_after(time: Duration, name: Str) -> List<Text> {
-  wait(time - 3s)
-  expect receive(name) == []
-  wait(3s)
-  receive(name)
-}
-
 test "a call that returns to a busy desk joins the queue" {
   with_office(["ann", "bob", "cy", "desk", "eve"], "--attendants desk,eve", () => {
     connect("ann", "desk")
@@ -814,14 +882,6 @@ test "the fallback's second sign-in takes back only the callers who have nobody 
   })
 }
 
-// Each step of a script is a name and a command, which has to be accepted.
-fn play(script: Str) {
-  for step in script.split_text(", ") {
-    (name, command) = step.cut(' ')
-    expect send(name, command else "").last() is some("OK" | "BYE quit")
-  }
-}
-
 test "the rings that the fallback takes back are answered in the order of her notices" {
   with_office(["ann", "bob", "cy", "desk"], () => {
     play("ann DIAL desk, desk ANSWER, desk HOLD, cy DIAL bob, bob ANSWER, bob HOLD, bob QUIT")
@@ -921,17 +981,6 @@ test "whatever an extension keeps doing, it soon adds nothing to anyone's notice
 }
 
 // ## Who is free
-
-// Asks WHO, and returns each line that doesn't say `free`, as in "ann busy, bob ringing".
-fn not_free(asker: Str) -> Text {
-  _ = receive(asker)
-  reply = send(asker, "WHO")
-  expect reply.last() == "OK"
-  reply[..reply.size - 1]
-    .filter(line => not line.ends_with(" free"))
-    .map(line => "{line.trim_prefix("HERE ")}")
-    .join(", ")
-}
 
 test "in a quiet office, everyone is free" {
   with_office(["ann", "bob", "cy", "desk"], () => {
@@ -1068,32 +1117,6 @@ test "a held caller isn't shown the queue's rings, which would pass over a consu
 }
 
 // ## History
-
-// Sends a command that lists the history, and leaves the times out of its reply.
-fn ask(name: Str, command: Str) -> List<Text> {
-  without_times(write_bytes(name, "{command}\n", 5s).bytes())
-}
-
-fn without_times(reply: [u8]) -> List<Text> {
-  reply.utf8_lossy()
-    .lines()
-    .map(line => line.words().filter(word => not word.ends_with("Z")).join(" "))
-}
-
-// Sends lines, and reads on through pauses until `last` has arrived or the time is up.
-fn ask_until(name: Str, lines: Str, last: Str, time: Duration) -> List<Text> {
-  reply = scenarios.write_bytes_until(name, lines, time, so_far => so_far.bytes().contains(last))
-  without_times(reply.bytes())
-}
-
-// Starts a server that has stopped, and signs these extensions in again.
-fn restart(names: [Str]) {
-  start([])
-  for name in names {
-    close(name)
-    sign_in(name)
-  }
-}
 
 test "each extension can list its own calls, even after a power failure" {
   with_office(["ann", "bob", "cy", "dee"], () => {
@@ -1522,7 +1545,7 @@ test "nor does a command that's still on its way at a stop give anyone a part in
 
 // ## What a caller can find out
 
-// Each step of a script is a name and what they send. "wait" lets a phone ring out.
+// Scripts that keep Ann on hold.
 const consultations: List<Text> = [
   "bob CONSULT cy",
   "bob CONSULT cy, cy ANSWER, bob SAY secret, cy SAY secret, bob PRIVATE cy secret",
@@ -1572,36 +1595,34 @@ const questions = """
 const questions_on_hold =
   "DIAL cy\nOPERATOR\nHOLD\nPARK\nCONSULT cy\nCONSULT dee\nTRANSFER cy\nTRANSFER desk"
 
-fn wait_until(ms: Int) { wait(Duration.from_ms(ms - checkpoint().at)) }
-
-// Plays a script on a new server, and returns all that Ann is sent. She asks her questions after
+// Takes these steps on a new server, and returns all that Ann is sent. She asks her questions after
 // each step. The network's delays differ by milliseconds from one server to the next, so each step
 // begins on a whole second of a fixed timetable, and times are cut to the second. Once she has left
 // the call, it counts in WHO as any other does, so the words for other people are then left out.
-fn seen_by_ann(while_held: Str, afterward: Str, options: Str = "") -> List<Text> {
+fn seen_by_ann(while_held: [Step], afterward: [Step], options: Str = "") -> List<Text> {
   var seen = List<Text>(), has_left = false
   with_office(staff, options, () => {
     var next_at = checkpoint().at.round_up(10_000)
     wait_until(next_at)
     connect("ann", "bob")
-    for (script, extra) in [(while_held, questions_on_hold), (afterward, "WHO")] {
-      for step in script.split_text(", ") {
+    for (steps, extra) in [(while_held, questions_on_hold), (afterward, "WHO")] {
+      for step in steps {
         next_at += 2_000
         wait_until(next_at)
-        (name, lines) = step.cut(' ')
-        if lines is some(commands) {
-          reply = send(name, commands)
-          if name == "ann" { seen.append(reply) }
+        match step {
+          :send(name, lines) => {
+            reply = send(name, lines)
+            if name == "ann" { seen.append(reply) }
+            if lines == "QUIT" {
+              close(name)
+              sign_in(name)
+            }
+          }
+          :ring_out => next_at += 30_000
         }
 
-        if lines == "QUIT" {
-          close(name)
-          sign_in(name)
-        }
-
-        if step == "wait" { next_at += 30_000 }
         wait_until(next_at + 1_000)
-        if step is "ann HANGUP" | "ann QUIT" { has_left = true }
+        if step is :send("ann", "HANGUP" | "QUIT") { has_left = true }
         for line in send("ann", "{questions}\n{extra}") {
           is_public = has_left and line.starts_with("HERE ") and not line.starts_with("HERE ann ")
           seen.push(if is_public { line.cut_last(' ').0 } else { line })
@@ -1615,15 +1636,16 @@ fn seen_by_ann(while_held: Str, afterward: Str, options: Str = "") -> List<Text>
   )
 }
 
-fn as_plain_hold(consultation: Str) -> Text {
-  consultation.split_text(", ")
-    .map(step => if step.starts_with("bob CONSULT") { "bob HOLD" } else { "{step}" })
-    .join(", ")
+fn as_plain_hold(consultation: [Step]) -> List<Step> {
+  consultation.map(step => match step {
+    :send("bob", lines) if lines.starts_with("CONSULT") => Step.send("bob", "HOLD")
+    else => step
+  })
 }
 
 test "nothing that a held caller can see tells a consultation from a plain hold" {
   set_time_limit(120s)
-  (consultation, ending) = (each(consultations), each(ends_of_hold))
+  (consultation, ending) = (steps_in(each(consultations)), steps_in(each(ends_of_hold)))
   seen = seen_by_ann(consultation, ending)
   expect seen == seen_by_ann(as_plain_hold(consultation), ending)
   expect seen.has("HELD 1 bob") and seen.any(line => line.ends_with("held ann by=bob"))
@@ -1631,8 +1653,8 @@ test "nothing that a held caller can see tells a consultation from a plain hold"
 
 test "nor does it show once the caller has gone on to the queue" {
   set_time_limit(120s)
-  consultation = each(consultations)
-  ending = "bob QUIT, desk REJECT, eve REJECT, eve READY, eve ANSWER"
+  consultation = steps_in(each(consultations))
+  ending = steps_in("bob QUIT, desk REJECT, eve REJECT, eve READY, eve ANSWER")
   seen = seen_by_ann(consultation, ending, "--attendants eve")
   expect seen == seen_by_ann(as_plain_hold(consultation), ending, "--attendants eve")
   expect seen.has("QUEUED 1 eve") and seen.has("CONNECTED 1 eve")
@@ -1641,15 +1663,19 @@ test "nor does it show once the caller has gone on to the queue" {
 test "nor does it show while a call is queued for the holder or the colleague" {
   set_time_limit(120s)
   options = "--attendants {each("bob", "cy")}"
-  consultation = "bob CONSULT cy, eve OPERATOR, cy ANSWER 1, wait, wait"
-  seen = seen_by_ann(consultation, "bob CANCEL 1\nRESUME 1", options)
-  expect seen == seen_by_ann(as_plain_hold(consultation), "bob CANCEL 1\nRESUME 1", options)
+  consultation = steps_in("bob CONSULT cy, eve OPERATOR, cy ANSWER 1, wait, wait")
+  ending = steps_in("bob CANCEL 1\nRESUME 1")
+  seen = seen_by_ann(consultation, ending, options)
+  expect seen == seen_by_ann(as_plain_hold(consultation), ending, options)
   expect seen.has("PLACE 1 2 eve")
 }
 
 test "nor does it show when the holder asks in a second call" {
-  seen = seen_by_ann("bob HOLD, bob DIAL cy, cy ANSWER, bob SAY secret, cy HANGUP", "bob RESUME")
-  expect seen == seen_by_ann("bob HOLD, bob STATUS, cy STATUS, bob STATUS, cy STATUS", "bob RESUME")
+  second_call = steps_in("bob HOLD, bob DIAL cy, cy ANSWER, bob SAY secret, cy HANGUP")
+  plain_hold = steps_in("bob HOLD, bob STATUS, cy STATUS, bob STATUS, cy STATUS")
+  ending = steps_in("bob RESUME")
+  seen = seen_by_ann(second_call, ending)
+  expect seen == seen_by_ann(plain_hold, ending)
   expect seen.has("HELD 1 bob") and seen.has("CONNECTED 1 bob")
 }
 
