@@ -1102,7 +1102,7 @@ test "WHO shows a consultation to everyone but its caller" {
   })
 }
 
-test "a held caller isn't shown the queue's rings, which would pass over a consultation" {
+test "while a call is in the queue, WHO is hidden from a held caller, but not from the queued one" {
   with_office(["ann", "bob", "cy", "desk"], "--attendants desk", () => {
     connect("ann", "desk")
     (command, for_others) = each(
@@ -1517,7 +1517,7 @@ test "wherever a call stands, a stop adds only its end to what anyone is told or
   })
 }
 
-test "nor does a command that's still on its way at a stop give anyone a part in a call" {
+test "a command that's still on its way at a stop gives nobody a part in a call" {
   set_time_limit(120s)
   with_office(each(sign_in_orders), "--attendants desk", () => {
     play("ann DIAL bob, bob ANSWER")
@@ -1651,7 +1651,7 @@ test "nothing that a held caller can see tells a consultation from a plain hold"
   expect seen.has("HELD 1 bob") and seen.any(line => line.ends_with("held ann by=bob"))
 }
 
-test "nor does it show once the caller has gone on to the queue" {
+test "a caller who has gone on to the queue can't tell a consultation from a plain hold" {
   set_time_limit(120s)
   consultation = steps_in(each(consultations))
   ending = steps_in("bob QUIT, desk REJECT, eve REJECT, eve READY, eve ANSWER")
@@ -1660,7 +1660,7 @@ test "nor does it show once the caller has gone on to the queue" {
   expect seen.has("QUEUED 1 eve") and seen.has("CONNECTED 1 eve")
 }
 
-test "nor does it show while a call is queued for the holder or the colleague" {
+test "a call that's queued for the holder or the colleague doesn't give a consultation away" {
   set_time_limit(120s)
   options = "--attendants {each("bob", "cy")}"
   consultation = steps_in("bob CONSULT cy, eve OPERATOR, cy ANSWER 1, wait, wait")
@@ -1670,7 +1670,7 @@ test "nor does it show while a call is queued for the holder or the colleague" {
   expect seen.has("PLACE 1 2 eve")
 }
 
-test "nor does it show when the holder asks in a second call" {
+test "a held caller can't tell that her holder is asking someone in a second call" {
   second_call = steps_in("bob HOLD, bob DIAL cy, cy ANSWER, bob SAY secret, cy HANGUP")
   plain_hold = steps_in("bob HOLD, bob STATUS, cy STATUS, bob STATUS, cy STATUS")
   ending = steps_in("bob RESUME")
