@@ -48,7 +48,7 @@ pub fn exchange(connection: Str, bytes: [u8]) -> List<Text> {
 }
 
 // Checks that a phone is sent nothing for about this long, and returns what it's sent then.
-fn receive_after(time: Duration, name: Str) -> List<Text> {
+pub fn receive_after(time: Duration, name: Str) -> List<Text> {
   wait(time - 3s)
   expect receive(name) == []
   wait(3s)
@@ -56,7 +56,7 @@ fn receive_after(time: Duration, name: Str) -> List<Text> {
 }
 
 // Waits until the server's date is this many milliseconds, as `checkpoint().at` gives it.
-fn wait_until(ms: Int) { wait(Duration.from_ms(ms - checkpoint().at)) }
+pub fn wait_until(ms: Int) { wait(Duration.from_ms(ms - checkpoint().at)) }
 
 // Sends a command that lists the history, and leaves the times out of its reply.
 fn ask(name: Str, command: Str) -> List<Text> {
@@ -117,161 +117,13 @@ fn steps_in(script: Str) -> List<Step> {
 }
 
 // Takes each step of a script. Its commands have to be accepted.
-fn play(script: Str) {
+pub fn play(script: Str) {
   for step in steps_in(script) {
     match step {
       :send(name, lines) => expect send(name, lines).last() is some("OK" | "BYE quit")
       :ring_out => wait(30s)
     }
   }
-}
-
-// ## Transfers
-
-test "a caller is handed over after a consultation" {
-  with_office(["ann", "bob", "cy"], () => {
-    start_consultation()
-    expect send("bob", "HANDOVER") == ["ENDED 1 transferred", "OK"]
-    expect send("ann", "SAY hello") == ["CONNECTED 1 cy", "OK"]
-    expect receive("cy") == ["CONNECTED 1 ann", "SAID 1 ann hello"]
-    expect send("bob", "SAY me too") == ["ERR not_connected"]
-  })
-}
-
-test "a handover after a swap connects the caller to the colleague too" {
-  with_office(["ann", "bob", "cy"], () => {
-    start_consultation()
-    expect send("bob", "SWAP\nHANDOVER")
-      == ["CONNECTED 1 ann holding=cy", "OK", "ENDED 1 transferred", "OK"]
-    expect receive("ann") == ["CONNECTED 1 bob", "CONNECTED 1 cy"]
-    expect receive("cy") == ["HELD 1 bob", "CONNECTED 1 ann"]
-  })
-}
-
-test "the sender of a transfer is let go when it's answered" {
-  with_office(["ann", "bob", "cy"], () => {
-    connect("ann", "bob")
-    _ = send("bob", "TRANSFER cy")
-    expect send("cy", "ANSWER") == ["RING 1 ann for=transfer by=bob", "CONNECTED 1 ann", "OK"]
-    expect receive("bob") == ["ENDED 1 answered"]
-  })
-}
-
-test "an unanswered transfer rings its sender, and then the fallback" {
-  with_office(["ann", "bob", "cy", "desk"], () => {
-    connect("ann", "bob")
-    expect send("bob", "TRANSFER cy") == ["TRANSFERRING 1 ann to=cy", "OK"]
-    wait(30s)
-    expect receive("cy") == ["RING 1 ann for=transfer by=bob", "ENDED 1 no_answer"]
-    expect receive("bob") == ["UNANSWERED 1 cy no_answer", "RING 1 ann returned=transfer"]
-    wait(30s)
-    expect send("desk", "ANSWER") == ["RING 1 ann returned=transfer", "CONNECTED 1 ann", "OK"]
-    expect receive("ann") == ["WAITING 1 cy", "WAITING 1 bob", "WAITING 1 desk", "CONNECTED 1 desk"]
-  })
-}
-
-test "when a holder and a colleague both leave at once, the caller rings the fallback" {
-  with_office(["ann", "bob", "cy", "desk"], () => {
-    start_consultation()
-    (at_bob, at_cy) = (each("QUIT", "HANGUP\nQUIT"), each("HANGUP", "QUIT"))
-    _ = simulate(only: [], () => tasks.all(() => send("bob", at_bob), () => send("cy", at_cy)))
-    expect receive("ann").last() == "WAITING 1 desk"
-    expect receive("desk") == ["RING 1 ann returned=hold"]
-  })
-}
-
-test "a handover that crosses the colleague's hang-up never strands the caller" {
-  with_office(["ann", "bob", "cy"], () => {
-    start_consultation()
-    (at_bob, _) =
-      simulate(only: [], () => tasks.all(() => send("bob", "HANDOVER"), () => send("cy", "HANGUP")))
-    if at_bob.last() == "OK" {
-      expect receive("ann") == ["CONNECTED 1 cy", "ENDED 1 hung_up"]
-    } else {
-      expect at_bob == ["HOLDING 1 ann", "ERR not_now"]
-      expect send("ann", "STATUS") == ["HELD 1 bob", "OK"]
-    }
-  })
-}
-
-// ## Parking
-
-fn park_ann() {
-  connect("ann", "bob")
-  expect send("bob", "PARK") == ["KEEPING 1 ann", "OK"]
-  expect receive("ann") == ["PARKED 1 bob"]
-}
-
-test "when two people pick up a parked call at once, only one gets it" {
-  with_office(["ann", "bob", "cy", "dee"], () => {
-    park_ann()
-    expect send("cy", "LOT") == ["SPOT 1 ann keeper=bob", "OK"]
-    replies = simulate(only: [], () => tasks.map(["cy", "dee"], name => send(name, "PICKUP 1")))
-    expect replies.sorted() == [["CONNECTED 1 ann", "OK"], ["ERR no_call"]]
-    expect receive("ann")
-      == [if replies[0].has("OK") { "CONNECTED 1 cy" } else { "CONNECTED 1 dee" }]
-    expect send("bob", "LOT") == ["ENDED 1 picked_up", "OK"]
-  })
-}
-
-test "LOT lists every parked call and no other, and PICKUP takes the one that it names" {
-  with_office(["ann", "bob", "cy", "dee", "desk"], () => {
-    park_ann()
-    for (caller, command) in [("cy", "HOLD"), ("dee", "PARK")] {
-      connect(caller, "bob")
-      _ = send("bob", command)
-    }
-
-    expect send("desk", "LOT") == ["SPOT 1 ann keeper=bob", "SPOT 3 dee keeper=bob", "OK"]
-    expect send("desk", "PICKUP 3") == ["CONNECTED 3 dee", "OK"]
-    expect send("desk", "PICKUP 1") == ["ERR line_in_use"]
-  })
-}
-
-test "a parked call returns to its keeper, even during another call" {
-  with_office(["ann", "bob", "cy"], () => {
-    park_ann()
-    connect("bob", "cy")
-    wait(2m)
-    expect send("bob", "HOLD") == ["RING 1 ann returned=park", "HOLDING 2 cy", "OK"]
-    expect send("bob", "ANSWER") == ["CONNECTED 1 ann", "OK"]
-  })
-}
-
-test "a call that rings back takes its turn behind one that was already ringing" {
-  with_office(["ann", "bob", "cy"], () => {
-    park_ann()
-    wait(110s)
-    _ = send("cy", "DIAL bob")
-    wait(10s)
-    expect receive("bob") == ["RING 2 cy", "RING 1 ann returned=park"]
-    expect send("bob", "REJECT") == ["ENDED 2 rejected", "OK"]
-    expect send("bob", "ANSWER") == ["CONNECTED 1 ann", "OK"]
-  })
-}
-
-test "the fallback takes over a parked call, which returns no later for that" {
-  with_office(["ann", "bob", "desk"], () => {
-    park_ann()
-    wait(1m)
-    close("bob")
-    wait(58s)
-    expect receive("desk") == ["KEEPING 1 ann"]
-    wait(2s)
-    expect receive("desk") == ["RING 1 ann returned=park"]
-    expect receive("ann") == ["PARKED 1 desk", "WAITING 1 desk"]
-  })
-}
-
-test "the times to ring and to stay parked can be set" {
-  with_office(["ann", "bob"], "--ring-time 5s --park-time 9s", () => {
-    park_ann()
-    for (time, notice) in [(8s, "WAITING 1 bob"), (4s, "ENDED 1 no_answer")] {
-      wait(time)
-      expect receive("ann") == []
-      expect write_bytes("ann", "", 1s).bytes() == "{notice}\n"
-    }
-  })
 }
 
 // ## The queue
@@ -501,86 +353,6 @@ test "a second sign-in ends an attendant's rest, and puts her first in turn" {
     _ = send("desk", "REJECT")
     expect send("laptop", "HELLO {token("desk")}") == ["OK desk"]
     expect send("bob", "OPERATOR") == ["QUEUED 3 desk", "WAITING 3 desk", "OK"]
-  })
-}
-
-// ## The fallback's second sign-in
-
-test "the fallback keeps her held and parked callers when she reconnects" {
-  with_office(["ann", "bob", "cy", "desk"], each("", "--attendants desk"), () => {
-    began = checkpoint().at
-    for (caller, command) in [("ann", "HOLD"), ("bob", "PARK")] {
-      connect(caller, "desk")
-      _ = send("desk", command)
-      _ = receive(caller)
-    }
-
-    wait_until(began + 10_000)
-    expect send("laptop", "HELLO {token("desk")}")
-      == ["OK desk", "RING 1 ann returned=hold", "KEEPING 2 bob"]
-    expect receive("desk") == ["BYE replaced"]
-    expect receive("ann") == ["WAITING 1 desk"]
-    expect receive("bob") == []
-    expect send("cy", "LOT") == ["SPOT 2 bob keeper=desk", "OK"]
-    expect send("laptop", "ANSWER") == ["CONNECTED 1 ann", "OK"]
-    wait_until(began + 119_000)
-    expect receive_after(3s, "laptop") == ["RING 2 bob returned=park"]
-  })
-}
-
-test "a caller who's ringing the fallback when she reconnects rings her for a whole ring time" {
-  with_office(["ann", "bob", "cy", "desk"], () => {
-    connect("ann", "bob")
-    _ = send("bob", "HOLD\nQUIT")
-    began = checkpoint().at
-    _ = send("cy", "DIAL desk")
-    _ = receive("ann")
-    wait_until(began + 20_000)
-    ending = each("ANSWER", "nothing", "QUIT")
-    if ending == "QUIT" {
-      _ = send("desk", "QUIT")
-      expect receive("ann") == ["ENDED 1 gone"]
-      return
-    }
-
-    expect send("laptop", "HELLO {token("desk")}") == ["OK desk", "RING 1 ann returned=hold"]
-    expect receive("cy") == ["ENDED 2 gone"]
-    if ending == "ANSWER" {
-      wait_until(began + 45_000)
-      expect send("laptop", "ANSWER") == ["CONNECTED 1 ann", "OK"]
-      expect receive("ann") == ["CONNECTED 1 desk"]
-    } else {
-      wait_until(began + 49_500)
-      expect receive_after(3s, "ann") == ["ENDED 1 no_answer"]
-      expect receive("laptop") == ["ENDED 1 no_answer"]
-    }
-  })
-}
-
-test "the fallback's second sign-in takes back only the callers who have nobody else" {
-  with_office(["ann", "bob", "cy", "desk"], "--attendants desk", () => {
-    connect("ann", "bob")
-    (script, greeting, for_ann) = each(
-      ("bob TRANSFER desk, bob QUIT", "RING 1 ann returned=transfer", "WAITING 1 desk"),
-      ("bob TRANSFER desk", "", "WAITING 1 bob"),
-      ("bob CONSULT desk, desk ANSWER", "", "HELD 1 bob"),
-      ("bob PARK, desk PICKUP 1", "", ""),
-      ("bob PARK, desk PICKUP 1, desk TRANSFER cy", "", "WAITING 1 cy"),
-      ("bob PARK, desk PICKUP 1, desk CONSULT cy", "RING 1 ann returned=hold", "WAITING 1 desk"),
-      ("bob HANGUP, ann OPERATOR", "QUEUING 2 ann,RING 2 ann for=queue", "WAITING 2 desk"),
-    )
-    play(script)
-    expect send("laptop", "HELLO {token("desk")}")[1..].join(",") == greeting
-    _ = receive("ann")
-    expect send("ann", "STATUS").filter(line => line != "OK").join(",") == for_ann
-  })
-}
-
-test "the rings that the fallback takes back are answered in the order of her notices" {
-  with_office(["ann", "bob", "cy", "desk"], () => {
-    play("ann DIAL desk, desk ANSWER, desk HOLD, cy DIAL bob, bob ANSWER, bob HOLD, bob QUIT")
-    expect send("laptop", "HELLO {token("desk")}\nANSWER")
-      == ["OK desk", "RING 1 ann returned=hold", "RING 2 cy returned=hold", "CONNECTED 1 ann", "OK"]
   })
 }
 
