@@ -1,7 +1,6 @@
 // These tests run the real main on a simulated network and clock. Each connection has the name of
 // its extension.
 import tasks
-import time
 import server/scenarios {
   checkpoint, close, power_loss, send_sigterm, set_disk_fault, start, wait, write_bytes,
 }
@@ -28,7 +27,7 @@ pub fn with_office(names: [Text], options: Str = "", scenario: fn()) {
 fn sign_in(name: Str) { expect send(name, "HELLO {token(name)}") == ["OK {name}"] }
 
 // Starts a server that has stopped, and signs these extensions in again.
-fn restart(names: [Str]) {
+pub fn restart(names: [Str]) {
   start([])
   for name in names {
     close(name)
@@ -64,7 +63,7 @@ pub fn ask(name: Str, command: Str) -> List<Text> {
 }
 
 // Sends lines, and reads on through pauses until `last` has arrived or the time is up.
-fn ask_until(name: Str, lines: Str, last: Str, time: Duration) -> List<Text> {
+pub fn ask_until(name: Str, lines: Str, last: Str, time: Duration) -> List<Text> {
   reply = scenarios.write_bytes_until(name, lines, time, so_far => so_far.bytes().contains(last))
   without_times(reply.bytes())
 }
@@ -259,293 +258,6 @@ test "while a call is in the queue, WHO is hidden from a held caller, but not fr
     _ = send("bob", "OPERATOR")
     expect not_free("ann") == all_hidden
     expect not_free("bob") == for_others
-  })
-}
-
-// ## History
-
-test "each extension can list its own calls, even after a power failure" {
-  with_office(["ann", "bob", "cy", "dee"], () => {
-    start_consultation()
-    _ = send("dee", "DIAL cy\nHANGUP")
-    _ = receive("cy")
-    expect ask("cy", "CALLS") == ["CALL 2 dee", "CALL 1 ann", "OK"]
-    expect ask("cy", "CALLS 2") == ["CALL 1 ann", "OK"]
-
-    power_loss()
-    restart(["ann", "bob"])
-    expect send("bob", "DIAL ann") == ["CALLING 3 ann", "OK"]
-    expect ask("bob", "CALLS") == ["CALL 3 ann", "CALL 1 ann", "OK"]
-  })
-}
-
-test "an extension's calls are listed 100 at a time, the latest first" {
-  with_office(["ann", "bob", "cy"], () => {
-    _ = exchange("bob", "DIAL cy\nHANGUP\n".repeat(5))
-    _ = exchange("ann", "DIAL bob\nHANGUP\n".repeat(201))
-    _ = exchange("bob", "DIAL cy\nHANGUP\n".repeat(5))
-
-    // Ann's are the calls from 6 to 206.
-    for (command, latest, count) in [
-      ("CALLS", 206, 100),
-      ("CALLS 9223372036854775807", 206, 100),
-      ("CALLS 107", 106, 100),
-      ("CALLS 7", 6, 1),
-      ("CALLS 6", 0, 0),
-      ("CALLS 0", 0, 0),
-    ] {
-      expect ask("ann", command) == List.filled_by(count, i => "CALL {latest - i} bob") + ["OK"]
-    }
-  })
-}
-
-test "a history that's behind says so, and doesn't deny a call that it hasn't saved" {
-  with_office(["ann", "bob", "cy"], () => {
-    connect("ann", "bob")
-    set_disk_fault(:full)
-    _ = send("bob", "HOLD\nDIAL cy")
-    expect ask("bob", "HISTORY 1")
-      == ["EVENT dialing ann to=bob", "EVENT connected ann bob", "ERR history_down"]
-    expect ask("bob", "HISTORY 2") == ["ERR history_down"]
-  })
-}
-
-test "a phone that asks for many histories while the disk is full still rings in time" {
-  with_office(["ann", "bob", "cy"], () => {
-    set_disk_fault(:full)
-    connect("ann", "bob")
-    _ = exchange("bob", "HISTORY 1\n".repeat(20))
-    _ = send("cy", "DIAL bob")
-    wait(3s)
-    expect receive("bob").has("RING 2 cy")
-  })
-}
-
-test "whatever a phone has asked for, and whatever the disk does, it waits at most 2 seconds to hear" {
-  with_office(["ann", "bob", "cy"], () => {
-    set_disk_fault(each(:full, :error, :slow(1m)))
-    connect("ann", "bob")
-    request = each("CALLS", "CALLS 9", "HISTORY 1", "HISTORY 9", "STATUS", "LOT", "WHO", "SWAP")
-
-    // The reply to the first doesn't wait for the others.
-    expect send("bob", "SAY hello\n" + "{request}\n".repeat(20) + "CALLS").first() == "OK"
-    _ = send("ann", "SAY goodbye")
-    _ = send("cy", "DIAL bob")
-    wait(2s)
-    heard = receive("bob")
-    expect heard.has("SAID 1 ann goodbye") and heard.has("RING 2 cy")
-  })
-}
-
-test "a phone that asks for 20 histories while the disk is full can still answer" {
-  with_office(["ann", "bob", "cy", "desk"], () => {
-    _ = exchange("bob", "DIAL desk\nHANGUP\n".repeat(20))
-    _ = receive("desk")
-    expect ask("desk", "CALLS").last() == "OK"
-    set_disk_fault(:full)
-    connect("ann", "bob")
-
-    asked_at = checkpoint().at
-    expect exchange("desk", List.filled_by(20, n => "HISTORY {n + 1}\n").join("")) == []
-    play("bob HOLD, bob QUIT")
-    ring = "RING 21 ann returned=hold"
-    lines = ask_until("desk", "", ring, 3s) + ask_until("desk", "ANSWER 21\n", "OK", 1s)
-    expect checkpoint().at - asked_at < 3_000
-    history = "EVENT dialing bob to=desk,EVENT ended hung_up,ERR history_down,"
-    expect lines.filter(line => line != ring).join(",")
-      == history.repeat(20) + "CONNECTED 21 ann,OK"
-    expect lines.has(ring)
-
-    set_disk_fault(:ok)
-    wait(10s)
-    expect ask("desk", "HISTORY 21").last() == "OK"
-  })
-}
-
-test "whatever a phone has sent, a failing disk holds up its next command for 2 seconds at most" {
-  set_time_limit(120s)
-  with_office(["ann", "bob", "cy"], () => {
-    set_disk_fault(each(:full, :error, :slow(1m)))
-    connect("ann", "bob")
-    (request, count) = each(
-      ("CALLS", 20),
-      ("HISTORY 9", 2_000),
-      ("HISTORY 1\nSTATUS", 20),
-      ("CALLS 9\nWHOM\nSAY hello", 20),
-      ("HOLD\nHISTORY 1\nRESUME\nCALLS", 20),
-    )
-
-    // The first may arrive by itself, and the rest while it waits.
-    sent_at = checkpoint().at
-    early = if each(true, false) { send("bob", request) } else { [] }
-    rest = "{request}\n".repeat(count)
-    lines = early + ask_until("bob", "{rest}HANGUP\n", "ENDED 1 hung_up\nOK", 5s)
-    expect checkpoint().at - sent_at < 2_500
-    expect lines.last_items(2) == ["ENDED 1 hung_up", "OK"]
-    expect lines.count(line => line == "ERR history_down") >= count
-  })
-}
-
-test "the 2 seconds don't start again if the disk recovers and then fails again" {
-  with_office(["ann", "bob"], () => {
-    connect("ann", "bob")
-    set_disk_fault(:full)
-    sent_at = checkpoint().at
-    _ = send("bob", "HOLD\nCALLS\nRESUME\n".repeat(100) + "HANGUP")
-    set_disk_fault(:slow(50ms))
-    wait_until(sent_at + 1_500)
-    set_disk_fault(:full)
-    lines = ask_until("bob", "", "ENDED 1 hung_up\nOK", 5s)
-    expect checkpoint().at - sent_at < 3_000
-    expect lines[..2] == ["CALL 1 ann", "OK"] and lines.has("ERR history_down")
-    expect lines.last_items(2) == ["ENDED 1 hung_up", "OK"]
-  })
-}
-
-test "on a sound disk, each request includes all before it, however long they take together" {
-  with_office(["ann", "bob"], () => {
-    connect("ann", "bob")
-    set_disk_fault(each(:ok, :full))
-    play("bob HOLD, bob RESUME")
-
-    // That goes for a phone that the disk has only just kept waiting, too.
-    _ = ask("bob", "CALLS")
-    set_disk_fault(:slow(200ms))
-    requests = "HOLD\nRESUME\nHISTORY 1\n".repeat(20)
-    lines = ask_until("bob", "{requests}HANGUP\n", "ENDED 1 hung_up\nOK", 30s)
-    expect lines.count(line => line == "OK") == 61
-    expect lines.count(line => line == "EVENT held ann by=bob")
-      == List.filled_by(20, n => n + 2).sum()
-  })
-}
-
-test "an older call that's saved last doesn't free a later call's number" {
-  with_office(["ann", "bob", "cy"], () => {
-    connect("ann", "bob")
-    _ = send("cy", "DIAL bob\nHANGUP")
-    _ = send("ann", "HANGUP")
-    expect ask("ann", "CALLS") == ["CALL 1 bob", "OK"]
-
-    power_loss()
-    restart(["ann", "bob"])
-    expect send("ann", "DIAL bob") == ["CALLING 3 bob", "OK"]
-  })
-}
-
-test "what's said never reaches the disk or the log" {
-  with_office(["ann", "bob", "desk"], () => {
-    since = checkpoint()
-    connect("ann", "desk")
-    _ = send("ann", "SAY between us\nPRIVATE desk between us\nPRIVATE bob between us")
-    send_sigterm()
-    expect scenarios.count_writes_containing("desk") > 0
-    expect scenarios.count_writes_containing("between us") == 0
-    expect since.places_reached("between us") == []
-  })
-}
-
-test "calls go on while the disk is full, and their history is saved afterward" {
-  with_office(["ann", "bob"], () => {
-    set_disk_fault(:full)
-    connect("ann", "bob")
-    expect ask("ann", "CALLS") == ["ERR history_down"]
-    set_disk_fault(:ok)
-    wait(10s)
-    expect ask("ann", "CALLS") == ["CALL 1 bob", "OK"]
-  })
-}
-
-test "the history shows who was connected, and a consultation only to its two sides" {
-  with_office(["ann", "bob", "cy", "dee"], () => {
-    start_consultation()
-    _ = send("bob", "SAY secret\nHANDOVER")
-    _ = send("cy", "HANGUP")
-    _ = receive("ann")
-    expect ask(each("bob", "cy"), "HISTORY 1") == [
-      "EVENT dialing ann to=bob",
-      "EVENT connected ann bob",
-      "EVENT dialing bob to=cy holding=ann",
-      "EVENT connected bob cy holding=ann",
-      "EVENT connected ann cy",
-      "EVENT ended hung_up",
-      "OK",
-    ]
-    expect ask("ann", "HISTORY 1") == [
-      "EVENT dialing ann to=bob",
-      "EVENT connected ann bob",
-      "EVENT held ann by=bob",
-      "EVENT connected ann cy",
-      "EVENT ended hung_up",
-      "OK",
-    ]
-    expect ask("dee", "HISTORY {each(1, 2)}") == ["ERR no_call"]
-  })
-}
-
-test "the history follows a swap and a merge, and says when each began" {
-  with_office(["ann", "bob", "cy"], () => {
-    start_consultation()
-    _ = send("bob", "SWAP")
-    wait(1m)
-    merged_at = Moment.from_ms(checkpoint().at)
-    _ = send("bob", "MERGE")
-    wait(1m)
-    _ = send("ann", "HANGUP")
-    _ = receive("bob")
-    expect ask("bob", "HISTORY 1")[3..] == [
-      "EVENT connected bob cy holding=ann",
-      "EVENT connected bob ann holding=cy",
-      "EVENT connected ann bob cy",
-      "EVENT connected bob cy",
-      "OK",
-    ]
-
-    // Cy came into the call as the consultation began.
-    expect send("cy", "CALLS").first_where(line => line.starts_with("CALL 1"))?.words().get(2)
-      == send("bob", "HISTORY 1")[2].words().get(1)
-
-    merge = send("ann", "HISTORY 1")[4].words().map(word => "{word}")
-    expect merge[2..] == ["connected", "ann", "bob", "cy"]
-    expect time.parse(merge[1]) is some(at) and merged_at <= at < merged_at + 1s
-  })
-}
-
-test "a shutdown saves the end of each call, and a crash leaves it interrupted" {
-  with_office(["ann", "bob"], () => {
-    connect("ann", "bob")
-    was_clean = each(true, false)
-    if was_clean { send_sigterm() } else { power_loss() }
-    restart(["ann"])
-    expect ask("ann", "HISTORY 1") == [
-      "EVENT dialing ann to=bob",
-      "EVENT connected ann bob",
-      if was_clean { "EVENT ended gone" } else { "INTERRUPTED" },
-      "OK",
-    ]
-  })
-}
-
-test "whatever the disk does, history that has been read is kept, and has no gaps or repeats" {
-  set_time_limit(120s)
-  with_office(["ann", "bob"], () => {
-    connect("ann", "bob")
-    seen = simulate(() => ask("bob", "HOLD\nRESUME\nPARK\nHISTORY 1"))
-      .filter(line => line.starts_with("EVENT"))
-
-    wait(10s)
-    power_loss()
-    restart(["bob"])
-    kept = ask("bob", "HISTORY 1").filter(line => line.starts_with("EVENT"))
-    happened = [
-      "EVENT dialing ann to=bob",
-      "EVENT connected ann bob",
-      "EVENT held ann by=bob",
-      "EVENT connected ann bob",
-      "EVENT parked ann keeper=bob",
-    ]
-    stages = kept.filter(line => line != "EVENT ended gone")
-    expect stages.size >= 2 and stages.join("\n") == happened.first_items(stages.size).join("\n")
-    expect kept.first_items(seen.size) == seen
   })
 }
 
