@@ -1,7 +1,7 @@
 // Calls between two people, holds and consultations.
 import tasks
 import server/scenarios { close, wait, write_bytes }
-import /src/main { connect, exchange, receive, send, start_consultation, token, with_office }
+import /src/main { connect, exchange, play, receive, send, start_consultation, token, with_office }
 
 with scenarios
 
@@ -234,5 +234,24 @@ test "when three talk at once, each hears the other two once and in order" {
         expect heard[at].filter(line => line.starts_with("SAID 1 {speaker}")) == expected
       }
     }
+  })
+}
+
+test "a call of three can't be held or sent on, until one of them leaves" {
+  with_office(["ann", "bob", "cy", "desk"], () => {
+    start_consultation()
+    play("bob MERGE")
+    for name in ["ann", "bob", "cy"] {
+      _ = receive(name)
+      for command in ["HOLD", "PARK", "TRANSFER desk", "CONSULT desk"] {
+        expect send(name, command) == ["ERR not_now"]
+      }
+    }
+
+    play("bob HANGUP")
+    expect receive("ann") == ["CONNECTED 1 cy"]
+    expect receive("cy") == ["CONNECTED 1 ann"]
+    expect send("ann", "PARK") == ["KEEPING 1 cy", "OK"]
+    expect receive("cy") == ["PARKED 1 ann"]
   })
 }

@@ -1,7 +1,9 @@
 // What CALLS and HISTORY list, and what is kept across a restart.
 import time
 import server/scenarios { checkpoint, power_loss, send_sigterm, wait }
-import /src/main { ask, connect, exchange, receive, restart, send, start_consultation, with_office }
+import /src/main {
+  ask, connect, exchange, play, receive, restart, send, start_consultation, with_office,
+}
 
 with scenarios
 
@@ -89,6 +91,25 @@ test "the history shows who was connected, and a consultation only to its two si
       "OK",
     ]
     expect ask("dee", "HISTORY {each(1, 2)}") == ["ERR no_call"]
+  })
+}
+
+test "a colleague who was only rung reads the whole call, with a ring that the caller doesn't see" {
+  with_office(["ann", "bob", "cy", "desk"], () => {
+    play("ann DIAL bob, bob ANSWER, bob CONSULT cy, cy REJECT, bob TRANSFER desk, desk ANSWER")
+    _ = receive("ann")
+    expect ask("cy", "CALLS") == ["CALL 1 ann", "OK"]
+    lines: List<Text> = [
+      "EVENT dialing ann to=bob",
+      "EVENT connected ann bob",
+      "EVENT dialing bob to=cy holding=ann",
+      "EVENT held ann by=bob",
+      "EVENT transferring ann to=desk by=bob",
+      "EVENT connected ann desk",
+      "OK",
+    ]
+    expect ask("cy", "HISTORY 1") == lines
+    for name in ["ann", "desk"] { expect ask(name, "HISTORY 1") == lines[..2] + lines[3..] }
   })
 }
 

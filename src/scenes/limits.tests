@@ -1,7 +1,9 @@
 // How many commands and sign-ins an extension gets in a minute.
 import tasks
-import server/scenarios { checkpoint, close, wait, write_bytes }
-import /src/main { ask, connect, exchange, play, receive, send, token, wait_until, with_office }
+import server/scenarios { checkpoint, close, send_sigterm, start, wait, write_bytes }
+import /src/main {
+  ask, connect, exchange, play, receive, send, sign_in, token, wait_until, with_office,
+}
 
 with scenarios
 
@@ -52,6 +54,17 @@ test "READY counts toward the pace, and one that's refused leaves a rest to run 
   })
 }
 
+test "a refused command counts toward the pace, unless it's refused with slow_down" {
+  with_office(["ann", "bob", "cy", "desk"], () => {
+    began = checkpoint().at
+    expect exchange("bob", "HOLD\n".repeat(600)) == List<Text>.filled(600, "ERR no_call")
+    wait_until(began + 30_000)
+    expect exchange("bob", "DIAL ann\n".repeat(600)) == List<Text>.filled(600, "ERR slow_down")
+    wait_until(began + 65_000)
+    expect send("bob", "DIAL ann") == ["CALLING 1 ann", "OK"]
+  })
+}
+
 // ## Sign-ins
 
 test "a 61st sign-in within a minute is refused, and changes nothing" {
@@ -97,6 +110,22 @@ test "each accepted sign-in counts for a minute, however it ended, and a refused
 }
 
 // ## Both together
+
+test "a restart forgets how many commands and sign-ins an extension has used" {
+  with_office([], () => {
+    (hello, began) = ("HELLO {token("desk")}", checkpoint().at)
+    for n in 1..=60 { expect send("desk {n}", hello) == ["OK desk"] }
+    expect exchange("desk 60", "READY\n".repeat(600)) == List<Text>.filled(600, "OK")
+    expect send("desk 60", "READY") == ["ERR slow_down"]
+    expect send("desk 61", hello) == ["BYE slow_down"]
+
+    send_sigterm()
+    start([])
+    sign_in("desk")
+    expect send("desk", "READY") == ["OK"]
+    expect checkpoint().at - began < 60_000
+  })
+}
 
 // Desk comes back to her phone in one of these ways, and returns the connection that she then has.
 fn come_back(way: Str, current: Str?, fresh: Str) -> Text? {

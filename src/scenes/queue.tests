@@ -1,7 +1,9 @@
 // The queue for the attendants: who keeps a call, whom it rings, and when it gives up.
 import tasks
-import server/scenarios { close, wait }
-import /src/main { ask, connect, receive, receive_after, send, token, with_office }
+import server/scenarios { checkpoint, close, wait }
+import /src/main {
+  ask, connect, play, receive, receive_after, send, token, wait_until, with_office,
+}
 
 with scenarios
 
@@ -159,6 +161,29 @@ test "the queue time ends a call, once a ring that's under way is over" {
     }
 
     expect receive("ann") == ["ENDED 1 no_answer"]
+  })
+}
+
+test "a call that joins the queue again has a new place and a new queue time" {
+  options = "--attendants desk --queue-time 70s --ring-time 5m"
+  with_office(["ann", "bob", "cy", "desk"], options, () => {
+    began = checkpoint().at
+    play("ann OPERATOR, desk ANSWER, desk HOLD")
+    wait_until(began + 30_000)
+    play("desk HANGUP, bob OPERATOR")
+    wait_until(began + 40_000)
+    play("desk REJECT")
+    expect send("cy", "QUEUE") == ["PLACE 1 2 bob", "PLACE 2 1 ann", "OK"]
+    _ = receive("ann")
+    for (name, at, notice) in [
+      ("bob", 100_000, "ENDED 2 no_answer"),
+      ("ann", 110_000, "ENDED 1 no_answer"),
+    ] {
+      wait_until(began + at - 500)
+      expect receive(name) == []
+      wait_until(began + at + 500)
+      expect receive(name) == [notice]
+    }
   })
 }
 

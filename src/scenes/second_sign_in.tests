@@ -1,6 +1,8 @@
 // What becomes of the fallback's callers when she signs in a second time.
 import server/scenarios { checkpoint }
-import /src/main { connect, play, receive, receive_after, send, token, wait_until, with_office }
+import /src/main {
+  ask, connect, play, receive, receive_after, send, token, wait_until, with_office,
+}
 
 with scenarios
 
@@ -79,5 +81,26 @@ test "the rings that the fallback takes back are answered in the order of her no
     play("ann DIAL desk, desk ANSWER, desk HOLD, cy DIAL bob, bob ANSWER, bob HOLD, bob QUIT")
     expect send("laptop", "HELLO {token("desk")}\nANSWER")
       == ["OK desk", "RING 1 ann returned=hold", "RING 2 cy returned=hold", "CONNECTED 1 ann", "OK"]
+  })
+}
+
+test "after a swap, the fallback's second sign-in takes back the caller and lets the colleague go" {
+  with_office(["ann", "bob", "cy", "desk"], () => {
+    play("ann DIAL desk, desk ANSWER, desk CONSULT cy, cy ANSWER, desk SWAP")
+    _ = (receive("ann"), receive("cy"))
+    expect send("laptop", "HELLO {token("desk")}") == ["OK desk", "RING 1 ann returned=hold"]
+    expect receive("ann") == ["WAITING 1 desk"]
+    expect receive("cy") == ["ENDED 1 gone"]
+    play("laptop ANSWER")
+    _ = receive("ann")
+    expect ask("ann", "HISTORY 1") == [
+      "EVENT dialing ann to=desk",
+      "EVENT connected ann desk",
+      "EVENT held ann by=desk",
+      "EVENT connected ann desk",
+      "EVENT returning ann to=desk from=hold",
+      "EVENT connected ann desk",
+      "OK",
+    ]
   })
 }

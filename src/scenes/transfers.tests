@@ -1,7 +1,7 @@
 // Handing a caller over, sending them on and parking them, and how they find their way back.
 import tasks
 import server/scenarios { close, wait, write_bytes }
-import /src/main { connect, receive, send, start_consultation, with_office }
+import /src/main { connect, receive, receive_after, send, start_consultation, with_office }
 
 with scenarios
 
@@ -113,6 +113,18 @@ test "a parked call returns to its keeper, even during another call" {
     connect("bob", "cy")
     wait(2m)
     expect send("bob", "HOLD") == ["RING 1 ann returned=park", "HOLDING 2 cy", "OK"]
+    expect send("bob", "ANSWER") == ["CONNECTED 1 ann", "OK"]
+  })
+}
+
+test "a parked call that has begun to ring back can be answered, but not picked up" {
+  with_office(["ann", "bob", "cy", "desk"], () => {
+    park_ann()
+    expect send("bob", "HANGUP 1") == ["ERR not_now"]
+    expect receive_after(2m, "bob") == ["RING 1 ann returned=park"]
+    expect send("cy", "LOT") == ["OK"]
+    expect send("cy", "PICKUP 1") == ["ERR no_call"]
+    expect send("bob", "PICKUP 1") == ["ERR not_now"]
     expect send("bob", "ANSWER") == ["CONNECTED 1 ann", "OK"]
   })
 }

@@ -105,6 +105,19 @@ test "WHO is hidden from the caller on both sides of a swap, until a merge" {
   })
 }
 
+test "when the caller leaves after a swap, WHO is hidden from the colleague, who is still on hold" {
+  with_office(["ann", "bob", "cy", "desk"], () => {
+    start_consultation()
+    play("bob SWAP")
+    expect not_free("cy") == "ann busy, bob busy, cy busy"
+    play("ann HANGUP")
+    expect receive("bob") == ["HOLDING 1 cy"]
+    expect receive("cy") == []
+    expect not_free("cy") == all_hidden
+    expect not_free("ann") == "cy busy"
+  })
+}
+
 test "WHO shows a consultation to everyone but its caller" {
   with_office(["ann", "bob", "cy", "dee", "desk"], () => {
     connect("ann", "bob")
