@@ -33,12 +33,36 @@ fn new_board(take attendants: List<Name>) -> Board {
   )
 }
 
+// What a random run has to come across, or it would have checked too little.
+type Milestone =
+  | third_person_answered
+  | invitee_did_not_come
+  | parked
+  | queued
+  | colleague_rung
+  | sender_gone
+  | returned
+
+// `words` are those of a notice, or of a history's line after its time.
+fn milestone_in(words: [Str]) -> Milestone? {
+  match words {
+    ["CONNECTED", _id, _other, _third] => :third_person_answered
+    ["UNANSWERED", _id, _invitee, _why] => :invitee_did_not_come
+    ["KEEPING", _id, _caller] => :parked
+    ["QUEUED", _id, _keeper] => :queued
+    ["dialing", _holder, _to, _holding] => :colleague_rung
+    ["transferring", _caller, _to] => :sender_gone
+    ["returning", _caller, _to, _from] => :returned
+    else => none
+  }
+}
+
 type Office {
   board: Board = new_board([]),
   phones: Map<Name, Phone> = Map(),
   histories: Map<Int, History> = Map(),  // for the calls that haven't ended
   new_records: List<Record> = [],
-  kinds_seen: Set<Text> = Set(),
+  milestones: Set<Milestone> = Set(),
 }
 
 fn Phone.read_notice(edit self, line: Str) {
@@ -100,8 +124,7 @@ fn Office.read_output(edit self) {
     phone.heard.clear()
     for line in @board.take_output(phone.session).text.lines() {
       phone.read_notice(line)
-      words = line.words().list()
-      @kinds_seen.add("{words[0]} {words.size}")
+      if milestone_in(line.words().list()) is some(milestone) { @milestones.add(milestone) }
     }
   }
 
@@ -128,8 +151,9 @@ fn Office.read_record(edit self, record: Record) {
   for name in staff {
     edit book = log.copies[name]
     line = book.reader.read(record.entry) else continue
-    book.latest = line.words().list()[1..].map(word => "{word}")
-    @kinds_seen.add("{book.latest[0]} {book.latest.size}")
+    words = line.words().list()
+    book.latest = words[1..].map(word => "{word}")
+    if milestone_in(words[1..]) is some(milestone) { @milestones.add(milestone) }
   }
 }
 
@@ -301,17 +325,17 @@ fn Office.check_histories(edit self) {
   @histories.retain((_, log) => log.copies.any((_, book) => not book.reader.has_ended()))
 }
 
-// The call in which this person's holder has someone else, whom their own history leaves out.
-fn Office.call_kept_from(self, name: Name) -> Int? {
-  call_id = try @phones[name].calls_on_line().first()
+// Whether this person's holder has someone else in their call, whom their own history leaves out.
+fn Office.is_consulted_about(self, name: Name) -> Bool {
+  call_id = @phones[name].calls_on_line().first() else return false
   is_consultation = staff.any(other => @screen(other, call_id).contains("holding="))
   is_shown = @histories[call_id].copies[name].latest.any(word => word.starts_with("holding="))
-  if is_consultation and not is_shown { call_id } else { none }
+  is_consultation and not is_shown
 }
 
 // WHO says what each phone shows, unless the asker is a held caller.
 fn Office.check_lamps(self, asker: Name) {
-  is_held = @call_kept_from(asker) is not none
+  is_held = @is_consulted_about(asker)
     or @phones[asker].screen.any(
       (id, words) => words[0] == "HELD" and @screen(words[1], id) == "HOLDING {asker}"
     )
@@ -349,11 +373,10 @@ test "whatever anyone does, lines reach just those connected, nobody is stranded
     office.check_step(actor, before)
   }
 
-  expect not office.kinds_seen.has("QUEUED 3")
-
-  // The run was long enough to reach a consultation or a conference, and a failed transfer.
-  expect ["CONNECTED 4", "UNANSWERED 4", "KEEPING 3"].all(kind => office.kinds_seen.has(kind))
-  expect ["dialing 4", "transferring 3", "returning 4"].all(kind => office.kinds_seen.has(kind))
+  // The run was long enough to reach everything but the queue, which needs attendants.
+  for milestone in Milestone.all {
+    expect office.milestones.has(milestone) == (milestone != :queued)
+  }
 
   // If nobody does anything, every wait ends, apart from a hold.
   for time in [2m, 30s, 30s] { office.pass_time(time) }
@@ -401,7 +424,7 @@ test "when too much history is unsaved, READY is refused, and a rest runs its co
 }
 
 test "a session that has been replaced can do nothing, and can't sign its successor out" {
-  var board = Office {}.board
+  var board = new_board([])
   (stale, bob) = (board.sign_in("ann"), board.sign_in("bob"))
   ann = board.sign_in("ann")
   board.dial(ann, "bob")

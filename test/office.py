@@ -1,6 +1,8 @@
 #!/usr/bin/env python3
-"""Runs the built server with a large office, for what a simulation can't show: real sockets, the
-largest lines, a reader who stalls, a long queue, and a restart on a real disk."""
+"""Runs the built server with a large office, for what a simulation can't show on real sockets and
+a real disk: bad settings, the largest lines, everyone asking WHO at once, a reader who stalls, a
+restart, a long queue, floods of READY and of sign-ins, 20,000 requests while the disk is failing,
+and a stop by each signal with 200 callers on hold."""
 import asyncio
 import os
 import resource
