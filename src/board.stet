@@ -13,7 +13,7 @@ import ./terms {
   are_connected, held_by, is_done_by, is_in_queue, is_kept_out, is_waiting_caller, takes_part,
 }
 
-part board_queue, board_who
+part board_queue, board_sessions, board_terms, board_who
 
 // With this many records waiting for the disk, no new waits begin, so that none has to be dropped.
 const max_unsaved = 100_000
@@ -122,67 +122,6 @@ pub type Board {
     parts_nobody(old @calls, @calls, none)
   }
 
-spec fn stage_of(calls: Table<Int, Call>, call_id: Int) -> Stage {
-  if calls.get(call_id) is some(call) { call.stage } else { :ended }
-}
-
-spec fn is_signed_in(extensions: Table<Name, Extension>, session: Session) -> Bool {
-  extensions.get(session.name) is some(extension) and extension.session_id == session.id
-}
-
-// Where a call ends up, if its own rules send it to `next`.
-spec fn outcome(board: Board, call_id: Int, next: Stage) -> Stage {
-  if next is :queued(_, _) and is_out_of_time(board, call_id) { :ended } else { next }
-}
-
-spec fn is_out_of_time(board: Board, call_id: Int) -> Bool {
-  board.queue.deadline(call_id) is some(time) and time <= board.now
-}
-
-spec fn has_same_sessions(before: Table<Name, Extension>, now: Table<Name, Extension>) -> Bool {
-  every name: Name { now.get(name)?.session_id == before.get(name)?.session_id }
-}
-
-// Whether everyone who is on a call now was on it before, apart from `actor`.
-spec fn takes_no_line(before: Table<Int, Call>, now: Table<Int, Call>, actor: Name?) -> Bool {
-  every id: Int, name: Name {
-    if stage_of(now, id).occupies(name) { actor == name or stage_of(before, id).occupies(name) }
-  }
-}
-
-// Whether every two people who were connected still are, unless `actor` is one of them.
-spec fn parts_nobody(before: Table<Int, Call>, now: Table<Int, Call>, actor: Name?) -> Bool {
-  every id: Int, a: Name, b: Name {
-    if are_connected(stage_of(before, id), a, b) {
-      actor == a or actor == b or are_connected(stage_of(now, id), a, b)
-    }
-  }
-}
-
-// Whether each held, parked or transferred caller but `actor` still is one, and hasn't been queued.
-spec fn keeps_callers(before: Table<Int, Call>, now: Table<Int, Call>, actor: Name) -> Bool {
-  every id: Int, caller: Name {
-    if is_waiting_caller(stage_of(before, id), caller) and not is_in_queue(stage_of(before, id)) {
-      caller == actor
-        or (is_waiting_caller(stage_of(now, id), caller) and not is_in_queue(stage_of(now, id)))
-    }
-  }
-}
-
-spec fn is_tracked(extension: read Extension?, name: Name, call_id: Int, call: Stage) -> Bool {
-  if takes_part(call, name) {
-    extension is some(mine)
-      and mine.call_ids.has(call_id)
-      and (not call.occupies(name) or mine.latest_id == call_id)
-  } else {
-    true
-  }
-}
-
-spec fn knows_if_rung(extension: read Extension?, name: Name, call_id: Int, call: Stage) -> Bool {
-  extension is not some(mine) or mine.ringing_ids.has(call_id) == (call.rung() == name)
-}
-
 pub fn Board.new(policy: Policy, last_call_id: Int) -> Board { Board { policy, last_call_id } }
 
 pub fn Board.visit_tables(edit self, edit visitor: Visitor) {
@@ -195,143 +134,6 @@ pub fn Board.visit_tables(edit self, edit visitor: Visitor) {
 }
 
 // ## Sessions
-
-// This replaces any earlier session, so that a dead connection can't lock its owner out.
-pub fn Board.sign_in(edit self, name: Name) -> Session {
-  claim wastes_nobody(self)
-  claim before Board.leave_calls(_, leaver, _) { leaver == name }
-  claim parts_nobody(old @calls, @calls, name)
-  claim if name == @policy.fallback { keeps_callers(old @calls, @calls, name) }
-
-  if @extensions.has(name) {
-    @outboxes.close(@extensions.at(name).session_id, "replaced")
-    @leave_calls(name, :reconnect(name))
-  }
-
-  @open_session(name)
-  @ring_attendants()
-  Session { name, id: @session_count }
-}
-
-// A session only takes over the calls that the one it replaces has left for it, as an attendant or
-// the fallback. Those that ring it all begin now, in the order of its notices.
-fn Board.open_session(edit self, name: Name) {
-  proved require every id: Int {
-    has_left(stage_of(@calls, id), :reconnect(name), @policy.fallback)
-  }
-
-  claim before Board.tell(_, told, line) {
-    told == name and any id: Int {
-      notice.view(stage_of(old @calls, id), name) is some(view) and line == view.line(id)
-    }
-  }
-
-  call_ids: List<Int> = if @extensions.get(name) is some(earlier) { earlier.call_ids } else { [] }
-  ringing_ids = call_ids.filter(id => @calls.get(id)?.stage.rung() == name)
-  @session_count += 1
-  @extensions.put(name, Extension { session_id: @session_count, call_ids, ringing_ids })
-  @outboxes.open(@session_count)
-  for line in @latest_notices(name) { @tell(name, line) }
-}
-
-// Returns the lines that the session hadn't been sent yet. It's safe to repeat this, and it does
-// nothing to a later session of the same extension.
-pub fn Board.sign_out(edit self, session: Session) -> Text {
-  claim before Board.leave(_, leaver) { leaver == session.name }
-  claim parts_nobody(old @calls, @calls, session.name)
-  claim if is_signed_in(old @extensions, session) {
-    not @extensions.has(session.name) and wastes_nobody(self)
-  } else {
-    identical(@extensions, old @extensions) and identical(@calls, old @calls)
-  }
-
-  if @is_live(session) {
-    @leave(session.name)
-    @ring_attendants()
-  }
-
-  @outboxes.remove(session.id)
-}
-
-pub fn Board.quit(edit self, session: Session) {
-  claim succeeds == is_signed_in(old @extensions, session)
-  claim if succeeds { not @extensions.has(session.name) and wastes_nobody(self) }
-  claim before Board.leave(_, leaver) { leaver == session.name }
-  claim parts_nobody(old @calls, @calls, session.name)
-
-  _ = @extension_of(session)
-  @outboxes.close(session.id, "quit")
-  @leave(session.name)
-  @ring_attendants()
-}
-
-fn Board.leave(edit self, name: Name) {
-  claim not @extensions.has(name) and takes_no_line(old @calls, @calls, none)
-  claim before Board.leave_calls(_, leaver, event) { leaver == name and event == :sign_out(name) }
-  claim parts_nobody(old @calls, @calls, name)
-
-  @leave_calls(name, :sign_out(name))
-  @extensions.remove(name)
-}
-
-fn Board.leave_calls(edit self, name: Name, event: Event) {
-  proved require event == :sign_out(name) or event == :reconnect(name)
-
-  claim before Board.impose(_, _, imposed) { imposed == event }
-  claim takes_no_line(old @calls, @calls, none) and parts_nobody(old @calls, @calls, name)
-  claim every id: Int { has_left(stage_of(@calls, id), event, @policy.fallback) }
-  claim if event == :reconnect(@policy.fallback) { keeps_callers(old @calls, @calls, name) }
-
-  call_ids = copy @extensions.at(name).call_ids
-  for done, call_id in call_ids {
-    invariant every id: Int {
-      has_left(stage_of(@calls, id), event, @policy.fallback) or call_ids[done..].has(id)
-    }
-
-    invariant @extensions.has(name)
-
-    @impose(call_id, event)
-  }
-}
-
-// Whoever has gone has no part in the call, unless their second session has it as the fallback, or
-// keeps it in the queue.
-spec fn has_left(call: Stage, event: Event, fallback: Name?) -> Bool {
-  match (event, call) {
-    (:reconnect(name), :parked(caller, _) | :returning(caller, _, _)) if fallback == name =>
-      name != caller
-    (:reconnect(name), :queued(caller, _)) => name != caller
-    (:reconnect(name), :offering(caller, to, _)) => name != caller and name != to
-    (:sign_out(name) | :reconnect(name), _) => not takes_part(call, name)
-    else => true
-  }
-}
-
-// Ends every call where it stands, so that the sign-outs that follow have none to pass on. It's
-// safe to repeat this.
-pub fn Board.stop(edit self) {
-  claim @is_stopped
-  claim before Board.move_call(_, _, after, cause) { after is :ended and cause is :gone }
-
-  if @is_stopped { return }
-  call_ids = @calls.keys().sorted()
-  prove every id in call_ids { @calls.has(id) and id <= @last_call_id }
-  for done, call_id in call_ids {
-    invariant every id: Int { not @calls.has(id) or call_ids[done..].has(id) }
-
-    @end_at_stop(call_id)
-  }
-
-  @is_stopped = true
-}
-
-fn Board.end_at_stop(edit self, call_id: Int) {
-  proved require call_id <= @last_call_id and not @is_stopped
-
-  claim every id: Int { @calls.has(id) == (id != call_id and (old @calls).has(id)) }
-
-  @move_call(call_id, :ended, :gone)
-}
 
 fn Board.is_live(self, session: Session) -> Bool {
   @extensions.get(session.name)?.session_id == session.id
@@ -575,14 +377,6 @@ proof fn listeners_are_connected(call: Stage, speaker: Name) {
   claim every name: Name {
     call.listeners(speaker).has(name) == are_connected(call, speaker, name)
   }
-}
-
-spec fn can_take_a_line(
-  extensions: Table<Name, Extension>,
-  outboxes: Outboxes,
-  name: Name,
-) -> Bool {
-  extensions.get(name) is some(theirs) and outboxes.is_keeping_up(theirs.session_id)
 }
 
 fn Board.relay(edit self, call_id: Int, call: Stage, speaker: Name, text: Str, only_to: Name?) {
@@ -936,26 +730,6 @@ fn track_call(edit extensions: Table<Name, Extension>, people: [Name], call_id: 
 
     extensions.at_to_edit(person).track(call_id, now, person)
   }
-}
-
-// Whether an extension is as it was, in all that isn't about this call.
-spec fn follows(
-  before: read Extension?,
-  after: read Extension?,
-  name: Name,
-  call_id: Int,
-  now: Stage,
-) -> Bool {
-  was = before else return after is none
-  mine = after else return false
-  mine.session_id == was.session_id
-    and mine.rests_until == was.rests_until
-    and (now.occupies(name) or mine.latest_id == was.latest_id)
-    and every id in was.call_ids { id == call_id or mine.call_ids.has(id) }
-    and every id: Int {
-      id == call_id or mine.ringing_ids.has(id) == was.ringing_ids.has(id)
-    }
-    and (knows_if_rung(after, name, call_id, now) or not knows_if_rung(before, name, call_id, now))
 }
 
 fn Extension.track(edit self, call_id: Int, now: Stage, name: Name) {
