@@ -13,7 +13,7 @@ import ./terms {
   are_connected, held_by, is_done_by, is_in_queue, is_kept_out, is_waiting_caller, takes_part,
 }
 
-part board_queue, board_sessions, board_terms, board_who
+part board_commands, board_lists, board_queue, board_sessions, board_speech, board_terms, board_who
 
 // With this many records waiting for the disk, no new waits begin, so that none has to be dropped.
 const max_unsaved = 100_000
@@ -133,7 +133,7 @@ pub fn Board.visit_tables(edit self, edit visitor: Visitor) {
   @unsaved.visit(edit visitor)
 }
 
-// ## Sessions
+// ## What every command looks up
 
 fn Board.is_live(self, session: Session) -> Bool {
   @extensions.get(session.name)?.session_id == session.id
@@ -143,270 +143,6 @@ fn Board.is_live(self, session: Session) -> Bool {
 fn Board.extension_of(self, session: Session) -> read Extension fails Refusal {
   if not @is_live(session) { fail Refusal.signed_out }
   @extensions.at(session.name)
-}
-
-// ## Commands
-
-// Repeats the latest notice about each of the session's calls.
-pub fn Board.status(self, session: Session) -> List<Text> {
-  claim if succeeds {
-    every line in result {
-      any id: Int {
-        notice.view(stage_of(@calls, id), session.name) is some(view) and line == view.line(id)
-      }
-    }
-  }
-
-  _ = @extension_of(session)
-  @latest_notices(session.name)
-}
-
-fn Board.latest_notices(self, name: Name) -> List<Text> {
-  @extensions.at(name).call_ids.map(call_id => {
-    view = notice.view(@calls.at(call_id).stage, name) else panic("they have a part in it")
-    view.line(call_id)
-  })
-}
-
-// Lists the calls that anyone may pick up.
-pub fn Board.parking_lot(self, session: Session) -> List<Text> {
-  _ = @extension_of(session)
-  @calls.keys().sorted().filter_map(call_id => {
-    :parked(caller, keeper) = @calls.at(call_id).stage else return none
-    "SPOT {call_id} {caller} keeper={keeper}"
-  })
-}
-
-pub fn Board.queued_calls(self, session: Session) -> List<Text> {
-  _ = @extension_of(session)
-  call_ids = @queue.call_ids()
-  List.filled_by(call_ids.size, at => {
-    caller = @calls.at(call_ids[at]).stage.caller() else panic("a queued call has a caller")
-    "PLACE {at + 1} {call_ids[at]} {caller}"
-  })
-}
-
-pub fn Board.dial(edit self, session: Session, callee: Name) {
-  claim if wastes_nobody(old self) { wastes_nobody(self) }
-  claim if succeeds { is_signed_in(old @extensions, session) }
-  claim takes_no_line(old @calls, @calls, session.name)
-
-  // It rings the person that it names, in a new call, and leaves every other call alone.
-  claim if succeeds {
-    stage_of(old @calls, @last_call_id) is :ended
-      and stage_of(@calls, @last_call_id) == :dialing(session.name, callee)
-  }
-
-  claim every id: Int {
-    (succeeds and id == @last_call_id) or stage_of(@calls, id) == stage_of(old @calls, id)
-  }
-
-  if @call_on_line(session) is not none { fail Refusal.line_in_use }
-  if @is_stopped or not @extensions.has(callee) { fail Refusal.away }
-  ringing = stage.dial(session.name, callee)
-  @check_room_for_history()
-  @last_call_id += 1
-  @move_call(@last_call_id, ringing, :moved)
-}
-
-pub fn Board.call_operator(edit self, session: Session) {
-  claim if succeeds { wastes_nobody(self) }
-  claim takes_no_line(old @calls, @calls, session.name)
-  claim succeeds
-    == (is_signed_in(old @extensions, session)
-      and (every id: Int { not stage_of(old @calls, id).occupies(session.name) })
-      and (any name: Name { can_keep(old self, name, session.name) })
-      and not old @is_stopped
-      and (old @unsaved).size() < 100_000)
-
-  // It queues a new call. Any other is only moved by the queue's rings and timeouts.
-  claim before Board.ring_attendants(board) {
-    stage_of(old @calls, board.last_call_id) is :ended
-      and stage_of(board.calls, board.last_call_id) is :queued(caller, keeper)
-      and caller == session.name
-      and can_keep(old self, keeper, caller)
-      and every id: Int {
-        id == board.last_call_id or stage_of(board.calls, id) == stage_of(old @calls, id)
-      }
-  }
-
-  claim Board.ring_attendants.calls.size == if succeeds { 1 } else { 0 }
-
-  if @call_on_line(session) is not none { fail Refusal.line_in_use }
-  if @is_stopped { fail Refusal.away }
-  keeper = @choose_keeper(session.name, none) else fail Refusal.away
-  @check_room_for_history()
-  @last_call_id += 1
-  @move_call(@last_call_id, :queued(session.name, keeper), :moved)
-  @ring_attendants()
-}
-
-pub fn Board.end_rest(edit self, session: Session) {
-  claim succeeds == (is_signed_in(old @extensions, session) and (old @unsaved).size() < 100_000)
-  claim if succeeds { wastes_nobody(self) } else { identical(self, old self) }
-
-  _ = @extension_of(session)
-  @check_room_for_history()
-  @extensions.at_to_edit(session.name).rests_until = @now
-  @ring_attendants()
-}
-
-pub fn Board.act(edit self, session: Session, action: Action, chosen_id: Int?) {
-  claim if succeeds { wastes_nobody(self) }
-  claim if succeeds { is_signed_in(old @extensions, session) }
-  claim takes_no_line(old @calls, @calls, session.name)
-  claim parts_nobody(old @calls, @calls, session.name)
-
-  // It's carried out once, as it was given, and nothing else can refuse it.
-  claim Board.carry_out.calls.size == 1
-  claim Board.carry_out(session: session, action: action, chosen_id: chosen_id) called
-  claim succeeds == (Board.carry_out returned _)
-  claim never uses Board.move_call except [Board.carry_out, Board.ring_attendants]
-  claim if is_signed_in(old @extensions, session)
-      and chosen_id is some(id)
-      and action is not :hang_up
-      and is_kept_out(stage_of(old @calls, id), session.name) {
-    fails :not_now
-  }
-
-  @carry_out(session, action, chosen_id)
-  @ring_attendants()
-}
-
-fn Board.carry_out(edit self, session: Session, action: Action, chosen_id: Int?) {
-  claim if succeeds { is_signed_in(old @extensions, session) }
-  claim takes_no_line(old @calls, @calls, session.name)
-  claim parts_nobody(old @calls, @calls, session.name)
-
-  spec command = Event.command(session.name, action)
-  claim cuts_nobody_off(old self, @calls, command)
-
-  // An accepted command moves one call, which is the one that it names, as moves.stet says.
-  claim Board.apply.calls.size == if succeeds { 1 } else { 0 }
-  claim before Board.apply(_, id, applied, next) {
-    (chosen_id is none or chosen_id == id)
-      and applied == command
-      and stage_of(old @calls, id)
-        .after(command, (old self).cover(stage_of(old @calls, id), command)) returns allowed
-      and next == allowed
-  }
-
-  // The board only refuses what the call allows if someone is away, busy, or the disk is far
-  // behind.
-  claim if is_signed_in(old @extensions, session)
-      and chosen_id is some(id)
-      and stage_of(old @calls, id)
-        .after(command, (old self).cover(stage_of(old @calls, id), command)) returns next
-      and (action.invitee() is not some(name) or (old @extensions).has(name))
-      and (not next.occupies(session.name) or every other: Int {
-        other == id or not stage_of(old @calls, other).occupies(session.name)
-      })
-      and (not action.starts_a_wait() or (old @unsaved).size() < 100_000) {
-    succeeds
-  }
-
-  // No check of the board's comes before the call's own, to give a caller a more telling refusal.
-  claim if is_signed_in(old @extensions, session)
-      and chosen_id is some(id)
-      and action is not :hang_up
-      and is_kept_out(stage_of(old @calls, id), session.name) {
-    fails :not_now
-  }
-
-  on_line = @call_on_line(session)
-  call_id = chosen_id else @default_call(session, action) else fail Refusal.no_call
-  call = @calls.get(call_id) else fail Refusal.no_call
-  event = Event.command(session.name, action)
-  cover = @cover(call.stage, event)
-  proof promises.no_refusal_tells_who_is_consulted(call.stage, action, cover, session.name)
-  after = call.stage.after(event, cover)
-  if action.invitee() is some(name) and not @extensions.has(name) { fail Refusal.away }
-  if after.occupies(session.name) and on_line is some(id) and id != call_id {
-    fail Refusal.line_in_use
-  }
-
-  if action.starts_a_wait() { @check_room_for_history() }
-  proof only_the_expected_come_or_go(call.stage, event, cover, after)
-  @apply(call_id, event, after)
-}
-
-// A line goes to all of its listeners or to none of them. With `only_to`, it's refused unless that
-// person is the only listener, which protects a line that crosses a swap or a transfer.
-pub fn Board.say(edit self, session: Session, text: Str, only_to: Name?) {
-  // Only someone who is connected to the speaker is told anything, and it's exactly this line.
-  claim before Board.tell(_, name, line) {
-    is_signed_in(old @extensions, session) and any id: Int {
-      are_connected(stage_of(old @calls, id), session.name, name)
-        and line == "SAID {id} {session.name} {text}"
-    }
-  }
-
-  claim before Board.tell(_, name, _) { only_to is none or only_to == name }
-
-  // Each of them is told if it's accepted, and nobody is if it's refused.
-  claim if succeeds {
-    every id: Int, name: Name {
-      if are_connected(stage_of(old @calls, id), session.name, name) {
-        Board.tell(name: name) called
-      }
-    }
-  }
-
-  claim Board.relay.calls.size <= 1
-  claim if fails { Board.tell never called }
-
-  // It's only up to `relay` whether a line is refused, if the speaker is connected to anyone.
-  claim every id: Int, name: Name {
-    if is_signed_in(old @extensions, session)
-        and are_connected(stage_of(old @calls, id), session.name, name) {
-      Board.relay(call: stage_of(old @calls, id), speaker: session.name, only_to: only_to) called
-    }
-  }
-
-  claim if fails { Board.relay never returned _ }
-
-  call_id = @call_on_line(session) else fail Refusal.not_connected
-  call = @calls.at(call_id).stage
-  proof listeners_are_connected(call, session.name)
-  @relay(call_id, call, session.name, text, only_to)
-}
-
-proof fn listeners_are_connected(call: Stage, speaker: Name) {
-  require call.is_valid()
-
-  claim every name: Name {
-    call.listeners(speaker).has(name) == are_connected(call, speaker, name)
-  }
-}
-
-fn Board.relay(edit self, call_id: Int, call: Stage, speaker: Name, text: Str, only_to: Name?) {
-  // Only a listener gets the line, and only the one that a private line names.
-  claim before Board.tell(_, name, _) { call.listeners(speaker).has(name) }
-  claim before Board.tell(_, name, _) { only_to is none or only_to == name }
-  claim before Board.tell(_, _, line) { line == "SAID {call_id} {speaker} {text}" }
-
-  // Each of them gets it if it's accepted, and none if it's refused.
-  claim if succeeds { Board.tell.calls.size == call.listeners(speaker).size }
-  claim if succeeds {
-    every listener in call.listeners(speaker) { Board.tell(name: listener) called }
-  }
-
-  claim if fails { Board.tell never called }
-  claim succeeds
-    == (not call.listeners(speaker).is_empty()
-      and (only_to is none or (only_to is some(name) and call.listeners(speaker) == [name]))
-      and every name in call.listeners(speaker) {
-        can_take_a_line(old @extensions, old @outboxes, name)
-      })
-
-  listeners = call.listeners(speaker)
-  if listeners.is_empty() { fail Refusal.not_connected }
-  if only_to is some(name) and listeners != [name] { fail Refusal.not_private }
-  if not listeners.all(name => @outboxes.has_room(@extensions.at(name).session_id)) {
-    fail Refusal.backlog
-  }
-
-  for name in listeners { @tell(name, "SAID {call_id} {speaker} {text}") }
 }
 
 // The call that takes up the session's line, if there is one.
@@ -425,23 +161,6 @@ fn Board.call_on_line(self, session: Session) -> Int? {
 fn Board.line_of(self, name: Name) -> Int? {
   call_id = try @extensions.at(name).latest_id
   if (try @calls.get(call_id)).stage.occupies(name) { call_id } else { none }
-}
-
-// The call that a command is about, if it doesn't give a number.
-fn Board.default_call(self, session: Session, action: Action) -> Int? {
-  extension = @extension_of(session)
-  match action {
-    :answer | :reject => extension.ringing_ids.first()
-    :pick_up => none
-    :resume => {
-      held_ids = extension.call_ids.filter(id => @calls.at(id).stage.holder() == session.name)
-      held_ids.first_where(id => extension.latest_id == id) else held_ids.first()
-    }
-
-    // If that call has just ended, these mustn't fall on some other caller who's on hold.
-    :hang_up | :hold | :consult(_) | :swap | :cancel | :merge | :hand_over | :transfer(_) | :park =>
-      extension.latest_id
-  }
 }
 
 // ## Deadlines

@@ -77,6 +77,17 @@ fn Board.track_turns(edit self, call_id: Int, event: Event) {
   }
 }
 
+// This is `READY`.
+pub fn Board.end_rest(edit self, session: Session) {
+  claim succeeds == (is_signed_in(old @extensions, session) and (old @unsaved).size() < 100_000)
+  claim if succeeds { wastes_nobody(self) } else { identical(self, old self) }
+
+  _ = @extension_of(session)
+  @check_room_for_history()
+  @extensions.at_to_edit(session.name).rests_until = @now
+  @ring_attendants()
+}
+
 // ## What the claims say of the queue
 
 spec fn can_keep(board: Board, name: Name, caller: Name) -> Bool {
