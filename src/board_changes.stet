@@ -1,0 +1,273 @@
+// How an event moves a call to a new stage, and what follows from that on the rest of the board.
+part of board
+
+fn Board.cover(self, call: Stage, event: Event) -> Cover {
+  claim result.fallback
+    == if @extensions.get(@policy.fallback) is none { none } else { @policy.fallback }
+  claim if result.attendant is some(name) { @extensions.has(name) and event != :sign_out(name) }
+  claim every caller: Name, name: Name {
+    if is_waiting_caller(call, caller)
+        and can_keep(self, name, caller)
+        and event != :sign_out(name) {
+      result.attendant is some(keeper) and keeper != caller
+    }
+  }
+
+  leaver: Name? = if event is :sign_out(name) { name } else { none }
+  Cover {
+    fallback: if @extensions.has(@policy.fallback) { @policy.fallback } else { none },
+    attendant: if call.caller() is some(caller) { @choose_keeper(caller, leaver) } else { none },
+  }
+}
+
+// Applies an event that isn't a command.
+fn Board.impose(edit self, call_id: Int, event: Event) {
+  proved require event is not :command(_, _)
+
+  // The queue only rings a free attendant, and only for the earliest call that's ringing nobody.
+  proved require if event is :offer(attendant) {
+    is_idle(self, attendant) and is_next(self, call_id)
+  }
+
+  // No call times out early.
+  proved require if event is :timeout {
+    @calls.get(call_id)?.deadline is some(time) and time <= @now
+  }
+
+  spec was = stage_of(old @calls, call_id)
+  claim stage_of(@calls, call_id)
+    == outcome(old self, call_id, was.after(event, (old self).cover(was, event)))
+  claim has_same_sessions(old @extensions, @extensions)
+  claim every id: Int {
+    id == call_id or stage_of(@calls, id) == stage_of(old @calls, id)
+  }
+
+  claim has_left(stage_of(@calls, call_id), event, @policy.fallback)
+  claim cuts_nobody_off(old self, @calls, event)
+  claim if event == :reconnect(@policy.fallback) and (old @extensions).has(@policy.fallback) {
+    keeps_callers(old @calls, @calls, @policy.fallback)
+  }
+
+  claim parts_nobody(
+    old @calls,
+    @calls,
+    if event is :sign_out(name) | :reconnect(name) { name } else { none },
+  )
+  claim takes_no_line(old @calls, @calls, none)
+
+  call = @calls.at(call_id).stage
+  cover = @cover(call, event)
+  after = call.after(event, cover) catch _ { panic("only a command can be refused") }
+
+  proof only_the_expected_come_or_go(call, event, cover, after)
+  @apply(call_id, event, after)
+}
+
+// Takes a call where an event has sent it, unless that's back to the queue with its time used up.
+fn Board.apply(edit self, call_id: Int, event: Event, after: Stage) {
+  proved require after.is_valid() and @calls.has(call_id)
+  proved require every name: Name {
+    if takes_part(after, name) { @extensions.has(name) }
+  }
+
+  proved require every id: Int, name: Name {
+    if after.occupies(name) and stage_of(@calls, id).occupies(name) { id == call_id }
+  }
+
+  claim every id: Int {
+    stage_of(@calls, id)
+      == if id == call_id { outcome(old self, id, after) } else { stage_of(old @calls, id) }
+  }
+
+  claim has_same_sessions(old @extensions, @extensions)
+  claim Board.move_call.calls.size <= 1
+
+  @track_turns(call_id, event)
+  if after is :queued(_, _) and @queue.deadline(call_id) is some(time) and time <= @now {
+    @move_call(call_id, :ended, :no_answer)
+  } else if after != @calls.at(call_id).stage {  // A keeper may reconnect and still keep it.
+    @move_call(call_id, after, event.cause())
+  } else if after is :returning(_, to, _) and event == :reconnect(to) {
+    // The fallback's new phone gets a whole ring.
+    deadline = @set_alarm(call_id, :ring_back(to))
+    @calls.at_to_edit(call_id).deadline = deadline
+  }
+}
+
+proof fn only_the_expected_come_or_go(call: Stage, event: Event, cover: Cover, after: Stage) {
+  require call.is_valid() and call.after(event, cover) returns next and next == after
+
+  claim every name: Name {
+    if takes_part(after, name) {
+      takes_part(call, name)
+        or cover.fallback == name
+        or cover.attendant == name
+        or event == :offer(name)
+        or (event is :command(actor, action) and (actor == name or action.invitee() == name))
+    }
+  }
+
+  claim every name: Name {
+    if after.occupies(name) {
+      call.occupies(name) or (event is :command(actor, _) and actor == name)
+    }
+  }
+
+  claim every a: Name, b: Name {
+    if are_connected(call, a, b) {
+      is_done_by(event, a) or is_done_by(event, b) or are_connected(after, a, b)
+    }
+  }
+
+  claim has_left(after, event, cover.fallback)
+    or (event is :sign_out(name) and cover.attendant == name)
+
+  claim every caller: Name {
+    if is_waiting_caller(call, caller) and cover.attendant is some(keeper) and keeper != caller {
+      takes_part(after, caller)
+        or is_done_by(event, caller)
+        or (call is :queued(_, _) and event is :timeout)
+    }
+  }
+
+  claim every caller: Name {
+    if event is :reconnect(name) and cover.fallback == name and caller != name {
+      if is_waiting_caller(call, caller) and not is_in_queue(call) {
+        is_waiting_caller(after, caller) and not is_in_queue(after)
+      }
+    }
+  }
+}
+
+// Every change to a call goes through here. A new call comes from `:ended`, which has nobody in it.
+fn Board.move_call(edit self, call_id: Int, after: Stage, cause: Cause) {
+  proved require after.is_valid() and call_id <= @last_call_id and not @is_stopped
+  proved require every name: Name {
+    if takes_part(after, name) { @extensions.has(name) }
+  }
+
+  proved require every id: Int, name: Name {
+    if after.occupies(name) and stage_of(@calls, id).occupies(name) { id == call_id }
+  }
+
+  claim every id: Int {
+    stage_of(@calls, id) == if id == call_id { after } else { stage_of(old @calls, id) }
+  }
+
+  claim has_same_sessions(old @extensions, @extensions)
+  claim every name: Name {
+    @extensions.get(name)?.rests_until == (old @extensions).get(name)?.rests_until
+  }
+
+  // A call joins the queue at the back, and keeps its place and its deadline until it leaves.
+  spec order = (old @queue).call_ids()
+  claim @queue.call_ids() == match (order.has(call_id), is_in_queue(after)) {
+    (false, true) => order + [call_id]
+    (true, false) => order.filter(id => id != call_id)
+    else => order
+  }
+
+  claim every id: Int {
+    if @queue.deadline(id) is some(time) {
+      time == ((old @queue).deadline(id) else (@now + @policy.queue_time))
+    }
+  }
+
+  // Each person is only told their own side of this change.
+  claim before Board.tell(_, name, line) {
+    any news in notice.for_change(stage_of(old @calls, call_id), after, cause, name) {
+      line == news.line(call_id)
+    }
+  }
+
+  call = @calls.get(call_id) else Call { stage: :ended, deadline: none, entry_count: 0 }
+  before = call.stage
+  deadline = @arm_timer(call_id, call, after)
+  if after is :ended {
+    @calls.remove(call_id)
+  } else {
+    @calls.put(call_id, Call { stage: after, deadline, entry_count: call.entry_count + 1 })
+  }
+
+  if after is :queued(_, _) | :offering(_, _, _) {
+    @queue.join(call_id, @now + @policy.queue_time)
+  } else {
+    @queue.remove(call_id)
+  }
+
+  newcomers = after.people().filter(person => not before.people().has(person))
+  entry = Entry { at: @date, stage: after, cause }
+  @unsaved.push_back(Record { call_id, index: call.entry_count, entry, newcomers })
+
+  people = before.people() + newcomers
+  prove every name: Name {
+    if takes_part(after, name) { people.has(name) }
+  }
+
+  prove every name: Name {
+    if before.rung() == name or after.rung() == name { people.has(name) }
+  }
+
+  track_call(edit @extensions, people, call_id, after)
+  prove every name: Name { is_tracked(@extensions.get(name), name, call_id, after) }
+  prove every id: Int, name: Name {
+    id == call_id or is_tracked(@extensions.get(name), name, id, stage_of(old @calls, id))
+  }
+
+  prove every name: Name { knows_if_rung(@extensions.get(name), name, call_id, after) }
+  prove every id: Int, name: Name {
+    id == call_id or knows_if_rung(@extensions.get(name), name, id, stage_of(old @calls, id))
+  }
+
+  prove every id: Int {
+    stage_of(@calls, id) == if id == call_id { after } else { stage_of(old @calls, id) }
+  }
+
+  for person in people {
+    for news in notice.for_change(before, after, cause, person) {
+      @tell(person, news.line(call_id))
+    }
+  }
+}
+
+// Brings these people's extensions up to date with a call's new stage.
+fn track_call(edit extensions: Table<Name, Extension>, people: [Name], call_id: Int, now: Stage) {
+  claim every name: Name {
+    follows((old extensions).get(name), extensions.get(name), name, call_id, now)
+  }
+
+  claim every name in people { is_tracked(extensions.get(name), name, call_id, now) }
+  claim every name in people { knows_if_rung(extensions.get(name), name, call_id, now) }
+
+  for done, person in people {
+    invariant every name: Name {
+      follows((old extensions).get(name), extensions.get(name), name, call_id, now)
+    }
+
+    invariant every name in people[..done] { is_tracked(extensions.get(name), name, call_id, now) }
+    invariant every name in people[..done] {
+      knows_if_rung(extensions.get(name), name, call_id, now)
+    }
+
+    extensions.at_to_edit(person).track(call_id, now, person)
+  }
+}
+
+fn Extension.track(edit self, call_id: Int, now: Stage, name: Name) {
+  claim follows(old self, self, name, call_id, now) and is_tracked(self, name, call_id, now)
+  claim knows_if_rung(self, name, call_id, now)
+
+  if now.people().has(name) {
+    @call_ids.push_unique(call_id)
+  } else {
+    @call_ids.retain(id => id != call_id)
+  }
+
+  if now.rung() == name {
+    @ringing_ids.push_unique(call_id)
+  } else {
+    @ringing_ids.retain(id => id != call_id)
+  }
+
+  if now.occupies(name) { @latest_id = call_id }
+}
