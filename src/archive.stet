@@ -53,26 +53,26 @@ fn State.add(edit self, record: Record) {
 // Saves records until there are none left.
 pub fn save_waiting() {
   loop {
-    batch = live.read(board => board.oldest_unsaved(batch_size))
+    batch = live.read(board => board.unsaved.oldest(batch_size))
     if batch.is_empty() { return }
     database.change(rules.no_caller(), (state, _) => {
       for record in batch { state.add(record) }
     })
 
-    live.change(board => board.mark_saved(batch.size))
+    live.change(board => board.unsaved.mark_saved(batch.size))
   }
 }
+
+fn has_unsaved() -> Bool { live.read(board => not board.unsaved.is_empty()) }
 
 // Runs until it's canceled.
 pub fn keep_saving() {
   while not tasks.is_canceled() {
-    if not live.history_changed.wait_until(forever, () => live.read(board => board.has_unsaved())) {
-      continue
-    }
+    if not live.history_changed.wait_until(forever, has_unsaved) { continue }
 
     save_waiting() catch e {
       if tasks.is_canceled() { return }
-      live.change(board => board.mark_save_failed())
+      live.change(board => board.unsaved.mark_save_failed())
       Log.line("can't save the history, and will try again: {e}")
       _ = tasks.sleep(retry_delay)
     }
@@ -88,16 +88,16 @@ pub type Patience { left: Duration = 2s }
 pub fn Patience.new() -> Patience { Patience {} }
 
 // Waits for what has happened so far to be saved, and returns false if it hasn't been in time.
-fn catch_up(session: Session, edit patience: Patience) -> Bool {
-  (saved_count, target) = live.read(board => (board.saved_count, board.record_count(session)))
+fn catch_up(edit patience: Patience) -> Bool {
+  snapshot = live.read(board => board.unsaved.snapshot())
   began = Clock.monotonic()
   is_complete = live.history_changed.wait_until(
     patience.left,
-    () => live.read(board => board.saved_count >= target),
+    () => live.read(board => board.unsaved.has_saved_all_in(snapshot)),
   )
 
   // A sound disk uses none up, or a long run of requests would be cut short there too.
-  if not is_complete or live.read(board => board.has_save_failed_since(saved_count)) {
+  if not is_complete or live.read(board => board.unsaved.has_failed_since(snapshot)) {
     patience.left -= min(Clock.monotonic() - began, patience.left)
   }
 
@@ -118,7 +118,8 @@ pub fn list_calls<E>(
   edit patience: Patience,
   send: fn(Str) fails E,
 ) {
-  is_complete = catch_up(session, edit patience)
+  live.read(board => board.check_signed_in(session))
+  is_complete = catch_up(edit patience)
   end = before_id else Int.max_value()
   parts = read(state => {
     state.parts.all()
@@ -141,8 +142,9 @@ pub fn tell_history<E>(
   edit patience: Patience,
   send: fn(Str) fails E,
 ) {
+  live.read(board => board.check_signed_in(session))
   is_over = live.read(board => board.is_over(call_id))
-  is_complete = catch_up(session, edit patience)
+  is_complete = catch_up(edit patience)
   if not read(state => state.parts.has((session.name, call_id))) {
     fail if is_complete { Refusal.no_call } else { Refusal.history_down }
   }

@@ -1,7 +1,7 @@
 // The switchboard's live state: who is signed in, the calls in progress, and the lines waiting to
 // go out. This file has that state and what always holds of it. Its parts apply the rules in
 // stage.stet to each call, and have the rules that span calls.
-import shared_state { PriorityQueue, Queue, Table, Visitor }
+import shared_state { PriorityQueue, Table, Visitor }
 import ./call_queue { CallQueue }
 import ./history { Entry, Record }
 import ./name { Name }
@@ -13,12 +13,10 @@ import ./stage { Action, Cause, Cover, Event, Stage, Timer }
 import ./terms {
   are_connected, held_by, is_done_by, is_in_queue, is_kept_out, is_waiting_caller, takes_part,
 }
+import ./unsaved { Unsaved }
 
 part board_alarms, board_changes, board_commands, board_lists
 part board_queue, board_sessions, board_speech, board_terms, board_who
-
-// With this many records waiting for the disk, no new waits begin, so that none has to be dropped.
-const max_unsaved = 100_000
 
 // One sign-in of an extension. The id tells it from a later sign-in that replaces it.
 pub data Session { name: Name, id: Int }
@@ -61,9 +59,7 @@ pub type Board {
   session_count: Int = 0,
   offer_count: Int = 0,
   last_call_id: Int,
-  unsaved: Queue<Record> = Queue(),
-  pub readonly saved_count: Int = 0,
-  last_failure: Int? = none,  // what `saved_count` was when a save last failed
+  pub unsaved: Unsaved = Unsaved(),
 }
   // Everyone in a call is signed in, and their extension knows of it. It can only name one call as
   // the one on its line, so nobody is on two.
@@ -127,16 +123,15 @@ pub fn Board.visit_tables(edit self, edit visitor: Visitor) {
   @unsaved.visit(edit visitor)
 }
 
-// ## What every command looks up
+// ## Looking things up
 
 fn Board.is_live(self, session: Session) -> Bool {
   @extensions.get(session.name)?.session_id == session.id
 }
 
 // Every command starts here, since a connection can outlast its session.
-fn Board.extension_of(self, session: Session) -> read Extension fails Refusal {
+pub fn Board.check_signed_in(self, session: Session) {
   if not @is_live(session) { fail Refusal.signed_out }
-  @extensions.at(session.name)
 }
 
 // The call that takes up the session's line, if there is one.
@@ -148,7 +143,7 @@ fn Board.call_on_line(self, session: Session) -> Int? {
     }
   }
 
-  _ = @extension_of(session)
+  @check_signed_in(session)
   @line_of(session.name)
 }
 
@@ -157,38 +152,8 @@ fn Board.line_of(self, name: Name) -> Int? {
   if (try @calls.get(call_id)).stage.occupies(name) { call_id } else { none }
 }
 
-// ## History
-
 pub fn Board.is_over(self, call_id: Int) -> Bool {
   call_id <= @last_call_id and not @calls.has(call_id)
-}
-
-fn Board.check_room_for_history(self) {
-  if @unsaved.size() >= max_unsaved { fail Refusal.history_down }
-}
-
-pub fn Board.has_unsaved(self) -> Bool { not @unsaved.is_empty() }
-
-// The records stay in the queue until `mark_saved`.
-pub fn Board.oldest_unsaved(self, limit: Size) -> List<Record> {
-  List.filled_by(min(limit, @unsaved.size()), at => @unsaved.get(at) else panic("it's in range"))
-}
-
-pub fn Board.mark_saved(edit self, count: Size) {
-  for _ in 0..count { @unsaved.pop_front() }
-  @saved_count += count
-}
-
-pub fn Board.mark_save_failed(edit self) { @last_failure = @saved_count }
-
-pub fn Board.has_save_failed_since(self, saved_count: Int) -> Bool {
-  @last_failure is some(count) and count >= saved_count
-}
-
-// What `saved_count` will be once everything so far has been saved.
-pub fn Board.record_count(self, session: Session) -> Int {
-  _ = @extension_of(session)
-  @saved_count + @unsaved.size()
 }
 
 // ## Output

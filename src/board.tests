@@ -128,9 +128,9 @@ fn Office.read_output(edit self) {
     }
   }
 
-  for record in @board.oldest_unsaved(@board.unsaved.size()) { @read_record(record) }
+  for record in @board.unsaved.oldest(@board.unsaved.size()) { @read_record(record) }
 
-  @board.mark_saved(@board.unsaved.size())
+  @board.unsaved.mark_saved(@board.unsaved.size())
 }
 
 fn Office.read_record(edit self, record: Record) {
@@ -236,7 +236,7 @@ fn Office.take_step(edit self, name: Name, edit rng: random.Rng) {
     13..=16 => @say(name, other)
     17..=22 => @attempt(board => board.dial(session, other))
     else => {
-      expect @board.default_call(session, action) == @phones[name].call_meant(action)
+      expect @board.default_call(name, action) == @phones[name].call_meant(action)
       @attempt(board => board.act(session, action, call_id))
     }
   }
@@ -394,14 +394,14 @@ test "when too much history is unsaved, no wait can begin, but a held caller can
   board.dial(ann, "bob")
   board.act(bob, :answer, none)
   board.act(bob, :hold, none)
-  record = board.oldest_unsaved(1)[0]
-  while board.unsaved.size() < 100_000 { board.unsaved.push_back(record) }
+  record = board.unsaved.oldest(1)[0]
+  while board.unsaved.size() < 100_000 { board.unsaved.add(record) }
 
   expect board.dial(cy, "bob") fails :history_down
   expect board.call_operator(cy) fails :history_down
   expect board.act(bob, :park, none) fails :history_down
   board.act(bob, :resume, none)
-  board.mark_saved(2)
+  board.unsaved.mark_saved(2)
   board.act(bob, :park, none)
 }
 
@@ -410,8 +410,8 @@ test "when too much history is unsaved, READY is refused, and a rest runs its co
   (ann, desk) = (board.sign_in("ann"), board.sign_in("desk"))
   board.call_operator(ann)
   board.act(desk, :reject, none)
-  record = board.oldest_unsaved(1)[0]
-  while board.unsaved.size() < 99_999 { board.unsaved.push_back(record) }
+  record = board.unsaved.oldest(1)[0]
+  while board.unsaved.size() < 99_999 { board.unsaved.add(record) }
 
   board.end_rest(desk)
   board.act(desk, :reject, none)
@@ -439,7 +439,7 @@ test "a session that has been replaced can do nothing, and can't sign its succes
   expect board.queued_calls(stale) fails :signed_out
   expect board.end_rest(stale) fails :signed_out
   expect board.lamps(stale) fails :signed_out
-  expect board.record_count(stale) fails :signed_out
+  expect board.check_signed_in(stale) fails :signed_out
   expect board.quit(stale) fails :signed_out
   expect board.sign_out(stale) == "BYE replaced\n"
   expect board.status(ann) == ["CONNECTED 1 bob"]

@@ -197,7 +197,7 @@ fn Board.move_call(edit self, call_id: Int, after: Stage, cause: Cause) {
 
   newcomers = after.people().filter(person => not before.people().has(person))
   entry = Entry { at: @date, stage: after, cause }
-  @unsaved.push_back(Record { call_id, index: call.entry_count, entry, newcomers })
+  @unsaved.add(Record { call_id, index: call.entry_count, entry, newcomers })
 
   people = before.people() + newcomers
   prove every name: Name {

@@ -19,7 +19,7 @@ pub fn Board.dial(edit self, session: Session, callee: Name) {
   if @call_on_line(session) is not none { fail Refusal.line_in_use }
   if @is_stopped or not @extensions.has(callee) { fail Refusal.away }
   ringing = stage.dial(session.name, callee)
-  @check_room_for_history()
+  @unsaved.check_room()
   @last_call_id += 1
   @move_call(@last_call_id, ringing, :moved)
 }
@@ -32,7 +32,7 @@ pub fn Board.call_operator(edit self, session: Session) {
       and (every id: Int { not stage_of(old @calls, id).occupies(session.name) })
       and (any name: Name { can_keep(old self, name, session.name) })
       and not old @is_stopped
-      and (old @unsaved).size() < 100_000)
+      and not (old @unsaved).is_full())
 
   // It queues a new call. Any other is only moved by the queue's rings and timeouts.
   claim before Board.ring_attendants(board) {
@@ -50,7 +50,7 @@ pub fn Board.call_operator(edit self, session: Session) {
   if @call_on_line(session) is not none { fail Refusal.line_in_use }
   if @is_stopped { fail Refusal.away }
   keeper = @choose_keeper(session.name, none) else fail Refusal.away
-  @check_room_for_history()
+  @unsaved.check_room()
   @last_call_id += 1
   @move_call(@last_call_id, :queued(session.name, keeper), :moved)
   @ring_attendants()
@@ -106,7 +106,7 @@ fn Board.carry_out(edit self, session: Session, action: Action, chosen_id: Int?)
       and (not next.occupies(session.name) or every other: Int {
         other == id or not stage_of(old @calls, other).occupies(session.name)
       })
-      and (not action.starts_a_wait() or (old @unsaved).size() < 100_000) {
+      and (not action.starts_a_wait() or not (old @unsaved).is_full()) {
     succeeds
   }
 
@@ -119,7 +119,7 @@ fn Board.carry_out(edit self, session: Session, action: Action, chosen_id: Int?)
   }
 
   on_line = @call_on_line(session)
-  call_id = chosen_id else @default_call(session, action) else fail Refusal.no_call
+  call_id = chosen_id else @default_call(session.name, action) else fail Refusal.no_call
   call = @calls.get(call_id) else fail Refusal.no_call
   event = Event.command(session.name, action)
   cover = @cover(call.stage, event)
@@ -130,19 +130,19 @@ fn Board.carry_out(edit self, session: Session, action: Action, chosen_id: Int?)
     fail Refusal.line_in_use
   }
 
-  if action.starts_a_wait() { @check_room_for_history() }
+  if action.starts_a_wait() { @unsaved.check_room() }
   proof only_the_expected_come_or_go(call.stage, event, cover, after)
   @apply(call_id, event, after)
 }
 
 // The call that a command is about, if it doesn't give a number.
-fn Board.default_call(self, session: Session, action: Action) -> Int? {
-  extension = @extension_of(session)
+fn Board.default_call(self, name: Name, action: Action) -> Int? {
+  extension = @extensions.at(name)
   match action {
     :answer | :reject => extension.ringing_ids.first()
     :pick_up => none
     :resume => {
-      held_ids = extension.call_ids.filter(id => @calls.at(id).stage.holder() == session.name)
+      held_ids = extension.call_ids.filter(id => @calls.at(id).stage.holder() == name)
       held_ids.first_where(id => extension.latest_id == id) else held_ids.first()
     }
 

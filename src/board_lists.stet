@@ -11,7 +11,7 @@ pub fn Board.status(self, session: Session) -> List<Text> {
     }
   }
 
-  _ = @extension_of(session)
+  @check_signed_in(session)
   @latest_notices(session.name)
 }
 
@@ -24,7 +24,7 @@ fn Board.latest_notices(self, name: Name) -> List<Text> {
 
 // Lists the calls that anyone may pick up.
 pub fn Board.parking_lot(self, session: Session) -> List<Text> {
-  _ = @extension_of(session)
+  @check_signed_in(session)
   @calls.keys().sorted().filter_map(call_id => {
     :parked(caller, keeper) = @calls.at(call_id).stage else return none
     "SPOT {call_id} {caller} keeper={keeper}"
@@ -32,7 +32,7 @@ pub fn Board.parking_lot(self, session: Session) -> List<Text> {
 }
 
 pub fn Board.queued_calls(self, session: Session) -> List<Text> {
-  _ = @extension_of(session)
+  @check_signed_in(session)
   call_ids = @queue.call_ids()
   List.filled_by(call_ids.size, at => {
     caller = @calls.at(call_ids[at]).stage.caller() else panic("a queued call has a caller")

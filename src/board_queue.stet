@@ -79,11 +79,11 @@ fn Board.track_turns(edit self, call_id: Int, event: Event) {
 
 // This is `READY`.
 pub fn Board.end_rest(edit self, session: Session) {
-  claim succeeds == (is_signed_in(old @extensions, session) and (old @unsaved).size() < 100_000)
+  claim succeeds == (is_signed_in(old @extensions, session) and not (old @unsaved).is_full())
   claim if succeeds { wastes_nobody(self) } else { identical(self, old self) }
 
-  _ = @extension_of(session)
-  @check_room_for_history()
+  @check_signed_in(session)
+  @unsaved.check_room()
   @extensions.at_to_edit(session.name).rests_until = @now
   @ring_attendants()
 }

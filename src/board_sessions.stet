@@ -64,7 +64,7 @@ pub fn Board.quit(edit self, session: Session) {
   claim before Board.leave(_, leaver) { leaver == session.name }
   claim parts_nobody(old @calls, @calls, session.name)
 
-  _ = @extension_of(session)
+  @check_signed_in(session)
   @outboxes.close(session.id, "quit")
   @leave(session.name)
   @ring_attendants()

@@ -21,7 +21,7 @@ pub fn Board.lamps(self, session: Session) -> List<(Name, Lamp)> {
     every row in result { row.1 == lamp_for(@calls, row.0, session.name) }
   }
 
-  _ = @extension_of(session)
+  @check_signed_in(session)
   keys = @extensions.keys()
   prove every name: Name {
     if @extensions.has(name) { keys.has(name) }

@@ -28,7 +28,7 @@ pub fn change<R: Owned, E>(apply: pure fn(edit Board) -> R fails E uses nothing)
   is_stopping = listener.is_stopping()
   shared_state.change(Switchboard, (board, tx) => {
     alarm = board.next_alarm()
-    progress = (board.has_unsaved(), board.saved_count)
+    progress = saving_progress(board)
     board.now = Clock.monotonic()
     board.date = Clock.now()
 
@@ -36,11 +36,16 @@ pub fn change<R: Owned, E>(apply: pure fn(edit Board) -> R fails E uses nothing)
     if is_stopping { board.stop() }
     result = apply(edit board)
     if board.next_alarm() != alarm { tx.wake_all(alarm_changed) }
-    if (board.has_unsaved(), board.saved_count) != progress { tx.wake_all(history_changed) }
+    if saving_progress(board) != progress { tx.wake_all(history_changed) }
     for session_id in board.take_sessions_to_wake() { tx.wake_all(output_added.derive(session_id)) }
 
     result
   })
+}
+
+// `history_changed` is woken whenever this changes.
+fn saving_progress(board: Board) -> (Bool, Int) {
+  (board.unsaved.is_empty(), board.unsaved.saved_count)
 }
 
 // Moves calls on as their time runs out, until it's canceled. A panic here ends the server, since

@@ -15,6 +15,7 @@ import ./moves
 import ./name { Name }
 import ./outbox { Outboxes }
 import ./talk
+import ./unsaved { Unsaved }
 
 // An outbox only gets a line that was said, a notice about a call, or a goodbye.
 claim never uses Board.tell except [Board.relay, Board.move_call, Board.open_session]
@@ -37,9 +38,10 @@ claim never uses Board.impose except [
 claim never uses Board.leave_calls except [Board.sign_in, Board.leave]
 claim never uses Board.leave except [Board.sign_out, Board.quit]
 
-// Nothing else changes a place in the queue.
+// Nothing else changes a place in the queue, or adds to the history.
 claim never uses CallQueue.join except [Board.move_call]
 claim never uses CallQueue.remove except [Board.move_call]
+claim never uses Unsaved.add except [Board.move_call]
 
 data Options is cli.Cli {
   listen: net.Address,     // where extensions connect

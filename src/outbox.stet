@@ -55,6 +55,7 @@ pub fn Outboxes.has_room(self, session_id: Int) -> Bool {
   not outbox.is_closed and outbox.size < backlog_size
 }
 
+// This is for claims. It spells out README.md's 64 KB, so that they check `backlog_size` too.
 pub spec fn Outboxes.is_keeping_up(self, session_id: Int) -> Bool {
   @by_session.get(session_id) is some(outbox) and not outbox.is_closed and outbox.size < 65_536
 }
