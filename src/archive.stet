@@ -9,6 +9,7 @@ import ./board { Session }
 import ./history { Entry, Record }
 import ./live
 import ./name { Name }
+import ./patience { Patience }
 import ./refusal { Refusal }
 
 const batch_size = 1_000
@@ -81,29 +82,6 @@ pub fn keep_saving() {
 
 // ## Reading
 
-// How long a reader will still wait for the latest records to be saved. The requests that a phone
-// sends at once share one, since its next command has to wait for them all.
-pub type Patience { left: Duration = 2s }
-
-pub fn Patience.new() -> Patience { Patience {} }
-
-// Waits for what has happened so far to be saved, and returns false if it hasn't been in time.
-fn catch_up(edit patience: Patience) -> Bool {
-  snapshot = live.read(board => board.unsaved.snapshot())
-  began = Clock.monotonic()
-  is_complete = live.history_changed.wait_until(
-    patience.left,
-    () => live.read(board => board.unsaved.has_saved_all_in(snapshot)),
-  )
-
-  // A sound disk uses none up, or a long run of requests would be cut short there too.
-  if not is_complete or live.read(board => board.unsaved.has_failed_since(snapshot)) {
-    patience.left -= min(Clock.monotonic() - began, patience.left)
-  }
-
-  is_complete
-}
-
 fn read<T: Copy + Owned>(look: pure fn(State) -> T allowing marks.Rows) -> T fails Refusal {
   store.read_state(database.state(), state => look(state)) catch e {
     Log.line("can't read the history: {e}")
@@ -119,7 +97,7 @@ pub fn list_calls<E>(
   send: fn(Str) fails E,
 ) {
   live.read(board => board.check_signed_in(session))
-  is_complete = catch_up(edit patience)
+  is_complete = patience.wait_for_saves()
   end = before_id else Int.max_value()
   parts = read(state => {
     state.parts.all()
@@ -144,7 +122,7 @@ pub fn tell_history<E>(
 ) {
   live.read(board => board.check_signed_in(session))
   is_over = live.read(board => board.is_over(call_id))
-  is_complete = catch_up(edit patience)
+  is_complete = patience.wait_for_saves()
   if not read(state => state.parts.has((session.name, call_id))) {
     fail if is_complete { Refusal.no_call } else { Refusal.history_down }
   }

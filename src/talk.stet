@@ -5,10 +5,11 @@ import server/auth_throttle
 import server/config
 import server/listener
 import server/rate
-import ./archive { Patience }
+import ./archive
 import ./board { Session }
 import ./live
 import ./name { Name }
+import ./patience { Patience }
 import ./protocol { Command }
 import ./refusal { Refusal }
 
@@ -81,62 +82,55 @@ fn serve(edit connection: listener.Connection, session: Session) {
 
   claim before listener.Connection.wait_for(_, _, timeout, _) { timeout == 0s }
 
-  var reply = "", is_too_long = false, patience = Patience()
+  var patience = Patience()
+
+  // A second sign-in may have notices waiting already.
+  if not send_output(edit connection, session) { return }
   loop {
-    // A command's notices go out before its reply.
-    output = live.change(board => board.take_output(session))
-    connection.send(output.text)
-    if output.is_last { return }
-
-    // Requests were sent at once if each arrived before the reply to the one before it went out.
-    if patience != Patience() and not has_more_input(edit connection, session) {
-      patience = Patience()
-    }
-
-    connection.send(reply)
-
-    connection.mark_idle()
     reply = {
-      line = next_line(edit connection, session, edit is_too_long)
-      if line is some(bytes) {
-        run(edit connection, session, protocol.parse(bytes), edit patience)
-      } else {
-        ""
-      }
+      line = next_line(edit connection, session) else return
+      run(edit connection, session, protocol.parse(line), edit patience)
     } catch Refusal(refusal) {
       "ERR {refusal.name}\n"
     }
+
+    // A command's notices go out before its reply.
+    if not send_output(edit connection, session) { return }
+    patience.renew_if_no_more_input(edit connection)
+    connection.send(reply)
   }
 }
 
-// Returns none if there may be output to send first. A line that's too long is dropped a piece at a
-// time, and `is_too_long` stays set until it ends.
-fn next_line(
-  edit connection: listener.Connection,
-  session: Session,
-  edit is_too_long: Bool,
-) -> List<u8>? {
-  line = connection.read_line_or(
-    max_line_size,
-    live.output_signal(session),
-    () => live.read(board => board.has_output(session)),
-  ) catch :too_long {
-    connection.skip(max_line_size)
-    is_too_long = true
-    none
-  }
-
-  if line is not none and replace(edit is_too_long, false) { fail Refusal.too_long }
-  line
+// Sends what's in the session's outbox, and returns false if that ended with a goodbye.
+fn send_output(edit connection: listener.Connection, session: Session) -> Bool {
+  output = live.change(board => board.take_output(session))
+  connection.send(output.text)
+  not output.is_last
 }
 
-// This doesn't wait. It looks at the socket too, since input isn't read while a request waits.
-fn has_more_input(edit connection: listener.Connection, session: Session) -> Bool {
-  if connection.buffered_size() == 0 {
-    _ = connection.wait_for(live.output_signal(session), 0s, () => false)
-  }
+// Sends the session's output while it waits, and returns none after a goodbye. A line that's too
+// long is dropped a piece at a time, and refused once it ends.
+fn next_line(edit connection: listener.Connection, session: Session) -> List<u8>? {
+  var is_too_long = false
+  loop {
+    connection.mark_idle()
+    line = connection.read_line_or(
+      max_line_size,
+      live.output_signal(session),
+      () => live.read(board => board.has_output(session)),
+    ) catch :too_long {
+      connection.skip(max_line_size)
+      is_too_long = true
+      none
+    }
 
-  connection.buffered_size() > 0
+    if line is not none {
+      if is_too_long { fail Refusal.too_long }
+      return line
+    }
+
+    if not send_output(edit connection, session) { return none }
+  }
 }
 
 // Returns the reply, or the end of one that has been sent in parts.

@@ -1,5 +1,4 @@
-// The history that's waiting for the disk. The board adds to it, and archive.stet saves it in
-// order.
+// The history that's waiting for the disk. The board adds to it, and archive.stet saves it.
 import shared_state { Queue, Visitor }
 import ./history { Record }
 import ./refusal { Refusal }
