@@ -11,7 +11,8 @@ import ./promises
 import ./refusal { Refusal }
 import ./stage { Action, Cause, Cover, Event, Stage, Timer }
 import ./terms {
-  are_connected, held_by, is_done_by, is_in_queue, is_kept_out, is_waiting_caller, takes_part,
+  are_connected, on_hold_with, is_done_by, is_in_queue, is_caller_held_or_swapped_to,
+  is_caller_in_consultation, is_caller_left_waiting, takes_part,
 }
 import ./unsaved { Unsaved }
 

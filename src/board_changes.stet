@@ -6,7 +6,7 @@ fn Board.cover(self, call: Stage, event: Event) -> Cover {
     == if @extensions.get(@policy.fallback) is none { none } else { @policy.fallback }
   claim if result.attendant is some(name) { @extensions.has(name) and event != :sign_out(name) }
   claim every caller: Name, name: Name {
-    if is_waiting_caller(call, caller)
+    if is_caller_left_waiting(call, caller)
         and can_keep(self, name, caller)
         and event != :sign_out(name) {
       result.attendant is some(keeper) and keeper != caller
@@ -123,7 +123,9 @@ proof fn only_the_expected_come_or_go(call: Stage, event: Event, cover: Cover, a
     or (event is :sign_out(name) and cover.attendant == name)
 
   claim every caller: Name {
-    if is_waiting_caller(call, caller) and cover.attendant is some(keeper) and keeper != caller {
+    if is_caller_left_waiting(call, caller)
+        and cover.attendant is some(keeper)
+        and keeper != caller {
       takes_part(after, caller)
         or is_done_by(event, caller)
         or (call is :queued(_, _) and event is :timeout)
@@ -132,8 +134,8 @@ proof fn only_the_expected_come_or_go(call: Stage, event: Event, cover: Cover, a
 
   claim every caller: Name {
     if event is :reconnect(name) and cover.fallback == name and caller != name {
-      if is_waiting_caller(call, caller) and not is_in_queue(call) {
-        is_waiting_caller(after, caller) and not is_in_queue(after)
+      if is_caller_left_waiting(call, caller) and not is_in_queue(call) {
+        is_caller_left_waiting(after, caller) and not is_in_queue(after)
       }
     }
   }

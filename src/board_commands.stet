@@ -70,7 +70,7 @@ pub fn Board.act(edit self, session: Session, action: Action, chosen_id: Int?) {
   claim if is_signed_in(old @extensions, session)
       and chosen_id is some(id)
       and action is not :hang_up
-      and is_kept_out(stage_of(old @calls, id), session.name) {
+      and is_caller_in_consultation(stage_of(old @calls, id), session.name) {
     fails :not_now
   }
 
@@ -114,7 +114,7 @@ fn Board.carry_out(edit self, session: Session, action: Action, chosen_id: Int?)
   claim if is_signed_in(old @extensions, session)
       and chosen_id is some(id)
       and action is not :hang_up
-      and is_kept_out(stage_of(old @calls, id), session.name) {
+      and is_caller_in_consultation(stage_of(old @calls, id), session.name) {
     fails :not_now
   }
 

@@ -122,7 +122,7 @@ spec fn wastes_nobody(board: Board) -> Bool {
 // themselves or their time in the queue is up.
 spec fn cuts_nobody_off(before: Board, now: Table<Int, Call>, event: Event) -> Bool {
   every id: Int, caller: Name, attendant: Name {
-    if is_waiting_caller(stage_of(before.calls, id), caller)
+    if is_caller_left_waiting(stage_of(before.calls, id), caller)
         and can_keep(before, attendant, caller)
         and event != :sign_out(attendant) {
       takes_part(stage_of(now, id), caller)

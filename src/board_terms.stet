@@ -36,9 +36,11 @@ spec fn parts_nobody(before: Table<Int, Call>, now: Table<Int, Call>, actor: Nam
 // Whether each held, parked or transferred caller but `actor` still is one, and hasn't been queued.
 spec fn keeps_callers(before: Table<Int, Call>, now: Table<Int, Call>, actor: Name) -> Bool {
   every id: Int, caller: Name {
-    if is_waiting_caller(stage_of(before, id), caller) and not is_in_queue(stage_of(before, id)) {
+    if is_caller_left_waiting(stage_of(before, id), caller)
+        and not is_in_queue(stage_of(before, id)) {
       caller == actor
-        or (is_waiting_caller(stage_of(now, id), caller) and not is_in_queue(stage_of(now, id)))
+        or (is_caller_left_waiting(stage_of(now, id), caller)
+          and not is_in_queue(stage_of(now, id)))
     }
   }
 }

@@ -36,20 +36,19 @@ pub fn Board.lamps(self, session: Session) -> List<(Name, Lamp)> {
 fn Board.lamp(self, name: Name, asker: Name) -> Lamp {
   claim result == lamp_for(@calls, name, asker)
 
-  // Any lamp could tell a held caller whom their holder is asking, in this call or another.
-  if @is_held_caller(asker) { return :hidden }
+  if @hides_lamps_from(asker) { return :hidden }
   if @line_of(name) is not none { return :busy }
   ringing_id = @extensions.at(name).ringing_ids.first() else return :free
   prove stage_of(@calls, ringing_id).rung() == name
   :ringing
 }
 
-// Whether they're on hold as a caller, or have been swapped back to.
-fn Board.is_held_caller(self, name: Name) -> Bool {
-  claim result == has_holder(@calls, name)
+// Any lamp could tell a held caller whom their holder is asking, in this call or another.
+fn Board.hides_lamps_from(self, asker: Name) -> Bool {
+  claim result == has_lamps_hidden(@calls, asker)
 
-  call = @calls.at(@line_of(name) else return false).stage
-  call.holder() is not none and call.caller() == name
+  call = @calls.at(@line_of(asker) else return false).stage
+  call.holder() is not none and call.caller() == asker
 }
 
 // ## What the claims say of the lamps
@@ -58,21 +57,18 @@ fn Board.is_held_caller(self, name: Name) -> Bool {
 spec fn lamp_for(calls: Table<Int, Call>, name: Name, asker: Name) -> Lamp {
   spec is_busy = any id: Int { stage_of(calls, id).occupies(name) }
   spec is_rung = any id: Int { stage_of(calls, id).rung() == name }
-  if has_holder(calls, asker) { return :hidden }
+  if has_lamps_hidden(calls, asker) { return :hidden }
   if is_busy { :busy } else if is_rung { :ringing } else { :free }
 }
 
-spec fn has_holder(calls: Table<Int, Call>, name: Name) -> Bool {
-  any id: Int {
-    (stage_of(calls, id) is :held(caller, _) and caller == name)
-      or is_kept_out(stage_of(calls, id), name)
-  }
+spec fn has_lamps_hidden(calls: Table<Int, Call>, asker: Name) -> Bool {
+  any id: Int { is_caller_held_or_swapped_to(stage_of(calls, id), asker) }
 }
 
 // Take any two offices in which I'm a held caller. Whatever else goes on in them, I'm shown the
 // same lamps in both. `Board.lamps` adds only who is signed in.
 pub proof fn a_held_caller_sees_no_call(a: Board, b: Board, me: Name) {
-  require has_holder(a.calls, me) and has_holder(b.calls, me)
+  require has_lamps_hidden(a.calls, me) and has_lamps_hidden(b.calls, me)
 
   claim every name: Name { lamp_for(a.calls, name, me) == lamp_for(b.calls, name, me) }
 }

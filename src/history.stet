@@ -1,7 +1,7 @@
 // A call's history is each stage that it went through. It never holds what was said.
 import ./name { Name }
 import ./stage { Cause, Stage }
-import ./terms { are_connected, held_by, is_kept_out, takes_part }
+import ./terms { are_connected, on_hold_with, is_caller_in_consultation, takes_part }
 
 part history_proofs
 
@@ -36,8 +36,8 @@ pub fn Reader.read(edit self, entry: Entry) -> Text? {
 
   // When a caller leaves during a consultation, the other two carry on, which would give it away.
   // So for that caller, the history ends there, unless they come back into the call.
-  was_kept_out = @last_stage is some(stage) and kept_out_of(stage) == @person
-  @is_shut_out = (@is_shut_out or was_kept_out) and not entry.stage.people().has(@person)
+  was_consulted_about = @last_stage is some(stage) and caller_in_consultation(stage) == @person
+  @is_shut_out = (@is_shut_out or was_consulted_about) and not entry.stage.people().has(@person)
   @last_stage = entry.stage
 
   shown = if @is_shut_out { Stage.ended } else { seen_by(entry.stage, @person) }
@@ -50,7 +50,7 @@ pub fn Reader.read(edit self, entry: Entry) -> Text? {
 pub fn Reader.has_ended(self) -> Bool { @last_shown == Stage.ended }
 
 // The caller, if there's a consultation behind their back.
-fn kept_out_of(stage: Stage) -> Name? {
+fn caller_in_consultation(stage: Stage) -> Name? {
   match stage {
     :asking(caller, _, _) | :consulting(caller, _, _) | :swapped(caller, _, _) => caller
     else => none

@@ -16,7 +16,7 @@ pub proof fn a_line_names_who_was_connected(call: Stage, cause: Cause, a: Name, 
     describe(call, cause) == "connected {a} {b}" or describe(call, cause) == "connected {b} {a}"
   }
 
-  claim if are_connected(call, a, b) and held_by(call, c) == a {
+  claim if are_connected(call, a, b) and on_hold_with(call, c) == a {
     describe(call, cause) == "connected {a} {b} holding={c}"
   }
 
@@ -37,7 +37,8 @@ pub proof fn i_see_my_own_connections(call: Stage, me: Name, a: Name, b: Name) {
 // Reads any history twice, as one person: once as it was saved, and once with every consultation
 // behind their back cut out of it. They get the same lines, with the same times, from both. The
 // second has no colleague in those entries, and isn't even given the ones that only differ in what
-// was hidden. Nothing calls this, and it leaves `kept_out_of` and `seen_by` alone on purpose.
+// was hidden. Nothing calls this, and it leaves `caller_in_consultation` and `seen_by` alone on
+// purpose.
 pub fn a_consultation_leaves_no_trace(me: Name, entries: [Entry]) -> Bool {
   // `Board.move_call` makes every entry, and has its callers prove this.
   proved require every entry in entries { entry.stage.is_valid() }
@@ -49,9 +50,10 @@ pub fn a_consultation_leaves_no_trace(me: Name, entries: [Entry]) -> Bool {
     invariant real.person == me and plain.person == me and real.last_shown == plain.last_shown
     invariant plain.last_stage == known and not plain.is_shut_out
     invariant known is not some(stage)
-      or (not is_kept_out(stage, me) and plain.last_shown == seen_by(stage, me))
+      or (not is_caller_in_consultation(stage, me) and plain.last_shown == seen_by(stage, me))
     invariant is_hidden
-      == (real.is_shut_out or (real.last_stage is some(stage) and is_kept_out(stage, me)))
+      == (real.is_shut_out
+        or (real.last_stage is some(stage) and is_caller_in_consultation(stage, me)))
 
     (stage, is_hidden_now) = match entry.stage {
       :asking(caller, holder, _) | :consulting(caller, holder, _) if caller == me =>

@@ -4,8 +4,8 @@ import ./name { Name }
 import ./notice
 import ./stage { Cover, Event, Stage }
 import ./terms {
-  are_connected, held_by, is_done_by, is_in_queue, is_kept_out, is_waiting_caller, takes_part,
-  waits_for,
+  are_connected, on_hold_with, is_done_by, is_in_queue, is_caller_in_consultation,
+  is_caller_left_waiting, takes_part, waits_for,
 }
 
 // ## Privacy
@@ -31,7 +31,8 @@ pub proof fn nobody_on_hold_is_told_anything(
   person: Name,
 ) {
   require before.is_valid() and after.is_valid()
-  require held_by(before, person) is not none and held_by(after, person) == held_by(before, person)
+  require on_hold_with(before, person) is not none
+    and on_hold_with(after, person) == on_hold_with(before, person)
 
   claim notice.for_change(before, after, cause, person).is_empty()
 }
@@ -43,7 +44,7 @@ pub proof fn someone_on_hold_can_only_hang_up(
   cover: Cover,
   person: Name,
 ) {
-  require call.is_valid() and held_by(call, person) is not none and action is not :hang_up
+  require call.is_valid() and on_hold_with(call, person) is not none and action is not :hang_up
 
   claim call.after(:command(person, action), cover) fails :not_now
 }
@@ -52,11 +53,11 @@ pub proof fn someone_on_hold_can_only_hang_up(
 pub proof fn a_caller_is_shown_only_the_holder(call: Stage, caller: Name, holder: Name) {
   require call.is_valid()
 
-  claim if held_by(call, caller) == holder {
+  claim if on_hold_with(call, caller) == holder {
     notice.view(call, caller) == notice.Notice.held(holder)
   }
 
-  claim if is_kept_out(call, caller) and are_connected(call, caller, holder) {
+  claim if is_caller_in_consultation(call, caller) and are_connected(call, caller, holder) {
     notice.view(call, caller) == notice.view(:talking(caller, holder), caller)
   }
 }
@@ -68,7 +69,7 @@ pub proof fn a_caller_is_never_told_who_did_not_come(
   cause: stage.Cause,
   caller: Name,
 ) {
-  require before.is_valid() and is_kept_out(before, caller)
+  require before.is_valid() and is_caller_in_consultation(before, caller)
 
   claim every news in notice.for_change(before, after, cause, caller) {
     news == :ended(cause) or notice.view(after, caller) == news
@@ -84,7 +85,7 @@ pub proof fn no_refusal_tells_who_is_consulted(
 ) {
   require call.is_valid()
 
-  claim if is_kept_out(call, person) and action is not :hang_up {
+  claim if is_caller_in_consultation(call, person) and action is not :hang_up {
     call.after(:command(person, action), cover) fails :not_now
   }
 
@@ -103,7 +104,7 @@ pub proof fn only_the_holder_connects_someone_on_hold(
   require call.is_valid()
   require call.after(event, cover) succeeds
 
-  claim if held_by(call, person) is some(holder)
+  claim if on_hold_with(call, person) is some(holder)
       and are_connected(call.after(event, cover), person, other) {
     event is :command(actor, :resume | :swap | :cancel | :merge | :hand_over) and actor == holder
   }
@@ -155,7 +156,7 @@ pub proof fn someone_is_responsible(call: Stage, person: Name) {
     and takes_part(call, other)
 
   // Only a hold has no time limit.
-  claim held_by(call, person) is not none or call.timer() is not none
+  claim on_hold_with(call, person) is not none or call.timer() is not none
 }
 
 pub proof fn whoever_signs_out_is_gone(call: Stage, leaver: Name, cover: Cover) {
@@ -202,7 +203,7 @@ pub proof fn the_fallback_loses_no_caller_by_reconnecting(
   caller: Name,
 ) {
   require call.is_valid() and not is_in_queue(call)
-  require is_waiting_caller(call, caller) or is_kept_out(call, caller)
+  require is_caller_left_waiting(call, caller) or is_caller_in_consultation(call, caller)
   require cover.fallback == fallback and caller != fallback
 
   claim takes_part(call.after(:reconnect(fallback), cover), caller)
@@ -325,7 +326,7 @@ pub proof fn the_queue_comes_last(call: Stage, event: Event, cover: Cover) {
   claim call.after(event, cover) == plain
     or (plain is :ended
       and call.after(event, cover) is :queued(caller, _)
-      and (is_waiting_caller(call, caller) or is_kept_out(call, caller)))
+      and (is_caller_left_waiting(call, caller) or is_caller_in_consultation(call, caller)))
 }
 
 pub proof fn a_queued_call_is_left_alone(
@@ -337,7 +338,7 @@ pub proof fn a_queued_call_is_left_alone(
   require call.is_valid() and is_in_queue(call)
 
   claim (call.after(:command(actor, action), cover) succeeds)
-    == if is_waiting_caller(call, actor) {
+    == if is_caller_left_waiting(call, actor) {
       action is :hang_up
     } else {
       call is :offering(_, rung, _) and rung == actor and action is :answer | :reject

@@ -3,27 +3,6 @@
 import ./name { Name }
 import ./stage { Event, Stage }
 
-// Whom the person is on hold with.
-pub spec fn held_by(call: Stage, person: Name) -> Name? {
-  match call {
-    :held(on_hold, holder)
-        | :asking(on_hold, holder, _)
-        | :consulting(on_hold, holder, _)
-        | :swapped(_, holder, on_hold) if person == on_hold => holder
-    else => none
-  }
-}
-
-// Who is responsible for the person, if they've been left to wait.
-pub spec fn waits_for(call: Stage, person: Name) -> Name? {
-  match call {
-    :transferring(caller, other, _) | :parked(caller, other) | :returning(caller, other, _)
-      if person == caller => other
-    :queued(caller, other) | :offering(caller, other, _) if person == caller => other
-    else => held_by(call, person)
-  }
-}
-
 pub spec fn are_connected(call: Stage, a: Name, b: Name) -> Bool {
   spec is_live =
     call is :talking(_, _) | :consulting(_, _, _) | :swapped(_, _, _) | :conference(_, _, _)
@@ -31,8 +10,8 @@ pub spec fn are_connected(call: Stage, a: Name, b: Name) -> Bool {
     and a != b
     and takes_part(call, a)
     and takes_part(call, b)
-    and held_by(call, a) is none
-    and held_by(call, b) is none
+    and on_hold_with(call, a) is none
+    and on_hold_with(call, b) is none
 }
 
 pub spec fn takes_part(call: Stage, person: Name) -> Bool {
@@ -52,15 +31,53 @@ pub spec fn is_done_by(event: Event, person: Name) -> Bool {
   event is :command(actor, _) | :sign_out(actor) | :reconnect(actor) and actor == person
 }
 
-// The caller, while a colleague is being rung or consulted behind their back.
-pub spec fn is_kept_out(call: Stage, person: Name) -> Bool {
+pub spec fn is_in_queue(call: Stage) -> Bool { call is :queued(_, _) | :offering(_, _, _) }
+
+// ## Who is waiting
+//
+// These words mostly differ over a consultation. The table says whom each covers at each stage.
+//
+//                                 held    asking or   swapped    transferring, returning,
+//                                         consulting             parked or in the queue
+//   on_hold_with                  caller  caller      colleague  -
+//   waits_for                     caller  caller      colleague  caller
+//   is_caller_left_waiting        caller  caller      -          caller
+//   is_caller_in_consultation     -       caller      caller     -
+//   is_caller_held_or_swapped_to  caller  caller      caller     -
+
+// Whom the person is on hold with.
+pub spec fn on_hold_with(call: Stage, person: Name) -> Name? {
+  match call {
+    :held(on_hold, holder)
+        | :asking(on_hold, holder, _)
+        | :consulting(on_hold, holder, _)
+        | :swapped(_, holder, on_hold) if person == on_hold => holder
+    else => none
+  }
+}
+
+// Who is responsible for the person, if they've been left to wait.
+pub spec fn waits_for(call: Stage, person: Name) -> Name? {
+  match call {
+    :transferring(caller, other, _) | :parked(caller, other) | :returning(caller, other, _)
+      if person == caller => other
+    :queued(caller, other) | :offering(caller, other, _) if person == caller => other
+    else => on_hold_with(call, person)
+  }
+}
+
+// A held, parked, transferred or queued caller.
+pub spec fn is_caller_left_waiting(call: Stage, person: Name) -> Bool {
+  call is not :swapped(_, _, _) and waits_for(call, person) is not none
+}
+
+// The caller, while a colleague is being rung or consulted behind their back, or is on hold.
+pub spec fn is_caller_in_consultation(call: Stage, person: Name) -> Bool {
   call is :asking(caller, _, _) | :consulting(caller, _, _) | :swapped(caller, _, _)
     and person == caller
 }
 
-pub spec fn is_in_queue(call: Stage) -> Bool { call is :queued(_, _) | :offering(_, _, _) }
-
-// A held, parked, transferred or queued caller. That leaves out a colleague on hold after a swap.
-pub spec fn is_waiting_caller(call: Stage, person: Name) -> Bool {
-  call is not :swapped(_, _, _) and waits_for(call, person) is not none
+// The caller from whom `WHO` is hidden.
+pub spec fn is_caller_held_or_swapped_to(call: Stage, person: Name) -> Bool {
+  (call is :held(caller, _) and person == caller) or is_caller_in_consultation(call, person)
 }
