@@ -1,9 +1,13 @@
 // What `WHO` shows of each extension, as the lamps on a desk phone would.
 part of board
 
-pub type Lamp = busy | ringing | free | hidden
+type Lamp = busy | ringing | free | hidden
 
-pub fn Board.lamps(self, session: Session) -> List<(Name, Lamp)> {
+pub fn Board.who_is_here(self, session: Session) -> List<Text> {
+  @lamps(session).map(((name, lamp)) => "HERE {name} {lamp.name}")
+}
+
+fn Board.lamps(self, session: Session) -> List<(Name, Lamp)> {
   claim succeeds == is_signed_in(@extensions, session)
 
   // It lists each signed-in extension once, in order of name.
@@ -30,13 +34,13 @@ pub fn Board.lamps(self, session: Session) -> List<(Name, Lamp)> {
   names = keys.sorted()
   prove names.all_distinct(name => name)
   prove every name in names { @extensions.has(name) }
-  names.map(name => (name, @lamp(name, session.name)))
+  is_hidden = @hides_lamps_from(session.name)
+  names.map(name => (name, if is_hidden { Lamp.hidden } else { @lamp(name) }))
 }
 
-fn Board.lamp(self, name: Name, asker: Name) -> Lamp {
-  claim result == lamp_for(@calls, name, asker)
+fn Board.lamp(self, name: Name) -> Lamp {
+  claim result == true_lamp(@calls, name)
 
-  if @hides_lamps_from(asker) { return :hidden }
   if @line_of(name) is not none { return :busy }
   ringing_id = @extensions.at(name).ringing_ids.first() else return :free
   prove stage_of(@calls, ringing_id).rung() == name
@@ -53,11 +57,14 @@ fn Board.hides_lamps_from(self, asker: Name) -> Bool {
 
 // ## What the claims say of the lamps
 
-// It goes by the calls themselves, and not by what the extension knows of them.
 spec fn lamp_for(calls: Table<Int, Call>, name: Name, asker: Name) -> Lamp {
+  if has_lamps_hidden(calls, asker) { :hidden } else { true_lamp(calls, name) }
+}
+
+// It goes by the calls themselves, and not by what the extension knows of them.
+spec fn true_lamp(calls: Table<Int, Call>, name: Name) -> Lamp {
   spec is_busy = any id: Int { stage_of(calls, id).occupies(name) }
   spec is_rung = any id: Int { stage_of(calls, id).rung() == name }
-  if has_lamps_hidden(calls, asker) { return :hidden }
   if is_busy { :busy } else if is_rung { :ringing } else { :free }
 }
 

@@ -159,9 +159,7 @@ fn run(
     :status => return listing(live.read(board => board.status(session)))
     :lot => return listing(live.read(board => board.parking_lot(session)))
     :queue => return listing(live.read(board => board.queued_calls(session)))
-    :who => return listing(
-      live.read(board => board.lamps(session)).map(((name, lamp)) => "HERE {name} {lamp.name}")
-    )
+    :who => return listing(live.read(board => board.who_is_here(session)))
   }
 
   "OK\n"
