@@ -35,6 +35,17 @@ fn Board.arm_timer(edit self, call_id: Int, before: Call, after: Stage) -> Monot
   @set_alarm(call_id, timer)
 }
 
+// Gives each call that's ringing a new session a whole ring time. Only the fallback's can have any,
+// which she has taken back from her old one. No stage changes, so there's no notice and no history.
+fn Board.restart_rings(edit self, name: Name) {
+  claim every id: Int { stage_of(@calls, id) == stage_of(old @calls, id) }
+
+  for call_id in copy @extensions.at(name).ringing_ids {
+    deadline = @set_alarm(call_id, :ring_back(name))
+    @calls.at_to_edit(call_id).deadline = deadline
+  }
+}
+
 fn Board.set_alarm(edit self, call_id: Int, timer: Timer) -> MonotonicTime {
   deadline = @now + @policy.time_for(timer)
   @alarms.push((deadline, call_id))

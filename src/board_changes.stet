@@ -64,6 +64,7 @@ fn Board.impose(edit self, call_id: Int, event: Event) {
 }
 
 // Takes a call where an event has sent it, unless that's back to the queue with its time used up.
+// A call that stays where it was, as one may at a second sign-in, gets no entry in the history.
 fn Board.apply(edit self, call_id: Int, event: Event, after: Stage) {
   proved require after.is_valid() and @calls.has(call_id)
   proved require every name: Name {
@@ -82,15 +83,12 @@ fn Board.apply(edit self, call_id: Int, event: Event, after: Stage) {
   claim has_same_sessions(old @extensions, @extensions)
   claim Board.move_call.calls.size <= 1
 
-  @track_turns(call_id, event)
+  if event is :offer(attendant) { @count_offer(attendant) }
+  if event is :timeout | :command(_, :reject) { @start_rest(call_id) }
   if after is :queued(_, _) and @queue.deadline(call_id) is some(time) and time <= @now {
     @move_call(call_id, :ended, :no_answer)
-  } else if after != @calls.at(call_id).stage {  // A keeper may reconnect and still keep it.
+  } else if after != @calls.at(call_id).stage {
     @move_call(call_id, after, event.cause())
-  } else if after is :returning(_, to, _) and event == :reconnect(to) {
-    // The fallback's new phone gets a whole ring.
-    deadline = @set_alarm(call_id, :ring_back(to))
-    @calls.at_to_edit(call_id).deadline = deadline
   }
 }
 
@@ -141,7 +139,8 @@ proof fn only_the_expected_come_or_go(call: Stage, event: Event, cover: Cover, a
   }
 }
 
-// Every change to a call goes through here. A new call comes from `:ended`, which has nobody in it.
+// Every change of a call's stage goes through here. A new call comes from `:ended`, which has
+// nobody in it. Only `restart_rings` changes anything else of a call, which is its deadline.
 fn Board.move_call(edit self, call_id: Int, after: Stage, cause: Cause) {
   proved require after.is_valid() and call_id <= @last_call_id and not @is_stopped
   proved require every name: Name {

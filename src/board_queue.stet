@@ -63,18 +63,19 @@ fn Board.is_free(self, name: Name) -> Bool {
   extension.ringing_ids.is_empty() and extension.rests_until <= @now and @line_of(name) is none
 }
 
-// Notes what an event means for whom the queue rings next.
-fn Board.track_turns(edit self, call_id: Int, event: Event) {
-  if event is :offer(attendant) {
-    @offer_count += 1
-    @extensions.at_to_edit(attendant).last_offer = @offer_count
-  } else if event is :timeout | :command(_, :reject)
-      and @calls.at(call_id).stage.rung() is some(name)
-      and @policy.attendants.has(name) {
-    end = @now + @policy.ring_time
-    @extensions.at_to_edit(name).rests_until = end
-    @alarms.push((end, call_id))
-  }
+// Sends an attendant whom the queue is ringing to the back of the turns.
+fn Board.count_offer(edit self, attendant: Name) {
+  @offer_count += 1
+  @extensions.at_to_edit(attendant).last_offer = @offer_count
+}
+
+// The call's ring has been rejected or has run out. If it was ringing an attendant, they rest.
+fn Board.start_rest(edit self, call_id: Int) {
+  name = @calls.at(call_id).stage.rung() else return
+  if not @policy.attendants.has(name) { return }
+  end = @now + @policy.ring_time
+  @extensions.at_to_edit(name).rests_until = end
+  @alarms.push((end, call_id))
 }
 
 // This is `READY`.

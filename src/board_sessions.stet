@@ -14,12 +14,13 @@ pub fn Board.sign_in(edit self, name: Name) -> Session {
   }
 
   @open_session(name)
+  @restart_rings(name)
   @ring_attendants()
   Session { name, id: @session_count }
 }
 
 // A session only takes over the calls that the one it replaces has left for it, as an attendant or
-// the fallback. Those that ring it all begin now, in the order of its notices.
+// the fallback. Those that ring it do so in the order of its notices.
 fn Board.open_session(edit self, name: Name) {
   proved require every id: Int {
     has_left(stage_of(@calls, id), :reconnect(name), @policy.fallback)

@@ -38,6 +38,9 @@ claim never uses Board.impose except [
 claim never uses Board.leave_calls except [Board.sign_in, Board.leave]
 claim never uses Board.leave except [Board.sign_out, Board.quit]
 
+// Only a sign-in starts a ring again.
+claim never uses Board.restart_rings except [Board.sign_in]
+
 // Nothing else changes a place in the queue, or adds to the history.
 claim never uses CallQueue.join except [Board.move_call]
 claim never uses CallQueue.remove except [Board.move_call]
