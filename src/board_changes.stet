@@ -59,7 +59,12 @@ fn Board.impose(edit self, call_id: Int, event: Event) {
   cover = @cover(call, event)
   after = call.after(event, cover) catch _ { panic("only a command can be refused") }
 
-  proof only_the_expected_come_or_go(call, event, cover, after)
+  proof promises.nobody_joins_unasked(call, event, cover)
+  proof promises.only_i_can_take_up_my_line(call, event, cover)
+  proof promises.only_we_can_part_us(call, event, cover)
+  proof promises.whoever_goes_has_left(call, event, cover)
+  proof promises.with_an_attendant_no_caller_is_cut_off(call, event, cover)
+  proof promises.the_fallbacks_callers_go_on_waiting(call, event, cover)
   @apply(call_id, event, after)
 }
 
@@ -89,53 +94,6 @@ fn Board.apply(edit self, call_id: Int, event: Event, after: Stage) {
     @move_call(call_id, :ended, :no_answer)
   } else if after != @calls.at(call_id).stage {
     @move_call(call_id, after, event.cause())
-  }
-}
-
-proof fn only_the_expected_come_or_go(call: Stage, event: Event, cover: Cover, after: Stage) {
-  require call.is_valid() and call.after(event, cover) returns next and next == after
-
-  claim every name: Name {
-    if takes_part(after, name) {
-      takes_part(call, name)
-        or cover.fallback == name
-        or cover.attendant == name
-        or event == :offer(name)
-        or (event is :command(actor, action) and (actor == name or action.invitee() == name))
-    }
-  }
-
-  claim every name: Name {
-    if after.occupies(name) {
-      call.occupies(name) or (event is :command(actor, _) and actor == name)
-    }
-  }
-
-  claim every a: Name, b: Name {
-    if are_connected(call, a, b) {
-      is_done_by(event, a) or is_done_by(event, b) or are_connected(after, a, b)
-    }
-  }
-
-  claim has_left(after, event, cover.fallback)
-    or (event is :sign_out(name) and cover.attendant == name)
-
-  claim every caller: Name {
-    if is_caller_left_waiting(call, caller)
-        and cover.attendant is some(keeper)
-        and keeper != caller {
-      takes_part(after, caller)
-        or is_done_by(event, caller)
-        or (call is :queued(_, _) and event is :timeout)
-    }
-  }
-
-  claim every caller: Name {
-    if event is :reconnect(name) and cover.fallback == name and caller != name {
-      if is_caller_left_waiting(call, caller) and not is_in_queue(call) {
-        is_caller_left_waiting(after, caller) and not is_in_queue(after)
-      }
-    }
   }
 }
 

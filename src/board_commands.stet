@@ -131,7 +131,10 @@ fn Board.carry_out(edit self, session: Session, action: Action, chosen_id: Int?)
   }
 
   if action.starts_a_wait() { @unsaved.check_room() }
-  proof only_the_expected_come_or_go(call.stage, event, cover, after)
+  proof promises.nobody_joins_unasked(call.stage, event, cover)
+  proof promises.only_i_can_take_up_my_line(call.stage, event, cover)
+  proof promises.only_we_can_part_us(call.stage, event, cover)
+  proof promises.with_an_attendant_no_caller_is_cut_off(call.stage, event, cover)
   @apply(call_id, event, after)
 }
 

@@ -45,19 +45,6 @@ spec fn keeps_callers(before: Table<Int, Call>, now: Table<Int, Call>, actor: Na
   }
 }
 
-// Whoever has gone has no part in the call, unless their second session has it as the fallback, or
-// keeps it in the queue.
-spec fn has_left(call: Stage, event: Event, fallback: Name?) -> Bool {
-  match (event, call) {
-    (:reconnect(name), :parked(caller, _) | :returning(caller, _, _)) if fallback == name =>
-      name != caller
-    (:reconnect(name), :queued(caller, _)) => name != caller
-    (:reconnect(name), :offering(caller, to, _)) => name != caller and name != to
-    (:sign_out(name) | :reconnect(name), _) => not takes_part(call, name)
-    else => true
-  }
-}
-
 // ## Extensions
 
 spec fn is_signed_in(extensions: Table<Name, Extension>, session: Session) -> Bool {

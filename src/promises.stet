@@ -4,7 +4,7 @@ import ./name { Name }
 import ./notice
 import ./stage { Cover, Event, Stage }
 import ./terms {
-  are_connected, on_hold_with, is_done_by, is_in_queue, is_caller_in_consultation,
+  are_connected, has_left, on_hold_with, is_done_by, is_in_queue, is_caller_in_consultation,
   is_caller_left_waiting, takes_part, waits_for,
 }
 
@@ -136,12 +136,14 @@ pub proof fn so_does_ringing_someone_and_nothing_else(call: Stage, person: Name)
     == (call is :dialing(ringer, _) | :asking(_, ringer, _) and person == ringer)
 }
 
-pub proof fn only_i_can_take_up_my_line(call: Stage, event: Event, cover: Cover, person: Name) {
+pub proof fn only_i_can_take_up_my_line(call: Stage, event: Event, cover: Cover) {
   require call.is_valid()
   require call.after(event, cover) succeeds
 
-  claim if call.after(event, cover).occupies(person) {
-    call.occupies(person) or (event is :command(actor, _) and actor == person)
+  claim every person: Name {
+    if call.after(event, cover).occupies(person) {
+      call.occupies(person) or (event is :command(actor, _) and actor == person)
+    }
   }
 }
 
@@ -165,16 +167,27 @@ pub proof fn whoever_signs_out_is_gone(call: Stage, leaver: Name, cover: Cover) 
   claim not takes_part(call.after(:sign_out(leaver), cover), leaver)
 }
 
-pub proof fn nobody_joins_unasked(call: Stage, event: Event, cover: Cover, person: Name) {
-  require call.is_valid() and not takes_part(call, person)
+// Unlike the promise above, this covers a second sign-in too.
+pub proof fn whoever_goes_has_left(call: Stage, event: Event, cover: Cover) {
+  require call.is_valid()
   require call.after(event, cover) succeeds
 
-  claim if takes_part(call.after(event, cover), person) {
-    cover.fallback == person or cover.attendant == person or match event {
-      :command(actor, :pick_up) => actor == person
-      :command(_, action) => action.invitee() == person
-      :offer(attendant) => attendant == person
-      else => false
+  claim has_left(call.after(event, cover), event, cover.fallback)
+    or (event is :sign_out(name) and cover.attendant == name)
+}
+
+pub proof fn nobody_joins_unasked(call: Stage, event: Event, cover: Cover) {
+  require call.is_valid()
+  require call.after(event, cover) succeeds
+
+  claim every person: Name {
+    if takes_part(call.after(event, cover), person) and not takes_part(call, person) {
+      cover.fallback == person or cover.attendant == person or match event {
+        :command(actor, :pick_up) => actor == person
+        :command(_, action) => action.invitee() == person
+        :offer(attendant) => attendant == person
+        else => false
+      }
     }
   }
 }
@@ -207,6 +220,37 @@ pub proof fn the_fallback_loses_no_caller_by_reconnecting(
   require cover.fallback == fallback and caller != fallback
 
   claim takes_part(call.after(:reconnect(fallback), cover), caller)
+}
+
+// The fallback's second sign-in leaves each waiting caller waiting, and outside the queue.
+pub proof fn the_fallbacks_callers_go_on_waiting(call: Stage, event: Event, cover: Cover) {
+  require call.is_valid()
+  require call.after(event, cover) succeeds
+
+  spec after = call.after(event, cover)
+  claim every caller: Name {
+    if event is :reconnect(name) and cover.fallback == name and caller != name {
+      if is_caller_left_waiting(call, caller) and not is_in_queue(call) {
+        is_caller_left_waiting(after, caller) and not is_in_queue(after)
+      }
+    }
+  }
+}
+
+// Only the caller or the end of the queue time can take them out of the call.
+pub proof fn with_an_attendant_no_caller_is_cut_off(call: Stage, event: Event, cover: Cover) {
+  require call.is_valid()
+  require call.after(event, cover) succeeds
+
+  claim every caller: Name {
+    if is_caller_left_waiting(call, caller)
+        and cover.attendant is some(keeper)
+        and keeper != caller {
+      takes_part(call.after(event, cover), caller)
+        or is_done_by(event, caller)
+        or (call is :queued(_, _) and event is :timeout)
+    }
+  }
 }
 
 // Whoever arranges a call can't lose anyone by it. Only they can go, or whoever they relieve, or
@@ -247,12 +291,15 @@ pub proof fn a_handover_connects_the_other_two(
     == (a != b and a != actor and b != actor and takes_part(call, a) and takes_part(call, b))
 }
 
-pub proof fn only_we_can_part_us(call: Stage, event: Event, cover: Cover, a: Name, b: Name) {
-  require call.is_valid() and are_connected(call, a, b)
-  require not is_done_by(event, a) and not is_done_by(event, b)
+pub proof fn only_we_can_part_us(call: Stage, event: Event, cover: Cover) {
+  require call.is_valid()
   require call.after(event, cover) succeeds
 
-  claim are_connected(call.after(event, cover), a, b)
+  claim every a: Name, b: Name {
+    if are_connected(call, a, b) and not is_done_by(event, a) and not is_done_by(event, b) {
+      are_connected(call.after(event, cover), a, b)
+    }
+  }
 }
 
 pub proof fn whoever_is_dropped_is_told(

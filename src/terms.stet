@@ -31,6 +31,19 @@ pub spec fn is_done_by(event: Event, person: Name) -> Bool {
   event is :command(actor, _) | :sign_out(actor) | :reconnect(actor) and actor == person
 }
 
+// Whoever has gone has no part in the call, unless their second session has it as the fallback, or
+// keeps it in the queue.
+pub spec fn has_left(call: Stage, event: Event, fallback: Name?) -> Bool {
+  match (event, call) {
+    (:reconnect(name), :parked(caller, _) | :returning(caller, _, _)) if fallback == name =>
+      name != caller
+    (:reconnect(name), :queued(caller, _)) => name != caller
+    (:reconnect(name), :offering(caller, to, _)) => name != caller and name != to
+    (:sign_out(name) | :reconnect(name), _) => not takes_part(call, name)
+    else => true
+  }
+}
+
 pub spec fn is_in_queue(call: Stage) -> Bool { call is :queued(_, _) | :offering(_, _, _) }
 
 // ## Who is waiting
