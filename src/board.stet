@@ -16,7 +16,7 @@ import ./terms {
 }
 import ./unsaved { Unsaved }
 
-part board_alarms, board_changes, board_commands, board_lists
+part board_alarms, board_changes, board_commands, board_extensions, board_lists
 part board_queue, board_sessions, board_speech, board_terms, board_who
 
 // One sign-in of an extension. The id tells it from a later sign-in that replaces it.

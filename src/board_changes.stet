@@ -141,92 +141,54 @@ fn Board.move_call(edit self, call_id: Int, after: Stage, cause: Cause) {
 
   call = @calls.get(call_id) else Call { stage: :ended, deadline: none, entry_count: 0 }
   before = call.stage
+  newcomers = newcomers_to(before, after)
+  people = before.people() + newcomers
   deadline = @arm_timer(call_id, call, after)
-  if after is :ended {
-    @calls.remove(call_id)
-  } else {
-    @calls.put(call_id, Call { stage: after, deadline, entry_count: call.entry_count + 1 })
-  }
 
-  if after is :queued(_, _) | :offering(_, _, _) {
-    @queue.join(call_id, @now + @policy.queue_time)
-  } else {
-    @queue.remove(call_id)
-  }
+  // The board's claims only hold again after all three of these, so each is given just its field.
+  store_call(edit @calls, call_id, Call {
+    stage: after,
+    deadline,
+    entry_count: call.entry_count + 1,
+  })
 
-  newcomers = after.people().filter(person => not before.people().has(person))
+  place_in_queue(edit @queue, call_id, after, @now + @policy.queue_time)
+  track_call(edit @extensions, people, call_id, after)
+  proof extensions_keep_up(old self, @calls, @extensions, people, call_id, after)
+
   entry = Entry { at: @date, stage: after, cause }
   @unsaved.add(Record { call_id, index: call.entry_count, entry, newcomers })
+  @announce(people, call_id, before, after, cause)
+}
 
-  people = before.people() + newcomers
-  prove every name: Name {
-    if takes_part(after, name) { people.has(name) }
+fn newcomers_to(before: Stage, after: Stage) -> List<Name> {
+  after.people().filter(person => not before.people().has(person))
+}
+
+fn store_call(edit calls: Table<Int, Call>, call_id: Int, take call: Call) {
+  if call.stage is :ended { calls.remove(call_id) } else { calls.put(call_id, call) }
+}
+
+// The deadline only counts if the call is joining the queue.
+fn place_in_queue(edit queue: CallQueue, call_id: Int, after: Stage, deadline: MonotonicTime) {
+  if after is :queued(_, _) | :offering(_, _, _) {
+    queue.join(call_id, deadline)
+  } else {
+    queue.remove(call_id)
   }
+}
 
-  prove every name: Name {
-    if before.rung() == name or after.rung() == name { people.has(name) }
-  }
-
-  track_call(edit @extensions, people, call_id, after)
-  prove every name: Name { is_tracked(@extensions.get(name), name, call_id, after) }
-  prove every id: Int, name: Name {
-    id == call_id or is_tracked(@extensions.get(name), name, id, stage_of(old @calls, id))
-  }
-
-  prove every name: Name { knows_if_rung(@extensions.get(name), name, call_id, after) }
-  prove every id: Int, name: Name {
-    id == call_id or knows_if_rung(@extensions.get(name), name, id, stage_of(old @calls, id))
-  }
-
-  prove every id: Int {
-    stage_of(@calls, id) == if id == call_id { after } else { stage_of(old @calls, id) }
-  }
-
+fn Board.announce(
+  edit self,
+  people: [Name],
+  call_id: Int,
+  before: Stage,
+  after: Stage,
+  cause: Cause,
+) {
   for person in people {
     for news in notice.for_change(before, after, cause, person) {
       @tell(person, news.line(call_id))
     }
   }
-}
-
-// Brings these people's extensions up to date with a call's new stage.
-fn track_call(edit extensions: Table<Name, Extension>, people: [Name], call_id: Int, now: Stage) {
-  claim every name: Name {
-    follows((old extensions).get(name), extensions.get(name), name, call_id, now)
-  }
-
-  claim every name in people { is_tracked(extensions.get(name), name, call_id, now) }
-  claim every name in people { knows_if_rung(extensions.get(name), name, call_id, now) }
-
-  for done, person in people {
-    invariant every name: Name {
-      follows((old extensions).get(name), extensions.get(name), name, call_id, now)
-    }
-
-    invariant every name in people[..done] { is_tracked(extensions.get(name), name, call_id, now) }
-    invariant every name in people[..done] {
-      knows_if_rung(extensions.get(name), name, call_id, now)
-    }
-
-    extensions.at_to_edit(person).track(call_id, now, person)
-  }
-}
-
-fn Extension.track(edit self, call_id: Int, now: Stage, name: Name) {
-  claim follows(old self, self, name, call_id, now) and is_tracked(self, name, call_id, now)
-  claim knows_if_rung(self, name, call_id, now)
-
-  if now.people().has(name) {
-    @call_ids.push_unique(call_id)
-  } else {
-    @call_ids.retain(id => id != call_id)
-  }
-
-  if now.rung() == name {
-    @ringing_ids.push_unique(call_id)
-  } else {
-    @ringing_ids.retain(id => id != call_id)
-  }
-
-  if now.occupies(name) { @latest_id = call_id }
 }
