@@ -119,13 +119,7 @@ fn Board.move_call(edit self, call_id: Int, after: Stage, cause: Cause) {
   }
 
   // A call joins the queue at the back, and keeps its place and its deadline until it leaves.
-  spec order = (old @queue).call_ids()
-  claim @queue.call_ids() == match (order.has(call_id), is_in_queue(after)) {
-    (false, true) => order + [call_id]
-    (true, false) => order.filter(id => id != call_id)
-    else => order
-  }
-
+  claim @queue.call_ids() == order_after((old @queue).call_ids(), call_id, after)
   claim every id: Int {
     if @queue.deadline(id) is some(time) {
       time == ((old @queue).deadline(id) else (@now + @policy.queue_time))
@@ -143,6 +137,12 @@ fn Board.move_call(edit self, call_id: Int, after: Stage, cause: Cause) {
   before = call.stage
   newcomers = newcomers_to(before, after)
   people = before.people() + newcomers
+
+  // `extensions_keep_up` needs this, which is slow to prove once the board has changed.
+  prove every name: Name {
+    if takes_part(before, name) or takes_part(after, name) { people.has(name) }
+  }
+
   deadline = @arm_timer(call_id, call, after)
 
   // The board's claims only hold again after all three of these, so each is given just its field.
@@ -162,6 +162,10 @@ fn Board.move_call(edit self, call_id: Int, after: Stage, cause: Cause) {
 }
 
 fn newcomers_to(before: Stage, after: Stage) -> List<Name> {
+  claim every name: Name {
+    result.has(name) == (takes_part(after, name) and not takes_part(before, name))
+  }
+
   after.people().filter(person => not before.people().has(person))
 }
 
@@ -171,6 +175,14 @@ fn store_call(edit calls: Table<Int, Call>, call_id: Int, take call: Call) {
 
 // The deadline only counts if the call is joining the queue.
 fn place_in_queue(edit queue: CallQueue, call_id: Int, after: Stage, deadline: MonotonicTime) {
+  claim queue.call_ids() == order_after((old queue).call_ids(), call_id, after)
+  claim every id: Int {
+    id == call_id or queue.deadline(id) == (old queue).deadline(id)
+  }
+
+  claim queue.deadline(call_id)
+    == if is_in_queue(after) { (old queue).deadline(call_id) else deadline } else { none }
+
   if after is :queued(_, _) | :offering(_, _, _) {
     queue.join(call_id, deadline)
   } else {

@@ -65,12 +65,16 @@ fn Board.is_free(self, name: Name) -> Bool {
 
 // Sends an attendant whom the queue is ringing to the back of the turns.
 fn Board.count_offer(edit self, attendant: Name) {
+  claim has_same_sessions(old @extensions, @extensions)
+
   @offer_count += 1
   @extensions.at_to_edit(attendant).last_offer = @offer_count
 }
 
 // The call's ring has been rejected or has run out. If it was ringing an attendant, they rest.
 fn Board.start_rest(edit self, call_id: Int) {
+  claim has_same_sessions(old @extensions, @extensions)
+
   name = @calls.at(call_id).stage.rung() else return
   if not @policy.attendants.has(name) { return }
   end = @now + @policy.ring_time
@@ -111,6 +115,15 @@ spec fn is_next(board: Board, call_id: Int) -> Bool {
   stage_of(board.calls, call_id) is :queued(_, _)
     and order.find(call_id) is some(place)
     and every at in 0..place { stage_of(board.calls, order[at]) is :offering(_, _, _) }
+}
+
+// The queue's order, once this call has moved to the stage `after`.
+spec fn order_after(order: [Int], call_id: Int, after: Stage) -> [Int] {
+  match (order.has(call_id), is_in_queue(after)) {
+    (false, true) => order + [call_id]
+    (true, false) => order.filter(id => id != call_id)
+    else => order
+  }
 }
 
 spec fn wastes_nobody(board: Board) -> Bool {
