@@ -118,6 +118,8 @@ pub fn Board.stop(edit self) {
   @is_stopped = true
 }
 
+// This is only here for its claim, which says just which calls remain. The prover can't work that
+// out from `move_call`'s claims inside `stop`'s loop.
 fn Board.end_at_stop(edit self, call_id: Int) {
   proved require call_id <= @last_call_id and not @is_stopped
 

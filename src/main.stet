@@ -11,7 +11,7 @@ import ./archive { database }
 import ./board { Board, Policy }
 import ./call_queue { CallQueue }
 import ./live
-import ./moves
+import ./moves  // Nothing calls it, but this makes its proofs part of the program's.
 import ./name { Name }
 import ./outbox { Outboxes }
 import ./talk
