@@ -11,8 +11,8 @@ import ./promises
 import ./refusal { Refusal }
 import ./stage { Action, Cause, Cover, Event, Stage, Timer }
 import ./terms {
-  are_connected, has_left, on_hold_with, is_done_by, is_in_queue, is_caller_held_or_swapped_to,
-  is_caller_in_consultation, is_caller_left_waiting, takes_part,
+  are_connected, has_left, is_caller_held_or_swapped_to, is_caller_in_consultation,
+  is_caller_left_waiting, is_done_by, is_in_queue, on_hold_with, takes_part,
 }
 import ./unsaved { Unsaved }
 

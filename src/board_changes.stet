@@ -144,14 +144,10 @@ fn Board.move_call(edit self, call_id: Int, after: Stage, cause: Cause) {
   }
 
   deadline = @arm_timer(call_id, call, after)
+  moved = Call { stage: after, deadline, entry_count: call.entry_count + 1 }
 
   // The board's claims only hold again after all three of these, so each is given just its field.
-  store_call(edit @calls, call_id, Call {
-    stage: after,
-    deadline,
-    entry_count: call.entry_count + 1,
-  })
-
+  store_call(edit @calls, call_id, moved)
   place_in_queue(edit @queue, call_id, after, @now + @policy.queue_time)
   track_call(edit @extensions, people, call_id, after)
   proof extensions_keep_up(old self, @calls, @extensions, people, call_id, after)

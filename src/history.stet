@@ -1,7 +1,7 @@
 // A call's history is each stage that it went through. It never holds what was said.
 import ./name { Name }
 import ./stage { Cause, Stage }
-import ./terms { are_connected, on_hold_with, is_caller_in_consultation, takes_part }
+import ./terms { are_connected, is_caller_in_consultation, on_hold_with, takes_part }
 
 part history_proofs
 

@@ -4,8 +4,8 @@ import ./name { Name }
 import ./notice
 import ./stage { Cover, Event, Stage }
 import ./terms {
-  are_connected, has_left, on_hold_with, is_done_by, is_in_queue, is_caller_in_consultation,
-  is_caller_left_waiting, takes_part, waits_for,
+  are_connected, has_left, is_caller_in_consultation, is_caller_left_waiting, is_done_by,
+  is_in_queue, on_hold_with, takes_part, waits_for,
 }
 
 // ## Privacy
