@@ -1,20 +1,51 @@
 # Hold, Transfer and Park
-A switchboard for an office's text calls, over TCP. Extensions call each other, hold, consult, swap, merge, transfer and park. A call that nobody takes returns to whoever sent it, or else to a fallback extension, or else joins a queue for the attendants. Each call leaves a history on disk.
+This is a switchboard for an office's text calls. Each person, or *extension*, connects to it over TCP, and can then do with lines of text what a receptionist does with a desk phone: call a colleague, put a caller on hold, consult someone in private, and merge, transfer or park the call.
+
+A call that nobody takes returns to whoever sent it. If they've gone or don't answer, it rings the *fallback*, who is usually the front desk, and after that it can wait in a queue for the *attendants*. Each call leaves a history on disk of who was connected to whom, but not of what they said.
 
 ## Running it
+These commands build the server, and start it with three extensions. Each extension signs in with its secret token.
+
     stet build
     export TOKENS=ann:ann-0123456789abcdef,bob:bob-0123456789abcdef,desk:desk-0123456789abcdef
     tmp/main --listen 127.0.0.1:7000 --fallback desk
 
+The example below takes three connections, one each for Ann, Bob and the desk. Open three more terminals, and run a line-based client in each, such as `nc 127.0.0.1 7000`. Then type these lines in order, each in the terminal of the person before the `>`. You have 30 seconds to sign in after you connect, and 30 seconds to answer a ring. Ann calls the desk, which asks Bob and then puts her through:
+
+    ann>  HELLO ann-0123456789abcdef
+    bob>  HELLO bob-0123456789abcdef
+    desk> HELLO desk-0123456789abcdef
+    ann>  DIAL desk
+    desk> ANSWER
+    desk> CONSULT bob
+    bob>  ANSWER
+    desk> SAY Will you take Ann?
+    desk> HANDOVER
+    bob>  SAY Hello, Ann.
+
+On a new server, Ann receives this, and nothing of the consultation:
+
+    OK ann
+    CALLING 1 desk
+    OK
+    CONNECTED 1 desk
+    HELD 1 desk
+    CONNECTED 1 bob
+    SAID 1 bob Hello, Ann.
+
+### Settings and exit codes
+There's no TLS, so listen on a trusted network or behind a tunnel. `TOKENS` and `DATA` are environment variables. You have to give `TOKENS`, `--listen` and `--fallback`, and the times below are the defaults.
+
 | Setting | Meaning |
 |-|-|
 | `TOKENS` | Each extension's name and secret. A name is 1 to 32 of `a-z 0-9 - _`. Make each real token from 16 random bytes, written with no spaces. |
+| `--listen HOST:PORT` | Where extensions connect |
 | `--fallback NAME` | Who gets a returning call if its sender has gone or doesn't answer |
 | `--attendants desk,eve` | Who answers the queue, which may include the fallback. Each has to be in `TOKENS`, and listed once. Without it, nothing is queued. |
 | `--ring-time 30s` | How long a phone rings, from 1s to 24h |
 | `--park-time 2m` | How long a call stays parked before it returns, from 1s to 24h |
 | `--queue-time 10m` | How long a call stays in the queue before it ends, from 1s to 24h |
-| `DATA` | The folder for the history, which is `data` by default. |
+| `DATA` | The folder for the history, which is `data` by default |
 
 SIGTERM or Ctrl-C stops the server, which ends every call and saves the history. Its exit code says how it ended.
 
@@ -28,29 +59,6 @@ SIGTERM or Ctrl-C stops the server, which ends every call and saves the history.
 | 101 | It panicked, which is a bug. |
 | 102 | It ran out of memory. |
 | 143 | The stop interrupted a write to the disk. |
-
-There's no TLS, so listen on a trusted network or behind a tunnel. Any line-based client will do, such as `nc 127.0.0.1 7000`. Here Ann calls the desk, which asks Bob and then puts her through:
-
-    ann>  HELLO ann-0123456789abcdef
-    bob>  HELLO bob-0123456789abcdef
-    desk> HELLO desk-0123456789abcdef
-    ann>  DIAL desk
-    desk> ANSWER
-    desk> CONSULT bob
-    bob>  ANSWER
-    desk> SAY Will you take Ann?
-    desk> HANDOVER
-    bob>  SAY Hello, Ann.
-
-Ann receives this, and nothing of the consultation:
-
-    OK ann
-    CALLING 1 desk
-    OK
-    CONNECTED 1 desk
-    HELD 1 desk
-    CONNECTED 1 bob
-    SAID 1 bob Hello, Ann.
 
 ## The protocol
 A line is UTF-8, and ends in LF or CR LF. Yours can have up to 4,096 bytes, and a `SAID` notice is longer by its call's number and its speaker. The first has to be `HELLO token`, within 30 seconds. After that, each command gets `OK` or `ERR reason`, following any notices that it caused. A refused command changes no call, and ends no rest. `BYE reason` comes before the server closes a connection, and is the only reply to `QUIT`.
@@ -152,70 +160,50 @@ The earliest call that's ringing nobody rings the free attendant whom the queue 
 
 If a ring fails, the caller keeps their place. One queue time after joining, the call ends with `no_answer`, though a ring that's under way runs its course first. The history shows `queued caller keeper=name` and `offering caller to=name keeper=name`.
 
-## What's proved
-The proofs are about the board, which holds the calls in progress, and about the history's wording. They start once a command or a sign-in has been parsed and has passed its limit for the minute. They end where a line is handed to an outbox, which holds what a phone has yet to be sent. They don't rule out a panic. A command that panics has no effect except to disconnect its sender, and a panic in a timeout stops the server.
+## What's proved and what's only tested
+`stet prove` proves the rules of the switchboard itself, for every order of commands, sign-ins, sign-outs and timeouts. In short:
+- A line goes to exactly the people who are connected to its speaker, so nobody on hold gets any of a consultation.
+- Whoever is waiting has someone responsible for them.
+- You're on one call at a time, and only you can put yourself on one.
+- The queue rings the earliest caller first, and keeps nobody waiting while an attendant is free.
 
-Below, the history is "full" when 100,000 entries are waiting for the disk.
+The proofs start once a command has been parsed and has passed its limit for the minute, and they end where a line is handed to a phone's *outbox* to be sent. So parsing, tokens, the limits for each minute, sockets, timers and the disk are only tested, by `stet test --scripts`. The proofs don't rule out a panic either. A command that panics only disconnects its sender, and a panic in a timeout stops the server.
 
-**What a call does** (moves.stet, promises.stet, `Board.act`, `Board.carry_out`, `Board.impose` and `Board.stop`)
-- The tables in moves.stet say who may do what to a call, and where each command, sign-out, second sign-in and timeout takes it. Calls follow those tables, except that a call whose queue time is up ends instead of waiting in the queue again, and that a stop ends them all.
-- An allowed command that names its call is carried out, unless the person whom it invites is away, your line is in use or the history is full. It changes no other call, though the queue may then move on.
-- An accepted `DIAL` rings the person that it names in a new call, and changes no other. When it's accepted is only tested.
-- `OPERATOR` queues a new call. It's accepted just when your line is unused, another attendant is signed in, the history isn't full and the server isn't stopping.
-- Once the colleague has answered, a handover connects them to the caller, on either side of a swap.
-- No command but `HANGUP`, `REJECT` or `QUIT` can drop a caller. Two people who are connected stay so until one of them acts or goes, or the server stops.
-- You're on one call at a time, and only your own command can put you on one. Everyone in a call is signed in, so whoever signs out leaves all of theirs.
-- A stop takes every call straight to its end, as `gone`, and there's never another call after it. That nothing moves a call between the signal and that stop is only tested.
+The rest of this section gives the details, a subject at a time.
 
-**Lines** (`Board.say`, `Board.relay`, `Board.tell` and the top of main.stet)
-- An accepted line is handed, once and with its call, speaker and text, to the outbox of each person who is connected to the speaker, and to no other. A refused line is handed to nobody.
-- While you're connected to someone, your line is accepted just when no listener is behind or being disconnected, and a `PRIVATE` line would reach only the person that it names. If you're connected to nobody, it reaches nobody, but that you get an `ERR` for it is only tested.
-- Someone who is on hold, parked, queued or being transferred is never among a line's listeners.
-- Nothing else is put in an outbox but a goodbye, that person's own notice of a change, or at a sign-in their own view of a call.
+### Calls
+It's proved that calls follow the tables in src/moves.stet, which say who may do what to a call and where each event takes it. The two exceptions are that a call whose queue time is up ends instead of waiting again, and that a stop ends every call as `gone`, with none after it. An allowed command that names its call is carried out, unless the person whom it invites is away, your line is in use or 100,000 entries of history are unsaved. No command but `HANGUP`, `REJECT` or `QUIT` can drop a caller, and two people stay connected until one of them acts or goes, or the server stops.
 
-**A held caller** (promises.stet and history_proofs.stet)
-- While you stay on hold, the call sends you no notice, `STATUS` shows only your holder, and the call gives the same refusal to every action of yours but hanging up.
-- Only your holder can connect you straight from a hold. Nobody is ever connected by a hang-up, a sign-out or a timeout.
-- The call's `EVENT` lines read as if there had been no consultation behind your back, even if you left during one.
-- This doesn't prove that you can never find out who was consulted. `LOT`, the queue, and `WHO` once you've left can give it away, in the cases that NOTES.md lists.
+It's only tested when a `DIAL` is accepted, which call a command is about if it gives no number, that each notice that's due is sent, and that no call moves between a signal and the stop.
 
-**Nobody is stranded** (promises.stet)
-- Whoever is waiting has someone else in the call who is responsible for them. Whoever is dropped from a call is due an `ENDED` notice.
-- A held, parked, transferred or queued caller isn't cut off in either of these cases, unless the server stops. Neither covers a colleague who's on hold after a swap.
-  - An attendant other than the caller stays signed in, and the call's queue time isn't up.
-  - The call isn't in the queue, and the fallback is signed in and is neither the caller nor the one being waited for.
-- After the fallback's second sign-in, everyone else who was a held, parked or transferred caller outside the queue still is one, and hasn't been queued. How long they then ring or stay parked is only tested.
-- A failed transfer or an expired park rings its sender. If the sender has signed out, it rings the fallback, as long as the fallback is signed in and isn't the caller or the one who didn't answer.
-- Every wait but a hold has a deadline, and none times out before it. Within three timeouts, such a wait is over or has joined the queue.
+### Lines and privacy
+It's proved that an accepted line is handed once to each person who's connected to the speaker and to nobody else, and that a refused line reaches nobody. While you're connected, your line is refused only if a listener is behind or being disconnected, or if a `PRIVATE` line would reach anyone but the person that it names. While you stay on hold, the call sends you no notice, `STATUS` shows only your holder, and the call gives the same refusal to every action of yours but hanging up. A held caller's `WHO` depends only on who is signed in, and the call's history reads to her as if there had been no consultation.
 
-**The queue** (board_queue.stet, promises.stet, `Board.impose` and `Board.move_call`)
-- A call joins at the back, and keeps its place and its deadline until it leaves.
-- The queue only rings a free attendant, and only for the earliest call that's ringing nobody.
-- No sign-in, sign-out, timeout or change to a call leaves a queued call ringing nobody while an attendant is free. Nor does an accepted `READY`. When a rest begins and ends is only tested.
-- A queued caller can only hang up, whoever is rung can only answer or reject, and nobody else can do anything to the call.
-- Attendants make no difference to where a call outside the queue goes, except that its caller may be queued where it would have ended.
+It's only tested that lines stay in order on their way to a socket, and that nothing else that a held caller is sent gives a consultation away. For that, 45 scripts are each played with and without one, and all that she receives is compared, though not how long it takes. NOTES.md lists the ways in which she can still find out who was consulted.
 
-**Who is free** (board_who.stet and `Board.end_rest`)
-- `WHO` is answered for anyone who's signed in, and lists each signed-in extension once, in order of name, with the word that "Who is free" gives it above. It only reads the board.
-- While you're on hold as a caller, or have been swapped back to, your `WHO` depends only on who is signed in.
-- `READY` is accepted from anyone who's signed in, just when the history isn't full. One that's refused changes nothing.
+### Callers who are waiting
+It's proved that whoever is waiting has someone else in the call who's responsible for them, that everyone in a call is signed in, and that every wait but a hold has a deadline, before which it can't time out. A failed transfer or an expired park rings its sender, or else the fallback, if she's signed in and isn't the caller or the one who didn't answer. Short of a stop, a held, parked, transferred or queued caller isn't cut off in these three cases, none of which covers a colleague on hold after a swap:
+- An attendant other than the caller stays signed in, and the call's queue time isn't up.
+- The call isn't in the queue, and the fallback is signed in and is neither the caller nor the one being waited for.
+- The call isn't in the queue, and the fallback signs in a second time and isn't the caller.
 
-**The history** (history_proofs.stet and `Reader.read`)
-- A `connected` line names everyone who is connected in its entry, and nobody else but whoever is on hold, after `holding=`.
-- For the time that you had a part in a call, hiding a consultation never makes up a connection, or hides one that you were in. What you're shown of the time before you came or after you left is only tested. That includes hiding other people's consultations there.
+It's only tested that deadlines are set to the right times and fire, and that no waiting call is lost by some way around these rules. Long random runs check the rules from what each phone is told.
 
-## What's only tested
-- That each notice that's due is sent, that timers are set to the right times and fire, and which call a command is about if it gives no number. Long random runs check the rules from what each phone is told, and check that lines are accepted and delivered, and default calls chosen, as its notices say.
-- That the board loses no waiting call by some way around those rules. The random runs would show it on the phones.
-- Which attendant keeps a call and which is rung, rests, that a call does end when its queue time is up, the order of calls from one sign-out, and `QUEUE`. Examples check each, and random runs check all but that order against a slow model.
-- That each change gets its entry in the history, in order, and who may read it. The same runs compare every reader's latest line with the phones.
-- That a held caller can't tell a consultation from a plain hold by anything at all that they're sent, including `CALLS`, `LOT`, `QUEUE` and `WHO`, where the caller, the holder and the colleague aren't attendants, and in two scripts where the holder or the colleague is. In one more, the holder asks with `DIAL`. That leaves out `WHO`'s words for other people once the caller has left the call. 45 scripts are each played on two servers, with times compared to the second. How long a reply takes isn't checked.
-- How `WHO`'s lines are written. The random runs also check its words, for every asker, against the phones.
-- The way through an outbox to a socket, which keeps lines in order, slow readers, commands that race, parsing, sign-in and the limits. That includes hearing while a line of your own is unfinished, or while your requests wait for the disk, and that requests sent at once wait 2 seconds in all for a failing one.
-- Saving and fetching the history, the pages of `CALLS`, that the history survives crashes and disk faults, and that nothing said is saved.
-- test/office.py runs 601 extensions who all ask `WHO` at once, a queue of 600, floods of `READY` and of sign-ins, 20,000 requests on a failing disk, a stop with 200 callers on hold and the longest lines through the built server.
+### The queue and `WHO`
+It's proved that a call joins the queue at the back, and keeps its place and its deadline. The queue only rings a free attendant, and only for the earliest call that's ringing nobody, and no such call is left waiting while an attendant is free. `WHO` lists each signed-in extension once, in order of name, with the word that "Who is free" gives it.
 
-One rule is checked at run time, at each save: the highest saved call number never goes down.
+It's only tested which attendant keeps a call and which is rung, when a rest begins and ends, that a call does end when its queue time is up, and how the lines of `WHO`, `QUEUE` and `LOT` are written. The random runs check the queue against a slow model.
+
+### The history
+It's proved that a `connected` line names just the people who are connected in its entry, and whoever is on hold. For the time that you had a part in a call, hiding a consultation never makes up a connection or hides one of yours.
+
+It's only tested that each change gets its entry, who may read it, and what you're shown of the time before you came or after you left. So is all that touches the disk: that the history survives crashes and faults, that nothing said is saved, and how long a phone waits for a failing disk. One rule is checked at each save as the server runs, which is that the highest saved call number never goes down.
 
 ## The code
-stage.stet has the rules for one call, and notice.stet what each person is told. board.stet applies them to the whole office, and queues lines in outbox.stet. Its part board_queue.stet chooses keepers and rings attendants, in the order that call_queue.stet keeps, and board_who.stet says who is free. None of those waits or does I/O. live.stet shares the board and runs its timers, talk.stet and protocol.stet serve a connection, and history.stet and archive.stet keep the history. terms.stet defines the words that the claims use.
+The rules never wait or do I/O. stage.stet has those for one call, and notice.stet says what each person is told. board.stet holds the whole office, and each of its parts, such as board_sessions.stet or board_queue.stet, has one job. Every change of a call's stage goes through board_changes.stet. The board keeps the queue's order in call_queue.stet, the lines to send in outbox.stet, and the history to save in unsaved.stet.
+
+Around the rules, live.stet shares the board and runs its timers, and talk.stet and protocol.stet serve a connection. history.stet words the history, archive.stet keeps it on disk, and patience.stet says how long a phone waits for that.
+
+The proofs about one call are in moves.stet, promises.stet and history_proofs.stet, and the rest are claims on the board and at the top of main.stet. terms.stet and board_terms.stet define the words that they use.
+
+The tests in src/scenes/ run the whole server on a simulated network, clock and disk, with the helpers in main.tests. board.tests has the random runs, and test/office.py runs the built server with 601 extensions.

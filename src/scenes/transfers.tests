@@ -1,7 +1,7 @@
 // Handing a caller over, sending them on and parking them, and how they find their way back.
 import tasks
 import server/scenarios { close, wait, write_bytes }
-import /src/main { connect, receive, receive_after, send, start_consultation, with_office }
+import /src/main { connect, play, receive, receive_after, send, start_consultation, with_office }
 
 with scenarios
 
@@ -14,6 +14,16 @@ test "a caller is handed over after a consultation" {
     expect send("ann", "SAY hello") == ["CONNECTED 1 cy", "OK"]
     expect receive("cy") == ["CONNECTED 1 ann", "SAID 1 ann hello"]
     expect send("bob", "SAY me too") == ["ERR not_connected"]
+  })
+}
+
+test "the example in README.md runs as shown" {
+  with_office(["ann", "bob", "desk"], () => {
+    expect send("ann", "DIAL desk") == ["CALLING 1 desk", "OK"]
+    play("desk ANSWER, desk CONSULT bob, bob ANSWER, desk SAY Will you take Ann?, desk HANDOVER")
+    _ = send("bob", "SAY Hello, Ann.")
+    expect receive("ann")
+      == ["CONNECTED 1 desk", "HELD 1 desk", "CONNECTED 1 bob", "SAID 1 bob Hello, Ann."]
   })
 }
 
