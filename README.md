@@ -162,7 +162,7 @@ If a ring fails, the caller keeps their place. One queue time after joining, the
 
 ## What's proved and what's only tested
 `stet prove` proves the rules of the switchboard itself, for every order of commands, sign-ins, sign-outs and timeouts. In short:
-- A line goes to exactly the people who are connected to its speaker, so nobody on hold gets any of a consultation.
+- A line goes to exactly the people who are connected to its speaker, so nobody on hold hears a consultation.
 - Whoever is waiting has someone responsible for them.
 - You're on one call at a time, and only you can put yourself on one.
 - The queue rings the earliest caller first, and keeps nobody waiting while an attendant is free.
@@ -172,17 +172,17 @@ The proofs start once a command has been parsed and has passed its limit for the
 The rest of this section gives the details, a subject at a time.
 
 ### Calls
-It's proved that calls follow the tables in src/moves.stet, which say who may do what to a call and where each event takes it. The two exceptions are that a call whose queue time is up ends instead of waiting again, and that a stop ends every call as `gone`, with none after it. An allowed command that names its call is carried out, unless the person whom it invites is away, your line is in use or 100,000 entries of history are unsaved. No command but `HANGUP`, `REJECT` or `QUIT` can drop a caller, and two people stay connected until one of them acts or goes, or the server stops.
+It's proved that calls follow the tables in src/moves.stet, which say who may do what to a call and where each event takes it. The two exceptions are that a call whose queue time is up ends instead of waiting again, and that a stop ends every call as `gone`, with none after it. An allowed command that names its call is carried out, unless the person whom it invites is away, your line is in use or 100,000 entries of history are unsaved. No command but `HANGUP`, `REJECT` or `QUIT` can drop a caller, and two people stay connected until one of them acts or goes, or the server stops. Only your holder can connect you straight from a hold, and a hang-up, a sign-out or a timeout never connects anyone.
 
 It's only tested when a `DIAL` is accepted, which call a command is about if it gives no number, that each notice that's due is sent, and that no call moves between a signal and the stop.
 
 ### Lines and privacy
-It's proved that an accepted line is handed once to each person who's connected to the speaker and to nobody else, and that a refused line reaches nobody. While you're connected, your line is refused only if a listener is behind or being disconnected, or if a `PRIVATE` line would reach anyone but the person that it names. While you stay on hold, the call sends you no notice, `STATUS` shows only your holder, and the call gives the same refusal to every action of yours but hanging up. A held caller's `WHO` depends only on who is signed in, and the call's history reads to her as if there had been no consultation.
+It's proved that an accepted line is handed once to each person who's connected to the speaker and to nobody else, and that a refused line reaches nobody. While you're connected, your line is refused only if a listener is behind or being disconnected, or if a `PRIVATE` line would reach anyone but the person that it names. While you stay on hold, the call sends you no notice, `STATUS` shows only your holder, and the call gives the same refusal to every action of yours but hanging up. A held caller's `WHO` depends only on who is signed in, and the call's `EVENT` lines read to her as if there had been no consultation.
 
 It's only tested that lines stay in order on their way to a socket, and that nothing else that a held caller is sent gives a consultation away. For that, 45 scripts are each played with and without one, and all that she receives is compared, though not how long it takes. NOTES.md lists the ways in which she can still find out who was consulted.
 
 ### Callers who are waiting
-It's proved that whoever is waiting has someone else in the call who's responsible for them, that everyone in a call is signed in, and that every wait but a hold has a deadline, before which it can't time out. A failed transfer or an expired park rings its sender, or else the fallback, if she's signed in and isn't the caller or the one who didn't answer. Short of a stop, a held, parked, transferred or queued caller isn't cut off in these three cases, none of which covers a colleague on hold after a swap:
+It's proved that whoever is waiting has someone else in the call who's responsible for them, that everyone in a call is signed in, and that every wait but a hold has a deadline, before which it can't time out. Within three timeouts, such a wait is over or has joined the queue. A failed transfer or an expired park rings its sender, or else the fallback, if she's signed in and isn't the caller or the one who didn't answer. Short of a stop, a held, parked, transferred or queued caller isn't cut off in these three cases, none of which covers a colleague on hold after a swap:
 - An attendant other than the caller stays signed in, and the call's queue time isn't up.
 - The call isn't in the queue, and the fallback is signed in and is neither the caller nor the one being waited for.
 - The call isn't in the queue, and the fallback signs in a second time and isn't the caller.
@@ -190,7 +190,7 @@ It's proved that whoever is waiting has someone else in the call who's responsib
 It's only tested that deadlines are set to the right times and fire, and that no waiting call is lost by some way around these rules. Long random runs check the rules from what each phone is told.
 
 ### The queue and `WHO`
-It's proved that a call joins the queue at the back, and keeps its place and its deadline. The queue only rings a free attendant, and only for the earliest call that's ringing nobody, and no such call is left waiting while an attendant is free. `WHO` lists each signed-in extension once, in order of name, with the word that "Who is free" gives it.
+It's proved that a call joins the queue at the back, and keeps its place and its deadline. The queue only rings a free attendant, and only for the earliest call that's ringing nobody, and no such call is left waiting while an attendant is free. Attendants make no difference to a call outside the queue, except that its caller may be queued where it would have ended. `WHO` lists each signed-in extension once, in order of name, with the word that "Who is free" gives it.
 
 It's only tested which attendant keeps a call and which is rung, when a rest begins and ends, that a call does end when its queue time is up, and how the lines of `WHO`, `QUEUE` and `LOT` are written. The random runs check the queue against a slow model.
 
