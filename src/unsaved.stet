@@ -27,7 +27,7 @@ pub fn Unsaved.is_empty(self) -> Bool { @records.is_empty() }
 // ## Adding
 
 pub fn Unsaved.check_room(self) {
-  if @records.size() >= max_unsaved { fail Refusal.history_down }
+  if @size() >= max_unsaved { fail Refusal.history_down }
 }
 
 // This is for claims. It spells out README.md's number, so that they check `max_unsaved` too.
@@ -39,7 +39,7 @@ pub fn Unsaved.add(edit self, take record: Record) { @records.push_back(record) 
 
 // The records stay here until `mark_saved`.
 pub fn Unsaved.oldest(self, limit: Size) -> List<Record> {
-  List.filled_by(min(limit, @records.size()), at => @records.get(at) else panic("it's in range"))
+  List.filled_by(min(limit, @size()), at => @records.get(at) else panic("it's in range"))
 }
 
 pub fn Unsaved.mark_saved(edit self, count: Size) {
@@ -52,7 +52,7 @@ pub fn Unsaved.mark_save_failed(edit self) { @saved_count_at_failure = @saved_co
 // ## Waiting for a save
 
 pub fn Unsaved.snapshot(self) -> Snapshot {
-  Snapshot { saved_count: @saved_count, added_count: @saved_count + @records.size() }
+  Snapshot { saved_count: @saved_count, added_count: @saved_count + @size() }
 }
 
 pub fn Unsaved.has_saved_all_in(self, snapshot: Snapshot) -> Bool {
